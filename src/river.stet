@@ -1,0 +1,124 @@
+// A river during one week: its sites, its channels, and where every unit of its water goes.
+
+pub const max_sites = 200
+pub const max_units = 1_000_000_000
+
+// A week's water, in whichever whole unit the planner uses.
+pub type Units = Int where 0 <= it <= max_units
+pub type PositiveUnits = Int where 1 <= it <= max_units
+pub type Name = Text where 1 <= it.size <= 100
+
+// The percentage of a channel's flow that's lost on the way.
+pub type Percent = Decimal(2)
+pub type Seepage = Percent where 0 <= it <= 99.99
+
+// 100%, in the hundredths of a percent that a Seepage counts.
+const whole = 10_000
+
+// `from` and `to` are positions in the river's sites, and `flow` is what enters at `from`.
+pub data Channel {
+  name: Name,
+  from: Size,
+  to: Size,
+  capacity: Units,
+  protected_flow: Units,
+  seepage: Seepage,
+  flow: Units,
+}
+
+// How much of `flow` reaches the far end. A part of a unit counts as lost, so that no schedule
+// relies on water that isn't there.
+pub fn surviving(flow: Units, seepage: Seepage) -> Units {
+  claim flow * seepage.units <= (flow - result) * 10_000 < flow * seepage.units + 10_000
+
+  flow * (whole - seepage.units) / whole
+}
+
+pub fn Channel.arriving(self) -> Units { surviving(@flow, @seepage) }
+
+pub fn Channel.lost(self) -> Units { @flow - @arriving() }
+
+pub type Limit = capacity | protected_flow
+
+// A channel is fullest where the water enters it, and lowest at its far end, after seepage.
+pub fn Channel.limit_broken_by(self, flow: Int) -> Limit? {
+  if flow > @capacity { return :capacity }
+  if flow < 0 or surviving(flow, @seepage) < @protected_flow { return :protected_flow }
+  none
+}
+
+// `inflow` enters the river here, users pump out `taken`, and `outflow` leaves the river here.
+pub data Site { name: Name, inflow: Units, taken: Size, outflow: Size = 0 }
+
+// What a channel brings to a site, which is negative if it carries water away.
+fn Channel.brings_to(self, site: Int) -> Int {
+  (if @to == site { @arriving() } else { 0 }) - (if @from == site { @flow } else { 0 })
+}
+
+pub type River { pub readonly sites: List<Site>, pub readonly channels: List<Channel> }
+  claim every channel in @channels { channel.from < @sites.size and channel.to < @sites.size }
+  // Every channel is within its limits along its whole length.
+  claim every channel in @channels {
+    channel.protected_flow <= channel.arriving() and channel.flow <= channel.capacity
+  }
+  // The water that reaches a site equals the water that leaves it.
+  claim every at, site in @sites {
+    site.inflow + @channels.sum(channel => channel.brings_to(at)) == site.taken + site.outflow
+  }
+
+pub type Unworkable = short_of_water(site: Size) | past_limit(channel: Size, limit: Limit)
+
+// Whatever is left at a site, once its users and its channels have had their water, becomes its
+// outflow.
+pub fn River.new(sites: [Site], take channels: List<Channel>) -> River {
+  require every channel in channels { channel.from < sites.size and channel.to < sites.size }
+
+  var balanced = List<Site>()
+  for at, site in sites {
+    left = site.inflow + channels.sum(channel => channel.brings_to(at)) - site.taken
+    balanced.push(Site { ..site, outflow: Size.of(left) else fail Unworkable.short_of_water(at) })
+  }
+
+  for at, channel in channels {
+    if channel.limit_broken_by(channel.flow) is some(limit) {
+      fail Unworkable.past_limit(at, limit)
+    }
+  }
+
+  River { sites: balanced, channels }
+}
+
+pub data Balance { entering: Int, taken: Int, lost: Int, flowing_out: Int }
+
+pub fn River.balance(self) -> Balance {
+  claim result.entering == result.taken + result.lost + result.flowing_out
+
+  proof first_sites_balance(self, @sites.size)
+  Balance {
+    entering: @sites.sum(site => site.inflow),
+    taken: @sites.sum(site => site.taken),
+    lost: @channels.sum(channel => channel.lost()),
+    flowing_out: @sites.sum(site => site.outflow),
+  }
+}
+
+// What a channel brings to the first `count` sites together.
+spec fn brought_to_first(channel: Channel, count: Int) -> Int {
+  (if channel.to < count { channel.arriving() } else { 0 })
+    - (if channel.from < count { channel.flow } else { 0 })
+}
+
+// Adds up the sites' own balances, one site at a time.
+proof fn first_sites_balance(river: River, count: Int) {
+  require 0 <= count <= river.sites.size
+  claim river.sites[..count].sum(site => site.inflow)
+      + river.channels.sum(channel => brought_to_first(channel, count))
+    == river.sites[..count].sum(site => site.taken) + river.sites[..count].sum(site => site.outflow)
+
+  if count > 0 {
+    first_sites_balance(river, count - 1)
+    prove river.channels.sum(channel => brought_to_first(channel, count))
+      == river.channels.sum(channel => brought_to_first(channel, count - 1))
+        + river.channels.sum(channel => channel.brings_to(count - 1))
+  }
+}
