@@ -68,14 +68,18 @@ pub type River { pub readonly sites: List<Site>, pub readonly channels: List<Cha
 
 pub type Unworkable = short_of_water(site: Size) | past_limit(channel: Size, limit: Limit)
 
-// Whatever is left at a site, once its users and its channels have had their water, becomes its
-// outflow.
+// What's left at a site once its users and its channels have had their water.
+pub fn water_left(sites: [Site], channels: [Channel], at: Size) -> Int {
+  sites[at].inflow + channels.sum(channel => channel.brings_to(at)) - sites[at].taken
+}
+
+// The water that's left at each site becomes its outflow.
 pub fn River.new(sites: [Site], take channels: List<Channel>) -> River {
   require every channel in channels { channel.from < sites.size and channel.to < sites.size }
 
   var balanced = List<Site>()
   for at, site in sites {
-    left = site.inflow + channels.sum(channel => channel.brings_to(at)) - site.taken
+    left = water_left(sites, channels, at)
     balanced.push(Site { ..site, outflow: Size.of(left) else fail Unworkable.short_of_water(at) })
   }
 

@@ -1,0 +1,156 @@
+// What the planner enters for a week, and how the river flows under it before any trade.
+import error
+import graph
+import json { Json }
+import ./river { Channel, max_sites, Name, River, Seepage, Site, Units, Unworkable }
+
+pub const max_traders = 500
+
+pub data PlannedSite { name: Name, inflow: Units = 0 }
+
+// A channel with a `diversion` is given just that much. One without takes all that's left at its
+// site.
+pub data PlannedChannel {
+  name: Name,
+  from: Name,
+  to: Name,
+  capacity: Units,
+  protected_flow: Units,
+  seepage_percent: Seepage,
+  diversion: Units? = none,
+}
+
+pub data Allowance { trader: Name, site: Name, units: Units }
+
+type Sites = List<PlannedSite> where 1 <= it.size <= max_sites
+type Allowances = List<Allowance> where it.size <= max_traders
+
+pub data Plan is Json { sites: Sites, channels: List<PlannedChannel>, allowances: Allowances }
+
+// Fails with a 400 if the plan isn't of a branching river, or a 422 if its water doesn't work out.
+// Either names the field at fault.
+pub fn Plan.river(self) -> River {
+  check_unique("sites", @sites.map(site => site.name))
+  check_unique("channels", @channels.map(channel => channel.name))
+
+  var sites = @sites.map(site => Site { name: site.name, inflow: site.inflow, taken: 0 })
+  for at, allowance in @allowances {
+    sites[@find_site(allowance.site, "allowances[{at}].site")].taken += allowance.units
+  }
+
+  var channels = List<Channel>()
+  for at, planned in @channels {
+    channels.push(Channel {
+      name: planned.name,
+      from: @find_site(planned.from, "channels[{at}].from"),
+      to: @find_site(planned.to, "channels[{at}].to"),
+      capacity: planned.capacity,
+      protected_flow: planned.protected_flow,
+      seepage: planned.seepage_percent,
+      flow: planned.diversion else 0,
+    })
+  }
+
+  check_branching(sites.size, channels)
+  main_channels = @main_channels(channels)
+  {
+    fill_main_channels(sites, edit channels, main_channels)
+    River(sites, channels)
+  } catch problem {
+    fail explain(problem)
+  }
+}
+
+fn bad_field(field: Str, take reason: error.Sentence) -> error.Error {
+  error.with_field(error.bad_request(reason, code: "bad_plan"), field)
+}
+
+fn check_unique(list: Str, names: [Name]) {
+  var seen = Set<Text>()
+  for at, name in names {
+    if seen.has(name) {
+      fail bad_field("{list}[{at}].name", "That name is used twice.")
+    }
+
+    seen.add(name)
+  }
+}
+
+fn Plan.find_site(self, name: Str, field: Str) -> Size {
+  @sites.find_where(site => site.name == name) else fail bad_field(field, "There's no such site.")
+}
+
+// A trade needs exactly one route between any two sites.
+fn check_branching(site_count: Size, channels: [Channel]) {
+  var joined = graph.UnionFind()
+  for at, channel in channels {
+    if not joined.union(channel.from, channel.to) {
+      fail bad_field(
+        "channels[{at}]",
+        "This channel makes a loop, or a second route between two sites.",
+      )
+    }
+  }
+
+  if channels.size < site_count - 1 {
+    fail bad_field("channels", "The channels have to join all the sites into one river.")
+  }
+}
+
+// Returns, for each site, the channel that takes whatever is left there.
+fn Plan.main_channels(self, channels: [Channel]) -> Map<Size, Size> {
+  var by_site = Map<Size, Size>()
+  for at, planned in @channels {
+    if planned.diversion is not none { continue }
+    if by_site.has(channels[at].from) {
+      fail bad_field(
+        "channels[{at}].diversion",
+        "At a fork, all channels but one need a diversion.",
+      )
+    }
+
+    by_site[channels[at].from] = at
+  }
+
+  by_site
+}
+
+fn fill_main_channels(sites: [Site], edit channels: [Channel], main_channels: Map<Size, Size>) {
+  fed_by = channels.map(channel => (Int(channel.to), Int(channel.from)))
+  :sorted(upstream_first) = graph.dependency_order(
+    List.filled_by(sites.size, at => Int(at)),
+    fed_by,
+  ) else panic("a branching river has no loop")
+
+  for at in upstream_first {
+    main = main_channels.get(at) else continue
+    left = river.water_left(sites, channels, at)
+    if left < 0 { fail Unworkable.short_of_water(at) }
+    channels[main].flow = Units.of(left) else fail Unworkable.past_limit(main, :capacity)
+  }
+}
+
+fn explain(problem: Unworkable) -> error.Error {
+  match problem {
+    :short_of_water(site) => error.with_field(
+      error.new(
+        422,
+        "This site's allowances and diversions are more than the water that reaches it.",
+        code: "short_of_water",
+      ),
+      "sites[{site}]",
+    )
+    :past_limit(channel, :capacity) => error.with_field(
+      error.new(422, "This channel is above its capacity before any trade.", code: "capacity"),
+      "channels[{channel}]",
+    )
+    :past_limit(channel, :protected_flow) => error.with_field(
+      error.new(
+        422,
+        "This channel is below its protected flow before any trade.",
+        code: "protected_flow",
+      ),
+      "channels[{channel}]",
+    )
+  }
+}

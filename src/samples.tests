@@ -1,0 +1,36 @@
+// The river that most of the tests use, with its flows before trading:
+//
+//     dam --gorge--> weir --lower--> mouth      dam:    1,100 enter, and the orchard takes 100
+//                    ^  |                       gorge:  1,000 enter, and 900 arrive
+//     spring --creek-+  +--canal--> fields      weir:   the mill takes 100
+//                                               fields: the farm takes the canal's 160
+//                                               mouth:  the town takes 300, and 400 flow out
+import json
+import ./plan { Plan }
+
+pub const valley_json = `
+  {
+    "sites": [
+      {"name": "dam", "inflow": 1100}, {"name": "spring", "inflow": 100},
+      {"name": "weir"}, {"name": "fields"}, {"name": "mouth"}
+    ],
+    "channels": [
+      {"name": "lower", "from": "weir", "to": "mouth",
+       "capacity": 750, "protected_flow": 620, "seepage_percent": 0},
+      {"name": "gorge", "from": "dam", "to": "weir",
+       "capacity": 2000, "protected_flow": 810, "seepage_percent": 10},
+      {"name": "creek", "from": "spring", "to": "weir",
+       "capacity": 500, "protected_flow": 100, "seepage_percent": 0},
+      {"name": "canal", "from": "weir", "to": "fields",
+       "capacity": 250, "protected_flow": 0, "seepage_percent": 20, "diversion": 200}
+    ],
+    "allowances": [
+      {"trader": "orchard", "site": "dam", "units": 100},
+      {"trader": "mill", "site": "weir", "units": 100},
+      {"trader": "farm", "site": "fields", "units": 160},
+      {"trader": "town", "site": "mouth", "units": 300}
+    ]
+  }
+  `
+
+pub fn valley() -> Plan { json.decode<Plan>(valley_json) }
