@@ -8,10 +8,15 @@ import server/auth
 import server/config
 import server/http
 import server/members
+import server/private_rows
 import server/saved_state
+import ./access
 import ./accounts
 import ./rounds
 import ./state { database, planner_role }
+
+// These are the only ways into a trader's rows, and each has a claim about whom it lets in.
+claim never uses private_rows.read_as except [access.read_allowance]
 
 fn add_routes(edit router: http.Router<Text>) {
   accounts.add_routes(edit router)

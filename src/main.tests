@@ -1,5 +1,6 @@
 // These tests run the real server on a simulated network, disk and clock.
 import server/scenarios { TestClient, anonymous, as_user, kill, start }
+import ./samples { valley_json }
 
 with scenarios
 
@@ -19,16 +20,88 @@ fn sign_up(name: Str) -> TestClient { enter("/join", name) }
 
 fn log_in(name: Str) -> TestClient { enter("/login", name) }
 
+const round = "/rounds/2027-03-08"
+
+fn new_round(week: Str = "2027-03-08") -> Text { "\{\"week\":\"{week}\",\"plan\":{valley_json}}" }
+
+data Valley {
+  planner: TestClient,
+  orchard: TestClient,
+  mill: TestClient,
+  farm: TestClient,
+  town: TestClient,
+}
+
+fn join_valley() -> Valley {
+  Valley {
+    planner: log_in("planner"),
+    orchard: sign_up("orchard"),
+    mill: sign_up("mill"),
+    farm: sign_up("farm"),
+    town: sign_up("town"),
+  }
+}
+
+fn open_valley() -> Valley {
+  valley = join_valley()
+  expect valley.planner.post("/rounds", new_round()).status() == 201
+  valley
+}
+
 test "only the planner opens a round, and only one for each week" {
   with_server(() => {
-    (planner, round) = (log_in("planner"), `{"week":"2027-03-08"}`)
-    expect anonymous().post("/rounds", round).status() == 401
-    expect sign_up("farm").post("/rounds", round).status() == 403
-    expect planner.post("/rounds", round.replace("03-08", "03-09")).text_at("field") == "week"
-    expect planner.post("/rounds", round).status() == 201
+    Valley { planner, farm, .. } = join_valley()
+    expect anonymous().post("/rounds", new_round()).status() == 401
+    expect farm.post("/rounds", new_round()).status() == 403
+    expect planner.post("/rounds", new_round("2027-03-09")).text_at("field") == "week"
+    expect planner.post("/rounds", new_round()).status() == 201
 
     kill()
     start([])
-    expect planner.post("/rounds", round).text_at("error") == "round_exists"
+    expect planner.post("/rounds", new_round()).text_at("error") == "round_exists"
+    expect planner.post("/rounds", new_round("2027-03-15")).status() == 201
+    newest = farm.get("/rounds?limit=1")
+    expect newest.text_at("rounds.0.week") == "2027-03-15"
+    expect farm.get("/rounds?from={newest.text_at("next")}").text_at("rounds.0.week")
+      == "2027-03-08"
+  })
+}
+
+test "a bad plan is refused with the field at fault, and none of it is saved" {
+  with_server(() => {
+    planner = join_valley().planner
+    for (right, wrong, status, field) in [
+      (`"town"`, `"ghost"`, 400, "plan.allowances[3].trader"),
+      (`"town"`, `"FARM"`, 400, "plan.allowances[3].trader"),
+      (`percent": 20`, `percent": 100`, 400, "plan.channels[3].seepage_percent"),
+      ("1100", "1100.5", 400, "plan.sites[0].inflow"),
+      ("810", "901", 422, "plan.channels[1]"),
+    ] {
+      reply = planner.post("/rounds", new_round().replace(right, wrong))
+      expect reply.status() == status and reply.text_at("field") == field
+    }
+
+    expect planner.get(round).status() == 404
+  })
+}
+
+test "members see the river and their own allowance, and the planner sees every allowance" {
+  with_server(() => {
+    Valley { planner, farm, .. } = open_valley()
+    seen = farm.get(round)
+    expect seen.json_at("planned.balance")
+      == `{"entering":1200,"taken":660,"lost":140,"flowing_out":400}`
+    expect seen.json_at("allowances") == `[{"trader":"farm","site":"fields","units":160}]`
+    expect planner.get(round).int_at("allowances.size") == 4
+  })
+}
+
+test "the planner can cancel a round and enter it again" {
+  with_server(() => {
+    Valley { planner, farm, .. } = open_valley()
+    expect farm.delete(round).status() == 403
+    expect planner.delete(round).status() == 204
+    expect planner.delete(round).status() == 404
+    expect planner.post("/rounds", new_round()).status() == 201
   })
 }

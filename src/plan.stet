@@ -34,9 +34,7 @@ pub fn Plan.river(self) -> River {
   check_unique("channels", @channels.map(channel => channel.name))
 
   var sites = @sites.map(site => Site { name: site.name, inflow: site.inflow, taken: 0 })
-  for at, allowance in @allowances {
-    sites[@find_site(allowance.site, "allowances[{at}].site")].taken += allowance.units
-  }
+  for at, allowance in @allowances { sites[@site_of_allowance(at)].taken += allowance.units }
 
   var channels = List<Channel>()
   for at, planned in @channels {
@@ -61,8 +59,8 @@ pub fn Plan.river(self) -> River {
   }
 }
 
-fn bad_field(field: Str, take reason: error.Sentence) -> error.Error {
-  error.with_field(error.bad_request(reason, code: "bad_plan"), field)
+pub fn bad_field(field: Str, take reason: error.Sentence) -> error.Error {
+  error.with_field(error.bad_request(reason, code: "bad_plan"), "plan.{field}")
 }
 
 fn check_unique(list: Str, names: [Name]) {
@@ -78,6 +76,10 @@ fn check_unique(list: Str, names: [Name]) {
 
 fn Plan.find_site(self, name: Str, field: Str) -> Size {
   @sites.find_where(site => site.name == name) else fail bad_field(field, "There's no such site.")
+}
+
+pub fn Plan.site_of_allowance(self, at: Size) -> Size {
+  @find_site(@allowances[at].site, "allowances[{at}].site")
 }
 
 // A trade needs exactly one route between any two sites.
@@ -138,11 +140,11 @@ fn explain(problem: Unworkable) -> error.Error {
         "This site's allowances and diversions are more than the water that reaches it.",
         code: "short_of_water",
       ),
-      "sites[{site}]",
+      "plan.sites[{site}]",
     )
     :past_limit(channel, :capacity) => error.with_field(
       error.new(422, "This channel is above its capacity before any trade.", code: "capacity"),
-      "channels[{channel}]",
+      "plan.channels[{channel}]",
     )
     :past_limit(channel, :protected_flow) => error.with_field(
       error.new(
@@ -150,7 +152,7 @@ fn explain(problem: Unworkable) -> error.Error {
         "This channel is below its protected flow before any trade.",
         code: "protected_flow",
       ),
-      "channels[{channel}]",
+      "plan.channels[{channel}]",
     )
   }
 }

@@ -22,7 +22,7 @@ test "the rest flows out of a site that only has diversions" {
 fn refusal(change: fn(edit Plan)) -> Text {
   var plan = valley()
   change(edit plan)
-  _ = plan.river() catch e { return "{e.code} {error.field_of(e)}" }
+  _ = plan.river() catch e { return "{e.code} {error.field_of(e).trim_prefix("plan.")}" }
   "accepted"
 }
 

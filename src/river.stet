@@ -1,4 +1,5 @@
 // A river during one week: its sites, its channels, and where every unit of its water goes.
+import server/store
 
 pub const max_sites = 200
 pub const max_units = 1_000_000_000
@@ -62,9 +63,13 @@ pub type River { pub readonly sites: List<Site>, pub readonly channels: List<Cha
     channel.protected_flow <= channel.arriving() and channel.flow <= channel.capacity
   }
   // The water that reaches a site equals the water that leaves it.
+  // allow(slow-guard): a plan has at most `max_sites` sites.
   claim every at, site in @sites {
     site.inflow + @channels.sum(channel => channel.brings_to(at)) == site.taken + site.outflow
   }
+
+pub River is store.Row
+pub River is Equal
 
 pub type Unworkable = short_of_water(site: Size) | past_limit(channel: Size, limit: Limit)
 

@@ -1,25 +1,100 @@
-// The routes by which the planner sets up a week's round.
+// The routes by which the planner sets up a week's round, and members look at it.
 import error
 import json { Json }
-import server/http { Created, Reply, Request, Response, Staff }
+import server/http { Created, Reply, Request, Response, SignedIn, Staff }
+import server/private_rows { Private }
 import server/verbs { Verbs }
+import ./access
+import ./flows { Flows }
+import ./holding { Holding }
+import ./plan { Allowance, Plan }
 import ./state { database, Round, Status, Week }
 
-pub fn add_routes(edit router: http.Router<Text>) { router.write("POST /rounds", open) }
+pub fn add_routes(edit router: http.Router<Text>) {
+  router.read("GET /rounds", list)
+  router.read("GET /rounds/:week", show)
+  router.write("DELETE /rounds/:week", cancel)
+  router.with(http.Options { max_body: 1 << 20 }, group => group.write("POST /rounds", open))
+}
 
 // Weeks can't overlap, or the same water could be sold in two of them.
 type Monday = Week where it.weekday() == 1, "must be a Monday"
 
-data NewRound is Json { week: Monday }
+data NewRound is Json { week: Monday, plan: Plan }
 data RoundSummary is Json { week: Week, status: Status }
 
 fn open(planner: Staff<Text>, request: Request, new: NewRound) -> Response {
-  database.write(request, planner, (state, _) => {
+  planned = new.plan.river()
+  database.write(request, planner, (state, tx) => {
     if state.rounds.has(new.week) {
       fail error.conflict("That week already has a round.", code: "round_exists")
     }
 
     state.rounds.insert(new.week, Round {})
+    state.planned_rivers.insert(new.week, planned)
+    for at, allowance in new.plan.allowances {
+      field = "allowances[{at}].trader"
+      member = tx.members.by_name(allowance.trader)
+        else fail plan.bad_field(field, "Nobody has joined under that name.")
+      if state.holdings.has((new.week, member.id)) {
+        fail plan.bad_field(field, "That trader already has an allowance.")
+      }
+
+      granted = Holding(allowance.trader, new.plan.site_of_allowance(at), allowance.units)
+      state.holdings.insert((new.week, member.id), Private(member.id, granted))
+    }
+
     Created(RoundSummary { week: new.week, status: :open }).respond()
+  })
+}
+
+// This is how the planner corrects a plan. Its offers go with it, since they were made for it.
+fn cancel(planner: Staff<Text>, request: Request, week: Week) -> Response {
+  database.write(request, planner, (state, _) => {
+    _ = error.found(state.status(week))
+    state.rounds.remove(week)
+    state.planned_rivers.remove(week)
+    _ = state.holdings.remove_range(:under(week))
+    http.empty(204)
+  })
+}
+
+type PageSize = Int where 1 <= it <= 200
+data Wanted is http.Query { from: Text = "", limit: PageSize = 50 }
+
+data RoundList { rounds: List<RoundSummary>, next: Text? }
+RoundList is Json { writes_null = true }
+
+fn list(_: SignedIn<Text>, request: Request, wanted: Wanted) -> RoundList {
+  database.read(request, state => {
+    page = state.rounds.all().reversed().page(wanted.from, wanted.limit, (week, round) => {
+      RoundSummary { week, status: round.status }
+    })
+
+    RoundList { rounds: page.items, next: page.next }
+  })
+}
+
+data RoundDetails is Json {
+  week: Week,
+  status: Status,
+  planned: Flows,
+  allowances: List<Allowance>,
+}
+
+fn show(caller: SignedIn<Text>, request: Request, week: Week) -> RoundDetails {
+  database.read(request, state => {
+    viewer = access.viewer_for(caller)
+    status = error.found(state.status(week))
+    planned = state.planned_rivers.get(week) else panic("every round has a river")
+
+    var allowances = List<Allowance>()
+    for row in state.holdings.all().under(week) {
+      granted = access.read_allowance(viewer, row.value()) else continue
+      site = planned.sites[granted.site].name
+      allowances.push(Allowance { trader: granted.trader, site, units: granted.units })
+    }
+
+    RoundDetails { week, status, planned: Flows(planned), allowances }
   })
 }

@@ -1,7 +1,10 @@
 // The stored data, and the rules that every change to it has to pass.
 import time
+import server/private_rows { Private }
 import server/saved_state { Tx }
 import server/store
+import ./holding { Holding }
+import ./river { River }
 
 pub const planner_role = 1
 
@@ -13,18 +16,42 @@ pub type Status = open | closed
 // One week's trading.
 pub data Round { status: Status = :open }
 
-pub type State { pub rounds: store.Table<Week, Round> = store.Table() }
+pub type State {
+  pub rounds: store.Table<Week, Round> = store.Table(),
+  pub planned_rivers: store.Table<Week, River> = store.Table(),
+  pub holdings: store.Table<(Week, Text), Private<Holding>> = store.Table(),  // by trader's id
+}
+
 pub State is store.Tables
 
 pub const database = saved_state.Database<State>.new()
+
+pub fn State.status(self, week: Week) -> Status? { @rounds.get(week)?.status }
 
 pub State is saved_state.Stored {
   keeps_members = true
 
   fn rules(before: State, after: State, edit tx: Tx) {
-    State { rounds } = after  // A new table won't compile until it's listed here.
+    // A new table won't compile until it's listed here.
+    State { rounds, planned_rivers, holdings } = after
 
     by_planner = rounds.all_changes(before.rounds, (_, _, _) => tx.role >= planner_role)
     tx.guard_rule("only the planner changes a round", by_planner)
+
+    river_is_fixed = planned_rivers.all_changes(before.planned_rivers, (week, _, _) => {
+      is_opened_or_canceled(before, after, week)
+    })
+
+    tx.guard_rule("a round's planned river doesn't change", river_is_fixed)
+
+    holdings_are_fixed = holdings.all_changes(before.holdings, ((week, _), _, _) => {
+      is_opened_or_canceled(before, after, week)
+    })
+
+    tx.guard_rule("a round's holdings don't change", holdings_are_fixed)
   }
+}
+
+fn is_opened_or_canceled(before: State, after: State, week: Week) -> Bool {
+  before.rounds.has(week) != after.rounds.has(week)
 }

@@ -1,5 +1,7 @@
 // These tests break each rule in `State.rules` on purpose. The routes never do, so nothing else
 // would notice if a rule were weakened.
+import ./river { Name, Units }
+import ./samples { valley }
 
 const week = time.Date { year: 2027, month: 3, day: 8 }
 
@@ -14,4 +16,22 @@ fn is_allowed(before: State, user_id: Str, make_edit: fn(edit State)) -> Bool {
 test "only the planner changes a round" {
   expect is_allowed(State {}, "planner", state => state.rounds.put(week, Round {}))
   expect not is_allowed(State {}, "ann", state => state.rounds.put(week, Round {}))
+}
+
+// A round in which Ann has a holding.
+fn with_round(status: Status) -> State {
+  var state = State {}
+  state.rounds.put(week, Round { status })
+  state.planned_rivers.put(week, valley().river())
+  grant(edit state, "ann", 100)
+  state
+}
+
+fn grant(edit state: State, trader: Name, units: Units) {
+  state.holdings.put((week, trader), Private(trader, Holding(trader, 0, units)))
+}
+
+test "a round's planned river and holdings don't change" {
+  expect not is_allowed(with_round(:open), "planner", state => state.planned_rivers.remove(week))
+  expect not is_allowed(with_round(:open), "planner", state => grant(edit state, "ann", 5))
 }

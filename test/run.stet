@@ -37,7 +37,10 @@ fn enter(path: Url, name: Str) -> web.Client {
 
 fn main() {
   server = start()
-  _ = enter("/login", "planner").post("/rounds", :json(`{"week":"2027-03-08"}`))
+  _ = enter("/login", "planner").post(
+    "/rounds",
+    :json(`{"week":"2027-03-08","plan":{"sites":[{"name":"lake"}],"channels":[],"allowances":[]}}`),
+  )
 
   // On Windows, :term is a kill.
   stopped = exec.stop(server, :term, 10s)
