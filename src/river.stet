@@ -1,6 +1,8 @@
 // A river during one week: its sites, its channels, and where every unit of its water goes.
 import server/store
 
+part transfer
+
 pub const max_sites = 200
 pub const max_units = 1_000_000_000
 

@@ -34,3 +34,16 @@ pub const valley_json = `
   `
 
 pub fn valley() -> Plan { json.decode<Plan>(valley_json) }
+
+// The positions of the valley's sites.
+pub const dam = 0
+pub const spring = 1
+pub const weir = 2
+pub const fields = 3
+pub const mouth = 4
+
+// The positions of its channels.
+pub const lower = 0
+pub const gorge = 1
+pub const creek = 2
+pub const canal = 3

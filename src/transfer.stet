@@ -1,0 +1,117 @@
+// Moving the right to take water from one site to another.
+//
+// Where the route runs downstream, the channel carries more, and some of that seeps away. Where it
+// runs upstream, the buyer takes water that would have flowed down, so the channel carries less and
+// loses less. Either way, no other site's water changes.
+part of river
+
+// The channels between a seller's site and a buyer's, in order, by their positions in the river.
+pub data Route { from: Size, to: Size, channels: List<u32> }
+
+// A channel's new flow, and the water that then has to be found at its other end.
+data Adjustment { flow: Units, other_end: Size, needed: Units }
+
+// Works out the smallest change of flow that leaves `extra` more units at `site`, or fails with the
+// limit that it would break.
+fn Channel.adjustment(self, site: Size, extra: Units) -> Adjustment {
+  require @from != @to, site == @from or site == @to
+  claim if succeeds {
+    spec adjusted = Channel { ..self, flow: result.flow }
+    adjusted.brings_to(site) == @brings_to(site) + extra
+      and adjusted.brings_to(result.other_end) == @brings_to(result.other_end) - result.needed
+      and result.other_end == @other_end(site)
+      and @protected_flow <= adjusted.arriving()
+      and result.flow <= @capacity
+  }
+
+  flow = if site == @from {
+    @flow - extra
+  } else if extra == 0 {
+    @flow
+  } else {
+    ((@arriving() + extra) * whole).ceil_div(whole - @seepage.units)
+  }
+
+  if @limit_broken_by(flow) is some(limit) { fail limit }
+  needed = if site == @from { @arriving() - surviving(flow, @seepage) } else { flow - @flow }
+  Adjustment { flow, other_end: @other_end(site), needed }
+}
+
+pub fn Channel.other_end(self, site: Size) -> Size {
+  if site == @from { @to } else { @from }
+}
+
+pub type Quote = needs(Units) | blocked(channel: Size, limit: Limit)
+
+// Says how much the seller would have to give up for the buyer to get `delivered`, or else which
+// channel stands in the way. If several do, it names the one that's nearest to the buyer.
+pub fn River.quote(self, route: Route, delivered: Units) -> Quote {
+  var site = route.to, needed = delivered
+  for at in reverse route.channels {
+    change = @channels[at].adjustment(site, needed) catch limit { return :blocked(at, limit) }
+    site = change.other_end
+    needed = change.needed
+  }
+
+  :needs(needed)
+}
+
+// The most that the buyer can get, up to `wanted`, if the seller gives up at most `supply`.
+pub fn River.most_deliverable(self, route: Route, supply: Units, wanted: PositiveUnits) -> Units {
+  if not @can_deliver(route, supply, 1) { return 0 }  // This spares most refusals the search.
+  wanted.partition_point(less => @can_deliver(route, supply, less + 1))
+}
+
+fn River.can_deliver(self, route: Route, supply: Units, delivered: Units) -> Bool {
+  @quote(route, delivered) is :needs(released) and released <= supply
+}
+
+// Makes a transfer that `quote` allows, and returns how much the seller gives up.
+pub fn River.transfer(edit self, route: Route, delivered: Units) -> Units {
+  // Only the buyer's and the seller's sites take different amounts, and no outflow changes.
+  claim @is_same_course(old self)
+  claim every at, site in @sites {
+    site.taken
+      == (old @sites)[at].taken
+        + (if at == route.to { delivered } else { 0 })
+        - (if at == route.from { result } else { 0 })
+  }
+
+  var site = route.to, needed = delivered
+  for at in reverse route.channels {
+    invariant is_same_channels(@channels, old @channels)
+    invariant every channel in @channels {
+      channel.protected_flow <= channel.arriving() and channel.flow <= channel.capacity
+    }
+
+    // So far, the channels bring the buyer's water from `site`, which is short by `needed`.
+    invariant every other in 0..@sites.size {
+      @channels.sum(channel => channel.brings_to(other))
+        == (old @channels).sum(channel => channel.brings_to(other))
+          + (if other == route.to { delivered } else { 0 })
+          - (if other == site { needed } else { 0 })
+    }
+
+    change = @channels[at].adjustment(site, needed) catch _ { panic("this transfer is blocked") }
+    @channels[at].flow = change.flow
+    site = change.other_end
+    needed = change.needed
+  }
+
+  if site != route.from { panic("a route's channels lead back to its start") }
+  @sites[route.to].taken += delivered
+  @sites[route.from].taken -= needed
+  needed
+}
+
+// The two differ at most in their channels' flows and in what their sites take.
+pub spec fn River.is_same_course(self, other: River) -> Bool {
+  is_same_channels(@channels, other.channels)
+    and @sites.size == other.sites.size
+    and every at, site in @sites { site == Site { ..other.sites[at], taken: site.taken } }
+}
+
+spec fn is_same_channels(these: [Channel], those: [Channel]) -> Bool {
+  these.size == those.size
+    and every at, channel in these { channel == Channel { ..those[at], flow: channel.flow } }
+}
