@@ -1,9 +1,10 @@
 // Who may see what. Handlers look inside a trader's rows only through these functions.
 import server/http
 import server/private_rows { Private }
+import server/saved_state { Tx }
 import ./holding { Holding }
 import ./river { Name, Units }
-import ./state { planner_role }
+import ./state { planner_role, State, Week }
 
 // Who is asking.
 pub check Viewer { id: Text, is_planner: Bool }
@@ -23,4 +24,28 @@ pub fn read_allowance(viewer: Viewer, stored: Private<Holding>) -> Granted? {
   held =
     try stored.read(private_rows.read_as(if viewer.is_planner { stored.owner } else { viewer.id }))
   Granted { trader: held.trader, site: held.site, units: held.allowance }
+}
+
+// Reads a trader's row of the round of `week`. The planner may too, once no offer can be changed.
+pub fn read_sealed<T: Copy + Owned>(
+  state: State,
+  viewer: Viewer,
+  week: Week,
+  stored: Private<T>,
+) -> T? {
+  claim if viewer.id == stored.owner { result is not none }
+  claim if viewer.id != stored.owner and result is not none {
+    viewer.is_planner and state.rounds.row(week) is some(round) and round.status is not :open
+  }
+
+  is_unsealed = viewer.is_planner and state.status(week) is some(:closed)
+  stored.read(private_rows.read_as(if is_unsealed { stored.owner } else { viewer.id }))
+}
+
+// The holding of the member whom a change is for.
+pub fn own_holding(state: State, tx: Tx, week: Week) -> Holding? {
+  claim if result is not none { state.holdings.row((week, tx.user_id))?.owner == tx.user_id }
+
+  stored = try state.holdings.get((week, tx.user_id))
+  stored.read(private_rows.read_as(tx.user_id))
 }

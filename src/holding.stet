@@ -1,17 +1,54 @@
-// A trader's part in one week's round.
+// A trader's part in one week's round: their allowance and their sealed offers.
 import server/store
-import ./river { Name, Units }
+import ./river { Name, PositiveUnits, Units }
+
+// Closing weighs every pair of offers, so its work grows with the square of this.
+pub const max_offers = 4
+
+pub type Money = Decimal(2)
+pub type Price = Money where 0 <= it <= 1_000_000
+
+pub type Side = buy | sell
+
+// A buyer's units and price are for water that's delivered to them. A seller's are for water that
+// they give up.
+pub data Offer { id: Text, side: Side, units: PositiveUnits, price: Price }
+
+fn Offer.units_for_sale(self) -> Units {
+  if @side is :sell { @units } else { 0 }
+}
 
 // `site` is a position in the river's sites.
 pub type Holding {
   pub readonly trader: Name,
   pub readonly site: Size,
   pub readonly allowance: Units,
+  pub readonly offers: List<Offer> = [],
 }
+  claim @offers.size <= max_offers
+  claim @offers.sum(offer => offer.units_for_sale()) <= @allowance
 
 pub Holding is store.Row
 pub Holding is Equal
 
 pub fn Holding.new(take trader: Name, site: Size, allowance: Units) -> Holding {
   Holding { trader, site, allowance }
+}
+
+pub type OfferError = too_many_offers | over_allowance
+
+pub fn Holding.seal(edit self, take offer: Offer) {
+  claim @offers == if succeeds { old @offers + [old offer] } else { old @offers }
+
+  if @offers.size == max_offers { fail OfferError.too_many_offers }
+  for_sale = @offers.sum(sealed_offer => sealed_offer.units_for_sale()) + offer.units_for_sale()
+  if for_sale > @allowance { fail OfferError.over_allowance }
+  @offers.push(offer)
+}
+
+// Returns false if there's no such offer.
+pub fn Holding.withdraw(edit self, id: Str) -> Bool {
+  at = @offers.find_where(offer => offer.id == id) else return false
+  _ = @offers.remove(at)
+  true
 }

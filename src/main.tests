@@ -1,5 +1,7 @@
 // These tests run the real server on a simulated network, disk and clock.
-import server/scenarios { TestClient, anonymous, as_user, kill, start }
+import tasks
+import server/scenarios { Reply, TestClient, anonymous, as_user, kill, start }
+import server/two_worlds
 import ./samples { valley_json }
 
 with scenarios
@@ -103,5 +105,57 @@ test "the planner can cancel a round and enter it again" {
     expect planner.delete(round).status() == 204
     expect planner.delete(round).status() == 404
     expect planner.post("/rounds", new_round()).status() == 201
+  })
+}
+
+fn offer(trader: TestClient, side: Str, units: Int, price: Str) -> Reply {
+  trader.post("{round}/offers", "\{\"side\":\"{side}\",\"units\":{units},\"price\":{price}}")
+}
+
+test "a trader seals, lists and withdraws offers" {
+  with_server(() => {
+    Valley { farm, town, .. } = open_valley()
+    id = offer(farm, "sell", 160, "2.5").text_at("id")
+    expect offer(farm, "sell", 1, "3").text_at("error") == "over_allowance"
+    expect farm.get("{round}/offers").json_at("offers.0.price") == "2.50"
+
+    expect town.delete("{round}/offers/{id}").status() == 404
+    expect farm.delete("{round}/offers/{id}").status() == 204
+    expect farm.get("{round}/offers").int_at("offers.size") == 0
+  })
+}
+
+test "an offer needs an allowance, whole units and a price in cents" {
+  with_server(() => {
+    farm = open_valley().farm
+    expect offer(sign_up("stranger"), "buy", 1, "1").text_at("error") == "no_allowance"
+    expect offer(farm, "lend", 1, "1").text_at("field") == "side"
+    for units in [-1, 0, 1_000_000_001] {
+      expect offer(farm, "buy", units, "1").text_at("field") == "units"
+    }
+
+    for price in ["-0.01", "0.005", "1000000.01"] {
+      expect offer(farm, "buy", 1, price).text_at("field") == "price"
+    }
+  })
+}
+
+test "offers that arrive together can't oversell an allowance" {
+  with_server(() => {
+    farm = open_valley().farm
+    statuses =
+      simulate(only: [], () => tasks.map_index(3, _ => offer(farm, "sell", 60, "1").status()))
+    expect statuses.sorted() == [201, 201, 409]
+  })
+}
+
+test "nobody else can tell that an offer was sealed, not even the planner" {
+  two_worlds.run(with_server, worlds => {
+    Valley { planner, farm, town, .. } = open_valley()
+    _ = worlds.secretly(
+      owner: farm,
+      outsiders: [planner, town, anonymous()],
+      () => offer(farm, "sell", 77, "12.34"),
+    )
   })
 }

@@ -51,7 +51,7 @@ fn open(planner: Staff<Text>, request: Request, new: NewRound) -> Response {
 // This is how the planner corrects a plan. Its offers go with it, since they were made for it.
 fn cancel(planner: Staff<Text>, request: Request, week: Week) -> Response {
   database.write(request, planner, (state, _) => {
-    _ = error.found(state.status(week))
+    state.check_open(week)
     state.rounds.remove(week)
     state.planned_rivers.remove(week)
     _ = state.holdings.remove_range(:under(week))

@@ -1,4 +1,5 @@
 // The stored data, and the rules that every change to it has to pass.
+import error
 import time
 import server/private_rows { Private }
 import server/saved_state { Tx }
@@ -28,6 +29,12 @@ pub const database = saved_state.Database<State>.new()
 
 pub fn State.status(self, week: Week) -> Status? { @rounds.get(week)?.status }
 
+pub fn State.check_open(self, week: Week) {
+  if error.found(@status(week)) is not :open {
+    fail error.conflict("This round is no longer open.", code: "not_open")
+  }
+}
+
 pub State is saved_state.Stored {
   keeps_members = true
 
@@ -44,11 +51,20 @@ pub State is saved_state.Stored {
 
     tx.guard_rule("a round's planned river doesn't change", river_is_fixed)
 
-    holdings_are_fixed = holdings.all_changes(before.holdings, ((week, _), _, _) => {
+    by_owner_in_time = holdings.all_changes(before.holdings, ((week, trader), _, _) => {
       is_opened_or_canceled(before, after, week)
+        or (trader == tx.user_id
+          and before.holdings.has((week, trader))
+          and before.status(week) is some(:open))
     })
 
-    tx.guard_rule("a round's holdings don't change", holdings_are_fixed)
+    tx.guard_rule("only its trader changes a holding, and only before closing", by_owner_in_time)
+
+    true_owner = holdings.all_changes(
+      before.holdings,
+      ((_, trader), _, row) => row is none or row?.owner == trader,
+    )
+    tx.guard_rule("a holding is private to its own trader", true_owner)
   }
 }
 

@@ -31,7 +31,26 @@ fn grant(edit state: State, trader: Name, units: Units) {
   state.holdings.put((week, trader), Private(trader, Holding(trader, 0, units)))
 }
 
-test "a round's planned river and holdings don't change" {
+test "a round's planned river doesn't change" {
   expect not is_allowed(with_round(:open), "planner", state => state.planned_rivers.remove(week))
-  expect not is_allowed(with_round(:open), "planner", state => grant(edit state, "ann", 5))
+}
+
+test "only its trader changes a holding, and only before closing" {
+  expect is_allowed(with_round(:open), "ann", state => grant(edit state, "ann", 5))
+  expect not is_allowed(with_round(:closed), "ann", state => grant(edit state, "ann", 5))
+  expect not is_allowed(
+    with_round(:open),
+    each("planner", "bo"),
+    state => grant(edit state, "ann", 5),
+  )
+  expect not is_allowed(with_round(:open), "bo", state => grant(edit state, "bo", 5))
+}
+
+test "a holding is private to its own trader" {
+  misfiled = Private("bo", Holding("ann", 0, 100))
+  expect not is_allowed(
+    with_round(:open),
+    "ann",
+    state => state.holdings.put((week, "ann"), misfiled),
+  )
 }
