@@ -18,6 +18,10 @@ fn Offer.units_for_sale(self) -> Units {
   if @side is :sell { @units } else { 0 }
 }
 
+fn Offer.would_buy(self, other: Offer) -> Bool {
+  @side is :buy and other.side is :sell and @price >= other.price
+}
+
 // `site` is a position in the river's sites.
 pub type Holding {
   pub readonly trader: Name,
@@ -27,6 +31,9 @@ pub type Holding {
 }
   claim @offers.size <= max_offers
   claim @offers.sum(offer => offer.units_for_sale()) <= @allowance
+  // Nobody trades with themselves.
+  // allow(slow-guard): there are only a few offers.
+  claim every offer in @offers { not @offers.any(other => offer.would_buy(other)) }
 
 pub Holding is store.Row
 pub Holding is Equal
@@ -35,7 +42,7 @@ pub fn Holding.new(take trader: Name, site: Size, allowance: Units) -> Holding {
   Holding { trader, site, allowance }
 }
 
-pub type OfferError = too_many_offers | over_allowance
+pub type OfferError = too_many_offers | over_allowance | trades_with_self
 
 pub fn Holding.seal(edit self, take offer: Offer) {
   claim @offers == if succeeds { old @offers + [old offer] } else { old @offers }
@@ -43,6 +50,10 @@ pub fn Holding.seal(edit self, take offer: Offer) {
   if @offers.size == max_offers { fail OfferError.too_many_offers }
   for_sale = @offers.sum(sealed_offer => sealed_offer.units_for_sale()) + offer.units_for_sale()
   if for_sale > @allowance { fail OfferError.over_allowance }
+  if @offers.any(other => offer.would_buy(other) or other.would_buy(offer)) {
+    fail OfferError.trades_with_self
+  }
+
   @offers.push(offer)
 }
 

@@ -54,6 +54,8 @@ fn explain(problem: OfferError) -> error.Error {
   match problem {
     :too_many_offers =>
       error.conflict("A trader may have {max_offers} offers in a round.", code: "too_many_offers")
+    :trades_with_self =>
+      error.conflict("Your bids have to be below your asking prices.", code: "trades_with_self")
     :over_allowance =>
       error.conflict("You'd be offering more than your allowance.", code: "over_allowance")
   }

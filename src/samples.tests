@@ -6,7 +6,10 @@
 //                                               fields: the farm takes the canal's 160
 //                                               mouth:  the town takes 300, and 400 flow out
 import json
+import ./holding { Offer, Price }
+import ./market { Listing }
 import ./plan { Plan }
+import ./river { PositiveUnits }
 
 pub const valley_json = `
   {
@@ -47,3 +50,11 @@ pub const lower = 0
 pub const gorge = 1
 pub const creek = 2
 pub const canal = 3
+
+pub fn buying(site: Size, units: PositiveUnits, price: Price) -> Listing {
+  Listing { offer: Offer { id: "", side: :buy, units, price }, site }
+}
+
+pub fn selling(site: Size, units: PositiveUnits, price: Price) -> Listing {
+  Listing { offer: Offer { id: "", side: :sell, units, price }, site }
+}
