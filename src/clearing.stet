@@ -1,0 +1,106 @@
+// Gives each pair of offers its turn to trade, the most valuable first.
+import ./atlas { Atlas, Passage }
+import ./holding { Price }
+import ./market { Listing, Market, Obstacle, Pair }
+import ./river { River }
+
+// A trade in the opposite direction can make room for one that was refused, so the refused pairs
+// get more turns until none of them trades. The limit stops two such pairs from passing a few units
+// back and forth through a narrow channel for hours.
+const max_retries = 10
+
+// A trade that wasn't made, or the rest of one that was cut down.
+pub data Refusal { pair: Pair, obstacle: Obstacle }
+
+pub data Clearing { traded: Market, refusals: List<Refusal> }
+
+// The listings are in the order that they were sealed, which settles ties.
+pub fn clear(planned: River, listings: [Listing]) -> Clearing {
+  claim result.traded.planned == planned and result.traded.listings == listings
+
+  routes = Atlas(planned)
+  var traded = Market(planned, listings), refusals = List<Refusal>()
+  for candidate in ranked(listings, routes) {
+    pair = candidate.pair
+    if not traded.is_live(pair) { continue }
+    passage = passage_between(pair, listings, routes)
+    if candidate.gain < 0 {
+      channel = passage.leakiest else panic("only seepage can make a high enough bid a loss")
+      refusals.push(Refusal { pair, obstacle: Obstacle { channel, reason: :seepage } })
+    } else if take_turn(edit traded, pair, passage) is some(obstacle) {
+      refusals.push(Refusal { pair, obstacle })
+    }
+  }
+
+  for _ in 0..max_retries {
+    trade_count = traded.trades.size
+    refusals = retry(edit traded, refusals, routes)
+    if traded.trades.size == trade_count { break }
+  }
+
+  Clearing { traded, refusals }
+}
+
+// Trades until one of the offers is filled, or else returns what stopped it.
+fn take_turn(edit traded: Market, pair: Pair, passage: Passage) -> Obstacle? {
+  while traded.is_live(pair) {
+    if traded.try_trade(pair, passage) is some(obstacle) { return obstacle }
+  }
+
+  none
+}
+
+// Returns the refusals that still stand. One whose offer has since been filled elsewhere is kept,
+// as it explains why that trader had to settle for a worse price.
+fn retry(edit traded: Market, refusals: [Refusal], routes: Atlas) -> List<Refusal> {
+  var standing = List<Refusal>()
+  for refusal in refusals {
+    pair = refusal.pair
+    if refusal.obstacle.reason is :seepage or not traded.is_live(pair) {
+      standing.push(refusal)
+      continue
+    }
+
+    passage = passage_between(pair, traded.listings, routes)
+    if take_turn(edit traded, pair, passage) is some(obstacle) {
+      standing.push(Refusal { pair, obstacle })
+    }
+  }
+
+  standing
+}
+
+fn passage_between(pair: Pair, listings: [Listing], routes: Atlas) -> read Passage {
+  from routes
+
+  routes.passage(listings[pair.sell].site, listings[pair.buy].site)
+}
+
+data Candidate { pair: Pair, gain: F64 }
+
+// The pairs whose prices meet, either as they're written or once seepage is counted.
+fn ranked(listings: [Listing], routes: Atlas) -> List<Candidate> {
+  var candidates = List<Candidate>()
+  for buy, buyer in listings {
+    if buyer.offer.side is not :buy { continue }
+    for sell, seller in listings {
+      if seller.offer.side is not :sell { continue }
+      (bid, ask) = (buyer.offer.price, seller.offer.price)
+      gain = gain_per_unit(bid, ask, routes.passage(seller.site, buyer.site).release_ratio)
+      if gain >= 0 or bid >= ask {
+        candidates.push(Candidate { pair: Pair { buy, sell }, gain })
+      }
+    }
+  }
+
+  candidates.sort_by(candidate => -candidate.gain)
+  candidates
+}
+
+// The gain on each delivered unit. It's rounded to millionths of a cent, so that equal gains tie
+// despite floating-point error.
+fn gain_per_unit(bid: Price, ask: Price, release_ratio: F64) -> F64 {
+  // The ratio may be infinite, and zero times that isn't a number.
+  cost = if ask == 0 { 0.0 } else { F64(ask.units) * release_ratio }
+  F64(bid.units) * 1e6 - (cost * 1e6).round()
+}

@@ -1,0 +1,59 @@
+import ./samples { buying, dam, fields, mouth, selling, spring, valley, weir }
+
+// Clears the valley, and lists the trades and then the refusals. Each starts with the positions of
+// its buyer and its seller.
+fn story(listings: [Listing]) -> List<Text> {
+  planned = valley().river()
+  Clearing { traded, refusals } = clear(planned, listings)
+  traded.trades.map(
+    trade => "{trade.pair.buy}-{trade.pair.sell}: {trade.delivered} from {trade.released}"
+  )
+    + refusals.map(refusal => {
+      Refusal { pair, obstacle } = refusal
+      "{pair.buy}-{pair.sell}: {obstacle.reason} in {planned.channels[obstacle.channel].name}"
+    })
+}
+
+test "there's nothing to accept or refuse unless prices meet" {
+  expect story([]).is_empty()
+  expect story([buying(weir, 10, 1), buying(dam, 10, 2)]).is_empty()
+  expect story([buying(weir, 10, 1), selling(weir, 10, 1.01)]).is_empty()
+}
+
+test "the highest bid gets the scarce room in a channel, even if it's small and late" {
+  expect story([buying(mouth, 100, 3), buying(mouth, 20, 4), selling(weir, 100, 1)])
+    == ["1-2: 20 from 20", "0-2: 30 from 30", "0-2: capacity in lower"]
+}
+
+test "sellers are compared by what their water costs once it's delivered" {
+  expect story([buying(weir, 9, 5), selling(dam, 50, 0.91), selling(weir, 50, 1)])
+    == ["0-2: 9 from 9"]
+  expect story([buying(weir, 9, 5), selling(weir, 50, 1), selling(dam, 50, 0.89)])
+    == ["0-2: 9 from 10"]
+}
+
+test "a tie goes to the earlier offer" {
+  expect story([buying(weir, 9, 5), selling(dam, 50, 0.90), selling(weir, 50, 1)])
+    == ["0-1: 9 from 10"]
+  expect story([buying(weir, 9, 5), selling(weir, 50, 1), selling(dam, 50, 0.90)])
+    == ["0-1: 9 from 9"]
+  expect story([buying(mouth, 9, 5), buying(weir, 9, 5), selling(weir, 9, 1)]) == ["0-2: 9 from 9"]
+}
+
+test "a bid that doesn't cover the seepage is refused at the leakiest channel" {
+  expect story([buying(fields, 36, 1.38), selling(dam, 50, 1)]) == ["0-1: seepage in canal"]
+  expect story([buying(fields, 36, 1.39), selling(dam, 50, 1)]) == ["0-1: 36 from 50"]
+}
+
+test "saved seepage lets a buyer upstream bid less than the asking price" {
+  expect story([buying(weir, 50, 0.80), selling(fields, 40, 1)]) == ["0-1: 50 from 40"]
+  expect story([buying(weir, 50, 0.79), selling(fields, 40, 1)]).is_empty()
+}
+
+test "a blocked trade is explained even if its offer is filled by a worse one" {
+  expect story([buying(spring, 10, 9), buying(weir, 10, 2), selling(weir, 10, 1)])
+    == ["1-2: 10 from 10", "0-2: protected_flow in creek"]
+}
+
+expect gain_per_unit(1, 0, F64.infinity()) > 0
+expect gain_per_unit(1, 0.01, F64.infinity()) < 0
