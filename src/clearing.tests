@@ -1,3 +1,4 @@
+import ./model { Deal, Model, random_market }
 import ./samples { buying, dam, fields, mouth, selling, spring, valley, weir }
 
 // Clears the valley, and lists the trades and then the refusals. Each starts with the positions of
@@ -55,5 +56,65 @@ test "a blocked trade is explained even if its offer is filled by a worse one" {
     == ["1-2: 10 from 10", "0-2: protected_flow in creek"]
 }
 
+test "a refused pair trades after all if a later trade makes it workable" {
+  expect story([buying(weir, 8, 1.01), buying(weir, 82, 1.01), selling(dam, 100, 0.90)])
+    == ["1-2: 82 from 92", "0-2: 8 from 8"]
+}
+
 expect gain_per_unit(1, 0, F64.infinity()) > 0
 expect gain_per_unit(1, 0.01, F64.infinity()) < 0
+
+fn Clearing.expect_to_match(self, modeled: Model) {
+  deals = @traded.trades.map(trade => Deal {
+    buy: trade.pair.buy,
+    sell: trade.pair.sell,
+    delivered: trade.delivered,
+    released: trade.released,
+    cents: trade.amount.units,
+  })
+
+  expect deals == modeled.deals
+  expect @traded.flowing.channels.map(channel => Int(channel.flow)) == modeled.flows()
+}
+
+test "without seepage, each trade is the most valuable one that's workable" (seed: u64) {
+  (planned, listings) = random_market(seed, [0])
+  var modeled = Model(planned, listings)
+  modeled.clear_strictly()
+  clear(planned, listings).expect_to_match(modeled)
+}
+
+test "with seepage, the pairs take turns until no workable trade is left" (seed: u64) {
+  (planned, listings) = random_market(seed, [0, 2.5, 10, 20, 50])
+  var modeled = Model(planned, listings)
+  modeled.clear_in_sweeps()
+  clear(planned, listings).expect_to_match(modeled)
+}
+
+test "each pair that's left wanting to trade has one true explanation" (seed: u64) {
+  (planned, listings) = random_market(seed, [0, 2.5, 10, 20, 50])
+  Clearing { traded, refusals } = clear(planned, listings)
+  var modeled = Model(planned, listings)
+  modeled.clear_in_sweeps()
+
+  for buy, buyer in listings {
+    for sell, seller in listings {
+      pair = Pair { buy, sell }
+      if buyer.offer.side is :sell or seller.offer.side is :buy or not traded.is_live(pair) {
+        continue
+      }
+
+      is_loss = modeled.is_loss((buy, sell))
+      given = refusals.filter(refusal => refusal.pair == pair)
+      expect given.size == if is_loss and buyer.offer.price < seller.offer.price { 0 } else { 1 }
+
+      Obstacle { channel, reason } = given.first()?.obstacle else continue
+      expect is_loss == (reason is :seepage)
+      expect match reason {
+        :capacity | :protected_flow =>
+          modeled.could_break((buy, sell), channel, reason is :capacity)
+        :seepage | :rounding => planned.channels[channel].seepage > 0
+      }
+    }
+  }
+}
