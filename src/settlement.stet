@@ -1,0 +1,118 @@
+// Turns a round's holdings into what's issued at closing.
+import ./clearing { Clearing, Refusal }
+import ./holding { Holding, Money, Offer }
+import ./market { Listing, Reason, Trade }
+import ./river { Name, PositiveUnits, River, Units }
+
+// All that a trader is told about the offer on the other side of a trade.
+pub data Counterpart { offer_id: Text, site: Size }
+
+// The part of a settlement that isn't any one trader's.
+pub data Outcome {
+  flowing: River,
+  counterparts: List<Counterpart>,
+  trade_count: Size,
+  refusal_count: Size,
+}
+
+// One side of a trade. `counterpart` is a position in the outcome's counterparts.
+pub data BillLine {
+  offer: Offer,
+  counterpart: Size,
+  delivered: PositiveUnits,
+  released: PositiveUnits,
+  amount: Money,
+}
+
+pub data Statement { trader: Name, site: Size, allowance: Units, lines: List<BillLine> = [] }
+
+pub fn Statement.bought(self) -> Int { @purchases().sum(line => line.delivered) }
+
+pub fn Statement.sold(self) -> Int { @sales().sum(line => line.released) }
+
+pub fn Statement.to_pump(self) -> Size { @allowance + @bought() - @sold() }
+
+pub fn Statement.charges(self) -> Money { @purchases().sum(line => line.amount) }
+
+pub fn Statement.credits(self) -> Money { @sales().sum(line => line.amount) }
+
+fn Statement.purchases(self) -> List<BillLine> { @lines.filter(line => line.offer.side is :buy) }
+
+fn Statement.sales(self) -> List<BillLine> { @lines.filter(line => line.offer.side is :sell) }
+
+// One side of a refusal. A round can have two million of these, so they're kept small.
+pub data Refused { counterpart: u16, channel: u16, reason: Reason }
+
+// An offer's refused trades, the most valuable first. `holder` is a position in the holdings.
+pub data OfferRefusals { holder: Size, offer_id: Text, refused: List<Refused> = [] }
+
+// The statements are in the same order as the holdings.
+pub data Settlement { outcome: Outcome, statements: List<Statement>, refusals: List<OfferRefusals> }
+
+data HeldListing { holder: Size, listing: Listing }
+
+pub fn settle(planned: River, holdings: [Holding]) -> Settlement {
+  book = in_sealing_order(holdings)
+  Clearing { traded, refusals } = clearing.clear(planned, book.map(held => held.listing))
+  Settlement {
+    outcome: Outcome {
+      flowing: traded.flowing,
+      counterparts: traded.listings.map(it => Counterpart { offer_id: it.offer.id, site: it.site }),
+      trade_count: traded.trades.size,
+      refusal_count: refusals.size,
+    },
+    statements: draw_up_statements(holdings, book, traded.trades),
+    refusals: refusals_by_offer(book, refusals),
+  }
+}
+
+fn in_sealing_order(holdings: [Holding]) -> List<HeldListing> {
+  var book = List<HeldListing>()
+  for holder, held in holdings {
+    for offer in held.offers {
+      book.push(HeldListing { holder, listing: Listing { offer, site: held.site } })
+    }
+  }
+
+  book.sort_by(held => held.listing.offer.id[..])  // The store gives out ids in rising order.
+  book
+}
+
+fn draw_up_statements(
+  holdings: [Holding],
+  book: [HeldListing],
+  trades: [Trade],
+) -> List<Statement> {
+  var statements = holdings.map(held => Statement {
+    trader: held.trader,
+    site: held.site,
+    allowance: held.allowance,
+  })
+
+  for trade in trades {
+    Trade { pair, delivered, released, amount } = trade
+    for (own, counterpart) in [(pair.buy, pair.sell), (pair.sell, pair.buy)] {
+      line = BillLine { offer: book[own].listing.offer, counterpart, delivered, released, amount }
+      statements[book[own].holder].lines.push(line)
+    }
+  }
+
+  statements
+}
+
+fn refusals_by_offer(book: [HeldListing], refusals: [Refusal]) -> List<OfferRefusals> {
+  var by_offer =
+    book.map(held => OfferRefusals { holder: held.holder, offer_id: held.listing.offer.id })
+  for refusal in refusals {
+    Refusal { pair, obstacle } = refusal
+    for (own, other) in [(pair.buy, pair.sell), (pair.sell, pair.buy)] {
+      by_offer[own].refused.push(Refused {
+        counterpart: u16(other),
+        channel: u16(obstacle.channel),
+        reason: obstacle.reason,
+      })
+    }
+  }
+
+  by_offer
+}
