@@ -38,7 +38,7 @@ pub fn read_sealed<T: Copy + Owned>(
     viewer.is_planner and state.rounds.row(week) is some(round) and round.status is not :open
   }
 
-  is_unsealed = viewer.is_planner and state.status(week) is some(:closed)
+  is_unsealed = viewer.is_planner and state.status(week) is some(:closing | :closed)
   stored.read(private_rows.read_as(if is_unsealed { stored.owner } else { viewer.id }))
 }
 
@@ -48,4 +48,17 @@ pub fn own_holding(state: State, tx: Tx, week: Week) -> Holding? {
 
   stored = try state.holdings.get((week, tx.user_id))
   stored.read(private_rows.read_as(tx.user_id))
+}
+
+// Every holding of a round that's being closed, by its trader's id.
+pub fn unseal_holdings(state: State, week: Week) -> Map<Text, Holding> {
+  require state.status(week) is some(:closing)
+
+  var by_trader = Map<Text, Holding>()
+  for stored in state.holdings.all().under(week).values() {
+    by_trader[stored.owner] =
+      stored.read(private_rows.read_as(stored.owner)) else panic("its owner can read a row")
+  }
+
+  by_trader
 }

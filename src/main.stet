@@ -12,21 +12,24 @@ import server/private_rows
 import server/saved_state
 import ./access
 import ./accounts
+import ./closing
 import ./offers
 import ./rounds
 import ./state { database, planner_role }
 
-// These are the only ways into a trader's rows, and each has a claim about whom it lets in.
+// These are the only ways into a trader's rows, and each states whom it lets in, and when.
 claim never uses private_rows.read_as except [
   access.read_allowance,
   access.read_sealed,
   access.own_holding,
+  access.unseal_holdings,
 ]
 
 fn add_routes(edit router: http.Router<Text>) {
   accounts.add_routes(edit router)
   rounds.add_routes(edit router)
   offers.add_routes(edit router)
+  closing.add_routes(edit router)
   router.health("/healthz", () => true)
 }
 

@@ -1,6 +1,6 @@
 // These tests run the real server on a simulated network, disk and clock.
 import tasks
-import server/scenarios { Reply, TestClient, anonymous, as_user, kill, start }
+import server/scenarios { Reply, TestClient, anonymous, as_user, becomes_true, kill, start }
 import server/two_worlds
 import ./samples { valley_json }
 
@@ -157,5 +157,35 @@ test "nobody else can tell that an offer was sealed, not even the planner" {
       outsiders: [planner, town, anonymous()],
       () => offer(farm, "sell", 77, "12.34"),
     )
+  })
+}
+
+fn wait_for_closing(member: TestClient) {
+  expect becomes_true(15m, () => member.get(round).text_at("status") == "closed")
+}
+
+fn close(planner: TestClient) {
+  expect planner.post("{round}/close", "").status() == 202
+  wait_for_closing(planner)
+}
+
+test "closing is final, and opens the offers to the planner alone" {
+  with_server(() => {
+    Valley { planner, farm, town, .. } = open_valley()
+    id = offer(farm, "sell", 10, "1").text_at("id")
+    expect farm.post("{round}/close", "").status() == 403
+    close(planner)
+
+    for late in [
+      offer(farm, "sell", 10, "1"),
+      farm.delete("{round}/offers/{id}"),
+      planner.delete(round),
+      planner.post("{round}/close", ""),
+    ] {
+      expect late.text_at("error") == "not_open"
+    }
+
+    expect planner.get("{round}/offers").text_at("offers.0.id") == id
+    expect town.get("{round}/offers").int_at("offers.size") == 0
   })
 }

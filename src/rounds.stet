@@ -21,7 +21,7 @@ pub fn add_routes(edit router: http.Router<Text>) {
 type Monday = Week where it.weekday() == 1, "must be a Monday"
 
 data NewRound is Json { week: Monday, plan: Plan }
-data RoundSummary is Json { week: Week, status: Status }
+pub data RoundSummary is Json { week: Week, status: Status }
 
 fn open(planner: Staff<Text>, request: Request, new: NewRound) -> Response {
   planned = new.plan.river()

@@ -6,13 +6,15 @@ import server/saved_state { Tx }
 import server/store
 import ./holding { Holding }
 import ./river { River }
+import ./settlement { Outcome, Refused, Statement }
 
 pub const planner_role = 1
 
 // A week is named by its Monday.
 pub type Week = time.Date
 
-pub type Status = open | closed
+// While a round is `closing`, its offers are frozen and are being cleared.
+pub type Status = open | closing | closed
 
 // One week's trading.
 pub data Round { status: Status = :open }
@@ -21,6 +23,11 @@ pub type State {
   pub rounds: store.Table<Week, Round> = store.Table(),
   pub planned_rivers: store.Table<Week, River> = store.Table(),
   pub holdings: store.Table<(Week, Text), Private<Holding>> = store.Table(),  // by trader's id
+
+  // These are written at closing.
+  pub outcomes: store.Table<Week, Outcome> = store.Table(),
+  pub statements: store.Table<(Week, Text), Private<Statement>> = store.Table(),  // by trader's id
+  pub refusals: store.Table<(Week, Text), Private<List<Refused>>> = store.Table(),  // by offer's id
 }
 
 pub State is store.Tables
@@ -37,13 +44,37 @@ pub fn State.check_open(self, week: Week) {
 
 pub State is saved_state.Stored {
   keeps_members = true
+  keeps_jobs = true
 
   fn rules(before: State, after: State, edit tx: Tx) {
     // A new table won't compile until it's listed here.
-    State { rounds, planned_rivers, holdings } = after
+    State { rounds, planned_rivers, holdings, outcomes, statements, refusals } = after
 
-    by_planner = rounds.all_changes(before.rounds, (_, _, _) => tx.role >= planner_role)
-    tx.guard_rule("only the planner changes a round", by_planner)
+    in_order = rounds.all_changes(
+      before.rounds,
+      (week, was, now) => match (was?.status, now?.status) {
+        (none, some(:open)) | (some(:open), none | some(:closing)) => tx.role >= planner_role
+        (some(:closing), some(:closed)) => outcomes.has(week)
+        else => false
+      },
+    )
+
+    tx.guard_rule("only the planner opens, cancels or closes a round, and only once", in_order)
+
+    issued_once = outcomes.all_changes(
+      before.outcomes,
+      (week, _, _) => is_just_closed(before, after, week),
+    )
+      and statements.all_changes(
+        before.statements,
+        ((week, _), _, _) => is_just_closed(before, after, week),
+      )
+      and refusals.all_changes(
+        before.refusals,
+        ((week, _), _, _) => is_just_closed(before, after, week),
+      )
+
+    tx.guard_rule("results are issued at closing, and never change", issued_once)
 
     river_is_fixed = planned_rivers.all_changes(before.planned_rivers, (week, _, _) => {
       is_opened_or_canceled(before, after, week)
@@ -70,4 +101,8 @@ pub State is saved_state.Stored {
 
 fn is_opened_or_canceled(before: State, after: State, week: Week) -> Bool {
   before.rounds.has(week) != after.rounds.has(week)
+}
+
+fn is_just_closed(before: State, after: State, week: Week) -> Bool {
+  before.status(week) is some(:closing) and after.status(week) is some(:closed)
 }

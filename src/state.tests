@@ -13,9 +13,13 @@ fn is_allowed(before: State, user_id: Str, make_edit: fn(edit State)) -> Bool {
   tx.broken_rule is none
 }
 
-test "only the planner changes a round" {
+test "only the planner opens, cancels or closes a round" {
   expect is_allowed(State {}, "planner", state => state.rounds.put(week, Round {}))
   expect not is_allowed(State {}, "ann", state => state.rounds.put(week, Round {}))
+  expect not is_allowed(with_round(:open), "ann", state => state.rounds.remove(week))
+  expect not is_allowed(with_round(:open), "ann", state => state.rounds.put(week, Round {
+    status: :closing,
+  }))
 }
 
 // A round in which Ann has a holding.
@@ -52,5 +56,34 @@ test "a holding is private to its own trader" {
     with_round(:open),
     "ann",
     state => state.holdings.put((week, "ann"), misfiled),
+  )
+}
+
+fn issue_outcome(edit state: State) {
+  state.rounds.put(week, Round { status: :closed })
+  planned = state.planned_rivers.get(week) else panic("every round has a river")
+  state.outcomes.put(week, settlement.settle(planned, []).outcome)
+}
+
+test "once closing has begun, a round can't be reopened or canceled" {
+  before = with_round(each(:closing, :closed))
+  expect not is_allowed(before, "planner", state => state.rounds.put(week, Round {}))
+  expect not is_allowed(before, "planner", state => state.rounds.remove(week))
+}
+
+test "results are issued at closing, and never change" {
+  expect is_allowed(with_round(:closing), "", issue_outcome)
+  expect not is_allowed(with_round(:closing), "", state => state.rounds.put(week, Round {
+    status: :closed,
+  }))
+
+  before = with_round(each(:open, :closed))
+  statement = Private("ann", Statement { trader: "ann", site: 0, allowance: 1 })
+  expect not is_allowed(before, "planner", issue_outcome)
+  expect not is_allowed(before, "planner", state => state.statements.put((week, "ann"), statement))
+  expect not is_allowed(
+    before,
+    "planner",
+    state => state.refusals.put((week, "a"), Private("ann", [])),
   )
 }
