@@ -14,6 +14,7 @@ import ./access
 import ./accounts
 import ./closing
 import ./offers
+import ./results
 import ./rounds
 import ./state { database, planner_role }
 
@@ -30,6 +31,7 @@ fn add_routes(edit router: http.Router<Text>) {
   rounds.add_routes(edit router)
   offers.add_routes(edit router)
   closing.add_routes(edit router)
+  results.add_routes(edit router)
   router.health("/healthz", () => true)
 }
 

@@ -152,11 +152,16 @@ test "offers that arrive together can't oversell an allowance" {
 test "nobody else can tell that an offer was sealed, not even the planner" {
   two_worlds.run(with_server, worlds => {
     Valley { planner, farm, town, .. } = open_valley()
-    _ = worlds.secretly(
+    sealed_offer = worlds.secretly(
       owner: farm,
       outsiders: [planner, town, anonymous()],
       () => offer(farm, "sell", 77, "12.34"),
     )
+
+    for outsider in [planner, town, anonymous()] {
+      _ = outsider.get("{round}/offers/{sealed_offer.text_at("id")}/refusals")
+      _ = outsider.delete("{round}/offers/{sealed_offer.text_at("id")}")
+    }
   })
 }
 
@@ -187,5 +192,80 @@ test "closing is final, and opens the offers to the planner alone" {
 
     expect planner.get("{round}/offers").text_at("offers.0.id") == id
     expect town.get("{round}/offers").int_at("offers.size") == 0
+  })
+}
+
+test "closing issues schedules, bills and explanations" {
+  with_server(() => {
+    Valley { planner, orchard, farm, town, .. } = open_valley()
+    sale = offer(orchard, "sell", 100, "2").text_at("id")
+    purchase = offer(town, "buy", 80, "4").text_at("id")
+    low_bid = offer(farm, "buy", 10, "2.50").text_at("id")
+    close(planner)
+
+    // The lower river has room for 50 more, and it takes 56 to get that many through the gorge.
+    releases = farm.get("{round}/releases")
+    expect releases.int_at("channels.0.release") == 750
+    expect releases.int_at("channels.1.release") == 1056
+    expect releases.int_at("channels.1.lost") == 106
+    expect releases.int_at("channels.1.arriving") == 950
+    expect releases.json_at("balance")
+      == `{"entering":1200,"taken":654,"lost":146,"flowing_out":400}`
+
+    expect town.get("{round}/pumping").json_at("pumping")
+      == `[{"trader":"town","site":"mouth","allowance":300,"bought":50,"sold":0,"pump":350}]`
+    pumping = planner.get("{round}/pumping")
+    expect List.filled_by(4, at => pumping.int_at("pumping.{at}.pump")).sorted()
+      == [44, 100, 160, 350]
+
+    // That's halfway between the 112.00 that was asked and the 200.00 that was bid.
+    bill = town.get("{round}/bills")
+    expect bill.int_at("bills.size") == 1 and bill.json_at("bills.0.due") == "156.00"
+    expect bill.json_at("bills.0.trades.0").replace(purchase, "P").replace(sale, "S")
+      == `{"offer":"P","side":"buy","price":4.00,"other_offer":"S","other_site":"dam",`
+        + `"released":56,"delivered":50,"amount":156.00}`
+    expect orchard.get("{round}/bills").json_at("bills.0.due") == "-156.00"
+    expect farm.get("{round}/bills").json_at("bills.0.due") == "0.00"
+
+    expect town.get("{round}/offers/{purchase}/refusals").text_at("refusals.0.explanation")
+      == "lower, from weir to mouth, would rise above its capacity of 750."
+    for reader in [orchard, planner] {
+      refused = reader.get("{round}/offers/{sale}/refusals")
+      expect refused.int_at("refusals.size") == 2
+      expect refused.text_at("refusals.1.other_offer") == low_bid
+      expect refused.text_at("refusals.1.channel") == "canal"
+      expect refused.text_at("refusals.1.reason") == "seepage"
+    }
+
+    expect town.get("{round}/offers/{sale}/refusals").status() == 404
+  })
+}
+
+test "the earlier of two equal bids gets the water above a protected flow" {
+  with_server(() => {
+    Valley { planner, mill, town, .. } = open_valley()
+    _ = offer(town, "sell", 300, "1")
+    earlier = offer(mill, "buy", 80, "3").text_at("id")
+    kill()
+    start([])
+    later = offer(mill, "buy", 80, "3").text_at("id")
+    close(planner)
+
+    expect mill.get("{round}/offers/{earlier}/refusals").int_at("refusals.size") == 0
+    expect mill.get("{round}/offers/{later}/refusals").text_at("refusals.0.explanation")
+      == "lower, from weir to mouth, would fall below its protected flow of 620."
+  })
+}
+
+test "there are no results before closing, and without offers the plan stands" {
+  with_server(() => {
+    planner = open_valley().planner
+    for name in ["releases", "pumping", "bills"] {
+      expect planner.get("{round}/{name}").text_at("error") == "not_closed"
+      expect planner.get("/rounds/2027-03-15/{name}").status() == 404
+    }
+
+    close(planner)
+    expect planner.get("{round}/releases").body == planner.get(round).json_at("planned")
   })
 }
