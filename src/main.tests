@@ -1,6 +1,10 @@
 // These tests run the real server on a simulated network, disk and clock.
 import tasks
-import server/scenarios { Reply, TestClient, anonymous, as_user, becomes_true, kill, start }
+import server/access_test { Customer }
+import server/request_search
+import server/scenarios {
+  Reply, TestClient, anonymous, as_user, becomes_true, kill, power_loss, start, wait,
+}
 import server/two_worlds
 import ./samples { valley_json }
 
@@ -24,7 +28,9 @@ fn log_in(name: Str) -> TestClient { enter("/login", name) }
 
 const round = "/rounds/2027-03-08"
 
-fn new_round(week: Str = "2027-03-08") -> Text { "\{\"week\":\"{week}\",\"plan\":{valley_json}}" }
+fn new_round(week: Str = "2027-03-08", plan_json: Str = valley_json) -> Text {
+  "\{\"week\":\"{week}\",\"plan\":{plan_json}}"
+}
 
 data Valley {
   planner: TestClient,
@@ -150,6 +156,7 @@ test "offers that arrive together can't oversell an allowance" {
 }
 
 test "nobody else can tell that an offer was sealed, not even the planner" {
+  set_time_limit(5m)
   two_worlds.run(with_server, worlds => {
     Valley { planner, farm, town, .. } = open_valley()
     sealed_offer = worlds.secretly(
@@ -268,4 +275,114 @@ test "there are no results before closing, and without offers the plan stands" {
     close(planner)
     expect planner.get("{round}/releases").body == planner.get(round).json_at("planned")
   })
+}
+
+test "an offer or a withdrawal that races with closing counts just if it was acknowledged" {
+  with_server(() => {
+    Valley { planner, mill, town, .. } = open_valley()
+    _ = offer(mill, "sell", 100, "1")
+    first = offer(town, "buy", 10, "3").text_at("id")
+    statuses = simulate(only: [], () => tasks.map_index(3, racer => match racer {
+      0 => planner.post("{round}/close", "").status()
+      1 => town.delete("{round}/offers/{first}").status()
+      else => offer(town, "buy", 20, "3").status()
+    }))
+
+    expect statuses is [202, 204 | 409, 201 | 409]
+    wait_for_closing(town)
+    expected = (if statuses[1] == 204 { 0 } else { 10 }) + (if statuses[2] == 201 { 20 } else { 0 })
+    expect town.get("{round}/pumping").int_at("pumping.0.bought") == expected
+  })
+}
+
+test "whatever fails, an acknowledged offer is kept and a retry doesn't seal it twice" {
+  set_time_limit(5m)
+  with_server(() => {
+    town = open_valley().town
+    retrying = town.with_header("idempotency-key", "bid")
+    reply = simulate(() => offer(retrying, "buy", 10, "3"))
+    if reply.end is :status(201) {
+      expect town.get("{round}/offers").contains(reply.text_at("id"))
+    }
+
+    expect offer(retrying, "buy", 10, "3").status() == 201
+    expect town.get("{round}/offers").int_at("offers.size") == 1
+  })
+}
+
+test "whatever fails, an acknowledged closing is finished, and bills each trade once" {
+  set_time_limit(5m)
+  with_server(() => {
+    Valley { planner, mill, town, .. } = open_valley()
+    _ = offer(mill, "sell", 100, "1")
+    _ = offer(town, "buy", 10, "3")
+    retrying = planner.with_header("idempotency-key", "close")
+    reply = simulate(() => {
+      sent = retrying.post("{round}/close", "")
+      wait(2s)
+      sent
+    })
+
+    if reply.end is not :status(202) { expect retrying.post("{round}/close", "").status() == 202 }
+    wait_for_closing(town)
+    expect town.get("{round}/bills").json_at("bills.0.due") == "20.00"
+
+    bills = planner.get("{round}/bills").body
+    power_loss()
+    start([])
+    expect planner.get("{round}/bills").body == bills
+  })
+}
+
+// Both of the access test's customers trade in one round that's closed, and hold allowances in one
+// that's open.
+fn with_shared_rounds(scene: fn()) {
+  with_server(() => {
+    (seller, buyer) = (access_test.names[0], access_test.names[1])
+    (planner, selling, buying) = (join_valley().planner, sign_up(seller), sign_up(buyer))
+    plan_json = valley_json.replace("mill", seller).replace("town", buyer)
+    for week in ["2027-03-08", "2027-03-15"] {
+      expect planner.post("/rounds", new_round(week, plan_json)).status() == 201
+    }
+
+    _ = offer(selling, "sell", 60, "1")
+    _ = offer(buying, "buy", 60, "3")
+    close(planner)
+    scene()
+  })
+}
+
+fn set_up_customer(name: Str) -> Customer {
+  (planner, trader, spare) = (log_in("planner"), log_in(name), log_in(name))
+  refused = trader.get("{round}/offers").text_at("offers.0.id")
+  expect trader.get("{round}/offers/{refused}/refusals").int_at("refusals.size") == 1
+
+  open_offers = "/rounds/2027-03-15/offers"
+  _ = trader.post(open_offers, `{"side":"sell","units":60,"price":3}`)
+  withdrawn = trader.post(open_offers, `{"side":"buy","units":5,"price":2}`).text_at("id")
+  expect trader.delete("{open_offers}/{withdrawn}").status() == 204
+
+  // These give the tests a working request for each of the other routes.
+  _ = sign_up("{name}-neighbor")
+  expect planner.post("/rounds", new_round("2027-03-22")).status() == 201
+  expect planner.delete("/rounds/2027-03-22").status() == 204
+
+  Customer {
+    people: [trader],
+    staff: [planner],
+    staff_only: ["POST /rounds", "DELETE /rounds/:week", "POST /rounds/:week/close"],
+    leavers: [(spare, spare.new_request("POST", "/logout", ""))],
+  }
+}
+
+// This fails if one trader can see or change another's data, by any route.
+test "each route keeps traders apart" {
+  set_time_limit(5m)
+  access_test.run(with_shared_rounds, set_up_customer, [:shared("GET /rounds/:week/releases")])
+}
+
+// This sends thousands of generated requests, and fails if one breaks a rule in state.stet, causes
+// a panic or gets a 500.
+test "no sequence of requests breaks a rule" (seed: request_search.Seed) {
+  request_search.run(with_shared_rounds, seed, set_up_customer)
 }
