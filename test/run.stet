@@ -1,9 +1,14 @@
-// Runs the built server, with real sockets and files.
+// Runs the largest rounds that the limits allow through the built server, on the longest river.
 import exec
 import json { Json }
 import settings
+import tasks
 import unix
 import web
+
+const site_count = 200
+const trader_count = 500
+const offers_each = 4
 
 data Login is Json { name: Text, password: Text = "a long password" }
 data Session is Json { token: Text }
@@ -35,12 +40,124 @@ fn enter(path: Url, name: Str) -> web.Client {
   client
 }
 
+type Hundredths = Decimal(2)
+
+data Site { name: Text, inflow: Int }
+
+data Channel {
+  name: Text,
+  from: Text,
+  to: Text,
+  capacity: Int,
+  protected_flow: Int = 1,
+  seepage_percent: Hundredths = 0.01,
+}
+
+data Allowance { trader: Text, site: Text, units: Int }
+data Plan { sites: List<Site>, channels: List<Channel>, allowances: List<Allowance> }
+data Round is Json { week: Text, plan: Plan }
+data Offer is Json { side: Text, units: Int, price: Hundredths }
+
+fn longest_name(number: Int) -> Text { number.zero_pad(100) }
+
+fn is_seller(trader: Int) -> Bool { trader % 2 == 0 }
+
+// The sellers are all at the source, where they take half of the water, and the buyers are all at
+// the mouth. The first channel has `room` to spare.
+fn longest_river(room: Int) -> Plan {
+  Plan {
+    sites: List.filled_by(site_count, at => Site {
+      name: longest_name(at),
+      inflow: if at == 0 { 1_000_000_000 } else { 0 },
+    }),
+    channels: List.filled_by(site_count - 1, at => Channel {
+      name: longest_name(at),
+      from: longest_name(at),
+      to: longest_name(at + 1),
+      capacity: if at == 0 { 500_000_000 + room } else { 1_000_000_000 },
+    }),
+    allowances: List.filled_by(trader_count, at => Allowance {
+      trader: "trader{at}",
+      site: longest_name(if is_seller(at) { 0 } else { site_count - 1 }),
+      units: if is_seller(at) { 2_000_000 } else { 0 },
+    }),
+  }
+}
+
+fn trade_and_close(planner: web.Client, traders: [web.Client], round: Round) {
+  _ = planner.post("/rounds", :json(json.encode(round)))
+  for at, trader in traders {
+    offer = if is_seller(at) {
+      Offer { side: "sell", units: 500_000, price: Hundredths(at) }
+    } else {
+      Offer { side: "buy", units: 400_000, price: 1_000_000 }
+    }
+
+    for _ in 0..offers_each {
+      _ = trader.post("/rounds/{round.week}/offers", :json(json.encode(offer)))
+    }
+  }
+
+  _ = planner.post("/rounds/{round.week}/close", :json(`{}`))
+}
+
+fn fetch(client: web.Client, path: Url) -> json.Doc { json.parse(client.get(path).body) }
+
+// Waits for the round to close, and reads all of its results. Returns the reason for each of the
+// last offer's refusals.
+fn read_results(planner: web.Client, week: Str) -> List<Text> {
+  started = Clock.monotonic()
+  while fetch(planner, "/rounds/{week}").at("status").text() != "closed" {
+    if Clock.monotonic() - started > 5m { panic("the round didn't close") }
+    _ = tasks.sleep(200ms)
+  }
+
+  Console.print("{week} closed in {Clock.monotonic() - started}")
+  balance = fetch(planner, "/rounds/{week}/releases").at("balance").decode<Balance>()
+  pumped = fetch(planner, "/rounds/{week}/pumping")
+    .at("pumping")
+    .items()
+    .map(it => it.at("pump").int())
+    .sum()
+  if pumped + balance.lost + balance.flowing_out != 1_000_000_000 { panic("water went missing") }
+
+  bills = planner.get_json<Bills>("/rounds/{week}/bills").bills
+  if bills.all(bill => bill.due == 0) { panic("nothing was traded") }
+  if bills.sum(bill => bill.due) != 0 { panic("the bills don't cancel out") }
+
+  offers = fetch(planner, "/rounds/{week}/offers")
+  last = offers.at("offers").item(trader_count * offers_each - 1).at("id").text()
+  fetch(planner, "/rounds/{week}/offers/{last}/refusals")
+    .at("refusals")
+    .items()
+    .map(it => Text(it.at("reason").text()))
+}
+
+data Balance is Json { lost: Int, flowing_out: Int }
+data Bill { due: Hundredths }
+data Bills is Json { bills: List<Bill> }
+
 fn main() {
-  server = start()
-  _ = enter("/login", "planner").post(
-    "/rounds",
-    :json(`{"week":"2027-03-08","plan":{"sites":[{"name":"lake"}],"channels":[],"allowances":[]}}`),
-  )
+  var server = start()
+  planner = enter("/login", "planner")
+  var traders = List<web.Client>()
+  for at in 0..trader_count { traders.push(enter("/join", "trader{at}")) }
+
+  // Here all that's refused is a seller's last few units, which wouldn't reach the mouth.
+  trade_and_close(planner, traders, Round { week: "2027-03-08", plan: longest_river(500_000_000) })
+  if read_results(planner, "2027-03-08").any(reason => reason != "rounding") {
+    panic("a trade was blocked on a wide river")
+  }
+
+  // Here all of the million pairs are refused, and the server is killed while it clears them.
+  trade_and_close(planner, traders, Round { week: "2027-03-15", plan: longest_river(1000) })
+  for _ in 0..2 {
+    _ = exec.stop(server, :kill, 0s)
+    server = start()
+    if read_results(planner, "2027-03-15") != List.filled(1000, Text("capacity")) {
+      panic("a refusal isn't explained")
+    }
+  }
 
   // On Windows, :term is a kill.
   stopped = exec.stop(server, :term, 10s)
