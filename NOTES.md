@@ -14,4 +14,20 @@
 4. I never buy or sell more than I offered, or sell more than my allowance.
 5. Nobody else, not even the planner, sees my offers before closing.
 6. A week is cleared once, with every offer that was acknowledged and not withdrawn, and its schedules and bills never change afterward.
-7. The most valuable workable trade goes first, and if mine is refused, I'm told which stretch of river blocked it.
+7. Trades get their turns in order of value, and if mine is refused, I'm told which stretch of river blocked it.
+
+## Other rules
+- A week is one lump of water. Schedules give weekly totals, and there's no travel time or storage.
+- A channel's capacity applies where the water enters it, and its protected flow at the far end, after seepage.
+- Of trades with equal gain, to a millionth of a cent, the earlier bid goes first, and then the earlier offer to sell.
+- An offer may be partly filled. A trade is as large as both offers and the river allow, and the rest of one that's cut down is listed as refused.
+- If rounding would take the largest trade over the bid, the next 49 smaller sizes are tried. Each side gets or gives at least one unit.
+- A refused pair is tried again once the others have had their turns, until nothing more trades, and at most ten times. So in the rare case that a later trade makes it workable, it may go after some that are worth less.
+- A pair counts as refused only if both offers had units left at its turn, and its prices meet, either as written or after seepage. A bid that's simply too low has no refusals.
+- If several channels block a trade, the one nearest the buyer is named. For seepage and rounding, it's the one that costs the trade the most water.
+- The buyer keeps an odd cent. The service issues bills, and doesn't collect them.
+- Anyone may join, and every member sees the river's flows and each site's total pumping. Only those whom the plan names may trade, so the planner should check who owns a name.
+- A trader has one allowance in a round, at one site. It may be 0. Their bids have to be below their own asking prices.
+- After closing, a trader is told the other offer's id and site, but not who made it.
+- A plan can't be edited. The planner cancels the round and enters it again, and traders then seal new offers.
+- Accounts and closed rounds are never deleted.

@@ -1,3 +1,101 @@
 # Drought Water Exchange
 
-An HTTP service that clears sealed offers to buy and sell water along a branching river.
+An HTTP service that clears sealed offers to buy and sell water along a branching river. Each week,
+the planner enters the river and the allowances, and traders seal their offers. At closing, the
+service accepts the most valuable workable trades in turn. It then issues release and pumping
+schedules, bills, and the stretch of river that blocked each refused trade.
+
+## Running it
+
+    stet build
+    PLANNER_NAME=planner PLANNER_PASSWORD='a long password' tmp/main
+
+It listens on `HOST` (127.0.0.1) and `PORT` (8080), and keeps its data in the folder `DATA` (data).
+Here is a whole week, from another shell:
+
+```sh
+call() { curl -s "127.0.0.1:8080$2" -H "Authorization: Bearer $1" ${3:+--json} ${3:+"$3"}; echo; }
+enter() {
+  curl -s "127.0.0.1:8080/$1" --json "{\"name\": \"$2\", \"password\": \"a long password\"}" |
+    sed 's/.*"token":"\([^"]*\)".*/\1/'
+}
+planner=$(enter login planner) farm=$(enter join farm) town=$(enter join town)
+
+call "$planner" /rounds '{"week": "2027-03-08", "plan": {
+  "sites": [{"name": "dam", "inflow": 1200}, {"name": "mouth"}],
+  "channels": [{"name": "gorge", "from": "dam", "to": "mouth",
+                "capacity": 1100, "protected_flow": 800, "seepage_percent": 10}],
+  "allowances": [{"trader": "farm", "site": "dam", "units": 200},
+                 {"trader": "town", "site": "mouth", "units": 300}]}}'
+
+round=/rounds/2027-03-08
+call "$farm" $round/offers '{"side": "sell", "units": 200, "price": 2.00}'
+bid=$(call "$town" $round/offers '{"side": "buy", "units": 150, "price": 4.00}' | cut -d'"' -f4)
+call "$planner" $round/close '{}'; sleep 1
+
+call "$town" $round/releases              # 1100 into the gorge, of which 110 are lost
+call "$town" $round/pumping               # the town pumps 390
+call "$town" $round/bills                 # 280.00 for 90 units, from the farm's 100
+call "$town" $round/offers/$bid/refusals  # the gorge would rise above its capacity
+```
+
+## Routes
+
+All but `/join`, `/login` and `/healthz` need a bearer token. Where a route lists allowances,
+offers, pumping or bills, a trader gets their own, and the planner gets everyone's.
+
+| Route | What it does |
+|-|-|
+| `POST /join`, `/login`, `/logout` | Accounts, by `name` and `password` |
+| `POST /rounds` | The planner opens the round of the `week` that starts on that Monday |
+| `GET /rounds?from=&limit=` | Lists the rounds, latest first. Pass a page's `next` as `from` |
+| `GET /rounds/:week` | Its `status`, its flows before trading, and its allowances |
+| `DELETE /rounds/:week` | The planner cancels an open round, with its offers |
+| `POST /rounds/:week/offers` | Seals an offer. Send an `idempotency-key` header to retry safely |
+| `GET /rounds/:week/offers` | Lists offers. The planner sees nobody else's while the round is open |
+| `DELETE /rounds/:week/offers/:id` | Withdraws an offer from an open round |
+| `POST /rounds/:week/close` | The planner closes it. Its status goes from `open` to `closing`, and then `closed` |
+| `GET /rounds/:week/releases` | What to release into each channel, and the water balance |
+| `GET /rounds/:week/pumping` | What each trader pumps |
+| `GET /rounds/:week/bills` | Each trade, and what's `due`, which is negative if the trader is owed |
+| `GET /rounds/:week/offers/:id/refusals` | The offer's refused trades, each with a `channel` and a `reason` |
+
+- **Sites** are where water enters, channels meet and traders pump. At a fork, give all channels but
+  one a `diversion`, which is its flow before trading. The one without takes the rest. Where there's
+  no such channel, the rest flows out of the river.
+- **An offer to buy** counts delivered units, and **an offer to sell** counts units given up. Buying
+  from upstream raises the flow between the two sites, and loses more to seepage. Buying from
+  downstream lowers it, and loses less.
+- **A refusal's reason** is `capacity`, `protected_flow`, `seepage` (the bid doesn't cover the
+  losses) or `rounding` (the trade doesn't work out in whole units).
+- **Limits:** 200 sites and 500 traders in a round, 4 offers each, 1,000,000,000 units, a price of
+  1,000,000.00, and names of 100 bytes. A full round usually closes in under a second. With a million
+  blocked pairs it took 6 seconds, and with a million that each just fail to break even, 3 minutes.
+
+[NOTES.md](NOTES.md) has the rules, and the choices made where the spec is silent.
+
+## What's proved, and what's tested
+
+**Proved**
+- The water that enters equals the water taken, lost and flowing out, at each site and over the
+  whole river, before and after any trades. A channel loses its percentage, rounded up.
+- Trading changes no limit, inflow or outflow, and each site takes just what its trades add or remove.
+- A trader's offers to sell never add up to more than their allowance.
+- The routes can read a stored offer only for its trader, or for the planner once the round is no
+  longer open. This trusts sign-in and the store, and doesn't follow an offer once it's been read.
+
+**Checked on every trade,** with a proof that no trade gets past the check. If one ever failed, the
+round would stay `closing`, and nothing would be issued.
+- No channel goes below its protected flow or above its capacity.
+- A buyer pays no more per delivered unit than they bid, and a seller gets no less than they asked.
+- No offer is filled past its units.
+
+**Checked at run time**
+- Only the planner opens, cancels or closes a round. Only its trader changes an offer, and only
+  while the round is open. Clearing reads the offers only after that. Results never change.
+
+**Only tested**
+- The order and sizes of the trades, and the refusals' reasons, against a plain model on random rivers.
+- Working out the flows from a plan, and copying the trades into schedules, bills and replies.
+- That offers and closings survive races, crashes and disk faults, and that no reply gives away
+  another trader's offer.
