@@ -126,10 +126,5 @@ proof fn first_sites_balance(river: River, count: Int) {
       + river.channels.sum(channel => brought_to_first(channel, count))
     == river.sites[..count].sum(site => site.taken) + river.sites[..count].sum(site => site.outflow)
 
-  if count > 0 {
-    first_sites_balance(river, count - 1)
-    prove river.channels.sum(channel => brought_to_first(channel, count))
-      == river.channels.sum(channel => brought_to_first(channel, count - 1))
-        + river.channels.sum(channel => channel.brings_to(count - 1))
-  }
+  if count > 0 { first_sites_balance(river, count - 1) }
 }

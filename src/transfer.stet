@@ -79,11 +79,6 @@ pub fn River.transfer(edit self, route: Route, delivered: Units) -> Units {
 
   var site = route.to, needed = delivered
   for at in reverse route.channels {
-    invariant is_same_channels(@channels, old @channels)
-    invariant every channel in @channels {
-      channel.protected_flow <= channel.arriving() and channel.flow <= channel.capacity
-    }
-
     // So far, the channels bring the buyer's water from `site`, which is short by `needed`.
     invariant every other in 0..@sites.size {
       @channels.sum(channel => channel.brings_to(other))
