@@ -81,8 +81,9 @@ offers, pumping or bills, a trader gets their own, and the planner gets everyone
   whole river, before and after any trades. A channel loses its percentage, rounded up.
 - Trading changes no limit, inflow or outflow, and each site takes just what its trades add or remove.
 - A trader's offers to sell never add up to more than their allowance.
-- The routes can read a stored offer only for its trader, or for the planner once the round is no
-  longer open. This trusts sign-in and the store, and doesn't follow an offer once it's been read.
+- Outside the code that closes a round, a stored offer is read only for its trader, or for the
+  planner once the round is no longer open. This trusts sign-in, the store, and that a route names
+  the offer's own week. It doesn't follow an offer once it's been read.
 
 **Checked on every trade,** with a proof that no trade gets past the check. If one ever failed, the
 round would stay `closing`, and nothing would be issued.

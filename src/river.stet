@@ -39,7 +39,11 @@ pub fn surviving(flow: Units, seepage: Seepage) -> Units {
 
 pub fn Channel.arriving(self) -> Units { surviving(@flow, @seepage) }
 
-pub fn Channel.lost(self) -> Units { @flow - @arriving() }
+pub fn Channel.lost(self) -> Units {
+  claim result == (@flow * @seepage.units).ceil_div(10_000) and result + @arriving() == @flow
+
+  @flow - @arriving()
+}
 
 pub type Limit = capacity | protected_flow
 
