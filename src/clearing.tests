@@ -1,4 +1,5 @@
-import ./model { Deal, Model, random_market }
+import ./model { Deal, Model }
+import ./random_round { RandomRound, small, watertight }
 import ./samples { buying, dam, fields, mouth, selling, spring, valley, weir }
 
 // Clears the valley, and lists the trades and then the refusals. Each starts with the positions of
@@ -78,23 +79,23 @@ fn Clearing.expect_to_match(self, modeled: Model) {
 }
 
 test "without seepage, each trade is the most valuable one that's workable" (seed: u64) {
-  (planned, listings) = random_market(seed, [0])
-  var modeled = Model(planned, listings)
+  RandomRound { plan, listings, .. } = RandomRound(seed, watertight)
+  var modeled = Model(plan, listings)
   modeled.clear_strictly()
-  clear(planned, listings).expect_to_match(modeled)
+  clear(plan.river(), listings).expect_to_match(modeled)
 }
 
 test "with seepage, the pairs take turns until no workable trade is left" (seed: u64) {
-  (planned, listings) = random_market(seed, [0, 2.5, 10, 20, 50])
-  var modeled = Model(planned, listings)
+  RandomRound { plan, listings, .. } = RandomRound(seed, small)
+  var modeled = Model(plan, listings)
   modeled.clear_in_sweeps()
-  clear(planned, listings).expect_to_match(modeled)
+  clear(plan.river(), listings).expect_to_match(modeled)
 }
 
 test "each pair that's left wanting to trade has one true explanation" (seed: u64) {
-  (planned, listings) = random_market(seed, [0, 2.5, 10, 20, 50])
-  Clearing { traded, refusals } = clear(planned, listings)
-  var modeled = Model(planned, listings)
+  RandomRound { plan, listings, .. } = RandomRound(seed, small)
+  Clearing { traded, refusals } = clear(plan.river(), listings)
+  var modeled = Model(plan, listings)
   modeled.clear_in_sweeps()
 
   for buy, buyer in listings {
@@ -113,7 +114,7 @@ test "each pair that's left wanting to trade has one true explanation" (seed: u6
       expect match reason {
         :capacity | :protected_flow =>
           modeled.could_break((buy, sell), channel, reason is :capacity)
-        :seepage | :rounding => planned.channels[channel].seepage > 0
+        :seepage | :rounding => plan.channels[channel].seepage_percent > 0
       }
     }
   }

@@ -1,9 +1,7 @@
-// A slow, plain model of clearing, which calls none of the real code. It moves water one unit at a
-// time, ranks by exact fractions, and tries every size of trade.
-import random
-import ./holding { Money, Offer }
+// A slow, plain model of a round, which starts from the planner's entry and calls none of the real
+// code. It moves water one unit at a time, ranks by exact fractions, and tries every size of trade.
 import ./market { Listing }
-import ./river { Channel, Percent, River, Site }
+import ./plan { Plan }
 
 // `price` is in cents, and `left` is the units that are still to be traded.
 data Order { is_buy: Bool, site: Int, price: Int, left: Int }
@@ -12,7 +10,7 @@ pub data Deal { buy: Int, sell: Int, delivered: Int, released: Int, cents: Int }
 
 pub type Model { orders: List<Order>, reaches: List<Reach>, pub deals: List<Deal> = [] }
 
-pub fn Model.new(planned: River, listings: [Listing]) -> Model {
+pub fn Model.new(plan: Plan, listings: [Listing]) -> Model {
   Model {
     orders: listings.map(it => Order {
       is_buy: it.offer.side is :buy,
@@ -20,20 +18,52 @@ pub fn Model.new(planned: River, listings: [Listing]) -> Model {
       price: it.offer.price.units,
       left: it.offer.units,
     }),
-    reaches: planned.channels.map(it => Reach {
-      from: it.from,
-      to: it.to,
-      low: it.protected_flow,
-      high: it.capacity,
-      lost_per_10k: it.seepage.units,
-      flow: it.flow,
-    }),
+    reaches: List.filled_by(plan.channels.size, at => planned_reach(plan, at)),
   }
+}
+
+fn planned_reach(plan: Plan, at: Int) -> Reach {
+  channel = plan.channels[at]
+  Reach {
+    from: plan.sites.find_where(site => site.name == channel.from) else panic("no such site"),
+    to: plan.sites.find_where(site => site.name == channel.to) else panic("no such site"),
+    low: channel.protected_flow,
+    high: channel.capacity,
+    lost_per_10k: channel.seepage_percent.units,
+    flow: if channel.diversion is some(units) { Int(units) } else { spare(plan, channel.from) },
+  }
+}
+
+// The water that reaches a site, less its allowances and diversions.
+fn spare(plan: Plan, name: Str) -> Int {
+  var left = 0
+  for site in plan.sites {
+    if site.name == name { left += site.inflow }
+  }
+
+  for allowance in plan.allowances {
+    if allowance.site == name { left -= allowance.units }
+  }
+
+  for at, channel in plan.channels {
+    if channel.to == name { left += planned_reach(plan, at).tail() }
+    if channel.from == name { left -= channel.diversion else 0 }
+  }
+
+  left
+}
+
+// Whether every site has enough water and every channel is within its limits, before any trade.
+pub fn is_workable(plan: Plan) -> Bool {
+  plan.sites.all(site => spare(plan, site.name) >= 0)
+    and Model(plan, []).reaches.all(reach => reach.is_within_limits())
 }
 
 pub fn Model.flows(self) -> List<Int> { @reaches.map(reach => reach.flow) }
 
 fn Reach.tail(self) -> Int { @flow - (@flow * @lost_per_10k).ceil_div(10_000) }
+
+fn Reach.is_within_limits(self) -> Bool { @low <= @tail() and @flow <= @high }
 
 // The reaches from `site` to `goal`, each with whether it flows toward `site`.
 fn Model.path(self, site: Int, goal: Int, came_by: Int = -1) -> List<(Int, Bool)>? {
@@ -85,7 +115,7 @@ fn Model.trade(edit self, pair: (Int, Int)) -> Bool {
   for delivered in reverse 1..@orders[buy].left + 1 {
     (reaches, released) = @deliver(pair, delivered)
     (worth, cost) = (@orders[buy].price * delivered, @orders[sell].price * released)
-    is_within_limits = reaches.all(reach => reach.low <= reach.tail() and reach.flow <= reach.high)
+    is_within_limits = reaches.all(reach => reach.is_within_limits())
     if is_within_limits and 1 <= released <= @orders[sell].left and cost <= worth {
       @reaches = reaches
       @orders[buy].left -= delivered
@@ -136,33 +166,3 @@ pub fn Model.could_break(self, pair: (Int, Int), channel: Int, is_capacity: Bool
 }
 
 pub fn Model.is_loss(self, pair: (Int, Int)) -> Bool { @gain(pair).0 < 0 }
-
-// A small river with tributaries, forks and tight limits, and offers whose prices often tie.
-pub fn random_market(seed: u64, seepages: [Percent]) -> (River, List<Listing>) {
-  var rng = random.new(seed)
-  sites = List.filled(1 + rng.below(5), Site { name: "site", inflow: 2000, taken: 1000 })
-
-  var channels = List<Channel>()
-  for site in 1..sites.size {
-    other = rng.below(site)
-    (from, to) = if rng.below(2) == 0 { (site, other) } else { (other, site) }
-    (flow, seepage) = (rng.below(60), seepages[rng.below(seepages.size)])
-    protected_flow = rng.below(1 + flow * (10_000 - seepage.units) / 10_000)
-    capacity = flow + rng.below(20)
-    channels.push(Channel { name: "channel", from, to, capacity, protected_flow, seepage, flow })
-  }
-
-  var listings = List<Listing>()
-  for _ in 0..rng.below(12) {
-    offer = Offer {
-      id: "",
-      side: if rng.below(2) == 0 { :buy } else { :sell },
-      units: 1 + rng.below(30),
-      price: Money.units(rng.below(12)),
-    }
-
-    listings.push(Listing { offer, site: rng.below(sites.size) })
-  }
-
-  (River(sites, channels), listings)
-}

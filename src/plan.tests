@@ -1,3 +1,6 @@
+import random
+import ./model { Model }
+import ./random_round { RandomRound, small }
 import ./river { Balance, max_units }
 import ./samples { valley }
 
@@ -53,4 +56,20 @@ test "the river has to be workable before any trade" {
   expect refusal(plan => plan.allowances[1].units = 50) == "accepted"
   expect refusal(plan => plan.allowances[1].units = 49) == "capacity channels[0]"
   expect refusal(plan => plan.sites[1].inflow = max_units) == "capacity channels[0]"
+}
+
+test "a plan is accepted just if its water works out, and flows as in the model" (seed: u64) {
+  var plan = RandomRound(seed, small).plan, rng = random.new(seed)
+  expect plan.river() succeeds
+
+  // A little more or less water at one site often breaks a limit further down.
+  edit site = plan.sites[rng.below(plan.sites.size)]
+  site.inflow = max(site.inflow + rng.between(-small.units, small.units), 0)
+  flowing = plan.river() catch e {
+    expect e.status == 422 and not model.is_workable(plan)
+    return
+  }
+
+  expect model.is_workable(plan)
+  expect flowing.channels.map(channel => Int(channel.flow)) == Model(plan, []).flows()
 }

@@ -1,4 +1,4 @@
-import ./model { random_market }
+import ./random_round { RandomRound, small }
 import ./samples { buying, lower, mouth, selling, valley, weir }
 
 fn holding_of(listing: Listing, id: Str) -> Holding {
@@ -31,20 +31,21 @@ test "offers are cleared in the order that they were sealed, and both sides hear
 }
 
 test "bills honor each offer and cancel out, and the pumps take what the river gives" (seed: u64) {
-  (planned, listings) = random_market(seed, [0, 2.5, 10, 50])
-  holdings = List.filled_by(listings.size, at => holding_of(listings[at], "{99 - at}"))
-  Settlement { outcome, statements, .. } = settle(planned, holdings)
+  RandomRound { plan, holdings, .. } = RandomRound(seed, small)
+  Settlement { outcome, statements, .. } = settle(plan.river(), holdings)
 
   expect statements.sum(it => it.charges()) == statements.sum(it => it.credits())
   for at, statement in statements {
-    offer = listings[at].offer
-    expect statement.bought() + statement.sold() <= offer.units
-    expect statement.charges() <= offer.price * statement.bought()
-    expect statement.credits() >= offer.price * statement.sold()
+    expect statement.lines.all(line => holdings[at].offers.has(line.offer))
+    for offer in holdings[at].offers {
+      own = Statement { ..statement, lines: statement.lines.filter(line => line.offer == offer) }
+      expect own.bought() + own.sold() <= offer.units
+      expect own.charges() <= offer.price * own.bought()
+      expect own.credits() >= offer.price * own.sold()
+    }
   }
 
   for at, site in outcome.flowing.sites {
-    extra = statements.filter(it => it.site == at).sum(it => it.to_pump() - it.allowance)
-    expect site.taken == planned.sites[at].taken + extra
+    expect site.taken == statements.filter(it => it.site == at).sum(it => it.to_pump())
   }
 }
