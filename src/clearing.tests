@@ -1,5 +1,7 @@
 import ./model { Deal, Model }
-import ./random_round { RandomRound, small, watertight }
+import ./plan { Allowance, Plan, PlannedChannel, PlannedSite }
+import ./random_round { huge, RandomRound, small, thin, watertight }
+import ./river { Seepage }
 import ./samples { buying, dam, fields, mouth, selling, spring, valley, weir }
 
 // Clears the valley, and lists the trades and then the refusals. Each starts with the positions of
@@ -62,6 +64,68 @@ test "a refused pair trades after all if a later trade makes it workable" {
     == ["1-2: 82 from 92", "0-2: 8 from 8"]
 }
 
+// These prices only break even on a multiple of 99 units, for which 100 are given up.
+test "the largest size is tried and the next 49, and no more" {
+  plan = Plan {
+    sites: ["dam", "farm"].map(name => PlannedSite { name, inflow: 1000 }),
+    channels: [channel_of("dam", "farm", 1)],
+    allowances: [Allowance { trader: "seller", site: "dam", units: 1000 }],
+  }
+
+  sale = selling(0, 1000, 0.99)
+  trades = clear(plan.river(), [buying(1, 99 + 49, 1), sale]).traded.trades
+  expect trades.map(trade => Int(trade.delivered)) == [99]
+
+  refused = clear(plan.river(), [buying(1, 99 + 50, 1), sale])
+  expect refused.traded.trades.is_empty()
+  expect refused.refusals.map(it => it.obstacle) == [Obstacle { channel: 0, reason: :rounding }]
+}
+
+// Each of two buyers can only break even on a multiple of 99 units, and wants too many to find one
+// among the 50 largest sizes. But the gate between them has room for just 100 either way, so each
+// can buy 99 from the far side once the other has.
+test "a refused pair is tried again ten times, and no more" {
+  plan = Plan {
+    sites: ["east", "west", "east farm", "west farm"].map(name => PlannedSite {
+      name,
+      inflow: 9000,
+    }),
+    channels: [
+      PlannedChannel { ..channel_of("west", "east", 0), capacity: 100 },
+      channel_of("east", "east farm", 1),
+      channel_of("west", "west farm", 1),
+    ],
+    allowances: ["east", "west"].map(site => Allowance { trader: site, site, units: 5000 }),
+  }
+
+  wanted = 40 * 99 + 60
+  listings = [
+    buying(2, wanted, 1),
+    buying(3, wanted, 1),
+    selling(0, 5000, 0.99),
+    selling(1, 5000, 0.99),
+  ]
+  cleared = clear(plan.river(), listings)
+  expect cleared.traded.trades.map(trade => Int(trade.delivered)) == List.filled(2 * (1 + 10), 99)
+  expect cleared.refusals.size == 4
+
+  var modeled = Model(plan, listings)
+  modeled.clear_in_sweeps()
+  cleared.expect_to_match(modeled)
+}
+
+fn channel_of(from: Str, to: Str, seepage_percent: Seepage) -> PlannedChannel {
+  PlannedChannel {
+    name: "{from} to {to}",
+    from,
+    to,
+    capacity: 9000,
+    protected_flow: 0,
+    seepage_percent,
+    diversion: 0,
+  }
+}
+
 expect gain_per_unit(1, 0, F64.infinity()) > 0
 expect gain_per_unit(1, 0.01, F64.infinity()) < 0
 
@@ -86,7 +150,7 @@ test "without seepage, each trade is the most valuable one that's workable" (see
 }
 
 test "with seepage, the pairs take turns until no workable trade is left" (seed: u64) {
-  RandomRound { plan, listings, .. } = RandomRound(seed, small)
+  RandomRound { plan, listings, .. } = RandomRound(seed, each(small, thin, huge))
   var modeled = Model(plan, listings)
   modeled.clear_in_sweeps()
   clear(plan.river(), listings).expect_to_match(modeled)

@@ -1,5 +1,6 @@
 // A slow, plain model of a round, which starts from the planner's entry and calls none of the real
-// code. It moves water one unit at a time, ranks by exact fractions, and tries every size of trade.
+// code. It ranks by exact fractions, and finds each flow and each size of trade by searching for
+// it.
 import ./market { Listing }
 import ./plan { Plan }
 
@@ -78,45 +79,85 @@ fn Model.path(self, site: Int, goal: Int, came_by: Int = -1) -> List<(Int, Bool)
   none
 }
 
-// The gain on a delivered unit, as a numerator and a denominator.
-fn Model.gain(self, pair: (Int, Int)) -> (i128, i128) {
-  (buyer, seller) = (@orders[pair.0], @orders[pair.1])
+// How much is given up for how much delivered along a path, before rounding.
+fn Model.exchange_rate(self, path: [(Int, Bool)]) -> (i128, i128) {
   var given: i128 = 1, got: i128 = 1
-  for (at, flows_to_buyer) in @path(buyer.site, seller.site) else panic("it's a tree") {
+  for (at, flows_to_buyer) in path {
     kept = 10_000 - @reaches[at].lost_per_10k
     given *= if flows_to_buyer { 10_000 } else { kept }
     got *= if flows_to_buyer { kept } else { 10_000 }
   }
 
-  (got * buyer.price - given * seller.price, got)
+  (given, got)
 }
 
-// The reaches after a delivery, whatever their limits, and what the seller gives up for it.
-fn Model.deliver(self, pair: (Int, Int), delivered: Int) -> (List<Reach>, Int) {
+// The gain on a delivered unit, to the nearest millionth of a cent.
+fn Model.gain(self, pair: (Int, Int)) -> i128 {
+  (given, got) = @exchange_rate(@path_to_seller(pair))
+  cost = given * @orders[pair.1].price * 1_000_000
+  i128(@orders[pair.0].price) * 1_000_000 - (2 * cost + got) / (2 * got)
+}
+
+fn Model.path_to_seller(self, pair: (Int, Int)) -> List<(Int, Bool)> {
+  @path(@orders[pair.0].site, @orders[pair.1].site) else panic("it's a tree")
+}
+
+// The first number from `start` up to `end` that passes, or else `end`. It halves a long range, and
+// tries each number of a short one.
+fn first_where(start: Int, end: Int, passes: fn(Int) -> Bool) -> Int {
+  var low = start, high = end
+  while high - low > 64 {
+    middle = (low + high) / 2
+    if passes(middle) { high = middle } else { low = middle + 1 }
+  }
+
+  while low < high and not passes(low) { low += 1 }
+  low
+}
+
+// The reaches after a delivery and what the seller gives up for it, or else the reach nearest the
+// buyer that it takes past a limit.
+type Delivery = made(List<Reach>, Int) | too_high(Int) | too_low(Int)
+
+fn Model.deliver(self, pair: (Int, Int), delivered: Int) -> Delivery {
   var reaches = @reaches, short = delivered
-  for (at, flows_to_buyer) in @path(@orders[pair.0].site, @orders[pair.1].site)
-      else panic("it's a tree") {
+  for (at, flows_to_buyer) in @path_to_seller(pair) {
     before = @reaches[at]
     if flows_to_buyer {
-      while reaches[at].tail() < before.tail() + short { reaches[at].flow += 1 }
+      reaches[at].flow = first_where(before.flow, before.high + 1, flow => {
+        Reach { ..before, flow }.tail() >= before.tail() + short
+      })
+
       short = reaches[at].flow - before.flow
     } else {
       reaches[at].flow -= short
       short = before.tail() - reaches[at].tail()
     }
+
+    if reaches[at].flow > before.high { return :too_high(at) }
+    if reaches[at].tail() < before.low { return :too_low(at) }
   }
 
-  (reaches, short)
+  :made(reaches, short)
 }
 
-// Makes the largest workable trade of a pair, and returns false if there's none.
+// The most that the river and the two offers allow, whatever it costs.
+fn Model.largest(self, pair: (Int, Int)) -> Int {
+  wanted = @orders[pair.0].left
+  wanted - first_where(0, wanted, less => {
+    @deliver(pair, wanted - less) is :made(_, released) and released <= @orders[pair.1].left
+  })
+}
+
+// Makes the largest workable trade of a pair, and returns false if there's none. As NOTES.md says,
+// it tries the largest size and the next 49.
 fn Model.trade(edit self, pair: (Int, Int)) -> Bool {
   (buy, sell) = pair
-  for delivered in reverse 1..@orders[buy].left + 1 {
-    (reaches, released) = @deliver(pair, delivered)
+  largest = @largest(pair)
+  for delivered in reverse max(largest - 49, 1)..largest + 1 {
+    :made(reaches, released) = @deliver(pair, delivered) else panic("less would fit too")
     (worth, cost) = (@orders[buy].price * delivered, @orders[sell].price * released)
-    is_within_limits = reaches.all(reach => reach.is_within_limits())
-    if is_within_limits and 1 <= released <= @orders[sell].left and cost <= worth {
+    if 1 <= released <= @orders[sell].left and cost <= worth {
       @reaches = reaches
       @orders[buy].left -= delivered
       @orders[sell].left -= released
@@ -132,13 +173,11 @@ fn Model.gainful_pairs(self) -> List<(Int, Int)> {
   var pairs = List<(Int, Int)>()
   for buy, buyer in @orders {
     for sell, seller in @orders {
-      if buyer.is_buy and not seller.is_buy and @gain((buy, sell)).0 >= 0 {
-        pairs.push((buy, sell))
-      }
+      if buyer.is_buy and not seller.is_buy and @gain((buy, sell)) >= 0 { pairs.push((buy, sell)) }
     }
   }
 
-  pairs.sort_with((a, b) => @gain(a).0 * @gain(b).1 > @gain(b).0 * @gain(a).1)
+  pairs.sort_with((a, b) => @gain(a) > @gain(b))
   pairs
 }
 
@@ -150,19 +189,20 @@ pub fn Model.clear_strictly(edit self) {
 }
 
 // The same, except that a pair that wasn't workable in its turn waits for the rest to have theirs.
-pub fn Model.clear_in_sweeps(edit self) {
+// As NOTES.md says, it's tried again at most ten times.
+pub fn Model.clear_in_sweeps(edit self, retries: Int = 10) {
   deal_count = @deals.size
   for pair in @gainful_pairs() {
     while @trade(pair) {}
   }
 
-  if @deals.size > deal_count { @clear_in_sweeps() }
+  if @deals.size > deal_count and retries > 0 { @clear_in_sweeps(retries - 1) }
 }
 
-// Whether some delivery that the buyer still wants would take this channel past that limit.
+// Whether one more unit than the river allows would take this channel past that limit.
 pub fn Model.could_break(self, pair: (Int, Int), channel: Int, is_capacity: Bool) -> Bool {
-  reach = @deliver(pair, @orders[pair.0].left).0[channel]
-  if is_capacity { reach.flow > reach.high } else { reach.tail() < reach.low }
+  @deliver(pair, @largest(pair) + 1)
+    == if is_capacity { :too_high(channel) } else { :too_low(channel) }
 }
 
-pub fn Model.is_loss(self, pair: (Int, Int)) -> Bool { @gain(pair).0 < 0 }
+pub fn Model.is_loss(self, pair: (Int, Int)) -> Bool { @gain(pair) < 0 }

@@ -1,6 +1,6 @@
 import random
 import ./model { Model }
-import ./random_round { RandomRound, small }
+import ./random_round { huge, RandomRound, small }
 import ./river { Balance, max_units }
 import ./samples { valley }
 
@@ -59,12 +59,13 @@ test "the river has to be workable before any trade" {
 }
 
 test "a plan is accepted just if its water works out, and flows as in the model" (seed: u64) {
-  var plan = RandomRound(seed, small).plan, rng = random.new(seed)
+  scale = each(small, huge)
+  var plan = RandomRound(seed, scale).plan, rng = random.new(seed)
   expect plan.river() succeeds
 
   // A little more or less water at one site often breaks a limit further down.
   edit site = plan.sites[rng.below(plan.sites.size)]
-  site.inflow = max(site.inflow + rng.between(-small.units, small.units), 0)
+  site.inflow = (site.inflow + rng.between(-scale.units, scale.units)).clamp(0, max_units)
   flowing = plan.river() catch e {
     expect e.status == 422 and not model.is_workable(plan)
     return

@@ -6,15 +6,26 @@ import ./plan { Allowance, Plan, PlannedChannel, PlannedSite }
 import ./river { max_units, Percent }
 
 // How large a round's numbers may be.
-pub data Scale { sites: Int = 5, units: Int = 30, cents: Int = 11, seepages: List<Percent> }
+pub data Scale { units: Int = 30, least_cents: Int = 0, cents: Int = 11, seepages: List<Percent> }
 
 // In these, limits are tight and prices often tie.
 pub const watertight = Scale { seepages: [0] }
 pub const small = Scale { seepages: [0, 2.5, 10, 20, 50] }
 
+// Here trades often just break even, and are larger than the 50 sizes that are tried.
+pub const thin = Scale { units: 1000, least_cents: 98, cents: 100, seepages: [0, 1, 2] }
+
+// This goes up to the limits on units, prices and seepage.
+pub const huge = Scale {
+  units: max_units,
+  cents: 100_000_000,
+  seepages: [0, 0.01, 10, 37.37, 60, 90, 99, 99.99],
+}
+
 // The listings are the holdings' offers, in the order that they were sealed.
 pub data RandomRound { plan: Plan, holdings: List<Holding>, listings: List<Listing> }
 
+const site_count = 5
 const trader_count = 8
 
 pub fn RandomRound.new(seed: u64, scale: Scale) -> RandomRound {
@@ -27,7 +38,7 @@ pub fn RandomRound.new(seed: u64, scale: Scale) -> RandomRound {
 
 // Each channel runs to a site with a higher number, and there are tributaries and forks.
 fn dry_river(edit rng: Rng, scale: Scale) -> Plan {
-  var numbers = List.filled_by(rng.between(1, scale.sites), at => at)
+  var numbers = List.filled_by(rng.between(1, site_count), at => at)
   rng.shuffle(edit numbers)
 
   var channels = List<PlannedChannel>()
@@ -91,7 +102,7 @@ fn seal_offers(edit rng: Rng, scale: Scale, edit holdings: [Holding]) -> List<Li
       id: number.zero_pad(2),
       side: if rng.chance(0.5) { :buy } else { :sell },
       units: 1 + up_to(edit rng, scale.units - 1),
-      price: Money.units(up_to(edit rng, scale.cents)),
+      price: Money.units(scale.least_cents + up_to(edit rng, scale.cents - scale.least_cents)),
     }
 
     edit held = holdings[rng.below(holdings.size)]

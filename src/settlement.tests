@@ -1,4 +1,4 @@
-import ./random_round { RandomRound, small }
+import ./random_round { huge, RandomRound, small }
 import ./samples { buying, lower, mouth, selling, valley, weir }
 
 fn holding_of(listing: Listing, id: Str) -> Holding {
@@ -31,7 +31,7 @@ test "offers are cleared in the order that they were sealed, and both sides hear
 }
 
 test "bills honor each offer and cancel out, and the pumps take what the river gives" (seed: u64) {
-  RandomRound { plan, holdings, .. } = RandomRound(seed, small)
+  RandomRound { plan, holdings, .. } = RandomRound(seed, each(small, huge))
   Settlement { outcome, statements, .. } = settle(plan.river(), holdings)
 
   expect statements.sum(it => it.charges()) == statements.sum(it => it.credits())
