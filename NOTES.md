@@ -24,7 +24,7 @@
 - If rounding would take the largest trade over the bid, the next 49 smaller sizes are tried. Each side gets or gives at least one unit.
 - A refused pair is tried again once the others have had their turns, until nothing more trades, and at most ten times. So in the rare case that a later trade makes it workable, it may go after some that are worth less.
 - A pair counts as refused only if both offers had units left at its turn, and its prices meet, either as written or after seepage. A bid that's simply too low has no refusals.
-- If several channels block a trade, the one nearest the buyer is named. For seepage and rounding, it's the one that costs the trade the most water.
+- If several channels block a trade's next unit, the one nearest the buyer is named. For seepage and rounding, it's the seeping channel on the route without whose seepage the seller would give up the least, and of equals, the one nearest the seller.
 - The buyer keeps an odd cent. The service issues bills, and doesn't collect them.
 - Anyone may join, and every member sees the river's flows and each site's total pumping. Only those whom the plan names may trade, so the planner should check who owns a name.
 - A trader has one allowance in a round, at one site. It may be 0. Their bids have to be below their own asking prices.

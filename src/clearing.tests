@@ -1,8 +1,8 @@
-import ./model { Deal, Model }
+import ./model { Deal, Excuse, Model }
 import ./plan { Allowance, Plan, PlannedChannel, PlannedSite }
 import ./random_round { huge, RandomRound, small, thin, watertight }
 import ./river { Seepage }
-import ./samples { buying, dam, fields, mouth, selling, spring, valley, weir }
+import ./samples { buying, dam, fields, gorge, lower, mouth, selling, spring, valley, weir }
 
 // Clears the valley, and lists the trades and then the refusals. Each starts with the positions of
 // its buyer and its seller.
@@ -47,6 +47,18 @@ test "a tie goes to the earlier offer" {
 test "a bid that doesn't cover the seepage is refused at the leakiest channel" {
   expect story([buying(fields, 36, 1.38), selling(dam, 50, 1)]) == ["0-1: seepage in canal"]
   expect story([buying(fields, 36, 1.39), selling(dam, 50, 1)]) == ["0-1: 36 from 50"]
+}
+
+test "if two channels block a trade, the one nearest the buyer is named" {
+  var plan = valley()
+  plan.channels[gorge].capacity = 1000
+  plan.channels[gorge].protected_flow = 900
+  plan.channels[lower].capacity = 700
+  plan.channels[lower].protected_flow = 700
+  down = clear(plan.river(), [buying(mouth, 10, 9), selling(dam, 10, 1)]).refusals
+  expect down.map(it => it.obstacle) == [Obstacle { channel: lower, reason: :capacity }]
+  up = clear(plan.river(), [buying(dam, 10, 9), selling(mouth, 10, 1)]).refusals
+  expect up.map(it => it.obstacle) == [Obstacle { channel: gorge, reason: :protected_flow }]
 }
 
 test "saved seepage lets a buyer upstream bid less than the asking price" {
@@ -156,30 +168,20 @@ test "with seepage, the pairs take turns until no workable trade is left" (seed:
   clear(plan.river(), listings).expect_to_match(modeled)
 }
 
-test "each pair that's left wanting to trade has one true explanation" (seed: u64) {
-  RandomRound { plan, listings, .. } = RandomRound(seed, small)
-  Clearing { traded, refusals } = clear(plan.river(), listings)
+test "each refused pair is given once, with the very channel and reason that stopped it" (
+  seed: u64,
+) {
+  RandomRound { plan, listings, .. } = RandomRound(seed, each(watertight, small, thin, huge))
   var modeled = Model(plan, listings)
   modeled.clear_in_sweeps()
 
-  for buy, buyer in listings {
-    for sell, seller in listings {
-      pair = Pair { buy, sell }
-      if buyer.offer.side is :sell or seller.offer.side is :buy or not traded.is_live(pair) {
-        continue
-      }
+  excuses = clear(plan.river(), listings).refusals.map(refusal => Excuse {
+    buy: refusal.pair.buy,
+    sell: refusal.pair.sell,
+    reach: refusal.obstacle.channel,
+    why: refusal.obstacle.reason.name,
+  })
 
-      is_loss = modeled.is_loss((buy, sell))
-      given = refusals.filter(refusal => refusal.pair == pair)
-      expect given.size == if is_loss and buyer.offer.price < seller.offer.price { 0 } else { 1 }
-
-      Obstacle { channel, reason } = given.first()?.obstacle else continue
-      expect is_loss == (reason is :seepage)
-      expect match reason {
-        :capacity | :protected_flow =>
-          modeled.could_break((buy, sell), channel, reason is :capacity)
-        :seepage | :rounding => plan.channels[channel].seepage_percent > 0
-      }
-    }
-  }
+  expect excuses.sorted_by(it => (it.buy, it.sell))
+    == modeled.excuses.sorted_by(it => (it.buy, it.sell))
 }

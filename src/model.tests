@@ -9,7 +9,15 @@ data Order { is_buy: Bool, site: Int, price: Int, left: Int }
 data Reach { from: Int, to: Int, low: Int, high: Int, lost_per_10k: Int, flow: Int }
 pub data Deal { buy: Int, sell: Int, delivered: Int, released: Int, cents: Int }
 
-pub type Model { orders: List<Order>, reaches: List<Reach>, pub deals: List<Deal> = [] }
+// `why` is the name of the reason.
+pub data Excuse { buy: Int, sell: Int, reach: Int, why: Text }
+
+pub type Model {
+  orders: List<Order>,
+  reaches: List<Reach>,
+  pub deals: List<Deal> = [],
+  pub excuses: List<Excuse> = [],
+}
 
 pub fn Model.new(plan: Plan, listings: [Listing]) -> Model {
   Model {
@@ -169,11 +177,13 @@ fn Model.trade(edit self, pair: (Int, Int)) -> Bool {
   false
 }
 
-fn Model.gainful_pairs(self) -> List<(Int, Int)> {
+// The pairs whose prices meet, as written or after seepage, the most valuable first.
+fn Model.meeting_pairs(self) -> List<(Int, Int)> {
   var pairs = List<(Int, Int)>()
   for buy, buyer in @orders {
     for sell, seller in @orders {
-      if buyer.is_buy and not seller.is_buy and @gain((buy, sell)) >= 0 { pairs.push((buy, sell)) }
+      prices_meet = buyer.price >= seller.price or @gain((buy, sell)) >= 0
+      if buyer.is_buy and not seller.is_buy and prices_meet { pairs.push((buy, sell)) }
     }
   }
 
@@ -183,8 +193,8 @@ fn Model.gainful_pairs(self) -> List<(Int, Int)> {
 
 // The spec's own words: accepts the most valuable workable trade, until there's none.
 pub fn Model.clear_strictly(edit self) {
-  for pair in @gainful_pairs() {
-    if @trade(pair) { return @clear_strictly() }
+  for pair in @meeting_pairs() {
+    if @gain(pair) >= 0 and @trade(pair) { return @clear_strictly() }
   }
 }
 
@@ -192,17 +202,46 @@ pub fn Model.clear_strictly(edit self) {
 // As NOTES.md says, it's tried again at most ten times.
 pub fn Model.clear_in_sweeps(edit self, retries: Int = 10) {
   deal_count = @deals.size
-  for pair in @gainful_pairs() {
-    while @trade(pair) {}
-  }
-
+  for pair in @meeting_pairs() { @take_turn(pair) }
   if @deals.size > deal_count and retries > 0 { @clear_in_sweeps(retries - 1) }
 }
 
-// Whether one more unit than the river allows would take this channel past that limit.
-pub fn Model.could_break(self, pair: (Int, Int), channel: Int, is_capacity: Bool) -> Bool {
-  @deliver(pair, @largest(pair) + 1)
-    == if is_capacity { :too_high(channel) } else { :too_low(channel) }
+fn Model.has_units_left(self, pair: (Int, Int)) -> Bool {
+  @orders[pair.0].left > 0 and @orders[pair.1].left > 0
 }
 
-pub fn Model.is_loss(self, pair: (Int, Int)) -> Bool { @gain(pair) < 0 }
+// A pair's excuse is the one from the last turn that it had.
+fn Model.take_turn(edit self, pair: (Int, Int)) {
+  if not @has_units_left(pair) { return }
+  @excuses.retain(excuse => (excuse.buy, excuse.sell) != pair)
+  while @gain(pair) >= 0 and @trade(pair) {}
+  if @has_units_left(pair) {
+    (reach, why) = @blame(pair)
+    @excuses.push(Excuse { buy: pair.0, sell: pair.1, reach, why })
+  }
+}
+
+fn Model.blame(self, pair: (Int, Int)) -> (Int, Text) {
+  if @gain(pair) < 0 { return (@costliest(pair), "seepage") }
+  match @deliver(pair, min(@largest(pair) + 1, @orders[pair.0].left)) {
+    :too_high(reach) => (reach, "capacity")
+    :too_low(reach) => (reach, "protected_flow")
+    :made(_, _) => (@costliest(pair), "rounding")
+  }
+}
+
+// The seeping reach on the pair's path without whose seepage the seller would give up the least. A
+// tie goes to the one nearest the seller.
+fn Model.costliest(self, pair: (Int, Int)) -> Int {
+  path = @path_to_seller(pair)
+  rate_without = path.reversed().filter(step => @reaches[step.0].lost_per_10k > 0).map(step => {
+    (step.0, @exchange_rate(path.filter(other => other != step)))
+  })
+
+  var best = rate_without.first() else panic("nothing seeps, so nothing but a limit can stop it")
+  for (reach, (given, got)) in rate_without {
+    if given * best.1.1 < best.1.0 * got { best = (reach, (given, got)) }
+  }
+
+  best.0
+}
