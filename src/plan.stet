@@ -30,14 +30,86 @@ pub data Plan is Json { sites: Sites, channels: List<PlannedChannel>, allowances
 // Fails with a 400 if the plan isn't of a branching river, or a 422 if its water doesn't work out.
 // Either names the field at fault.
 pub fn Plan.river(self) -> River {
+  claim if succeeds { @has_sites(result.sites) and @has_channels(result.channels) }
+
   check_unique("sites", @sites.map(site => site.name))
   check_unique("channels", @channels.map(channel => channel.name))
 
+  sites = @entered_sites()
+  var channels = @entered_channels()
+  check_branching(sites.size, channels)
+  main_channels = @main_channels(channels)
+  {
+    fill_main_channels(sites, edit channels, main_channels)
+    River(sites, channels)
+  } catch problem {
+    fail explain(problem)
+  }
+}
+
+// These are the sites that the planner entered, in order, and each takes its allowances.
+spec fn Plan.has_sites(self, built: [Site]) -> Bool {
+  built.size == @sites.size and every at, site in built {
+    site.name == @sites[at].name
+      and site.inflow == @sites[at].inflow
+      and site.taken == allowed_at(@allowances, site.name)
+  }
+}
+
+spec fn allowed_at(allowances: [Allowance], site: Str) -> Int {
+  allowances.sum(allowance => if allowance.site == site { allowance.units } else { 0 })
+}
+
+// These are the channels that the planner entered, in order, with their limits and diversions.
+spec fn Plan.has_channels(self, built: [Channel]) -> Bool {
+  built.size == @channels.size
+    and every at, channel in built { @is_as_entered(channel, @channels[at]) }
+}
+
+spec fn Plan.is_as_entered(self, channel: Channel, entered: PlannedChannel) -> Bool {
+  channel.name == entered.name
+    and @sites.get(channel.from)?.name == entered.from
+    and @sites.get(channel.to)?.name == entered.to
+    and channel.capacity == entered.capacity
+    and channel.protected_flow == entered.protected_flow
+    and channel.seepage == entered.seepage_percent
+    and (entered.diversion is none or entered.diversion == channel.flow)
+}
+
+spec fn Plan.has_unique_sites(self) -> Bool {
+  every later in 0..@sites.size {
+    every at in 0..later { @sites[at].name != @sites[later].name }
+  }
+}
+
+fn Plan.entered_sites(self) -> List<Site> {
+  proved require @has_unique_sites()
+  claim if succeeds { @has_sites(result) }
+
   var sites = @sites.map(site => Site { name: site.name, inflow: site.inflow, taken: 0 })
-  for at, allowance in @allowances { sites[@site_of_allowance(at)].taken += allowance.units }
+  for at, allowance in @allowances {
+    invariant sites.size == @sites.size
+    invariant every other, site in sites {
+      site.name == @sites[other].name
+        and site.inflow == @sites[other].inflow
+        and site.taken == allowed_at(@allowances[..at], site.name)
+    }
+
+    sites[@site_of_allowance(at)].taken += allowance.units
+  }
+
+  sites
+}
+
+// Only those with a diversion have any flow yet.
+fn Plan.entered_channels(self) -> List<Channel> {
+  claim if succeeds { @has_channels(result) }
 
   var channels = List<Channel>()
   for at, planned in @channels {
+    invariant channels.size == at
+    invariant every done, channel in channels { @is_as_entered(channel, @channels[done]) }
+
     channels.push(Channel {
       name: planned.name,
       from: @find_site(planned.from, "channels[{at}].from"),
@@ -49,14 +121,7 @@ pub fn Plan.river(self) -> River {
     })
   }
 
-  check_branching(sites.size, channels)
-  main_channels = @main_channels(channels)
-  {
-    fill_main_channels(sites, edit channels, main_channels)
-    River(sites, channels)
-  } catch problem {
-    fail explain(problem)
-  }
+  channels
 }
 
 pub fn bad_field(field: Str, take reason: error.Sentence) -> error.Error {
@@ -64,8 +129,19 @@ pub fn bad_field(field: Str, take reason: error.Sentence) -> error.Error {
 }
 
 fn check_unique(list: Str, names: [Name]) {
+  claim if succeeds {
+    every later in 0..names.size {
+      every at in 0..later { names[at] != names[later] }
+    }
+  }
+
   var seen = Set<Text>()
   for at, name in names {
+    invariant every done in 0..at { seen.has(names[done]) }
+    invariant every later in 0..at {
+      every done in 0..later { names[done] != names[later] }
+    }
+
     if seen.has(name) {
       fail bad_field("{list}[{at}].name", "That name is used twice.")
     }
@@ -75,6 +151,8 @@ fn check_unique(list: Str, names: [Name]) {
 }
 
 fn Plan.find_site(self, name: Str, field: Str) -> Size {
+  claim if succeeds { result < @sites.size and @sites[result].name == name }
+
   @sites.find_where(site => site.name == name) else fail bad_field(field, "There's no such site.")
 }
 
@@ -101,6 +179,10 @@ fn check_branching(site_count: Size, channels: [Channel]) {
 
 // Returns, for each site, the channel that takes whatever is left there.
 fn Plan.main_channels(self, channels: [Channel]) -> Map<Size, Size> {
+  claim if succeeds {
+    every _, at in result { @channels.get(at) is some(it) and it.diversion is none }
+  }
+
   var by_site = Map<Size, Size>()
   for at, planned in @channels {
     if planned.diversion is not none { continue }
@@ -118,6 +200,11 @@ fn Plan.main_channels(self, channels: [Channel]) -> Map<Size, Size> {
 }
 
 fn fill_main_channels(sites: [Site], edit channels: [Channel], main_channels: Map<Size, Size>) {
+  claim every at, channel in channels {
+    channel == Channel { ..(old channels)[at], flow: channel.flow }
+      and (channel.flow == (old channels)[at].flow or any _, main in main_channels { main == at })
+  }
+
   fed_by = channels.map(channel => (Int(channel.to), Int(channel.from)))
   :sorted(upstream_first) = graph.dependency_order(
     List.filled_by(sites.size, at => Int(at)),

@@ -87,6 +87,11 @@ pub fn water_left(sites: [Site], channels: [Channel], at: Size) -> Int {
 // The water that's left at each site becomes its outflow.
 pub fn River.new(sites: [Site], take channels: List<Channel>) -> River {
   require every channel in channels { channel.from < sites.size and channel.to < sites.size }
+  claim if succeeds {
+    result.channels == old channels
+      and result.sites.size == sites.size
+      and every at, site in result.sites { site == Site { ..sites[at], outflow: site.outflow } }
+  }
 
   var balanced = List<Site>()
   for at, site in sites {
