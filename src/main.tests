@@ -248,6 +248,23 @@ test "closing issues schedules, bills and explanations" {
   })
 }
 
+test "a trader who both buys and sells is billed for the difference, and pumps it" {
+  with_server(() => {
+    Valley { planner, orchard, mill, town, .. } = open_valley()
+    _ = offer(town, "sell", 30, "1")
+    _ = offer(mill, "buy", 30, "2")
+    _ = offer(mill, "sell", 18, "2.01")
+    _ = offer(orchard, "buy", 20, "1.85")
+    close(planner)
+
+    bill = mill.get("{round}/bills")
+    expect ["charges", "credits", "due"].map(name => bill.json_at("bills.0.{name}"))
+      == ["45.00", "36.59", "8.41"]
+    expect mill.get("{round}/pumping").json_at("pumping")
+      == `[{"trader":"mill","site":"weir","allowance":100,"bought":30,"sold":18,"pump":112}]`
+  })
+}
+
 test "the earlier of two equal bids gets the water above a protected flow" {
   with_server(() => {
     Valley { planner, mill, town, .. } = open_valley()

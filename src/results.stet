@@ -8,7 +8,7 @@ import ./flows { Flows }
 import ./holding { Money, Price, Side }
 import ./market { Reason }
 import ./river { Channel, Name }
-import ./settlement { Outcome, Refused, Statement }
+import ./settlement { BillLine, Outcome, Refused, Statement }
 import ./state { database, State, Week }
 
 pub fn add_routes(edit router: http.Router<Text>) {
@@ -36,19 +36,27 @@ fn show_releases(_: SignedIn<Text>, request: Request, week: Week) -> Flows {
 data Pumping { trader: Name, site: Name, allowance: Int, bought: Int, sold: Int, pump: Int }
 data PumpingSchedule is Json { pumping: List<Pumping> }
 
+fn Pumping.new(outcome: Outcome, statement: Statement) -> Pumping {
+  claim result.trader == statement.trader and result.allowance == statement.allowance
+  claim outcome.flowing.sites.get(statement.site)?.name == result.site
+  claim result.bought == statement.lines.sum(line => max(line.extra_water(), 0))
+  claim result.pump == statement.water() == result.allowance + result.bought - result.sold
+
+  Pumping {
+    trader: statement.trader,
+    site: outcome.flowing.sites[statement.site].name,
+    allowance: statement.allowance,
+    bought: statement.bought(),
+    sold: statement.sold(),
+    pump: statement.to_pump(),
+  }
+}
+
 fn show_pumping(caller: SignedIn<Text>, request: Request, week: Week) -> PumpingSchedule {
   database.read(request, state => {
     outcome = outcome_of(state, week)
-    pumping = visible_statements(state, access.viewer_for(caller), week).map(statement => Pumping {
-      trader: statement.trader,
-      site: outcome.flowing.sites[statement.site].name,
-      allowance: statement.allowance,
-      bought: statement.bought(),
-      sold: statement.sold(),
-      pump: statement.to_pump(),
-    })
-
-    PumpingSchedule { pumping }
+    statements = visible_statements(state, access.viewer_for(caller), week)
+    PumpingSchedule { pumping: statements.map(statement => Pumping(outcome, statement)) }
   })
 }
 
@@ -68,7 +76,30 @@ data BilledTrade {
 data Bill { trader: Name, charges: Money, credits: Money, due: Money, trades: List<BilledTrade> }
 data Bills is Json { bills: List<Bill> }
 
+spec fn BilledTrade.shows(self, line: BillLine) -> Bool {
+  (@offer, @side, @price) == (line.offer.id[..], line.offer.side, line.offer.price)
+    and @released == line.released
+    and @delivered == line.delivered
+    and @amount == line.amount
+}
+
+// The worst that a trade could add to a bill, in cents, at its trader's own price.
+spec fn BilledTrade.at_own_price(self) -> Int {
+  if @side is :buy { @price.units * @delivered } else { -@price.units * @released }
+}
+
 fn Bill.new(outcome: Outcome, statement: Statement) -> Bill {
+  claim result.trader == statement.trader and result.trades.size == statement.lines.size
+  claim every at, trade in result.trades { trade.shows(statement.lines[at]) }
+  claim result.charges.units
+    == result.trades.sum(trade => if trade.side is :buy { trade.amount.units } else { 0 })
+  claim result.due.units == statement.cents_due() == result.charges.units - result.credits.units
+
+  // Nobody is overbilled, even if they both buy and sell.
+  claim if every line in statement.lines { line.keeps_price() } {
+    result.due.units <= result.trades.sum(trade => trade.at_own_price())
+  }
+
   trades = statement.lines.map(line => {
     other = outcome.counterparts[line.counterpart]
     BilledTrade {

@@ -112,6 +112,9 @@ pub data Balance { entering: Int, taken: Int, lost: Int, flowing_out: Int }
 
 pub fn River.balance(self) -> Balance {
   claim result.entering == result.taken + result.lost + result.flowing_out
+  claim result.entering == @sites.sum(site => site.inflow)
+  claim result.taken == @sites.sum(site => site.taken)
+  claim result.flowing_out == @sites.sum(site => site.outflow)
 
   proof first_sites_balance(self, @sites.size)
   Balance {

@@ -24,7 +24,29 @@ pub data BillLine {
   amount: Money,
 }
 
+// A buyer pays no more per delivered unit than they bid, and a seller gets no less than they asked.
+pub spec fn BillLine.keeps_price(self) -> Bool {
+  match @offer.side {
+    :buy => @amount.units <= @offer.price.units * @delivered
+    :sell => @amount.units >= @offer.price.units * @released
+  }
+}
+
+// What a line adds to its trader's bill, in cents.
+pub spec fn BillLine.cents_due(self) -> Int {
+  if @offer.side is :buy { @amount.units } else { -@amount.units }
+}
+
+// What a line adds to its trader's pumping.
+pub spec fn BillLine.extra_water(self) -> Int {
+  if @offer.side is :buy { @delivered } else { -@released }
+}
+
 pub data Statement { trader: Name, site: Size, allowance: Units, lines: List<BillLine> = [] }
+
+pub spec fn Statement.cents_due(self) -> Int { @lines.sum(line => line.cents_due()) }
+
+pub spec fn Statement.water(self) -> Int { @allowance + @lines.sum(line => line.extra_water()) }
 
 pub fn Statement.bought(self) -> Int { @purchases().sum(line => line.delivered) }
 
