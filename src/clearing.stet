@@ -16,6 +16,7 @@ pub data Clearing { traded: Market, refusals: List<Refusal> }
 
 // The listings are in the order that they were sealed, which settles ties.
 pub fn clear(planned: River, listings: [Listing]) -> Clearing {
+  proved require planned.is_whole()
   claim result.traded.planned == planned and result.traded.listings == listings
 
   routes = Atlas(planned)

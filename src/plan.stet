@@ -31,6 +31,7 @@ pub data Plan is Json { sites: Sites, channels: List<PlannedChannel>, allowances
 // Either names the field at fault.
 pub fn Plan.river(self) -> River {
   claim if succeeds { @has_sites(result.sites) and @has_channels(result.channels) }
+  claim if succeeds { result.is_whole() }
 
   check_unique("sites", @sites.map(site => site.name))
   check_unique("channels", @channels.map(channel => channel.name))
@@ -162,6 +163,10 @@ pub fn Plan.site_of_allowance(self, at: Size) -> Size {
 
 // A trade needs exactly one route between any two sites.
 fn check_branching(site_count: Size, channels: [Channel]) {
+  claim if succeeds {
+    channels.size < site_count and river.joins_all(channels, site_count)
+  }
+
   var joined = graph.UnionFind()
   for at, channel in channels {
     if not joined.union(channel.from, channel.to) {
@@ -172,7 +177,7 @@ fn check_branching(site_count: Size, channels: [Channel]) {
     }
   }
 
-  if channels.size < site_count - 1 {
+  if not river.is_in_one_piece(channels, site_count) {
     fail bad_field("channels", "The channels have to join all the sites into one river.")
   }
 }

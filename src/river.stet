@@ -1,4 +1,5 @@
 // A river during one week: its sites, its channels, and where every unit of its water goes.
+import graph
 import server/store
 
 part transfer
@@ -76,6 +77,52 @@ pub type River { pub readonly sites: List<Site>, pub readonly channels: List<Cha
 
 pub River is store.Row
 pub River is Equal
+
+// The river is in one piece, and is no larger than a plan may be.
+pub spec fn River.is_whole(self) -> Bool {
+  @channels.size < @sites.size <= max_sites and joins_all(@channels, @sites.size)
+}
+
+// The only way to mark some of the sites, with no channel between a marked one and another, is to
+// mark all or none of them.
+pub spec fn joins_all(channels: [Channel], site_count: Int) -> Bool {
+  every marks: List<Bool> {
+    if marks.size == site_count and is_uncrossed(marks, channels) {
+      every site in 0..site_count { marks[site] == marks[0] }
+    }
+  }
+}
+
+pub spec fn is_uncrossed(marks: [Bool], channels: [Channel]) -> Bool {
+  every channel in channels { marks.get(channel.from) == marks.get(channel.to) }
+}
+
+pub fn is_in_one_piece(channels: [Channel], site_count: Size) -> Bool {
+  require site_count <= max_sites
+  require every channel in channels { channel.from < site_count and channel.to < site_count }
+  claim result == (channels.size < site_count and joins_all(channels, site_count))
+
+  var joined = graph.UnionFind()
+  for at, channel in channels {
+    invariant every site in 0..site_count { 0 <= joined.smallest_in_set(site) < site_count }
+    invariant every done in channels[..at] {
+      joined.smallest_in_set(done.from) == joined.smallest_in_set(done.to)
+    }
+
+    invariant every marks: List<Bool> {
+      if marks.size == site_count and is_uncrossed(marks, channels) {
+        every site in 0..site_count { marks[site] == marks[joined.smallest_in_set(site)] }
+      }
+    }
+
+    _ = joined.union(channel.from, channel.to)
+  }
+
+  labels = joined.labels(site_count)
+  is_with_first = labels.map(label => label == labels[0])
+  prove is_uncrossed(is_with_first, channels)
+  channels.size < site_count and is_with_first.all(it => it)
+}
 
 pub type Unworkable = short_of_water(site: Size) | past_limit(channel: Size, limit: Limit)
 

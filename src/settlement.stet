@@ -2,7 +2,7 @@
 import ./clearing { Clearing, Refusal }
 import ./holding { Holding, Money, Offer }
 import ./market { Listing, Reason, Trade }
-import ./river { Name, PositiveUnits, River, Units }
+import ./river { max_sites, Name, PositiveUnits, River, Units }
 
 // All that a trader is told about the offer on the other side of a trade.
 pub data Counterpart { offer_id: Text, site: Size }
@@ -73,7 +73,18 @@ pub data Settlement { outcome: Outcome, statements: List<Statement>, refusals: L
 
 data HeldListing { holder: Size, listing: Listing }
 
+// All that `settle` needs.
+pub spec fn is_sound(planned: River, _holdings: [Holding]) -> Bool { planned.is_whole() }
+
+pub fn can_settle(planned: River, holdings: [Holding]) -> Bool {
+  claim result == is_sound(planned, holdings)
+
+  planned.sites.size <= max_sites and river.is_in_one_piece(planned.channels, planned.sites.size)
+}
+
 pub fn settle(planned: River, holdings: [Holding]) -> Settlement {
+  proved require is_sound(planned, holdings)
+
   book = in_sealing_order(holdings)
   Clearing { traded, refusals } = clearing.clear(planned, book.map(held => held.listing))
   Settlement {

@@ -6,7 +6,34 @@
 part of river
 
 // The channels between a seller's site and a buyer's, in order, by their positions in the river.
-pub data Route { from: Size, to: Size, channels: List<u32> }
+// `stops` is the sites along the way, with both ends.
+pub data Route {
+  from: Size,
+  to: Size,
+  channels: List<u32>,
+  stops: ProofOnly<List<Size>> = proof_only([]),
+}
+
+// Each of the route's channels leads from one stop to the next, and none comes twice.
+pub spec fn Route.runs_along(self, all: [Channel]) -> Bool {
+  @stops.size == @channels.size + 1
+    and @stops[0] == @from
+    and @stops[@channels.size] == @to
+    and (every step, at in @channels {
+      at < all.size and all[at].joins(@stops[step], @stops[step + 1])
+    })
+    and every step in 0..@channels.size {
+      every earlier in 0..step { @channels[earlier] != @channels[step] }
+    }
+}
+
+pub spec fn Channel.joins(self, one: Int, other: Int) -> Bool {
+  one != other and ((@from == one and @to == other) or (@from == other and @to == one))
+}
+
+pub spec fn Route.is_watertight(self, all: [Channel]) -> Bool {
+  every at in @channels { at < all.size and all[at].seepage.units == 0 }
+}
 
 // A channel's new flow, and the water that then has to be found at its other end.
 data Adjustment { flow: Units, other_end: Size, needed: Units }
