@@ -50,6 +50,8 @@ pub fn Atlas.new(mapped: River) -> Atlas {
   Atlas { passages }
 }
 
+pub spec fn Atlas.find(self, from: Int, to: Int) -> Passage? { (try @passages.get(from)).get(to) }
+
 pub fn Atlas.passage(self, from: Size, to: Size) -> read Passage { @passages[from][to] }
 
 fn passages_from(mapped: River, from: Size) -> List<Passage> {

@@ -12,21 +12,32 @@ const max_retries = 10
 // A trade that wasn't made, or the rest of one that was cut down.
 pub data Refusal { pair: Pair, obstacle: Obstacle }
 
+pub spec fn Refusal.is_within(self, listings: [Listing], planned: River) -> Bool {
+  @pair.buy < listings.size
+    and @pair.sell < listings.size
+    and @obstacle.channel < planned.channels.size
+}
+
 pub data Clearing { traded: Market, refusals: List<Refusal> }
 
 // The listings are in the order that they were sealed, which settles ties.
 pub fn clear(planned: River, listings: [Listing]) -> Clearing {
-  proved require planned.is_whole()
+  proved require planned.is_whole() and market.fit(listings, planned)
+  claim never panics
+  claim terminates
+  claim every refusal in result.refusals { refusal.is_within(listings, planned) }
   claim result.traded.planned == planned and result.traded.listings == listings
 
   routes = Atlas(planned)
   var traded = Market(planned, listings), refusals = List<Refusal>()
-  for candidate in ranked(listings, routes) {
+  for candidate in ranked(listings, routes, proof_only(planned)) {
+    invariant traded.planned == planned and traded.listings == listings
+    invariant may_be_retried(refusals, listings, routes, planned)
+
     pair = candidate.pair
     if not traded.is_live(pair) { continue }
     passage = passage_between(pair, listings, routes)
-    if candidate.gain < 0 {
-      channel = passage.leakiest else panic("only seepage can make a high enough bid a loss")
+    if candidate.gain < 0 and passage.leakiest is some(channel) {
       refusals.push(Refusal { pair, obstacle: Obstacle { channel, reason: :seepage } })
     } else if take_turn(edit traded, pair, passage) is some(obstacle) {
       refusals.push(Refusal { pair, obstacle })
@@ -34,6 +45,9 @@ pub fn clear(planned: River, listings: [Listing]) -> Clearing {
   }
 
   for _ in 0..max_retries {
+    invariant traded.planned == planned and traded.listings == listings
+    invariant may_be_retried(refusals, listings, routes, planned)
+
     trade_count = traded.trades.size
     refusals = retry(edit traded, refusals, routes)
     if traded.trades.size == trade_count { break }
@@ -42,9 +56,34 @@ pub fn clear(planned: River, listings: [Listing]) -> Clearing {
   Clearing { traded, refusals }
 }
 
+spec fn may_trade(pair: Pair, listings: [Listing], routes: Atlas, planned: River) -> Bool {
+  buy = listings.get(pair.buy) else return false
+  sell = listings.get(pair.sell) else return false
+  routes.find(sell.site, buy.site) is some(passage)
+    and pair.may_trade_by(passage, listings, planned)
+}
+
+spec fn may_be_retried(
+  refusals: [Refusal],
+  listings: [Listing],
+  routes: Atlas,
+  planned: River,
+) -> Bool {
+  every refusal in refusals {
+    refusal.is_within(listings, planned) and may_trade(refusal.pair, listings, routes, planned)
+  }
+}
+
 // Trades until one of the offers is filled, or else returns what stopped it.
 fn take_turn(edit traded: Market, pair: Pair, passage: Passage) -> Obstacle? {
+  proved require pair.may_trade_by(passage, traded.listings, traded.planned)
+  claim never panics
+  claim terminates
+  claim if result is some(obstacle) { obstacle.channel < traded.planned.channels.size }
+
   while traded.is_live(pair) {
+    decreases traded.units_left(pair.buy)
+
     if traded.try_trade(pair, passage) is some(obstacle) { return obstacle }
   }
 
@@ -54,8 +93,15 @@ fn take_turn(edit traded: Market, pair: Pair, passage: Passage) -> Obstacle? {
 // Returns the refusals that still stand. One whose offer has since been filled elsewhere is kept,
 // as it explains why that trader had to settle for a worse price.
 fn retry(edit traded: Market, refusals: [Refusal], routes: Atlas) -> List<Refusal> {
+  proved require may_be_retried(refusals, traded.listings, routes, traded.planned)
+  claim never panics
+  claim terminates
+  claim may_be_retried(result, traded.listings, routes, traded.planned)
+
   var standing = List<Refusal>()
   for refusal in refusals {
+    invariant may_be_retried(standing, traded.listings, routes, traded.planned)
+
     pair = refusal.pair
     if refusal.obstacle.reason is :seepage or not traded.is_live(pair) {
       standing.push(refusal)
@@ -80,15 +126,27 @@ fn passage_between(pair: Pair, listings: [Listing], routes: Atlas) -> read Passa
 data Candidate { pair: Pair, gain: F64 }
 
 // The pairs whose prices meet, either as they're written or once seepage is counted.
-fn ranked(listings: [Listing], routes: Atlas) -> List<Candidate> {
+fn ranked(listings: [Listing], routes: Atlas, planned: ProofOnly<River>) -> List<Candidate> {
+  proved require routes.covers(planned) and market.fit(listings, planned)
+  claim never panics
+  claim terminates
+  claim every candidate in result { may_trade(candidate.pair, listings, routes, planned) }
+
   var candidates = List<Candidate>()
   for buy, buyer in listings {
+    invariant every candidate in candidates { may_trade(candidate.pair, listings, routes, planned) }
+
     if buyer.offer.side is not :buy { continue }
     for sell, seller in listings {
+      invariant every candidate in candidates {
+        may_trade(candidate.pair, listings, routes, planned)
+      }
+
       if seller.offer.side is not :sell { continue }
       (bid, ask) = (buyer.offer.price, seller.offer.price)
-      gain = gain_per_unit(bid, ask, routes.passage(seller.site, buyer.site).release_ratio)
-      if gain >= 0 or bid >= ask {
+      passage = routes.passage(seller.site, buyer.site)
+      gain = gain_per_unit(bid, ask, passage.release_ratio)
+      if bid >= ask or (gain >= 0 and passage.leakiest is not none) {
         candidates.push(Candidate { pair: Pair { buy, sell }, gain })
       }
     }

@@ -2,7 +2,7 @@
 // made in, the claims here hold.
 import ./atlas { Passage }
 import ./holding { Money, Offer, Price }
-import ./river { PositiveUnits, River, Route, Units }
+import ./river { max_sites, PositiveUnits, River, Route, Units }
 
 // Rounding to whole units can push a trade with a thin margin over the bid, where a slightly
 // smaller one would fit. This many sizes are tried, from the largest down.
@@ -39,6 +39,37 @@ pub type Market {
   claim every at, site in @flowing.sites {
     site.taken == @planned.sites[at].taken + @trades.sum(trade => brought_by(trade, @listings, at))
   }
+  // Every site takes at least the water that's still for sale there.
+  claim @flowing.channels.size < max_sites
+  claim every listing in @listings { listing.site < @flowing.sites.size }
+  claim every at, site in @flowing.sites { still_for_sale(@listings, @unfilled, at) <= site.taken }
+
+pub spec fn Listing.units_for_sale_at(self, site: Int) -> Int {
+  if @offer.side is :sell and @site == site { @offer.units } else { 0 }
+}
+
+// Every listing is at a site of the river, and no site offers more water than it takes.
+pub spec fn fit(listings: [Listing], planned: River) -> Bool {
+  (every listing in listings { listing.site < planned.sites.size })
+    and every at, site in planned.sites {
+      listings.sum(listing => listing.units_for_sale_at(at)) <= site.taken
+    }
+}
+
+spec fn still_for_sale(listings: [Listing], unfilled: [Units], site: Int) -> Int {
+  range_list(0, listings.size).sum(at => left_for_sale(listings, unfilled, at, site))
+}
+
+spec fn left_for_sale(listings: [Listing], unfilled: [Units], at: Int, site: Int) -> Int {
+  if listings.get(at) is some(listing)
+      and listing.offer.side is :sell
+      and listing.site == site
+      and unfilled.get(at) is some(units) {
+    units
+  } else {
+    0
+  }
+}
 
 spec fn honors_prices(trade: Trade, listings: [Listing]) -> Bool {
   buy = listings.get(trade.pair.buy)?.offer else return false
@@ -60,6 +91,10 @@ spec fn brought_by(trade: Trade, listings: [Listing], site: Int) -> Int {
 }
 
 pub fn Market.new(planned: River, listings: [Listing]) -> Market {
+  proved require planned.channels.size < max_sites and fit(listings, planned)
+  claim never panics
+  claim result.planned == planned and result.listings == listings
+
   unfilled = listings.map(listing => Units(listing.offer.units))
   Market { listings, planned, flowing: planned, unfilled }
 }
@@ -76,22 +111,49 @@ fn fair_amount(bid: Price, delivered: Units, ask: Price, released: Units) -> Mon
   if least > most { none } else { (least + most).div(2, :down) }
 }
 
+pub spec fn Market.units_left(self, listing: Int) -> Int { @unfilled.get(listing) else 0 }
+
 // Whether both offers have units left.
 pub fn Market.is_live(self, pair: Pair) -> Bool {
   @unfilled[pair.buy] > 0 and @unfilled[pair.sell] > 0
 }
 
+// The pair is an offer to buy and one to sell, and this is the way from its seller to its buyer.
+// Unless seepage could make up the difference, their prices meet.
+pub spec fn Pair.may_trade_by(self, passage: Passage, listings: [Listing], mapped: River) -> Bool {
+  buy = listings.get(@buy) else return false
+  sell = listings.get(@sell) else return false
+  buy.offer.side is :buy
+    and sell.offer.side is :sell
+    and passage.leads(mapped, sell.site, buy.site)
+    and (passage.leakiest is not none or buy.offer.price >= sell.offer.price)
+}
+
 // Makes the largest trade that it can between a live pair, or else returns what's in the way.
 pub fn Market.try_trade(edit self, pair: Pair, passage: Passage) -> Obstacle? {
+  proved require pair.may_trade_by(passage, @listings, @planned)
+    and @units_left(pair.buy) > 0
+    and @units_left(pair.sell) > 0
+  claim never panics
+  claim terminates
+  claim match result {
+    some(obstacle) => obstacle.channel < @planned.channels.size and self == old self
+    none => @units_left(pair.buy) < (old self).units_left(pair.buy)
+  }
+
   (buy, sell, route) = (@listings[pair.buy], @listings[pair.sell], passage.route)
-  wanted = @unfilled[pair.buy]
-  most = @flowing.most_deliverable(route, @unfilled[pair.sell], wanted)
+  (wanted, supply) = (@unfilled[pair.buy], @unfilled[pair.sell])
+  prove route.runs_along(@flowing.channels)
+  prove passage.leakiest is not none or route.is_watertight(@flowing.channels)
+  most = @flowing.most_deliverable(route, supply, wanted)
   for less in 0..min(most, sizes_tried) {
+    invariant less == 0 or passage.leakiest is not none
+
     delivered = most - less
 
     // Going upstream, a very small trade can round to no release at all, and that isn't a sale.
     if @flowing.quote(route, delivered) is :needs(released)
-        and released > 0
+        and 0 < released <= supply
         and fair_amount(buy.offer.price, delivered, sell.offer.price, released) is not none {
       @accept(pair, route, delivered)
       return none
@@ -114,11 +176,39 @@ pub fn Market.try_trade(edit self, pair: Pair, passage: Passage) -> Obstacle? {
 fn Market.accept(edit self, pair: Pair, route: Route, delivered: PositiveUnits) {
   require @listings[pair.buy].offer.side is :buy and @listings[pair.buy].site == route.to
   require @listings[pair.sell].offer.side is :sell and @listings[pair.sell].site == route.from
+  proved require route.runs_along(@flowing.channels) and delivered <= @unfilled[pair.buy]
+  proved require route.needs_at(0, @flowing.channels, delivered) is some(needed)
+    and 0 < needed <= @unfilled[pair.sell]
+    and @listings[pair.sell].offer.price.units * needed
+      <= @listings[pair.buy].offer.price.units * delivered
+  claim never panics
+  claim @units_left(pair.buy) < (old self).units_left(pair.buy)
 
   (bid, ask) = (@listings[pair.buy].offer.price, @listings[pair.sell].offer.price)
+  prove @unfilled[pair.sell] <= still_for_sale(@listings, @unfilled, route.from) by {
+    sum_without(
+      range_list(0, @listings.size),
+      pair.sell,
+      at => left_for_sale(@listings, @unfilled, at, route.from),
+    )
+  }
+
   released = @flowing.transfer(route, delivered)
   amount = fair_amount(bid, delivered, ask, released) else panic("a transfer matches its quote")
   @trades.push(Trade { pair, delivered, released, amount })
   @unfilled[pair.buy] -= delivered
   @unfilled[pair.sell] -= released
+
+  prove every site in 0..@flowing.sites.size {
+    still_for_sale(@listings, @unfilled, site)
+      == still_for_sale(@listings, old @unfilled, site)
+        - (if site == route.from { released } else { 0 })
+  } by {
+    sum_differs_at(
+      range_list(0, @listings.size),
+      pair.sell,
+      at => left_for_sale(@listings, @unfilled, at, site),
+      at => left_for_sale(@listings, old @unfilled, at, site),
+    )
+  }
 }

@@ -1,7 +1,8 @@
 // Turns a round's holdings into what's issued at closing.
 import ./clearing { Clearing, Refusal }
-import ./holding { Holding, Money, Offer }
+import ./holding { Holding, max_offers, Money, Offer }
 import ./market { Listing, Reason, Trade }
+import ./plan { max_traders }
 import ./river { max_sites, Name, PositiveUnits, River, Units }
 
 // All that a trader is told about the offer on the other side of a trade.
@@ -73,17 +74,35 @@ pub data Settlement { outcome: Outcome, statements: List<Statement>, refusals: L
 
 data HeldListing { holder: Size, listing: Listing }
 
-// All that `settle` needs.
-pub spec fn is_sound(planned: River, _holdings: [Holding]) -> Bool { planned.is_whole() }
+// All that `settle` needs: the river is whole, and each site takes just its traders' allowances.
+pub spec fn is_sound(planned: River, holdings: [Holding]) -> Bool {
+  planned.is_whole()
+    and holdings.size <= max_traders
+    and (every held in holdings { held.site < planned.sites.size })
+    and every at, site in planned.sites { site.taken == allowed_at(holdings, at) }
+}
+
+pub spec fn allowed_at(holdings: [Holding], site: Int) -> Int {
+  holdings.sum(held => if held.site == site { held.allowance } else { 0 })
+}
 
 pub fn can_settle(planned: River, holdings: [Holding]) -> Bool {
+  claim never panics
   claim result == is_sound(planned, holdings)
 
-  planned.sites.size <= max_sites and river.is_in_one_piece(planned.channels, planned.sites.size)
+  planned.sites.size <= max_sites
+    and river.is_in_one_piece(planned.channels, planned.sites.size)
+    and holdings.size <= max_traders
+    and holdings.all(held => held.site < planned.sites.size)
+    and every at, site in planned.sites {
+      site.taken == holdings.sum(held => if held.site == at { Int(held.allowance) } else { 0 })
+    }
 }
 
 pub fn settle(planned: River, holdings: [Holding]) -> Settlement {
   proved require is_sound(planned, holdings)
+  claim never panics
+  claim terminates
 
   book = in_sealing_order(holdings)
   Clearing { traded, refusals } = clearing.clear(planned, book.map(held => held.listing))
@@ -99,12 +118,33 @@ pub fn settle(planned: River, holdings: [Holding]) -> Settlement {
   }
 }
 
+spec fn HeldListing.is_from(self, holdings: [Holding]) -> Bool {
+  holdings.get(@holder) is some(held)
+    and held.site == @listing.site
+    and held.offers.has(@listing.offer)
+}
+
 fn in_sealing_order(holdings: [Holding]) -> List<HeldListing> {
+  claim never panics
+  claim result.size <= holdings.size * max_offers
+  claim every held in result { held.is_from(holdings) }
+  claim every site: Int {
+    result.sum(held => held.listing.units_for_sale_at(site)) <= allowed_at(holdings, site)
+  }
+
   var book = List<HeldListing>()
   for holder, held in holdings {
-    for offer in held.offers {
-      book.push(HeldListing { holder, listing: Listing { offer, site: held.site } })
+    invariant book.size <= holder * max_offers
+    invariant every entry in book { entry.is_from(holdings) }
+    invariant every site: Int {
+      book.sum(entry => entry.listing.units_for_sale_at(site))
+        <= allowed_at(holdings[..holder], site)
     }
+
+    book.append(held.offers.map(offer => HeldListing {
+      holder,
+      listing: Listing { offer, site: held.site },
+    }))
   }
 
   book.sort_by(held => held.listing.offer.id[..])  // The store gives out ids in rising order.
@@ -116,6 +156,13 @@ fn draw_up_statements(
   book: [HeldListing],
   trades: [Trade],
 ) -> List<Statement> {
+  proved require every held in book { held.is_from(holdings) }
+  proved require every trade in trades {
+    trade.pair.buy < book.size and trade.pair.sell < book.size
+  }
+
+  claim never panics
+
   var statements = holdings.map(held => Statement {
     trader: held.trader,
     site: held.site,
@@ -134,6 +181,15 @@ fn draw_up_statements(
 }
 
 fn refusals_by_offer(book: [HeldListing], refusals: [Refusal]) -> List<OfferRefusals> {
+  proved require book.size <= max_traders * max_offers
+  proved require every refusal in refusals {
+    refusal.pair.buy < book.size
+      and refusal.pair.sell < book.size
+      and refusal.obstacle.channel < max_sites
+  }
+
+  claim never panics
+
   var by_offer =
     book.map(held => OfferRefusals { holder: held.holder, offer_id: held.listing.offer.id })
   for refusal in refusals {
