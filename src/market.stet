@@ -71,7 +71,7 @@ spec fn left_for_sale(listings: [Listing], unfilled: [Units], at: Int, site: Int
   }
 }
 
-spec fn honors_prices(trade: Trade, listings: [Listing]) -> Bool {
+pub spec fn honors_prices(trade: Trade, listings: [Listing]) -> Bool {
   buy = listings.get(trade.pair.buy)?.offer else return false
   sell = listings.get(trade.pair.sell)?.offer else return false
   buy.side is :buy
@@ -85,9 +85,26 @@ spec fn filled_by(trade: Trade, listing: Int) -> Int {
     + (if trade.pair.sell == listing { trade.released } else { 0 })
 }
 
-spec fn brought_by(trade: Trade, listings: [Listing], site: Int) -> Int {
+pub spec fn brought_by(trade: Trade, listings: [Listing], site: Int) -> Int {
   (if listings.get(trade.pair.buy)?.site == site { trade.delivered } else { 0 })
     - (if listings.get(trade.pair.sell)?.site == site { trade.released } else { 0 })
+}
+
+// The units that a trade takes from some of the listings.
+pub spec fn filled_among(trade: Trade, is_picked: [Bool]) -> Int {
+  (if is_picked.get(trade.pair.buy) == true { trade.delivered } else { 0 })
+    + (if is_picked.get(trade.pair.sell) == true { trade.released } else { 0 })
+}
+
+// Together, any of the listings are filled no further than their units. This adds up the first
+// `count` listings' own limits, one at a time.
+pub proof fn picked_stay_within(traded: Market, is_picked: [Bool], count: Int) {
+  require 0 <= count <= is_picked.size and is_picked.size == traded.listings.size
+  claim traded.trades.sum(trade => filled_among(trade, is_picked[..count]))
+    <= range_list(0, count)
+      .sum(at => if is_picked[at] { traded.listings[at].offer.units } else { 0 })
+
+  if count > 0 { picked_stay_within(traded, is_picked, count - 1) }
 }
 
 pub fn Market.new(planned: River, listings: [Listing]) -> Market {

@@ -1,7 +1,7 @@
 // Turns a round's holdings into what's issued at closing.
 import ./clearing { Clearing, Refusal }
 import ./holding { Holding, max_offers, Money, Offer }
-import ./market { Listing, Reason, Trade }
+import ./market { brought_by, filled_among, Listing, Market, Reason, Trade }
 import ./plan { max_traders }
 import ./river { max_sites, Name, PositiveUnits, River, Units }
 
@@ -48,6 +48,27 @@ pub data Statement { trader: Name, site: Size, allowance: Units, lines: List<Bil
 pub spec fn Statement.cents_due(self) -> Int { @lines.sum(line => line.cents_due()) }
 
 pub spec fn Statement.water(self) -> Int { @allowance + @lines.sum(line => line.extra_water()) }
+
+// The units that were bought or sold under some of the trader's offers.
+spec fn Statement.filled(self, picked: [Offer]) -> Int {
+  @lines.sum(line => if picked.has(line.offer) { line.extra_water().abs() } else { 0 })
+}
+
+spec fn units_if_picked(offer: Offer, picked: [Offer]) -> Int {
+  if picked.has(offer) { offer.units } else { 0 }
+}
+
+// The statement is this holder's, and each line is for one of their offers, at its price or better.
+spec fn Statement.is_fair_to(self, held: Holding) -> Bool {
+  @trader == held.trader
+    and @site == held.site
+    and @allowance == held.allowance
+    and every line in @lines { held.offers.has(line.offer) and line.keeps_price() }
+}
+
+spec fn water_at(statements: [Statement], site: Int) -> Int {
+  statements.sum(statement => if statement.site == site { statement.water() } else { 0 })
+}
 
 pub fn Statement.bought(self) -> Int { @purchases().sum(line => line.delivered) }
 
@@ -103,9 +124,39 @@ pub fn settle(planned: River, holdings: [Holding]) -> Settlement {
   proved require is_sound(planned, holdings)
   claim never panics
   claim terminates
+  claim result.outcome.flowing.is_same_course(planned)
+  claim result.statements.size == holdings.size
+  claim every at, statement in result.statements { statement.is_fair_to(holdings[at]) }
+
+  // No offer is filled past its units, and nor is any group of a trader's offers.
+  claim every at, statement in result.statements {
+    every picked: List<Offer> {
+      statement.filled(picked) <= holdings[at].offers.sum(offer => units_if_picked(offer, picked))
+    }
+  }
+
+  // Nobody is told to pump less than nothing, and each site's pumps take just what the river gives.
+  claim every statement in result.statements { statement.water() >= 0 }
+  claim every at, site in result.outcome.flowing.sites {
+    water_at(result.statements, at) == site.taken
+  }
+
+  // The buyers pay just what the sellers get.
+  claim result.statements.sum(statement => statement.cents_due()) == 0
 
   book = in_sealing_order(holdings)
   Clearing { traded, refusals } = clearing.clear(planned, book.map(held => held.listing))
+  statements = draw_up_statements(holdings, book, traded)
+  prove every at, statement in statements {
+    every picked: List<Offer> {
+      statement.filled(picked) <= holdings[at].offers.sum(offer => units_if_picked(offer, picked))
+    }
+  }
+
+  prove every at, statement in statements { statement.water() >= 0 } by {
+    sells_within_allowance(statement, holdings[at])
+  }
+
   Settlement {
     outcome: Outcome {
       flowing: traded.flowing,
@@ -113,9 +164,30 @@ pub fn settle(planned: River, holdings: [Holding]) -> Settlement {
       trade_count: traded.trades.size,
       refusal_count: refusals.size,
     },
-    statements: draw_up_statements(holdings, book, traded.trades),
+    statements,
     refusals: refusals_by_offer(book, refusals),
   }
+}
+
+proof fn sells_within_allowance(statement: Statement, held: Holding) {
+  require statement.is_fair_to(held)
+  require every picked: List<Offer> {
+    statement.filled(picked) <= held.offers.sum(offer => units_if_picked(offer, picked))
+  }
+
+  claim statement.water() >= 0
+
+  spec sales = held.offers.filter(offer => offer.side is :sell)
+  prove held.offers.sum(offer => units_if_picked(offer, sales)) <= held.allowance
+  prove statement.lines.sum(line => line.extra_water()) + statement.filled(sales) >= 0
+}
+
+spec fn HeldListing.is_picked(self, holder: Int, picked: [Offer]) -> Bool {
+  @holder == holder and picked.has(@listing.offer)
+}
+
+spec fn units_listed(book: [HeldListing], holder: Int, picked: [Offer]) -> Int {
+  book.sum(held => if held.is_picked(holder, picked) { held.listing.offer.units } else { 0 })
 }
 
 spec fn HeldListing.is_from(self, holdings: [Holding]) -> Bool {
@@ -132,8 +204,23 @@ fn in_sealing_order(holdings: [Holding]) -> List<HeldListing> {
     result.sum(held => held.listing.units_for_sale_at(site)) <= allowed_at(holdings, site)
   }
 
+  // Every offer is listed just once.
+  claim every holder, held in holdings {
+    every picked: List<Offer> {
+      units_listed(result, holder, picked)
+        == held.offers.sum(offer => units_if_picked(offer, picked))
+    }
+  }
+
   var book = List<HeldListing>()
   for holder, held in holdings {
+    invariant every at, other in holdings {
+      every picked: List<Offer> {
+        units_listed(book, at, picked)
+          == if at < holder { other.offers.sum(offer => units_if_picked(offer, picked)) } else { 0 }
+      }
+    }
+
     invariant book.size <= holder * max_offers
     invariant every entry in book { entry.is_from(holdings) }
     invariant every site: Int {
@@ -151,17 +238,22 @@ fn in_sealing_order(holdings: [Holding]) -> List<HeldListing> {
   book
 }
 
-fn draw_up_statements(
-  holdings: [Holding],
-  book: [HeldListing],
-  trades: [Trade],
-) -> List<Statement> {
+fn draw_up_statements(holdings: [Holding], book: [HeldListing], traded: Market) -> List<Statement> {
   proved require every held in book { held.is_from(holdings) }
-  proved require every trade in trades {
-    trade.pair.buy < book.size and trade.pair.sell < book.size
+  proved require traded.listings == book.map(held => held.listing)
+  claim never panics
+  claim are_fair(result, holdings) and total_due(result) == 0
+  claim every site: Int {
+    water_at(result, site)
+      == allowed_at(holdings, site)
+        + traded.trades.sum(trade => brought_by(trade, traded.listings, site))
   }
 
-  claim never panics
+  claim every holder, statement in result {
+    every picked: List<Offer> {
+      statement.filled(picked) <= units_listed(book, holder, picked)
+    }
+  }
 
   var statements = holdings.map(held => Statement {
     trader: held.trader,
@@ -169,15 +261,89 @@ fn draw_up_statements(
     allowance: held.allowance,
   })
 
-  for trade in trades {
-    Trade { pair, delivered, released, amount } = trade
-    for (own, counterpart) in [(pair.buy, pair.sell), (pair.sell, pair.buy)] {
-      line = BillLine { offer: book[own].listing.offer, counterpart, delivered, released, amount }
-      statements[book[own].holder].lines.push(line)
+  for done, trade in traded.trades {
+    invariant are_fair(statements, holdings) and total_due(statements) == 0
+    invariant every site: Int {
+      water_at(statements, site)
+        == allowed_at(holdings, site)
+          + traded.trades[..done].sum(it => brought_by(it, traded.listings, site))
     }
+
+    invariant every holder, statement in statements {
+      every picked: List<Offer> {
+        statement.filled(picked)
+          == traded.trades[..done].sum(it => filled_among(it, picks(book, holder, picked)))
+      }
+    }
+
+    add_both_sides(edit statements, trade, book, proof_only(holdings))
+  }
+
+  prove every holder, statement in statements {
+    every picked: List<Offer> {
+      statement.filled(picked) <= units_listed(book, holder, picked)
+    }
+  } by {
+    spec is_picked = picks(book, holder, picked)
+    market.picked_stay_within(traded, is_picked, book.size)
+    prove is_picked[..book.size] == is_picked
+    prove range_list(0, book.size)
+        .sum(at => if is_picked[at] { traded.listings[at].offer.units } else { 0 })
+      == units_listed(book, holder, picked)
   }
 
   statements
+}
+
+spec fn are_fair(statements: [Statement], holdings: [Holding]) -> Bool {
+  statements.size == holdings.size
+    and every at, statement in statements { statement.is_fair_to(holdings[at]) }
+}
+
+spec fn total_due(statements: [Statement]) -> Int {
+  statements.sum(statement => statement.cents_due())
+}
+
+spec fn picks(book: [HeldListing], holder: Int, picked: [Offer]) -> [Bool] {
+  book.map(held => held.is_picked(holder, picked))
+}
+
+fn add_both_sides(
+  edit statements: [Statement],
+  trade: Trade,
+  book: [HeldListing],
+  holdings: ProofOnly<[Holding]>,
+) {
+  spec listings = book.map(held => held.listing)
+  proved require are_fair(statements, holdings) and market.honors_prices(trade, listings)
+  proved require every held in book { held.is_from(holdings) }
+  claim never panics
+  claim are_fair(statements, holdings) and total_due(statements) == total_due(old statements)
+  claim every site: Int {
+    water_at(statements, site) == water_at(old statements, site) + brought_by(trade, listings, site)
+  }
+
+  claim every holder, statement in statements {
+    every picked: List<Offer> {
+      statement.filled(picked)
+        == (old statements)[holder].filled(picked)
+          + filled_among(trade, picks(book, holder, picked))
+    }
+  }
+
+  Trade { pair, delivered, released, amount } = trade
+  (buyer, seller) = (book[pair.buy], book[pair.sell])
+  purchase = BillLine {
+    offer: buyer.listing.offer,
+    counterpart: pair.sell,
+    delivered,
+    released,
+    amount,
+  }
+
+  sale = BillLine { ..purchase, offer: seller.listing.offer, counterpart: pair.buy }
+  statements[buyer.holder].lines.push(purchase)
+  statements[seller.holder].lines.push(sale)
 }
 
 fn refusals_by_offer(book: [HeldListing], refusals: [Refusal]) -> List<OfferRefusals> {
