@@ -4,6 +4,7 @@ import server/private_rows { Private }
 import server/saved_state { Tx }
 import ./holding { Holding }
 import ./river { Name, Units }
+import ./settlement
 import ./state { planner_role, State, Week }
 
 // Who is asking.
@@ -24,6 +25,22 @@ pub fn read_allowance(viewer: Viewer, stored: Private<Holding>) -> Granted? {
   held =
     try stored.read(private_rows.read_as(if viewer.is_planner { stored.owner } else { viewer.id }))
   Granted { trader: held.trader, site: held.site, units: held.allowance }
+}
+
+// The store's rules ask these two questions, whose answers don't depend on any offer.
+pub fn is_same_grant(was: Private<Holding>, now: Private<Holding>) -> Bool {
+  grant_in(was) == grant_in(now)
+}
+
+pub fn can_be_settled(state: State, week: Week) -> Bool {
+  planned = state.planned_rivers.get(week) else return false
+  grants = state.holdings.all().under(week).values().map(stored => grant_in(stored))
+  settlement.can_settle(planned, grants.map(it => Holding(it.trader, it.site, it.units)))
+}
+
+fn grant_in(stored: Private<Holding>) -> Granted {
+  read_allowance(Viewer { id: stored.owner, is_planner: false }, stored)
+    else panic("its owner can read a row")
 }
 
 // Reads a trader's row of the round of `week`. The planner may too, once no offer can be changed.

@@ -34,6 +34,10 @@ pub type Holding {
   // Nobody trades with themselves.
   // allow(slow-guard): there are only a few offers.
   claim every offer in @offers { not @offers.any(other => offer.would_buy(other)) }
+  // Sealing and withdrawing leave the planner's part alone.
+  claim every method {
+    @trader == old @trader and @site == old @site and @allowance == old @allowance
+  }
 
 pub Holding is store.Row
 pub Holding is Equal

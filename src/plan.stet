@@ -2,7 +2,9 @@
 import error
 import graph
 import json { Json }
+import ./holding { Holding }
 import ./river { Channel, max_sites, Name, River, Seepage, Site, Units, Unworkable }
+import ./settlement
 
 pub const max_traders = 500
 
@@ -31,7 +33,7 @@ pub data Plan is Json { sites: Sites, channels: List<PlannedChannel>, allowances
 // Either names the field at fault.
 pub fn Plan.river(self) -> River {
   claim if succeeds { @has_sites(result.sites) and @has_channels(result.channels) }
-  claim if succeeds { result.is_whole() }
+  claim if succeeds { result.is_whole() and @has_unique_sites() }
 
   check_unique("sites", @sites.map(site => site.name))
   check_unique("channels", @channels.map(channel => channel.name))
@@ -46,6 +48,36 @@ pub fn Plan.river(self) -> River {
   } catch problem {
     fail explain(problem)
   }
+}
+
+// A holding for each allowance, in order.
+pub fn Plan.holdings(self) -> List<Holding> {
+  claim if succeeds {
+    result.size == @allowances.size and every at, held in result { @grants(held, @allowances[at]) }
+  }
+
+  var holdings = List<Holding>()
+  for at, allowance in @allowances {
+    invariant holdings.size == at
+      and every done, held in holdings { @grants(held, @allowances[done]) }
+
+    holdings.push(Holding(allowance.trader, @site_of_allowance(at), allowance.units))
+  }
+
+  holdings
+}
+
+spec fn Plan.grants(self, held: Holding, entered: Allowance) -> Bool {
+  held.trader == entered.trader
+    and @sites.get(held.site)?.name == entered.site
+    and held.allowance == entered.units
+}
+
+// Any plan that's accepted can be settled, whatever offers its traders then seal.
+pub proof fn accepted_plan_is_sound(plan: Plan, holdings: [Holding]) {
+  require holdings.size == plan.allowances.size
+  require every at, held in holdings { plan.grants(held, plan.allowances[at]) }
+  claim if plan.river() returns planned { settlement.is_sound(planned, holdings) }
 }
 
 // These are the sites that the planner entered, in order, and each takes its allowances.
@@ -157,7 +189,7 @@ fn Plan.find_site(self, name: Str, field: Str) -> Size {
   @sites.find_where(site => site.name == name) else fail bad_field(field, "There's no such site.")
 }
 
-pub fn Plan.site_of_allowance(self, at: Size) -> Size {
+fn Plan.site_of_allowance(self, at: Size) -> Size {
   @find_site(@allowances[at].site, "allowances[{at}].site")
 }
 

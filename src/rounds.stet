@@ -6,7 +6,6 @@ import server/private_rows { Private }
 import server/verbs { Verbs }
 import ./access
 import ./flows { Flows }
-import ./holding { Holding }
 import ./plan { Allowance, Plan }
 import ./state { database, Round, Status, Week }
 
@@ -24,7 +23,7 @@ data NewRound is Json { week: Monday, plan: Plan }
 pub data RoundSummary is Json { week: Week, status: Status }
 
 fn open(planner: Staff<Text>, request: Request, new: NewRound) -> Response {
-  planned = new.plan.river()
+  (planned, holdings) = (new.plan.river(), new.plan.holdings())
   database.write(request, planner, (state, tx) => {
     if state.rounds.has(new.week) {
       fail error.conflict("That week already has a round.", code: "round_exists")
@@ -32,15 +31,14 @@ fn open(planner: Staff<Text>, request: Request, new: NewRound) -> Response {
 
     state.rounds.insert(new.week, Round {})
     state.planned_rivers.insert(new.week, planned)
-    for at, allowance in new.plan.allowances {
+    for at, granted in holdings {
       field = "allowances[{at}].trader"
-      member = tx.members.by_name(allowance.trader)
+      member = tx.members.by_name(granted.trader)
         else fail plan.bad_field(field, "Nobody has joined under that name.")
       if state.holdings.has((new.week, member.id)) {
         fail plan.bad_field(field, "That trader already has an allowance.")
       }
 
-      granted = Holding(allowance.trader, new.plan.site_of_allowance(at), allowance.units)
       state.holdings.insert((new.week, member.id), Private(member.id, granted))
     }
 

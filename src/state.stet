@@ -4,6 +4,7 @@ import time
 import server/private_rows { Private }
 import server/saved_state { Tx }
 import server/store
+import ./access
 import ./holding { Holding }
 import ./river { River }
 import ./settlement { Outcome, Refused, Statement }
@@ -96,6 +97,20 @@ pub State is saved_state.Stored {
       ((_, trader), _, row) => row is none or row?.owner == trader,
     )
     tx.guard_rule("a holding is private to its own trader", true_owner)
+
+    // With the rules above, these two keep a round from getting stuck at `closing`.
+    opens_sound = rounds.all_changes(before.rounds, (week, was, _) => {
+      was is not none or access.can_be_settled(after, week)
+    })
+
+    tx.guard_rule("a round opens with a river and allowances that can be settled", opens_sound)
+
+    grant_is_fixed = holdings.all_changes(before.holdings, (_, was, now) => match (was, now) {
+      (some(earlier), some(later)) => access.is_same_grant(earlier, later)
+      else => true
+    })
+
+    tx.guard_rule("a holding keeps its trader, site and allowance", grant_is_fixed)
   }
 }
 

@@ -1,11 +1,12 @@
 // These tests break each rule in `State.rules` on purpose. The routes never do, so nothing else
 // would notice if a rule were weakened.
-import ./river { Name, Units }
+import ./holding { Offer }
+import ./river { Name, Site, Units }
 import ./samples { valley }
 
 const week = time.Date { year: 2027, month: 3, day: 8 }
 
-fn is_allowed(before: State, user_id: Str, make_edit: fn(edit State)) -> Bool {
+fn is_allowed<E>(before: State, user_id: Str, make_edit: fn(edit State) fails E) -> Bool {
   role = if user_id == "planner" { planner_role } else { 0 }
   var after = copy before, tx = saved_state.fake_tx(user_id, Moment.epoch(), role)
   make_edit(edit after)
@@ -14,12 +15,34 @@ fn is_allowed(before: State, user_id: Str, make_edit: fn(edit State)) -> Bool {
 }
 
 test "only the planner opens, cancels or closes a round" {
-  expect is_allowed(State {}, "planner", state => state.rounds.put(week, Round {}))
-  expect not is_allowed(State {}, "ann", state => state.rounds.put(week, Round {}))
+  expect is_allowed(State {}, "planner", open_valley)
+  expect not is_allowed(State {}, "ann", open_valley)
   expect not is_allowed(with_round(:open), "ann", state => state.rounds.remove(week))
   expect not is_allowed(with_round(:open), "ann", state => state.rounds.put(week, Round {
     status: :closing,
   }))
+}
+
+fn open_valley(edit state: State) {
+  state.rounds.put(week, Round {})
+  state.planned_rivers.put(week, valley().river())
+  for held in valley().holdings() {
+    state.holdings.put((week, held.trader), Private(held.trader, held))
+  }
+}
+
+test "a round opens with a river and allowances that can be settled" {
+  expect not is_allowed(State {}, "planner", state => state.rounds.put(week, Round {}))
+  expect not is_allowed(State {}, "planner", state => {
+    open_valley(edit state)
+    grant(edit state, "orchard", each(99, 101))
+  })
+
+  ponds = River(List.filled(2, Site { name: "pond", inflow: 0, taken: 0 }), [])
+  expect not is_allowed(State {}, "planner", state => {
+    state.rounds.put(week, Round {})
+    state.planned_rivers.put(week, ponds)
+  })
 }
 
 // A round in which Ann has a holding.
@@ -39,14 +62,25 @@ test "a round's planned river doesn't change" {
   expect not is_allowed(with_round(:open), "planner", state => state.planned_rivers.remove(week))
 }
 
-test "only its trader changes a holding, and only before closing" {
-  expect is_allowed(with_round(:open), "ann", state => grant(edit state, "ann", 5))
-  expect not is_allowed(with_round(:closed), "ann", state => grant(edit state, "ann", 5))
+fn seal_for_ann(edit state: State) {
+  var held = Holding("ann", 0, 100)
+  held.seal(Offer { id: "a", side: :sell, units: 5, price: 1 })
+  state.holdings.put((week, "ann"), Private("ann", held))
+}
+
+test "a holding keeps its trader, site and allowance" {
+  changed = each(Holding("bo", 0, 100), Holding("ann", 1, 100), Holding("ann", 0, 101))
   expect not is_allowed(
     with_round(:open),
-    each("planner", "bo"),
-    state => grant(edit state, "ann", 5),
+    "ann",
+    state => state.holdings.put((week, "ann"), Private("ann", changed)),
   )
+}
+
+test "only its trader changes a holding, and only before closing" {
+  expect is_allowed(with_round(:open), "ann", seal_for_ann)
+  expect not is_allowed(with_round(:closed), "ann", seal_for_ann)
+  expect not is_allowed(with_round(:open), each("planner", "bo"), seal_for_ann)
   expect not is_allowed(with_round(:open), "bo", state => grant(edit state, "bo", 5))
 }
 
