@@ -51,6 +51,20 @@ pub type OfferError = too_many_offers | over_allowance | trades_with_self
 pub fn Holding.seal(edit self, take offer: Offer) {
   claim @offers == if succeeds { old @offers + [old offer] } else { old @offers }
 
+  // An offer is accepted unless one of the three rules stands in its way.
+  claim succeeds
+    == ((old @offers).size < max_offers
+      and (old @offers + [old offer]).sum(it => if it.side is :sell { it.units } else { 0 })
+        <= @allowance
+      and every other in old @offers {
+        other.side == old offer.side
+          or if other.side is :buy {
+            other.price < old offer.price
+          } else {
+            old offer.price < other.price
+          }
+      })
+
   if @offers.size == max_offers { fail OfferError.too_many_offers }
   for_sale = @offers.sum(sealed_offer => sealed_offer.units_for_sale()) + offer.units_for_sale()
   if for_sale > @allowance { fail OfferError.over_allowance }
@@ -63,6 +77,11 @@ pub fn Holding.seal(edit self, take offer: Offer) {
 
 // Returns false if there's no such offer.
 pub fn Holding.withdraw(edit self, id: Str) -> Bool {
+  claim match (old @offers).find_where(offer => offer.id == id) {
+    some(position) => result and @offers == (old @offers).without(position)
+    none => not result and @offers == old @offers
+  }
+
   at = @offers.find_where(offer => offer.id == id) else return false
   _ = @offers.remove(at)
   true
