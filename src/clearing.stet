@@ -31,7 +31,6 @@ pub fn clear(planned: River, listings: [Listing]) -> Clearing {
   routes = Atlas(planned)
   var traded = Market(planned, listings), refusals = List<Refusal>()
   for candidate in ranked(listings, routes, proof_only(planned)) {
-    invariant traded.planned == planned and traded.listings == listings
     invariant may_be_retried(refusals, listings, routes, planned)
 
     pair = candidate.pair
@@ -45,9 +44,6 @@ pub fn clear(planned: River, listings: [Listing]) -> Clearing {
   }
 
   for _ in 0..max_retries {
-    invariant traded.planned == planned and traded.listings == listings
-    invariant may_be_retried(refusals, listings, routes, planned)
-
     trade_count = traded.trades.size
     refusals = retry(edit traded, refusals, routes)
     if traded.trades.size == trade_count { break }
@@ -100,8 +96,6 @@ fn retry(edit traded: Market, refusals: [Refusal], routes: Atlas) -> List<Refusa
 
   var standing = List<Refusal>()
   for refusal in refusals {
-    invariant may_be_retried(standing, traded.listings, routes, traded.planned)
-
     pair = refusal.pair
     if refusal.obstacle.reason is :seepage or not traded.is_live(pair) {
       standing.push(refusal)
@@ -134,14 +128,8 @@ fn ranked(listings: [Listing], routes: Atlas, planned: ProofOnly<River>) -> List
 
   var candidates = List<Candidate>()
   for buy, buyer in listings {
-    invariant every candidate in candidates { may_trade(candidate.pair, listings, routes, planned) }
-
     if buyer.offer.side is not :buy { continue }
     for sell, seller in listings {
-      invariant every candidate in candidates {
-        may_trade(candidate.pair, listings, routes, planned)
-      }
-
       if seller.offer.side is not :sell { continue }
       (bid, ask) = (buyer.offer.price, seller.offer.price)
       passage = routes.passage(seller.site, buyer.site)

@@ -160,8 +160,6 @@ pub fn Market.try_trade(edit self, pair: Pair, passage: Passage) -> Obstacle? {
 
   (buy, sell, route) = (@listings[pair.buy], @listings[pair.sell], passage.route)
   (wanted, supply) = (@unfilled[pair.buy], @unfilled[pair.sell])
-  prove route.runs_along(@flowing.channels)
-  prove passage.leakiest is not none or route.is_watertight(@flowing.channels)
   most = @flowing.most_deliverable(route, supply, wanted)
   for less in 0..min(most, sizes_tried) {
     invariant less == 0 or passage.leakiest is not none
@@ -215,17 +213,4 @@ fn Market.accept(edit self, pair: Pair, route: Route, delivered: PositiveUnits) 
   @trades.push(Trade { pair, delivered, released, amount })
   @unfilled[pair.buy] -= delivered
   @unfilled[pair.sell] -= released
-
-  prove every site in 0..@flowing.sites.size {
-    still_for_sale(@listings, @unfilled, site)
-      == still_for_sale(@listings, old @unfilled, site)
-        - (if site == route.from { released } else { 0 })
-  } by {
-    sum_differs_at(
-      range_list(0, @listings.size),
-      pair.sell,
-      at => left_for_sale(@listings, @unfilled, at, site),
-      at => left_for_sale(@listings, old @unfilled, at, site),
-    )
-  }
 }

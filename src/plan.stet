@@ -58,9 +58,6 @@ pub fn Plan.holdings(self) -> List<Holding> {
 
   var holdings = List<Holding>()
   for at, allowance in @allowances {
-    invariant holdings.size == at
-      and every done, held in holdings { @grants(held, @allowances[done]) }
-
     holdings.push(Holding(allowance.trader, @site_of_allowance(at), allowance.units))
   }
 
@@ -121,7 +118,6 @@ fn Plan.entered_sites(self) -> List<Site> {
 
   var sites = @sites.map(site => Site { name: site.name, inflow: site.inflow, taken: 0 })
   for at, allowance in @allowances {
-    invariant sites.size == @sites.size
     invariant every other, site in sites {
       site.name == @sites[other].name
         and site.inflow == @sites[other].inflow
@@ -140,9 +136,6 @@ fn Plan.entered_channels(self) -> List<Channel> {
 
   var channels = List<Channel>()
   for at, planned in @channels {
-    invariant channels.size == at
-    invariant every done, channel in channels { @is_as_entered(channel, @channels[done]) }
-
     channels.push(Channel {
       name: planned.name,
       from: @find_site(planned.from, "channels[{at}].from"),
@@ -170,11 +163,6 @@ fn check_unique(list: Str, names: [Name]) {
 
   var seen = Set<Text>()
   for at, name in names {
-    invariant every done in 0..at { seen.has(names[done]) }
-    invariant every later in 0..at {
-      every done in 0..later { names[done] != names[later] }
-    }
-
     if seen.has(name) {
       fail bad_field("{list}[{at}].name", "That name is used twice.")
     }

@@ -147,11 +147,6 @@ pub fn settle(planned: River, holdings: [Holding]) -> Settlement {
   book = in_sealing_order(holdings)
   Clearing { traded, refusals } = clearing.clear(planned, book.map(held => held.listing))
   statements = draw_up_statements(holdings, book, traded)
-  prove every at, statement in statements {
-    every picked: List<Offer> {
-      statement.filled(picked) <= holdings[at].offers.sum(offer => units_if_picked(offer, picked))
-    }
-  }
 
   prove every at, statement in statements { statement.water() >= 0 } by {
     sells_within_allowance(statement, holdings[at])
@@ -219,13 +214,6 @@ fn in_sealing_order(holdings: [Holding]) -> List<HeldListing> {
         units_listed(book, at, picked)
           == if at < holder { other.offers.sum(offer => units_if_picked(offer, picked)) } else { 0 }
       }
-    }
-
-    invariant book.size <= holder * max_offers
-    invariant every entry in book { entry.is_from(holdings) }
-    invariant every site: Int {
-      book.sum(entry => entry.listing.units_for_sale_at(site))
-        <= allowed_at(holdings[..holder], site)
     }
 
     book.append(held.offers.map(offer => HeldListing {

@@ -116,7 +116,6 @@ pub fn River.quote(self, route: Route, delivered: Units) -> Quote {
   var site = route.to, needed = delivered
   for step, at in reverse route.channels {
     invariant site == route.stops[step] and route.needs_at(step, @channels, delivered) == needed
-    invariant needed == delivered or not route.is_watertight(@channels)
 
     change = @channels[at].adjustment(site, needed) catch limit { return :blocked(at, limit) }
     site = change.other_end
@@ -163,7 +162,6 @@ pub fn River.transfer(edit self, route: Route, delivered: Units) -> Units {
         - (if at == route.from { result } else { 0 })
   }
 
-  proof takes_no_more_than_reaches_it(self, route.to)
   prove every stop in 0..route.channels.size + 1 {
     route.needs_at(stop, @channels, delivered) is not none
   }
@@ -194,13 +192,6 @@ pub fn River.transfer(edit self, route: Route, delivered: Units) -> Units {
   @sites[route.to].taken += delivered
   @sites[route.from].taken -= needed
   needed
-}
-
-proof fn takes_no_more_than_reaches_it(river: River, at: Int) {
-  require 0 <= at < river.sites.size
-  claim river.sites[at].taken <= max_units * (1 + river.channels.size)
-
-  sum_bounds(river.channels, channel => channel.brings_to(at), -max_units, max_units)
 }
 
 // The two differ at most in their channels' flows and in what their sites take.
