@@ -39,9 +39,9 @@ pub type Market {
   claim every at, site in @flowing.sites {
     site.taken == @planned.sites[at].taken + @trades.sum(trade => brought_by(trade, @listings, at))
   }
-  // Every site takes at least the water that's still for sale there.
   claim @flowing.channels.size < max_sites
   claim every listing in @listings { listing.site < @flowing.sites.size }
+  // Every site takes at least the water that's still for sale there.
   claim every at, site in @flowing.sites { still_for_sale(@listings, @unfilled, at) <= site.taken }
 
 pub spec fn Listing.units_for_sale_at(self, site: Int) -> Int {

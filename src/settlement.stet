@@ -5,6 +5,8 @@ import ./market { brought_by, filled_among, Listing, Market, Reason, Trade }
 import ./plan { max_traders }
 import ./river { max_sites, Name, PositiveUnits, River, Units }
 
+part settlement_proofs
+
 // All that a trader is told about the offer on the other side of a trade.
 pub data Counterpart { offer_id: Text, site: Size }
 
@@ -164,33 +166,6 @@ pub fn settle(planned: River, holdings: [Holding]) -> Settlement {
   }
 }
 
-proof fn sells_within_allowance(statement: Statement, held: Holding) {
-  require statement.is_fair_to(held)
-  require every picked: List<Offer> {
-    statement.filled(picked) <= held.offers.sum(offer => units_if_picked(offer, picked))
-  }
-
-  claim statement.water() >= 0
-
-  spec sales = held.offers.filter(offer => offer.side is :sell)
-  prove held.offers.sum(offer => units_if_picked(offer, sales)) <= held.allowance
-  prove statement.lines.sum(line => line.extra_water()) + statement.filled(sales) >= 0
-}
-
-spec fn HeldListing.is_picked(self, holder: Int, picked: [Offer]) -> Bool {
-  @holder == holder and picked.has(@listing.offer)
-}
-
-spec fn units_listed(book: [HeldListing], holder: Int, picked: [Offer]) -> Int {
-  book.sum(held => if held.is_picked(holder, picked) { held.listing.offer.units } else { 0 })
-}
-
-spec fn HeldListing.is_from(self, holdings: [Holding]) -> Bool {
-  holdings.get(@holder) is some(held)
-    and held.site == @listing.site
-    and held.offers.has(@listing.offer)
-}
-
 fn in_sealing_order(holdings: [Holding]) -> List<HeldListing> {
   claim never panics
   claim result.size <= holdings.size * max_offers
@@ -281,19 +256,6 @@ fn draw_up_statements(holdings: [Holding], book: [HeldListing], traded: Market) 
   }
 
   statements
-}
-
-spec fn are_fair(statements: [Statement], holdings: [Holding]) -> Bool {
-  statements.size == holdings.size
-    and every at, statement in statements { statement.is_fair_to(holdings[at]) }
-}
-
-spec fn total_due(statements: [Statement]) -> Int {
-  statements.sum(statement => statement.cents_due())
-}
-
-spec fn picks(book: [HeldListing], holder: Int, picked: [Offer]) -> [Bool] {
-  book.map(held => held.is_picked(holder, picked))
 }
 
 fn add_both_sides(
