@@ -265,6 +265,31 @@ test "a trader who both buys and sells is billed for the difference, and pumps i
   })
 }
 
+test "the most water at the highest price is cleared, saved and billed to the cent" {
+  with_server(() => {
+    Valley { planner, farm, town, .. } = join_valley()
+    plan_json = `
+      {
+        "sites": [{"name": "dam", "inflow": 1000000000}, {"name": "mouth"}],
+        "channels": [{"name": "sand", "from": "dam", "to": "mouth", "capacity": 1000000000,
+                      "protected_flow": 0, "seepage_percent": 99.99}],
+        "allowances": [{"trader": "farm", "site": "mouth", "units": 100000},
+                       {"trader": "town", "site": "dam", "units": 0}]
+      }
+      `
+    expect planner.post("/rounds", new_round(plan_json: plan_json)).status() == 201
+    _ = offer(farm, "sell", 100_000, "999999.99")
+    for _ in 0..4 { _ = offer(town, "buy", 1_000_000_000, "1000000") }
+    close(planner)
+
+    kill()
+    start([])
+    expect town.get("{round}/pumping").int_at("pumping.0.pump") == 1_000_000_000
+    expect farm.get("{round}/pumping").int_at("pumping.0.pump") == 0
+    expect town.get("{round}/bills").json_at("bills.0.due") == "500049999999500.00"
+  })
+}
+
 test "the earlier of two equal bids gets the water above a protected flow" {
   with_server(() => {
     Valley { planner, mill, town, .. } = open_valley()
