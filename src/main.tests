@@ -3,7 +3,8 @@ import tasks
 import server/access_test { Customer }
 import server/request_search
 import server/scenarios {
-  Reply, TestClient, anonymous, as_user, becomes_true, kill, power_loss, start, wait,
+  Reply, TestClient, anonymous, as_user, becomes_true, kill, power_loss, set_disk_fault, start,
+  wait,
 }
 import server/two_worlds
 import ./samples { valley_json }
@@ -373,6 +374,19 @@ test "whatever fails, an acknowledged closing is finished, and bills each trade 
     power_loss()
     start([])
     expect planner.get("{round}/bills").body == bills
+  })
+}
+
+test "a closing is finished even if the disk fails for a week" {
+  with_server(() => {
+    Valley { planner, town, .. } = open_valley()
+    set_disk_fault(:error_after(1))  // The request is saved, but the results can't be.
+    expect planner.post("{round}/close", "").status() == 202
+    wait(168h)
+    expect town.get(round).text_at("status") == "closing"
+
+    set_disk_fault(:ok)
+    expect becomes_true(24h, () => town.get(round).text_at("status") == "closed")
   })
 }
 
