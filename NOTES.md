@@ -6,6 +6,7 @@
 - **What if the river breaks a limit before any trade?** Here the planner's entry is refused, and names the channel. The planner has to cut allowances or change the limit.
 - **May branches rejoin?** Here tributaries may join and canals may fork off, but there is just one route between any two sites. Enter both sides of an island as one channel.
 - **Who closes a week?** Here the planner does, by a request. There's no timer.
+- **May the planner cancel a round that's `closing`?** Here they can't, since by then they can read the offers, and could rerun the week knowing them. A round whose results can't be saved waits for the disk. One whose clearing kept running out of memory or time would be tried for three days, and then stay `closing`.
 
 ## What must always hold
 1. No trade takes a channel below its protected flow or above its capacity.
@@ -15,6 +16,7 @@
 5. Nobody else, not even the planner, sees my offers before closing.
 6. A week is cleared once, with every offer that was acknowledged and not withdrawn, and its schedules and bills never change afterward.
 7. Trades get their turns in order of value, and if mine is refused, I'm told which stretch of river blocked it.
+8. A week is cleared on the river and allowances that the planner entered, and no accepted plan or offer can stop it from being cleared.
 
 ## Other rules
 - A week is one lump of water. Schedules give weekly totals, and there's no travel time or storage.

@@ -76,27 +76,53 @@ offers, pumping or bills, a trader gets their own, and the planner gets everyone
 
 ## What's proved, and what's tested
 
-**Proved**
-- The water that enters equals the water taken, lost and flowing out, at each site and over the
-  whole river, before and after any trades. A channel loses its percentage, rounded up.
-- Trading changes no limit, inflow or outflow, and each site takes just what its trades add or remove.
-- A trader's offers to sell never add up to more than their allowance.
+**Proved, about the plan and the offers**
+- An accepted plan's river has the sites, inflows, capacities, protected flows, seepage and
+  diversions that the planner entered. Each site takes just its allowances, and each trader's holding
+  has the site and allowance that were entered.
+- A trader's offers to sell never add up to more than their allowance. An offer that fits the
+  allowance and the quota, and couldn't trade with the trader's own, is accepted into their holding.
+  A withdrawal removes just that offer.
 - Outside the code that closes a round, a stored offer is read only for its trader, or for the
   planner once the round is no longer open. This trusts sign-in, the store, and that a route names
   the offer's own week. It doesn't follow an offer once it's been read.
 
-**Checked on every trade,** with a proof that no trade gets past the check. If one ever failed, the
-round would stay `closing`, and nothing would be issued.
-- No channel goes below its protected flow or above its capacity.
-- A buyer pays no more per delivered unit than they bid, and a seller gets no less than they asked.
-- No offer is filled past its units.
+**Proved, about clearing**
+- For any accepted plan and any offers, clearing ends, and doesn't panic. This leaves out running
+  out of memory or of the job's hour, and saving the results.
+- No channel goes below its protected flow or above its capacity, and trading changes no limit,
+  inflow or outflow.
+- The water that enters equals the water taken, lost and flowing out, at each site and over the
+  whole river, before and after any trades. A channel loses its percentage, rounded up.
+- Each trade on a trader's statement is for one of their own offers. A buyer pays no more per
+  delivered unit than they bid, a seller gets no less than they asked, and no offer is filled past
+  its units.
+- The buyers pay just what the sellers get. Each site's traders pump just what the river gives that
+  site, and nobody pumps less than nothing.
 
-**Checked at run time**
+**Proved, about what's issued**
+- A release schedule shows the cleared river's own flows, limits and balance.
+- A pumping schedule shows the statement's allowance, plus what was bought, less what was sold.
+- A bill shows each of the statement's trades. What's due is its charges less its credits, which is
+  never more than those trades come to at the trader's own prices.
+
+These proofs stop at the store and at the routes. They don't say that a route picks the right rows
+or writes them as JSON, or that it doesn't panic while it does. A clearing that made no trades
+would also meet them.
+
+**Checked at run time,** on every change to the store
 - Only the planner opens, cancels or closes a round. Only its trader changes an offer, and only
-  while the round is open. Clearing reads the offers only after that. Results never change.
+  while the round is open. Results never change.
+- A round opens only with a river and allowances that the proof of clearing covers, and they don't
+  change afterward. The job checks that again before it clears, and that the offers are frozen.
 
 **Only tested**
-- The order and sizes of the trades, and the refusals' reasons, against a plain model on random rivers.
-- Working out the flows from a plan, and copying the trades into schedules, bills and replies.
+- Which trades are made, their order and sizes, and the very channel and reason of each refusal.
+  These are compared with a plain model, on random plans of up to five sites, with units, prices and
+  seepage up to their limits. Trades are ranked in floating point, and the model uses exact fractions.
+- The cut-offs of 50 sizes and ten retries.
+- That a workable plan is accepted, and that a channel with no diversion takes all that's left.
+- Saving the plan and the results, the routes' replies, and the other offer that a bill or a refusal
+  names.
 - That offers and closings survive races, crashes and disk faults, and that no reply gives away
   another trader's offer.
