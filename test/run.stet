@@ -1,4 +1,5 @@
-// Runs the largest rounds that the limits allow through the built server, on the longest river.
+// Runs the largest rounds that the limits allow through the built server: those on the longest
+// river, and the one with the most trades.
 import exec
 import json { Json }
 import settings
@@ -51,6 +52,7 @@ data Channel {
   capacity: Int,
   protected_flow: Int = 1,
   seepage_percent: Hundredths = 0.01,
+  diversion: Int? = none,
 }
 
 data Allowance { trader: Text, site: Text, units: Int }
@@ -84,17 +86,56 @@ fn longest_river(room: Int) -> Plan {
   }
 }
 
-fn trade_and_close(planner: web.Client, traders: [web.Client], round: Round) {
+fn offer_on_longest_river(trader: Int) -> Offer {
+  if is_seller(trader) {
+    Offer { side: "sell", units: 500_000, price: Hundredths(trader) }
+  } else {
+    Offer { side: "buy", units: 400_000, price: 1_000_000 }
+  }
+}
+
+// Two lakes have a gate between them with room for 100 units, and each feeds a farm by a canal that
+// loses 1%. The sellers are at the lakes, which are sites 0 and 2, and the buyers are at the farms.
+fn gated_lakes() -> Plan {
+  Plan {
+    sites: List.filled_by(4, at => Site { name: longest_name(at), inflow: 250_000_000 }),
+    channels: [(0, 2), (0, 1), (2, 3)].map(((from, to)) => Channel {
+      name: longest_name(to),
+      from: longest_name(from),
+      to: longest_name(to),
+      capacity: if to == 2 { 100 } else { 200_000_000 },
+      protected_flow: 0,
+      seepage_percent: if to == 2 { 0 } else { 1 },
+      diversion: 0,
+    }),
+    allowances: List.filled_by(trader_count, at => Allowance {
+      trader: "trader{at}",
+      site: longest_name(at % 4),
+      units: if is_seller(at) { 2_000_000 } else { 0 },
+    }),
+  }
+}
+
+// These barely cover the seepage, so they only work out near a multiple of 99 units. Each buyer can
+// get 99 through the gate, which makes room for the next one to get 99 the other way.
+fn offer_on_gated_lakes(trader: Int) -> Offer {
+  if is_seller(trader) {
+    Offer { side: "sell", units: 500_000, price: 990_000 - Hundredths.units(trader / 4) }
+  } else {
+    Offer { side: "buy", units: 99 * 1400 + 60, price: 1_000_000 }
+  }
+}
+
+fn trade_and_close(
+  planner: web.Client,
+  traders: [web.Client],
+  round: Round,
+  offer_of: fn(Int) -> Offer,
+) {
   _ = planner.post("/rounds", :json(json.encode(round)))
   for at, trader in traders {
-    offer = if is_seller(at) {
-      Offer { side: "sell", units: 500_000, price: Hundredths(at) }
-    } else {
-      Offer { side: "buy", units: 400_000, price: 1_000_000 }
-    }
-
     for _ in 0..offers_each {
-      _ = trader.post("/rounds/{round.week}/offers", :json(json.encode(offer)))
+      _ = trader.post("/rounds/{round.week}/offers", :json(json.encode(offer_of(at))))
     }
   }
 
@@ -144,13 +185,23 @@ fn main() {
   for at in 0..trader_count { traders.push(enter("/join", "trader{at}")) }
 
   // Here all that's refused is a seller's last few units, which wouldn't reach the mouth.
-  trade_and_close(planner, traders, Round { week: "2027-03-08", plan: longest_river(500_000_000) })
+  trade_and_close(
+    planner,
+    traders,
+    Round { week: "2027-03-08", plan: longest_river(500_000_000) },
+    offer_on_longest_river,
+  )
   if read_results(planner, "2027-03-08").any(reason => reason != "rounding") {
     panic("a trade was blocked on a wide river")
   }
 
   // Here all of the million pairs are refused, and the server is killed while it clears them.
-  trade_and_close(planner, traders, Round { week: "2027-03-15", plan: longest_river(1000) })
+  trade_and_close(
+    planner,
+    traders,
+    Round { week: "2027-03-15", plan: longest_river(1000) },
+    offer_on_longest_river,
+  )
   for _ in 0..2 {
     _ = exec.stop(server, :kill, 0s)
     server = start()
@@ -158,6 +209,15 @@ fn main() {
       panic("a refusal isn't explained")
     }
   }
+
+  // Here the offers could pass the same water back and forth in hundreds of thousands of trades.
+  trade_and_close(
+    planner,
+    traders,
+    Round { week: "2027-03-22", plan: gated_lakes() },
+    offer_on_gated_lakes,
+  )
+  if read_results(planner, "2027-03-22").is_empty() { panic("a refusal isn't explained") }
 
   // On Windows, :term is a kill.
   stopped = exec.stop(server, :term, 10s)
