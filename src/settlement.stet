@@ -72,6 +72,10 @@ spec fn water_at(statements: [Statement], site: Int) -> Int {
   statements.sum(statement => if statement.site == site { statement.water() } else { 0 })
 }
 
+spec fn line_count(statements: [Statement]) -> Int {
+  statements.sum(statement => statement.lines.size)
+}
+
 pub fn Statement.bought(self) -> Int { @purchases().sum(line => line.delivered) }
 
 pub fn Statement.sold(self) -> Int { @sales().sum(line => line.released) }
@@ -145,6 +149,10 @@ pub fn settle(planned: River, holdings: [Holding]) -> Settlement {
 
   // The buyers pay just what the sellers get.
   claim result.statements.sum(statement => statement.cents_due()) == 0
+
+  // The bills can be saved in one change, and read in one reply. A line takes under 100 bytes in
+  // the store, and under 1 KB in a reply.
+  claim line_count(result.statements) <= 50_000
 
   book = in_sealing_order(holdings)
   Clearing { traded, refusals } = clearing.clear(planned, book.map(held => held.listing))
