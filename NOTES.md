@@ -25,6 +25,7 @@
 - An offer may be partly filled. A trade is as large as both offers and the river allow, and the rest of one that's cut down is listed as refused.
 - If rounding would take the largest trade over the bid, the next 49 smaller sizes are tried. Each side gets or gives at least one unit.
 - A refused pair is tried again once the others have had their turns, until nothing more trades, and at most ten times. So in the rare case that a later trade makes it workable, it may go after some that are worth less.
+- Once a round has 20,000 trades, a further one is made only if it fills one of its two offers. Any other is refused, for the channel or the rounding that would have cut it down.
 - A pair counts as refused only if both offers had units left at its turn, and its prices meet, either as written or after seepage. A bid that's simply too low has no refusals.
 - If several channels block a trade's next unit, the one nearest the buyer is named. For seepage and rounding, it's the seeping channel on the route without whose seepage the seller would give up the least, and of equals, the one nearest the seller.
 - The buyer keeps an odd cent. The service issues bills, and doesn't collect them.

@@ -90,6 +90,7 @@ offers, pumping or bills, a trader gets their own, and the planner gets everyone
 **Proved, about clearing**
 - For any accepted plan and any offers, clearing ends, and doesn't panic. This leaves out running
   out of memory or of the job's hour, and saving the results.
+- A round's bills have at most 50,000 lines. Saving and reading them is only tested, with 40,000.
 - No channel goes below its protected flow or above its capacity, and trading changes no limit,
   inflow or outflow.
 - The water that enters equals the water taken, lost and flowing out, at each site and over the
@@ -120,7 +121,7 @@ would also meet them.
 - Which trades are made, their order and sizes, and the very channel and reason of each refusal.
   These are compared with a plain model, on random plans of up to five sites, with units, prices and
   seepage up to their limits. Trades are ranked in floating point, and the model uses exact fractions.
-- The cut-offs of 50 sizes and ten retries.
+- The cut-offs of 50 sizes, ten retries and 20,000 trades.
 - That a workable plan is accepted, and that a channel with no diversion takes all that's left.
 - Saving the plan and the results, the routes' replies, and the other offer that a bill or a refusal
   names.

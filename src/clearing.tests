@@ -1,3 +1,4 @@
+import ./holding { Money }
 import ./model { Deal, Excuse, Model }
 import ./plan { Allowance, Plan, PlannedChannel, PlannedSite }
 import ./random_round { huge, RandomRound, small, thin, watertight }
@@ -93,23 +94,26 @@ test "the largest size is tried and the next 49, and no more" {
   expect refused.refusals.map(it => it.obstacle) == [Obstacle { channel: 0, reason: :rounding }]
 }
 
-// Each of two buyers can only break even on a multiple of 99 units, and wants too many to find one
-// among the 50 largest sizes. But the gate between them has room for just 100 either way, so each
-// can buy 99 from the far side once the other has.
-test "a refused pair is tried again ten times, and no more" {
-  plan = Plan {
+// Each buyer can only break even on a multiple of 99 units, and wants too many to find one among
+// the 50 largest sizes. But the gate between the lakes has room for just 100 either way, so a farm
+// can buy 99 from the far lake once the other farm has.
+fn gated_lakes() -> Plan {
+  Plan {
     sites: ["east", "west", "east farm", "west farm"].map(name => PlannedSite {
       name,
-      inflow: 9000,
+      inflow: 9_000_000,
     }),
     channels: [
       PlannedChannel { ..channel_of("west", "east", 0), capacity: 100 },
       channel_of("east", "east farm", 1),
       channel_of("west", "west farm", 1),
     ],
-    allowances: ["east", "west"].map(site => Allowance { trader: site, site, units: 5000 }),
+    allowances: ["east", "west"].map(site => Allowance { trader: site, site, units: 5_000_000 }),
   }
+}
 
+test "a refused pair is tried again ten times, and no more" {
+  plan = gated_lakes()
   wanted = 40 * 99 + 60
   listings = [
     buying(2, wanted, 1),
@@ -126,12 +130,32 @@ test "a refused pair is tried again ten times, and no more" {
   cleared.expect_to_match(modeled)
 }
 
+test "after 20,000 trades, a trade is made only if it fills an offer" {
+  set_time_limit(120s)
+
+  // Each of these 400 buyers could get 99 units through the gate at each of 60 asking prices.
+  var listings = List.filled_by(400, at => buying(2 + at % 2, 99 * 200 + 60, 1_000_000))
+  for at in 0..120 {
+    listings.push(selling(at % 2, 40_000, 990_000 - Money.units(at / 2)))
+  }
+
+  // These gain nothing, so they come later, and they're on a pond that nobody else can reach.
+  var plan = gated_lakes()
+  plan.sites.push(PlannedSite { name: "pond", inflow: 100 })
+  plan.channels.push(PlannedChannel { ..channel_of("pond", "east", 0), capacity: 0 })
+  plan.allowances.push(Allowance { trader: "pond", site: "pond", units: 100 })
+  listings.append([buying(4, 70, 1), selling(4, 60, 1), selling(4, 40, 1)])
+
+  trades = clear(plan.river(), listings).traded.trades
+  expect trades.map(trade => Int(trade.delivered)) == List.filled(20_000, 99) + [60, 10]
+}
+
 fn channel_of(from: Str, to: Str, seepage_percent: Seepage) -> PlannedChannel {
   PlannedChannel {
     name: "{from} to {to}",
     from,
     to,
-    capacity: 9000,
+    capacity: 9_000_000,
     protected_flow: 0,
     seepage_percent,
     diversion: 0,

@@ -8,6 +8,10 @@ import ./river { max_sites, PositiveUnits, River, Route, Units }
 // smaller one would fit. This many sizes are tried, from the largest down.
 const sizes_tried = 50
 
+// Two pairs can pass the same few units back and forth through a narrow channel. So after this many
+// trades, each further one has to fill an offer, which keeps the bills few enough to save.
+const max_free_trades = 20_000
+
 pub data Listing { offer: Offer, site: Size }
 
 // An offer to buy and one to sell, by their positions in the listings.
@@ -34,6 +38,7 @@ pub type Market {
   claim every at, listing in @listings {
     @trades.sum(trade => filled_by(trade, at)) + @unfilled[at] == listing.offer.units
   }
+  claim @trades.size <= max_free_trades + @unfilled.count(units => units == 0)
   // Trading leaves the planner's limits alone, and each site takes just what the trades give it.
   claim @flowing.is_same_course(@planned)
   claim every at, site in @flowing.sites {
@@ -162,13 +167,14 @@ pub fn Market.try_trade(edit self, pair: Pair, passage: Passage) -> Obstacle? {
   (wanted, supply) = (@unfilled[pair.buy], @unfilled[pair.sell])
   most = @flowing.most_deliverable(route, supply, wanted)
   for less in 0..min(most, sizes_tried) {
-    invariant less == 0 or passage.leakiest is not none
+    invariant less == 0 or passage.leakiest is not none or most < min(wanted, supply)
 
     delivered = most - less
 
     // Going upstream, a very small trade can round to no release at all, and that isn't a sale.
     if @flowing.quote(route, delivered) is :needs(released)
         and 0 < released <= supply
+        and (@trades.size < max_free_trades or delivered == wanted or released == supply)
         and fair_amount(buy.offer.price, delivered, sell.offer.price, released) is not none {
       @accept(pair, route, delivered)
       return none
@@ -194,6 +200,9 @@ fn Market.accept(edit self, pair: Pair, route: Route, delivered: PositiveUnits) 
   proved require route.runs_along(@flowing.channels) and delivered <= @unfilled[pair.buy]
   proved require route.needs_at(0, @flowing.channels, delivered) is some(needed)
     and 0 < needed <= @unfilled[pair.sell]
+    and (@trades.size < max_free_trades
+      or delivered == @unfilled[pair.buy]
+      or needed == @unfilled[pair.sell])
     and @listings[pair.sell].offer.price.units * needed
       <= @listings[pair.buy].offer.price.units * delivered
   claim never panics

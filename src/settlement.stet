@@ -214,6 +214,7 @@ fn draw_up_statements(holdings: [Holding], book: [HeldListing], traded: Market) 
   proved require traded.listings == book.map(held => held.listing)
   claim never panics
   claim are_fair(result, holdings) and total_due(result) == 0
+  claim line_count(result) == 2 * traded.trades.size
   claim every site: Int {
     water_at(result, site)
       == allowed_at(holdings, site)
@@ -234,6 +235,7 @@ fn draw_up_statements(holdings: [Holding], book: [HeldListing], traded: Market) 
 
   for done, trade in traded.trades {
     invariant are_fair(statements, holdings) and total_due(statements) == 0
+    invariant line_count(statements) == 2 * done
     invariant every site: Int {
       water_at(statements, site)
         == allowed_at(holdings, site)
@@ -277,6 +279,7 @@ fn add_both_sides(
   proved require every held in book { held.is_from(holdings) }
   claim never panics
   claim are_fair(statements, holdings) and total_due(statements) == total_due(old statements)
+  claim line_count(statements) == line_count(old statements) + 2
   claim every site: Int {
     water_at(statements, site) == water_at(old statements, site) + brought_by(trade, listings, site)
   }
