@@ -11,13 +11,9 @@ import ./samples { valley_json }
 
 with scenarios
 
-fn with_server(scene: fn()) {
-  scenarios.run(
-    main,
-    settings: ["PLANNER_NAME=planner", "PLANNER_PASSWORD=planner password"],
-    scene,
-  )
-}
+const planner_settings: [Str] = ["PLANNER_NAME=planner", "PLANNER_PASSWORD=planner password"]
+
+fn with_server(scene: fn()) { scenarios.run(main, settings: planner_settings, scene) }
 
 fn enter(path: Str, name: Str) -> TestClient {
   as_user(name).with_login(anonymous().post(path, "name={name}&password={name}+password", :form))
@@ -387,6 +383,48 @@ test "a closing is finished even if the disk fails for a week" {
 
     set_disk_fault(:ok)
     expect becomes_true(24h, () => town.get(round).text_at("status") == "closed")
+  })
+}
+
+// A scene has no limit on memory. So a store that takes only small changes stands in for a machine
+// that's too small for the round.
+fn cramped_main() {
+  with saved_state.Store = database.open(saved_state.Options { max_change_bytes: 1024 }) {
+    http_config = http.Config { staff_role: planner_role }
+    http.serve(
+      "127.0.0.1",
+      scenarios.port,
+      http_config,
+      sign_in,
+      http.coded_errors,
+      add_routes,
+      store: database.upkeep(),
+    )
+  }
+}
+
+fn main_or_cramped() -> u8 {
+  if Env.get("CRAMPED") != "yes" { return main() }
+  cramped_main() catch _ { return 1 }
+  0
+}
+
+test "a closing that has failed for weeks is finished once the server has room for it" {
+  scenarios.run(main_or_cramped, settings: planner_settings, () => {
+    Valley { planner, mill, town, .. } = open_valley()
+    for _ in 0..4 {
+      _ = offer(mill, "sell", 10, "1")
+      _ = offer(town, "buy", 10, "3")
+    }
+
+    start(["CRAMPED=yes"])
+    expect planner.post("{round}/close", "").status() == 202
+    wait(3 * 168h)
+    expect town.get(round).text_at("status") == "closing"
+
+    start(["CRAMPED=no"])
+    wait_for_closing(town)
+    expect town.get("{round}/bills").json_at("bills.0.due") == "80.00"
   })
 }
 
