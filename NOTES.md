@@ -6,7 +6,7 @@
 - **What if the river breaks a limit before any trade?** Here the planner's entry is refused, and names the channel. The planner has to cut allowances or change the limit.
 - **May branches rejoin?** Here tributaries may join and canals may fork off, but there is just one route between any two sites. Enter both sides of an island as one channel.
 - **Who closes a week?** Here the planner does, by a request. There's no timer.
-- **May the planner cancel a round that's `closing`?** Here they can't, since by then they can read the offers, and could rerun the week knowing them. A round whose results can't be saved waits for the disk. One whose clearing kept running out of memory or time would be tried for three days, and then stay `closing`.
+- **May the planner cancel a round that's `closing`?** Here they can't, since by then they can read the offers, and could rerun the week knowing them. A round that can't be cleared or saved, for lack of memory or disk, is tried again until it can be.
 
 ## What must always hold
 1. No trade takes a channel below its protected flow or above its capacity.

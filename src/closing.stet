@@ -17,6 +17,7 @@ import ./state { database, Round, State, Week }
 pub fn add_routes(edit router: http.Router<Text>) {
   router.write("POST /rounds/:week/close", close)
   router.background(() => Closings {}.run(database, :exact, settle, issue, options: jobs.Options {
+    give_up: :not_ever,  // Nothing else can finish a round that's closing.
     max_concurrent: 1,
     try_timeout: 1h,
     limits: tasks.Limits { cpu: :total(1h) },
