@@ -45,6 +45,43 @@ test "a tie goes to the earlier offer" {
   expect story([buying(mouth, 9, 5), buying(weir, 9, 5), selling(weir, 9, 1)]) == ["0-2: 9 from 9"]
 }
 
+// Two branches run from sites 0 and 1 down to site 2, and their channels seep as listed.
+fn two_branches(left: [Seepage], right: [Seepage]) -> Plan {
+  var names: List<Text> = ["left", "right", "mouth"], channels = List<PlannedChannel>()
+  for (source, seepages) in [("left", left), ("right", right)] {
+    var from = Text(source)
+    for at, seepage in seepages {
+      to = if at == seepages.size - 1 { Text("mouth") } else { "{source} {at}" }
+      channels.push(PlannedChannel { ..channel_of(from, to, seepage), diversion: none })
+      names.push_unique(to)
+      from = to
+    }
+  }
+
+  Plan {
+    sites: List.filled_by(names.size, at => PlannedSite {
+      name: names[at],
+      inflow: if at < 3 { 1_000_000 } else { 0 },
+    }),
+    channels,
+    allowances: names[..3].map(site => Allowance { trader: site, site, units: 10_000 }),
+  }
+}
+
+// What's lost on the way down one branch is saved on the way up the other.
+test "a tie goes to the earlier offer, on the longest route and at the highest price" {
+  branch = List.filled<Seepage>(99, 1)
+  listings = [buying(1, 1000, 1_000_000), selling(0, 1000, 999_000), selling(1, 1000, 999_000)]
+  trades = clear(two_branches(branch, branch).river(), listings).traded.trades
+  expect trades[0].pair == Pair { buy: 0, sell: 1 }
+}
+
+test "a trade that breaks even isn't refused, on the longest route and at the highest price" {
+  branch = List.filled<Seepage>(99, 1)
+  listings = [buying(1, 1000, 1_000_000), selling(0, 1000, 1_000_000)]
+  expect not clear(two_branches(branch, branch).river(), listings).traded.trades.is_empty()
+}
+
 test "a bid that doesn't cover the seepage is refused at the leakiest channel" {
   expect story([buying(fields, 36, 1.38), selling(dam, 50, 1)]) == ["0-1: seepage in canal"]
   expect story([buying(fields, 36, 1.39), selling(dam, 50, 1)]) == ["0-1: 36 from 50"]
