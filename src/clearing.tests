@@ -1,3 +1,4 @@
+import random
 import ./holding { Money }
 import ./model { Deal, Excuse, Model }
 import ./plan { Allowance, Plan, PlannedChannel, PlannedSite }
@@ -245,4 +246,29 @@ test "each refused pair is given once, with the very channel and reason that sto
 
   expect excuses.sorted_by(it => (it.buy, it.sell))
     == modeled.excuses.sorted_by(it => (it.buy, it.sell))
+}
+
+// The two branches seep alike, though in a different order, so routes often tie or break even.
+test "on rivers of any length, pairs have the gain and the rank that exact fractions give" (
+  seed: u64,
+) {
+  set_time_limit(120s)
+  var rng = random.new(seed)
+  seepages = each(thin, huge).seepages
+  left = List.filled_by(rng.between(1, 99), _ => Seepage(seepages[rng.below(seepages.size)]))
+  var right = copy left
+  rng.shuffle(edit right)
+  plan = two_branches(left, right)
+
+  cents = rng.between(0, 99_999_999)
+  listings = List.filled_by(8, at => {
+    (site, price) = (rng.below(3), Money.units(cents + rng.below(2)))
+    if at % 2 == 0 { buying(site, 1, price) } else { selling(site, 1, price) }
+  })
+
+  planned = plan.river()
+  modeled = Model(plan, listings)
+  candidates = ranked(listings, Atlas(planned), proof_only(planned))
+  expect candidates.map(it => ((Int(it.pair.buy), Int(it.pair.sell)), it.gain))
+    == modeled.meeting_pairs().map(pair => (pair, F64(modeled.gain(pair))))
 }

@@ -1,6 +1,7 @@
 // A slow, plain model of a round, which starts from the planner's entry and calls none of the real
 // code. It ranks by exact fractions, and finds each flow and each size of trade by searching for
 // it.
+import big { Integer }
 import ./market { Listing }
 import ./plan { Plan }
 
@@ -88,22 +89,24 @@ fn Model.path(self, site: Int, goal: Int, came_by: Int = -1) -> List<(Int, Bool)
 }
 
 // How much is given up for how much delivered along a path, before rounding.
-fn Model.exchange_rate(self, path: [(Int, Bool)]) -> (i128, i128) {
-  var given: i128 = 1, got: i128 = 1
+fn Model.exchange_rate(self, path: [(Int, Bool)]) -> (Integer, Integer) {
+  var given = Integer.from_int(1), got = Integer.from_int(1)
   for (at, flows_to_buyer) in path {
     kept = 10_000 - @reaches[at].lost_per_10k
-    given *= if flows_to_buyer { 10_000 } else { kept }
-    got *= if flows_to_buyer { kept } else { 10_000 }
+    given = given.mul_int(if flows_to_buyer { 10_000 } else { kept })
+    got = got.mul_int(if flows_to_buyer { kept } else { 10_000 })
   }
 
   (given, got)
 }
 
-// The gain on a delivered unit, to the nearest millionth of a cent.
-fn Model.gain(self, pair: (Int, Int)) -> i128 {
+// The gain on a delivered unit, to the nearest millionth of a cent. All costs that are too large
+// for an Int count as the same.
+pub fn Model.gain(self, pair: (Int, Int)) -> Int {
   (given, got) = @exchange_rate(@path_to_seller(pair))
-  cost = given * @orders[pair.1].price * 1_000_000
-  i128(@orders[pair.0].price) * 1_000_000 - (2 * cost + got) / (2 * got)
+  twice_cost = given.mul_int(2 * @orders[pair.1].price * 1_000_000)
+  rounded = twice_cost.add(got).div_rem_floor(got.mul_int(2)) else panic("some water arrives")
+  @orders[pair.0].price * 1_000_000 - (rounded.quotient.to_int() else Int.max_value())
 }
 
 fn Model.path_to_seller(self, pair: (Int, Int)) -> List<(Int, Bool)> {
@@ -178,17 +181,16 @@ fn Model.trade(edit self, pair: (Int, Int)) -> Bool {
 }
 
 // The pairs whose prices meet, as written or after seepage, the most valuable first.
-fn Model.meeting_pairs(self) -> List<(Int, Int)> {
+pub fn Model.meeting_pairs(self) -> List<(Int, Int)> {
   var pairs = List<(Int, Int)>()
   for buy, buyer in @orders {
     for sell, seller in @orders {
-      prices_meet = buyer.price >= seller.price or @gain((buy, sell)) >= 0
-      if buyer.is_buy and not seller.is_buy and prices_meet { pairs.push((buy, sell)) }
+      if not buyer.is_buy or seller.is_buy { continue }
+      if buyer.price >= seller.price or @gain((buy, sell)) >= 0 { pairs.push((buy, sell)) }
     }
   }
 
-  pairs.sort_with((a, b) => @gain(a) > @gain(b))
-  pairs
+  pairs.sorted_by(pair => -@gain(pair))
 }
 
 // The spec's own words: accepts the most valuable workable trade, until there's none.
@@ -240,7 +242,7 @@ fn Model.costliest(self, pair: (Int, Int)) -> Int {
 
   var best = rate_without.first() else panic("nothing seeps, so nothing but a limit can stop it")
   for (reach, (given, got)) in rate_without {
-    if given * best.1.1 < best.1.0 * got { best = (reach, (given, got)) }
+    if given.mul(best.1.1).compare(best.1.0.mul(got)) < 0 { best = (reach, (given, got)) }
   }
 
   best.0
