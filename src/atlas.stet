@@ -1,11 +1,27 @@
 // The route between each two sites of a river, and what seepage does on the way.
-import ./river { is_uncrossed, max_sites, River, Route }
+import big { Integer }
+import ./river { is_uncrossed, max_sites, Percent, River, Route }
+
+// So many units are given up for so many that are delivered, before rounding.
+pub type Ratio { released: Integer, delivered: Integer }
+  claim @released.value() > 0 and @delivered.value() > 0
+
+// Multiplies an amount by the ratio, to the nearest whole number. Returns none if that's too large.
+pub fn Ratio.times(self, amount: Size) -> Int? {
+  claim never panics
+  claim terminates
+  claim if result is some(product) { product >= 0 }
+
+  // The library's faster division is recursive, so it can't be proved never to panic.
+  halves = @released.mul_int(2 * amount).magnitude.long_div_rem(@delivered.magnitude)
+    else panic("no channel loses all of its water")
+  halves.quotient.to_integer().add_int(1).shr(1).to_int()
+}
 
 pub data Passage {
   route: Route,
-  // How many units are given up for each one that's delivered, before rounding. It's only for
-  // ranking trades, and never for an amount of water or money.
-  release_ratio: F64,
+  // This is only for ranking trades, and never for an amount of water or money.
+  release_ratio: Ratio,
   // The channel to name if seepage stops a trade, or none if nothing seeps on this route.
   leakiest: Size?,
 }
@@ -148,19 +164,26 @@ fn survey(mapped: River, take route: Route) -> Passage {
   claim never panics
   claim result.leads(mapped, old route.from, old route.to)
 
-  var site = route.from, release_ratio = 1.0, leakiest: Size? = none, worst_ratio = 0.0
+  var site = route.from, leakiest: Size? = none, worst_loss = 0
+  var released = Integer.from_int(1), delivered = Integer.from_int(1)
   for at in route.channels {
     channel = mapped.channels[at]
-    kept = F64(100 - channel.seepage) / 100.0
-    ratio = if site == channel.from { 1.0 / kept } else { kept }
-    if channel.seepage > 0 and (leakiest is none or ratio > worst_ratio) {
-      leakiest = at
-      worst_ratio = ratio
+    if channel.seepage > 0 {
+      runs_down = site == channel.from
+      (whole, kept) = (Percent(100).units, (100 - channel.seepage).units)
+      released = released.mul_int(if runs_down { whole } else { kept })
+      delivered = delivered.mul_int(if runs_down { kept } else { whole })
+
+      // On the way up, seepage is saved.
+      loss = if runs_down { channel.seepage.units } else { -channel.seepage.units }
+      if leakiest is none or loss > worst_loss {
+        leakiest = at
+        worst_loss = loss
+      }
     }
 
-    release_ratio *= ratio
     site = channel.other_end(site)
   }
 
-  Passage { route, release_ratio, leakiest }
+  Passage { route, release_ratio: Ratio { released, delivered }, leakiest }
 }

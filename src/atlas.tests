@@ -9,8 +9,8 @@ test "a route may run down one branch and up another" {
 
 test "seepage costs water on the way down, and is saved on the way up" {
   atlas = Atlas(valley().river())
-  expect atlas.passage(dam, fields).release_ratio.to_fixed(4) == "1.3889"
-  expect atlas.passage(fields, dam).release_ratio.to_fixed(4) == "0.7200"
+  expect atlas.passage(dam, fields).release_ratio.times(10_000) == 13_889
+  expect atlas.passage(fields, dam).release_ratio.times(10_000) == 7200
   expect atlas.passage(dam, fields).leakiest == canal
   expect atlas.passage(spring, mouth).leakiest is none
 }

@@ -1,5 +1,5 @@
 // Gives each pair of offers its turn to trade, the most valuable first.
-import ./atlas { Atlas, Passage }
+import ./atlas { Atlas, Passage, Ratio }
 import ./holding { Price }
 import ./market { Listing, Market, Obstacle, Pair }
 import ./river { River }
@@ -117,7 +117,8 @@ fn passage_between(pair: Pair, listings: [Listing], routes: Atlas) -> read Passa
   routes.passage(listings[pair.sell].site, listings[pair.buy].site)
 }
 
-data Candidate { pair: Pair, gain: F64 }
+type Gain = Int where it >= -Int.max_value()
+data Candidate { pair: Pair, gain: Gain }
 
 // The pairs whose prices meet, either as they're written or once seepage is counted.
 fn ranked(listings: [Listing], routes: Atlas, planned: ProofOnly<River>) -> List<Candidate> {
@@ -144,10 +145,8 @@ fn ranked(listings: [Listing], routes: Atlas, planned: ProofOnly<River>) -> List
   candidates
 }
 
-// The gain on each delivered unit. It's rounded to millionths of a cent, so that equal gains tie
-// despite floating-point error.
-fn gain_per_unit(bid: Price, ask: Price, release_ratio: F64) -> F64 {
-  // The ratio may be infinite, and zero times that isn't a number.
-  cost = if ask == 0 { 0.0 } else { F64(ask.units) * release_ratio }
-  F64(bid.units) * 1e6 - (cost * 1e6).round()
+// The gain on each delivered unit, to the nearest millionth of a cent. A cost that's too large for
+// an Int is far beyond any bid, so all of those count as the same.
+fn gain_per_unit(bid: Price, ask: Price, ratio: Ratio) -> Gain {
+  bid.units * 1_000_000 - (ratio.times(ask.units * 1_000_000) else Int.max_value())
 }

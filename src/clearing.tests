@@ -200,8 +200,12 @@ fn channel_of(from: Str, to: Str, seepage_percent: Seepage) -> PlannedChannel {
   }
 }
 
-expect gain_per_unit(1, 0, F64.infinity()) > 0
-expect gain_per_unit(1, 0.01, F64.infinity()) < 0
+test "only free water is worth buying over the leakiest route" {
+  leaky = two_branches(List.filled<Seepage>(197, 99.99), [0]).river()
+  ratio = Atlas(leaky).passage(0, 2).release_ratio
+  expect gain_per_unit(1, 0, ratio) > 0
+  expect gain_per_unit(1, 0.01, ratio) < 0
+}
 
 fn Clearing.expect_to_match(self, modeled: Model) {
   deals = @traded.trades.map(trade => Deal {
@@ -269,6 +273,6 @@ test "on rivers of any length, pairs have the gain and the rank that exact fract
   planned = plan.river()
   modeled = Model(plan, listings)
   candidates = ranked(listings, Atlas(planned), proof_only(planned))
-  expect candidates.map(it => ((Int(it.pair.buy), Int(it.pair.sell)), it.gain))
-    == modeled.meeting_pairs().map(pair => (pair, F64(modeled.gain(pair))))
+  expect candidates.map(it => ((Int(it.pair.buy), Int(it.pair.sell)), Int(it.gain)))
+    == modeled.meeting_pairs().map(pair => (pair, modeled.gain(pair)))
 }
