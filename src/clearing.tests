@@ -88,6 +88,20 @@ test "a bid that doesn't cover the seepage is refused at the leakiest channel" {
   expect story([buying(fields, 36, 1.39), selling(dam, 50, 1)]) == ["0-1: 36 from 50"]
 }
 
+// The channel loses one unit of any flow up to 10,000.
+test "a trade that loses no more water is made at the asking price" {
+  plan = Plan {
+    sites: ["dam", "farm"].map(name => PlannedSite { name, inflow: 9000 }),
+    channels: [PlannedChannel { ..channel_of("dam", "farm", 0.01), diversion: 1001 }],
+    allowances: [Allowance { trader: "seller", site: "dam", units: 5000 }],
+  }
+
+  Clearing { traded, refusals } = clear(plan.river(), [buying(1, 5000, 2), selling(0, 5000, 2)])
+  expect traded.trades.map(it => "{it.delivered} from {it.released} for {it.amount}")
+    == ["5000 from 5000 for 10000.00"]
+  expect refusals.is_empty()
+}
+
 test "if two channels block a trade, the one nearest the buyer is named" {
   var plan = valley()
   plan.channels[gorge].capacity = 1000
