@@ -290,3 +290,24 @@ test "on rivers of any length, pairs have the gain and the rank that exact fract
   expect candidates.map(it => ((Int(it.pair.buy), Int(it.pair.sell)), Int(it.gain)))
     == modeled.meeting_pairs().map(pair => (pair, modeled.gain(pair)))
 }
+
+// This asks only the river and the prices, and nothing about gains or ranks.
+test "a lone bid at or above the asking price is filled, if the river and the money allow" (
+  seed: u64,
+) {
+  RandomRound { plan, listings, .. } = RandomRound(seed, each(small, thin, huge))
+  planned = plan.river()
+  routes = Atlas(planned)
+  for buyer in listings.filter(it => it.offer.side is :buy) {
+    for seller in listings.filter(it => it.offer.side is :sell) {
+      (bid, ask) = (buyer.offer, seller.offer)
+      route = routes.passage(seller.site, buyer.site).route
+      if bid.price >= ask.price
+          and planned.quote(route, bid.units) is :needs(released)
+          and 1 <= released <= ask.units
+          and ask.price * released <= bid.price * bid.units {
+        expect clear(planned, [buyer, seller]).traded.trades.map(it => it.delivered) == [bid.units]
+      }
+    }
+  }
+}
