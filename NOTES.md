@@ -24,10 +24,11 @@
 - Of trades with equal gain, to a millionth of a cent, the earlier bid goes first, and then the earlier offer to sell.
 - An offer may be partly filled. A trade is as large as both offers and the river allow, and the rest of one that's cut down is listed as refused.
 - If rounding would take the largest trade over the bid, the next 49 smaller sizes are tried. Each side gets or gives at least one unit.
-- A refused pair is tried again once the others have had their turns, until nothing more trades, and at most ten times. So in the rare case that a later trade makes it workable, it may go after some that are worth less.
+- A pair whose bid meets the asking price, but doesn't cover the route's seepage, has its turn after all that do. It trades only if the cost in whole units is within the bid, as when the flow's losses don't rise by a unit.
+- A refused pair is tried again once the others have had their turns, until nothing more trades, and at most ten times. One that's refused for seepage isn't. So in the rare case that a later trade makes it workable, it may go after some that are worth less.
 - Once a round has 20,000 trades, a further one is made only if it fills one of its two offers. Any other is refused, for the channel or the rounding that would have cut it down.
 - A pair counts as refused only if both offers had units left at its turn, and its prices meet, either as written or after seepage. A bid that's simply too low has no refusals.
-- If several channels block a trade's next unit, the one nearest the buyer is named. For seepage and rounding, it's the seeping channel on the route without whose seepage the seller would give up the least, and of equals, the one nearest the seller.
+- If several channels block a trade's next unit, the one nearest the buyer is named. A bid that doesn't cover the seepage is refused for that, unless not even one unit could get through. For seepage and rounding, it's the seeping channel on the route without whose seepage the seller would give up the least, and of equals, the one nearest the seller.
 - The buyer keeps an odd cent. The service issues bills, and doesn't collect them.
 - Anyone may join, and every member sees the river's flows and each site's total pumping. Only those whom the plan names may trade, so the planner should check who owns a name.
 - A trader has one allowance in a round, at one site. It may be 0. Their bids have to be below their own asking prices.

@@ -121,6 +121,7 @@ would also meet them.
 - Which trades are made, their order and sizes, and the very channel and reason of each refusal.
   These are compared with a plain model, on random plans of up to five sites, with units, prices and
   seepage up to their limits. Their gains and ranks are also compared on rivers of up to 199 sites.
+- That a lone bid at or above the asking price is filled, if the river and the money allow it.
 - The cut-offs of 50 sizes, ten retries and 20,000 trades.
 - That a workable plan is accepted, and that a channel with no diversion takes all that's left.
 - Saving the plan and the results, the routes' replies, and the other offer that a bill or a refusal

@@ -1,7 +1,6 @@
 // Gives each pair of offers its turn to trade, the most valuable first.
-import ./atlas { Atlas, Passage, Ratio }
-import ./holding { Price }
-import ./market { Listing, Market, Obstacle, Pair }
+import ./atlas { Atlas, Passage }
+import ./market { Gain, gain_per_unit, Listing, Market, Obstacle, Pair }
 import ./river { River }
 
 // A trade in the opposite direction can make room for one that was refused, so the refused pairs
@@ -36,9 +35,7 @@ pub fn clear(planned: River, listings: [Listing]) -> Clearing {
     pair = candidate.pair
     if not traded.is_live(pair) { continue }
     passage = passage_between(pair, listings, routes)
-    if candidate.gain < 0 and passage.leakiest is some(channel) {
-      refusals.push(Refusal { pair, obstacle: Obstacle { channel, reason: :seepage } })
-    } else if take_turn(edit traded, pair, passage) is some(obstacle) {
+    if take_turn(edit traded, pair, passage) is some(obstacle) {
       refusals.push(Refusal { pair, obstacle })
     }
   }
@@ -87,7 +84,8 @@ fn take_turn(edit traded: Market, pair: Pair, passage: Passage) -> Obstacle? {
 }
 
 // Returns the refusals that still stand. One whose offer has since been filled elsewhere is kept,
-// as it explains why that trader had to settle for a worse price.
+// as it explains why that trader had to settle for a worse price. So is one for seepage, which
+// could only trade what rounding leaves spare, and is slow to try.
 fn retry(edit traded: Market, refusals: [Refusal], routes: Atlas) -> List<Refusal> {
   proved require may_be_retried(refusals, traded.listings, routes, traded.planned)
   claim never panics
@@ -117,7 +115,6 @@ fn passage_between(pair: Pair, listings: [Listing], routes: Atlas) -> read Passa
   routes.passage(listings[pair.sell].site, listings[pair.buy].site)
 }
 
-type Gain = Int where it >= -Int.max_value()
 data Candidate { pair: Pair, gain: Gain }
 
 // The pairs whose prices meet, either as they're written or once seepage is counted.
@@ -143,10 +140,4 @@ fn ranked(listings: [Listing], routes: Atlas, planned: ProofOnly<River>) -> List
 
   candidates.sort_by(candidate => -candidate.gain)
   candidates
-}
-
-// The gain on each delivered unit, to the nearest millionth of a cent. A cost that's too large for
-// an Int is far beyond any bid, so all of those count as the same.
-fn gain_per_unit(bid: Price, ask: Price, ratio: Ratio) -> Gain {
-  bid.units * 1_000_000 - (ratio.times(ask.units * 1_000_000) else Int.max_value())
 }

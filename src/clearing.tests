@@ -100,6 +100,13 @@ test "a trade that loses no more water is made at the asking price" {
   expect traded.trades.map(it => "{it.delivered} from {it.released} for {it.amount}")
     == ["5000 from 5000 for 10000.00"]
   expect refusals.is_empty()
+
+  // If the channel cuts that trade down, the rest is refused for its capacity, and not its seepage.
+  var narrow = plan
+  narrow.channels[0].capacity = 1101
+  cut_down = clear(narrow.river(), [buying(1, 5000, 2), selling(0, 5000, 2)])
+  expect cut_down.traded.trades.map(it => Int(it.delivered)) == [100]
+  expect cut_down.refusals.map(it => it.obstacle.reason) == [:capacity]
 }
 
 test "if two channels block a trade, the one nearest the buyer is named" {

@@ -1,6 +1,6 @@
 // The offers, the trades made so far, and the river that they leave. Whatever order the trades are
 // made in, the claims here hold.
-import ./atlas { Passage }
+import ./atlas { Passage, Ratio }
 import ./holding { Money, Offer, Price }
 import ./river { max_sites, PositiveUnits, River, Route, Units }
 
@@ -121,6 +121,14 @@ pub fn Market.new(planned: River, listings: [Listing]) -> Market {
   Market { listings, planned, flowing: planned, unfilled }
 }
 
+pub type Gain = Int where it >= -Int.max_value()
+
+// The gain on each delivered unit, to the nearest millionth of a cent. A cost that's too large for
+// an Int is far beyond any bid, so all of those count as the same.
+pub fn gain_per_unit(bid: Price, ask: Price, ratio: Ratio) -> Gain {
+  bid.units * 1_000_000 - (ratio.times(ask.units * 1_000_000) else Int.max_value())
+}
+
 // Splits a trade's gain evenly, with an odd cent going to the buyer. Returns none if there's a
 // loss.
 fn fair_amount(bid: Price, delivered: Units, ask: Price, released: Units) -> Money? {
@@ -181,7 +189,12 @@ pub fn Market.try_trade(edit self, pair: Pair, passage: Passage) -> Obstacle? {
     }
   }
 
-  if most < wanted and @flowing.quote(route, most + 1) is :blocked(channel, limit) {
+  // More room wouldn't help a pair that can't pay for the room that it has.
+  is_losing = passage.leakiest is not none
+    and gain_per_unit(buy.offer.price, sell.offer.price, passage.release_ratio) < 0
+  if most < wanted
+      and (most == 0 or not is_losing)
+      and @flowing.quote(route, most + 1) is :blocked(channel, limit) {
     return Obstacle {
       channel,
       reason: match limit {
@@ -191,7 +204,10 @@ pub fn Market.try_trade(edit self, pair: Pair, passage: Passage) -> Obstacle? {
     }
   }
 
-  Obstacle { channel: passage.leakiest else panic("only seepage is rounded"), reason: :rounding }
+  Obstacle {
+    channel: passage.leakiest else panic("only seepage is rounded"),
+    reason: if is_losing { :seepage } else { :rounding },
+  }
 }
 
 fn Market.accept(edit self, pair: Pair, route: Route, delivered: PositiveUnits) {

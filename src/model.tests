@@ -196,7 +196,7 @@ pub fn Model.meeting_pairs(self) -> List<(Int, Int)> {
 // The spec's own words: accepts the most valuable workable trade, until there's none.
 pub fn Model.clear_strictly(edit self) {
   for pair in @meeting_pairs() {
-    if @gain(pair) >= 0 and @trade(pair) { return @clear_strictly() }
+    if @trade(pair) { return @clear_strictly() }
   }
 }
 
@@ -212,11 +212,12 @@ fn Model.has_units_left(self, pair: (Int, Int)) -> Bool {
   @orders[pair.0].left > 0 and @orders[pair.1].left > 0
 }
 
-// A pair's excuse is the one from the last turn that it had.
+// A pair's excuse is the one from the last turn that it had. After seepage, it gets no more.
 fn Model.take_turn(edit self, pair: (Int, Int)) {
   if not @has_units_left(pair) { return }
+  if @excuses.any(it => (it.buy, it.sell) == pair and it.why == "seepage") { return }
   @excuses.retain(excuse => (excuse.buy, excuse.sell) != pair)
-  while @gain(pair) >= 0 and @trade(pair) {}
+  while @trade(pair) {}
   if @has_units_left(pair) {
     (reach, why) = @blame(pair)
     @excuses.push(Excuse { buy: pair.0, sell: pair.1, reach, why })
@@ -224,11 +225,11 @@ fn Model.take_turn(edit self, pair: (Int, Int)) {
 }
 
 fn Model.blame(self, pair: (Int, Int)) -> (Int, Text) {
-  if @gain(pair) < 0 { return (@costliest(pair), "seepage") }
+  if @gain(pair) < 0 and @largest(pair) > 0 { return (@costliest(pair), "seepage") }
   match @deliver(pair, min(@largest(pair) + 1, @orders[pair.0].left)) {
     :too_high(reach) => (reach, "capacity")
     :too_low(reach) => (reach, "protected_flow")
-    :made(_, _) => (@costliest(pair), "rounding")
+    :made(_, _) => (@costliest(pair), if @gain(pair) < 0 { "seepage" } else { "rounding" })
   }
 }
 
