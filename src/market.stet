@@ -174,7 +174,14 @@ pub fn Market.try_trade(edit self, pair: Pair, passage: Passage) -> Obstacle? {
   (buy, sell, route) = (@listings[pair.buy], @listings[pair.sell], passage.route)
   (wanted, supply) = (@unfilled[pair.buy], @unfilled[pair.sell])
   most = @flowing.most_deliverable(route, supply, wanted)
-  for less in 0..min(most, sizes_tried) {
+
+  // No size can work if the smallest would cost more than the largest is worth.
+  smallest = max(most - sizes_tried + 1, 1)
+  is_hopeless = most > 0
+    and @flowing.quote(route, smallest) is :needs(least_released)
+    and sell.offer.price * least_released > buy.offer.price * most
+  size_count = if is_hopeless { 0 } else { min(most, sizes_tried) }
+  for less in 0..size_count {
     invariant less == 0 or passage.leakiest is not none or most < min(wanted, supply)
 
     delivered = most - less

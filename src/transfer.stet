@@ -135,6 +135,7 @@ pub fn River.most_deliverable(self, route: Route, supply: Units, wanted: Positiv
   claim result == wanted or not @can_deliver(route, supply, result + 1)
 
   if not @can_deliver(route, supply, 1) { return 0 }  // This spares most refusals the search.
+  if @can_deliver(route, supply, wanted) { return wanted }
   wanted.partition_point(less => @can_deliver(route, supply, less + 1))
 }
 
