@@ -77,6 +77,14 @@ test "a holding keeps its trader, site and allowance" {
   )
 }
 
+test "a holding stays for as long as its round does" {
+  expect not is_allowed(
+    with_round(each(Status.all)),
+    each("ann", "planner"),
+    state => state.holdings.remove((week, "ann")),
+  )
+}
+
 test "only its trader changes a holding, and only before closing" {
   expect is_allowed(with_round(:open), "ann", seal_for_ann)
   expect not is_allowed(with_round(:closed), "ann", seal_for_ann)
