@@ -129,3 +129,27 @@ test "results are issued at closing, and never change" {
     state => state.refusals.put((week, "a"), Private("ann", [])),
   )
 }
+
+type Edit = remove_round | remove_river | remove_holding | regrant | add_holding | start_closing
+
+fn State.apply(edit self, made: Edit) {
+  match made {
+    :remove_round => @rounds.remove(week)
+    :remove_river => @planned_rivers.remove(week)
+    :remove_holding => @holdings.remove((week, "orchard"))
+    :regrant => grant(edit self, "orchard", 99)
+    :add_holding => grant(edit self, "ann", 1)
+    :start_closing => @rounds.put(week, Round { status: :closing })
+  }
+}
+
+test "no change that the rules allow leaves a round that can't be settled" (edits: List<Edit>) {
+  var before = State {}
+  open_valley(edit before)
+  var after = copy before
+  for made in edits { after.apply(made) }
+
+  if is_allowed(before, each("orchard", "ann", "planner"), state => { state = copy after }) {
+    expect not after.rounds.has(week) or access.can_be_settled(after, week)
+  }
+}
