@@ -105,10 +105,13 @@ pub State is saved_state.Stored {
 
     tx.guard_rule("a round opens with a river and allowances that can be settled", opens_sound)
 
-    grant_is_fixed = holdings.all_changes(before.holdings, (_, was, now) => match (was, now) {
-      (some(earlier), some(later)) => access.is_same_grant(earlier, later)
-      else => true
-    })
+    grant_is_fixed = holdings.all_changes(
+      before.holdings,
+      ((week, _), was, now) => match (was, now) {
+        (some(earlier), some(later)) => access.is_same_grant(earlier, later)
+        else => is_opened_or_canceled(before, after, week)
+      },
+    )
 
     tx.guard_rule("a holding keeps its trader, site and allowance", grant_is_fixed)
   }
