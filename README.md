@@ -84,8 +84,9 @@ offers, pumping or bills, a trader gets their own, and the planner gets everyone
   allowance and the quota, and couldn't trade with the trader's own, is accepted into their holding.
   A withdrawal removes just that offer.
 - Outside the code that closes a round, a stored offer is read only for its trader, or for the
-  planner once the round is no longer open. This trusts sign-in, the store, and that a route names
-  the offer's own week. It doesn't follow an offer once it's been read.
+  planner once the round is no longer open. Until then, all that the planner or the store's rules
+  get from a holding is its trader, site and allowance. This trusts sign-in, the store, and that a
+  route names the offer's own week. It doesn't follow an offer once it's been read.
 
 **Proved, about clearing**
 - For any accepted plan and any offers, clearing ends, and doesn't panic. This leaves out running

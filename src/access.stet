@@ -22,6 +22,12 @@ pub data Granted { trader: Name, site: Size, units: Units }
 pub fn read_allowance(viewer: Viewer, stored: Private<Holding>) -> Granted? {
   claim (result is not none) == (viewer.id == stored.owner or viewer.is_planner)
 
+  // The planner may ask while the round is open, so the answer can't depend on any offer.
+  claim if result is some(shown) {
+    stored.read(private_rows.read_as(stored.owner)) is some(row)
+      and (shown.trader, shown.site, shown.units) == (row.trader, row.site, row.allowance)
+  }
+
   held =
     try stored.read(private_rows.read_as(if viewer.is_planner { stored.owner } else { viewer.id }))
   Granted { trader: held.trader, site: held.site, units: held.allowance }
