@@ -69,8 +69,9 @@ offers, pumping or bills, a trader gets their own, and the planner gets everyone
 - **A refusal's reason** is `capacity`, `protected_flow`, `seepage` (the bid doesn't cover the
   losses) or `rounding` (the trade doesn't work out in whole units).
 - **Limits:** 200 sites and 500 traders in a round, 4 offers each, 1,000,000,000 units, a price of
-  1,000,000.00, and names of 100 bytes. A full round usually closes in under a second. With a million
-  blocked pairs it took 6 seconds, and with a million that each just fail to break even, 3 minutes.
+  1,000,000.00, and names of 100 bytes. A full round usually closes in a second or two. With a
+  million blocked pairs it took 12 seconds, and with a million that each just fail to break even, 5
+  minutes. If those had all ten retries, that would be about half of the hour that a try may take.
 
 [NOTES.md](NOTES.md) has the rules, and the choices made where the spec is silent.
 
@@ -84,9 +85,9 @@ offers, pumping or bills, a trader gets their own, and the planner gets everyone
   allowance and the quota, and couldn't trade with the trader's own, is accepted into their holding.
   A withdrawal removes just that offer.
 - Outside the code that closes a round, a stored offer is read only for its trader, or for the
-  planner once the round is no longer open. Until then, all that the planner or the store's rules
-  get from a holding is its trader, site and allowance. This trusts sign-in, the store, and that a
-  route names the offer's own week. It doesn't follow an offer once it's been read.
+  planner once the round is no longer open. An allowance that's read is just the holding's trader,
+  site and units. This trusts sign-in, the store, and that a route names the offer's own week. It
+  doesn't follow an offer once it's been read.
 
 **Proved, about clearing**
 - For any accepted plan and any offers, clearing ends, and doesn't panic. This leaves out running
@@ -113,8 +114,8 @@ or writes them as JSON, or that it doesn't panic while it does. A clearing that 
 would also meet them.
 
 **Checked at run time,** on every change to the store
-- Only the planner opens, cancels or closes a round. Only its trader changes an offer, and only
-  while the round is open. Results never change.
+- Only the planner opens, cancels or closes a round. Once it has opened, only its trader changes an
+  offer, and only until it closes. Results never change.
 - A round opens only with a river and allowances that the proof of clearing covers, and they don't
   change afterward. The job checks that again before it clears, and that the offers are frozen.
 
