@@ -1,10 +1,11 @@
 // These tests run the real server on a simulated network, disk and clock.
+import json
 import tasks
 import server/access_test { Customer }
 import server/request_search
 import server/scenarios {
-  Reply, TestClient, anonymous, as_user, becomes_true, kill, power_loss, set_disk_fault, start,
-  wait,
+  Reply, TestClient, anonymous, as_user, becomes_true, kill, power_loss, run_command,
+  set_disk_fault, start, wait,
 }
 import server/two_worlds
 import ./samples { valley_json }
@@ -479,4 +480,157 @@ test "each route keeps traders apart" {
 // a panic or gets a 500.
 test "no sequence of requests breaks a rule" (seed: request_search.Seed) {
   request_search.run(with_shared_rounds, seed, set_up_customer)
+}
+
+// The rest of these tests are about losing access, and start from the example in README.md.
+const example_json = `
+  {
+    "sites": [{"name": "dam", "inflow": 1200}, {"name": "mouth"}],
+    "channels": [{"name": "gorge", "from": "dam", "to": "mouth",
+                  "capacity": 1100, "protected_flow": 800, "seepage_percent": 10}],
+    "allowances": [{"trader": "farm", "site": "dam", "units": 200},
+                   {"trader": "town", "site": "mouth", "units": 300}]
+  }
+  `
+
+const closed_round = "/rounds/2027-03-01"
+const first_password = "a long password"
+
+fn send_login(path: Str, name: Str, password: Str = first_password) -> Reply {
+  anonymous().post(path, json.object().put("name", name).put("password", password).finish())
+}
+
+fn session(path: Str, name: Str, password: Str = first_password) -> TestClient {
+  as_user(name).with_login(send_login(path, name, password))
+}
+
+// Stands in for the releases that added a planner and kept the others.
+fn add_another_planner(_program: Str) -> u8 {
+  {
+    with saved_state.Store = database.open() {
+      members.add_admin_from_env("PLANNER_NAME", "PLANNER_PASSWORD", database, planner_role)
+    }
+  } catch _ {
+    return 1
+  }
+
+  0
+}
+
+fn add_deputy() -> TestClient {
+  kill()
+  deputy_settings = "PLANNER_NAME=deputy PLANNER_PASSWORD='{first_password}'"
+  expect run_command(deputy_settings, program: "earlier").exit_code == 0
+  restart_naming("")
+  session("/login", "deputy")
+}
+
+// A setting that's empty isn't set.
+fn restart_naming(planner: Str, password: Str = first_password) {
+  start(["PLANNER_NAME={planner}", "PLANNER_PASSWORD={password}"])
+}
+
+data Example { planner: TestClient, farm: TestClient, town: TestClient }
+
+// The farm and the town have made the same offers in `closed_round` and in `round`, which is open.
+fn with_example(scene: fn(Example)) {
+  first_settings = ["PLANNER_NAME=planner", "PLANNER_PASSWORD=a long password"]
+  scenarios.run(main, settings: first_settings, other_programs: add_another_planner, () => {
+    planner = session("/login", "planner")
+    (farm, town) = (session("/join", "farm"), session("/join", "town"))
+    for week in ["2027-03-01", "2027-03-08"] {
+      expect planner.post("/rounds", new_round(week, example_json)).status() == 201
+      offers = "/rounds/{week}/offers"
+      expect farm.post(offers, `{"side":"sell","units":200,"price":2.00}`).status() == 201
+      expect town.post(offers, `{"side":"buy","units":150,"price":4.00}`).status() == 201
+    }
+
+    expect planner.post("{closed_round}/close", "").status() == 202
+    expect becomes_true(15m, () => planner.get(closed_round).text_at("status") == "closed")
+    scene(Example { planner, farm, town })
+  })
+}
+
+// The planner sees two, each trader sees one, and other members see none.
+fn bills_seen(member: TestClient) -> Int { member.get("{closed_round}/bills").int_at("bills.size") }
+
+test "a replaced planner is an ordinary member, on an old token or a new one" {
+  with_example(example => {
+    restart_naming("warden")
+    for former in [example.planner, session("/login", "planner")] {
+      for list in ["offers", "pumping", "bills"] {
+        expect former.get("{closed_round}/{list}").json_at(list) == "[]"
+      }
+
+      expect former.get(closed_round).json_at("allowances") == "[]"
+      expect former.post("/rounds", new_round("2027-03-15", example_json)).status() == 403
+      expect former.post("{round}/close", "").status() == 403
+      expect former.delete(round).status() == 403
+    }
+
+    warden = session("/login", "warden")
+    expect warden.get("{closed_round}/offers").int_at("offers.size") == 2
+    expect warden.get("{round}/offers").int_at("offers.size") == 0
+  })
+}
+
+test "a new planner closes the old one's round, and earlier bills stand" {
+  with_example(Example { planner, town, .. } => {
+    bills = planner.get("{closed_round}/bills").body
+    restart_naming("warden")
+    warden = session("/login", "warden")
+    close(warden)
+
+    bill = town.get("{round}/bills")
+    expect bill.int_at("bills.0.trades.0.delivered") == 90
+    expect bill.json_at("bills.0.due") == "280.00"
+    expect town.get("{round}/pumping").int_at("pumping.0.pump") == 390
+    expect warden.get("{closed_round}/bills").body == bills
+  })
+}
+
+test "a new planner cancels the old one's round, and a plan may name the old one as a trader" {
+  with_example(Example { planner, .. } => {
+    restart_naming("warden")
+    warden = session("/login", "warden")
+    expect warden.delete(round).status() == 204
+    plan_json = example_json.replace("farm", "planner")
+    expect warden.post("/rounds", new_round(plan_json: plan_json)).status() == 201
+    expect offer(planner, "sell", 200, "2").status() == 201
+    expect planner.get(round).int_at("allowances.size") == 1
+  })
+}
+
+test "naming a former planner, a trader or nobody leaves the planner as before" {
+  with_example(Example { planner, farm, .. } => {
+    restart_naming("warden")
+    warden = session("/login", "warden")
+    for (name, password) in [("planner", first_password), ("farm", first_password), ("", "")] {
+      restart_naming(name, password)
+      expect [warden, farm, planner].map(bills_seen) == [2, 1, 0]
+      expect farm.get("{closed_round}/bills").text_at("bills.0.trader") == "farm"
+    }
+  })
+}
+
+test "the planner stays if the new one's account can't be added" {
+  with_example(example => {
+    restart_naming("warden", "short")
+    for password in ["short", first_password] {
+      expect send_login("/login", "warden", password).status() == 401
+    }
+
+    close(example.planner)
+  })
+}
+
+test "of several planners, only the one who is named stays" {
+  with_example(example => {
+    planners = [example.planner, add_deputy()]
+    expect planners.map(bills_seen) == [2, 2]
+
+    (name, seen) = each(("planner", [2, 0]), ("Deputy", [0, 2]))
+    restart_naming(name, password: each(first_password, ""))
+    expect planners.map(bills_seen) == seen
+  })
 }
