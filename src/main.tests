@@ -4,8 +4,8 @@ import tasks
 import server/access_test { Customer }
 import server/request_search
 import server/scenarios {
-  Reply, TestClient, anonymous, as_user, becomes_true, kill, power_loss, run_command,
-  set_disk_fault, start, wait,
+  Reply, StoredRow, TestClient, anonymous, as_user, becomes_true, fill_in_path, kill, power_loss,
+  run_command, served_routes, set_disk_fault, start, stored_rows, wait,
 }
 import server/two_worlds
 import ./samples { valley_json }
@@ -632,5 +632,86 @@ test "of several planners, only the one who is named stays" {
     (name, seen) = each(("planner", [2, 0]), ("Deputy", [0, 2]))
     restart_naming(name, password: each(first_password, ""))
     expect planners.map(bills_seen) == seen
+  })
+}
+
+// What a member gets from each route about rounds. This tries to close and to cancel them.
+fn replies_to(member: TestClient) -> List<Text> {
+  var replies = List<Text>()
+  for (method, pattern) in served_routes() {
+    if not pattern.starts_with("/rounds") { continue }
+    for path in fill_in_path(pattern, ["2027-03-01", "2027-03-08"]) {
+      reply = member.call(method, path, "")
+      replies.push("{method} {path}: {reply.status()} {reply.body}")
+    }
+  }
+
+  replies
+}
+
+table Named    | account: Str {
+  nobody       | ""
+  planner      | "planner"
+  deputy       | "deputy"
+  warden       | "warden"
+  loud_warden  | "WARDEN"
+  mail_address | "warden@example.com"
+  trader       | "farm"
+  member       | "stranger"
+}
+
+data Restart { named: Named, has_good_password: Bool }
+
+test "after any restarts, only the planner who was named last has more than a member's rights" (
+  has_deputy: Bool,
+  restarts: [Restart; 4],
+) {
+  with_example(example => {
+    stranger = session("/join", "stranger")
+    var appointed = Map.of_pairs([(Text("planner"), example.planner)])
+    if has_deputy { appointed["deputy"] = add_deputy() }
+    var planners = appointed.keys()
+
+    for Restart { named, has_good_password } in restarts {
+      restart_naming(named.account, if has_good_password { first_password } else { "short" })
+      name = named.account.lower_ascii()
+      is_free = named is not (:nobody | :trader | :member) and not appointed.has(name)
+      is_added = is_free and has_good_password
+      if is_added { appointed[name] = session("/login", name) }
+      if is_added or planners.has(name) { planners = [name] }
+
+      expect [example.farm, stranger].map(bills_seen) == [1, 0]
+      for account, member in appointed {
+        expect bills_seen(member) == (if planners.has(account) { 2 } else { 0 })
+      }
+    }
+
+    for account, member in appointed {
+      if not planners.has(account) { expect replies_to(member) == replies_to(stranger) }
+    }
+  })
+}
+
+fn stored_rounds() -> List<StoredRow> {
+  ["rounds", "planned_rivers", "holdings", "outcomes", "statements", "refusals"].flat_map(
+    name => stored_rows(name)
+  )
+}
+
+test "whatever fails while a planner is replaced, there's one planner, and no round changes" {
+  set_time_limit(5m)
+  with_example(example => {
+    rows = stored_rounds()
+    simulate(() => restart_naming("warden"))
+    restart_naming("")
+
+    login = send_login("/login", "warden")
+    if login.status() == 200 {
+      expect [example.planner, as_user("warden").with_login(login)].map(bills_seen) == [0, 2]
+    } else {
+      expect login.status() == 401 and bills_seen(example.planner) == 2
+    }
+
+    expect not rows.is_empty() and stored_rounds() == rows
   })
 }
