@@ -39,6 +39,20 @@ call "$town" $round/bills                 # 280.00 for 90 units, from the farm's
 call "$town" $round/offers/$bid/refusals  # the gorge would rise above its capacity
 ```
 
+## Accounts
+
+**To replace the planner,** restart with a `PLANNER_NAME` that nobody has, and a `PLANNER_PASSWORD`:
+
+    PLANNER_NAME=warden PLANNER_PASSWORD='another long password' tmp/main
+
+That account is then the only planner, and can close or cancel the rounds that are open. The old one
+is an ordinary member, even on the tokens that they hold.
+
+Log in as the new planner to check that it worked. If the name is a member's, even a former
+planner's, or the account can't be added, as with too short a password, the service starts with the
+planner as before. It does so too if `PLANNER_NAME` isn't set. If older data has several planners,
+start with the name of the one to keep.
+
 ## Routes
 
 All but `/join`, `/login` and `/healthz` need a bearer token. Where a route lists allowances,

@@ -14,6 +14,7 @@ import ./access
 import ./accounts
 import ./closing
 import ./offers
+import ./planner
 import ./results
 import ./rounds
 import ./state { database, planner_role }
@@ -25,6 +26,9 @@ claim never uses private_rows.read_as except [
   access.own_holding,
   access.unseal_holdings,
 ]
+
+// No route can make or unmake a planner.
+claim never uses members.set_role except [planner.appoint]
 
 fn add_routes(edit router: http.Router<Text>) {
   accounts.add_routes(edit router)
@@ -49,7 +53,7 @@ fn main() {
   // Check the settings first, since opening the data may upgrade it, and that can't be undone.
   http_config.validate(host)
   with saved_state.Store = database.open() {
-    members.add_admin_from_env("PLANNER_NAME", "PLANNER_PASSWORD", database, planner_role)
+    planner.appoint()
     cores.each(config.core_count(port), _ => {
       http.serve(
         host,

@@ -4,8 +4,8 @@ import tasks
 import server/access_test { Customer }
 import server/request_search
 import server/scenarios {
-  Reply, StoredRow, TestClient, anonymous, as_user, becomes_true, fill_in_path, kill, power_loss,
-  run_command, served_routes, set_disk_fault, start, stored_rows, wait,
+  Reply, StoredRow, TestClient, anonymous, as_user, becomes_true, checkpoint, fill_in_path, kill,
+  power_loss, run_command, served_routes, set_disk_fault, start, stored_rows, wait,
 }
 import server/two_worlds
 import ./samples { valley_json }
@@ -632,6 +632,32 @@ test "of several planners, only the one who is named stays" {
     (name, seen) = each(("planner", [2, 0]), ("Deputy", [0, 2]))
     restart_naming(name, password: each(first_password, ""))
     expect planners.map(bills_seen) == seen
+  })
+}
+
+test "a planner is replaced however many members joined before them" {
+  with_example(example => {
+    for at in 0..250 { _ = sign_up("member{at}") }
+    planners = [example.planner, add_deputy()]
+    restart_naming("warden")
+    expect planners.map(bills_seen) == [0, 0]
+  })
+}
+
+test "a full disk stops a start only if a second planner would be left in place" {
+  with_example(example => {
+    planners = [example.planner, add_deputy()]
+    kill()
+    since = checkpoint()
+    set_disk_fault(:full)
+    restart_naming("deputy")
+    expect since.exit_codes() == [1]
+
+    set_disk_fault(:ok)
+    restart_naming("deputy")
+    set_disk_fault(:full, optional: true)
+    restart_naming(each("deputy", "warden"))
+    expect planners.map(bills_seen) == [0, 2]
   })
 }
 
