@@ -741,3 +741,118 @@ test "whatever fails while a planner is replaced, there's one planner, and no ro
     expect not rows.is_empty() and stored_rounds() == rows
   })
 }
+
+const second_password = "quite another password"
+
+fn change_password(member: TestClient, from: Str, to: Str) -> Reply {
+  member.post("/password", json.object().put("old_password", from).put("new_password", to).finish())
+}
+
+fn is_signed_in(member: TestClient) -> Bool {
+  status = member.get("/rounds").status()
+  expect status is 200 | 401
+  status == 200
+}
+
+fn can_log_in(name: Str, password: Str) -> Bool {
+  status = send_login("/login", name, password).status()
+  expect status is 200 | 401
+  status == 200
+}
+
+test "a new password shuts out the old one and every earlier token, and keeps the account" {
+  with_example(example => {
+    rows = stored_rounds()
+    (login, second) = (send_login("/login", "farm"), session("/login", "farm"))
+    first = as_user("farm").with_login(login)
+    changed = change_password(first, first_password, second_password)
+    expect changed.status() == 200
+    expect changed.body == login.body.replace(login.text_at("token"), changed.text_at("token"))
+
+    farm = as_user("farm").with_login(changed)
+    for has_restarted in [false, true] {
+      if has_restarted { restart_naming("planner") }
+      expect not [example.farm, first, second].any(is_signed_in)
+      expect not can_log_in("farm", first_password) and can_log_in("farm", second_password)
+      expect farm.get(round).int_at("allowances.0.units") == 200
+      expect farm.get("{round}/offers").int_at("offers.0.units") == 200
+      expect farm.get("{closed_round}/bills").json_at("bills.0.due") == "-280.00"
+      expect stored_rounds() == rows
+    }
+  })
+}
+
+test "a wrong old password, a bad new one or a missing token changes nothing" {
+  with_example(Example { town, .. } => {
+    wrong = change_password(town, "not the password", second_password)
+    expect wrong.status() == 403 and wrong.text_at("error") == "bad_password"
+    short = change_password(town, first_password, "short")
+    expect short.status() == 400 and short.text_at("error") == "bad_password"
+    expect town.post("/password", `{"new_password":"quite another password"}`).status() == 400
+    expect change_password(anonymous(), first_password, second_password).status() == 401
+
+    expect is_signed_in(town) and can_log_in("town", first_password)
+    expect not can_log_in("town", second_password)
+  })
+}
+
+test "a restart doesn't undo the planner's new password" {
+  with_example(example => {
+    expect change_password(example.planner, first_password, second_password).status() == 200
+    restart_naming("planner")
+    expect not can_log_in("planner", first_password)
+    close(session("/login", "planner", second_password))
+  })
+}
+
+test "the planner can't set a trader's password" {
+  with_example(Example { planner, farm, .. } => {
+    id = send_login("/login", "farm").text_at("id")
+    body = "name=farm&id={id}&old_password=a+long+password&new_password=quite+another+password"
+    expect planner.post("/password", body, :form).text_at("name") == "planner"
+    expect is_signed_in(farm) and can_log_in("farm", first_password)
+    expect not can_log_in("farm", second_password)
+  })
+}
+
+test "a new password that joining would refuse is refused in the same way" {
+  (name, password) = each(
+    ("farm", Text("")),
+    ("farm", "seven77"),
+    ("farm", "iloveyou"),
+    ("farm", "x".repeat(4097)),
+    ("farm", "farm"),
+    ("riverside farm", "riverside farm"),
+    ("Riverside Farm", " rIVERSIDE fARM\n"),
+    ("Café Straße", "CAFE\u{301} STRASSE"),
+    ("farm@example.com", "farm@example.com"),
+  )
+
+  with_server(() => {
+    refused = send_login("/join", name, password)
+    expect refused.status() == 400 and refused.text_at("error") == "bad_password"
+
+    member = session("/join", name)
+    changed = change_password(member, first_password, password)
+    expect changed.status() == 400 and changed.body == refused.body
+    expect is_signed_in(member) and can_log_in(name, first_password)
+  })
+}
+
+test "a new password that joining would accept is accepted" {
+  password = each(
+    Text("eight888"),
+    "x".repeat(4096),
+    "riverside\u{0}farm",
+    "riverside farms",
+    "planner password",
+    first_password,
+  )
+
+  with_server(() => {
+    member = session("/join", "riverside farm")
+    expect send_login("/join", "town", password).status() == 200
+    expect change_password(member, first_password, password).status() == 200
+    expect can_log_in("riverside farm", password) and not is_signed_in(member)
+  })
+}
