@@ -1,5 +1,6 @@
 // These tests run the real server on a simulated network, disk and clock.
 import json
+import sim
 import tasks
 import server/access_test { Customer }
 import server/request_search
@@ -854,5 +855,93 @@ test "a new password that joining would accept is accepted" {
     expect send_login("/join", "town", password).status() == 200
     expect change_password(member, first_password, password).status() == 200
     expect can_log_in("riverside farm", password) and not is_signed_in(member)
+  })
+}
+
+table Password | text: Str {
+  first        | first_password
+  second       | second_password
+  third        | "a third password"
+}
+
+// A change is sent on one of the member's live tokens.
+type Attempt = log_in(Password) | change(from: Password, to: Password) | lose_power
+
+// What should get into an account, and what no longer should.
+data Keys {
+  name: Str,
+  password: Password = :first,
+  live: List<TestClient>,
+  ended: List<TestClient>,
+}
+
+test "only an account's latest password, and the tokens issued since, ever get into it" (
+  attempts: [(Bool, Attempt); 8],
+) {
+  with_example(example => {
+    var farm = Keys { name: "farm", live: [example.farm], ended: [] }
+    var planner = Keys { name: "planner", live: [example.planner], ended: [] }
+    for (is_farm, attempt) in attempts {
+      edit keys = if is_farm { farm } else { planner }
+      match attempt {
+        :log_in(password) => {
+          reply = send_login("/login", keys.name, password.text)
+          expect reply.status() == (if password == keys.password { 200 } else { 401 })
+          if password == keys.password { keys.live.push(as_user(keys.name).with_login(reply)) }
+        }
+        :change(from, to) => {
+          reply = change_password(keys.live[Sim.below(keys.live.size)], from.text, to.text)
+          expect reply.status() == (if from == keys.password { 200 } else { 403 })
+          if from == keys.password {
+            keys.password = to
+            keys.ended.append(replace(edit keys.live, [as_user(keys.name).with_login(reply)]))
+          }
+        }
+        :lose_power => {
+          power_loss()
+          restart_naming("planner")
+        }
+      }
+
+      expect (farm.live + planner.live).all(is_signed_in)
+      expect not (farm.ended + planner.ended).any(is_signed_in)
+    }
+
+    for keys in [farm, planner] {
+      expect Password.all.filter(it => can_log_in(keys.name, it.text)) == [keys.password]
+    }
+
+    expect [planner.live[0], farm.live[0]].map(bills_seen) == [2, 1]
+  })
+}
+
+test "when a thief races with a change of password, just one of them keeps the account" {
+  set_time_limit(5m)
+  with_example(example => {
+    thief = session("/login", "farm")
+    replies = simulate(only: [], () => tasks.map_index(3, racer => match racer {
+      0 => change_password(example.farm, first_password, second_password)
+      1 => change_password(thief, first_password, Password.third.text)
+      else => send_login("/login", "farm")
+    }))
+
+    has_access = replies.map(reply => {
+      reply.status() == 200 and is_signed_in(as_user("farm").with_login(reply))
+    })
+
+    expect has_access is [true, false, false] | [false, true, false]
+    expect replies[..2].map(reply => reply.status() == 200) == has_access[..2]
+    expect Password.all.map(it => can_log_in("farm", it.text)) == [false] + has_access[..2]
+    expect not [example.farm, thief].any(is_signed_in)
+  })
+}
+
+test "whatever fails, a password and its tokens end together, and for good once acknowledged" {
+  set_time_limit(5m)
+  with_example(Example { farm, .. } => {
+    reply = simulate(() => change_password(farm, first_password, second_password))
+    is_changed = can_log_in("farm", second_password)
+    if reply.end is :status(200) { expect is_changed }
+    expect can_log_in("farm", first_password) != is_changed and is_signed_in(farm) != is_changed
   })
 }
