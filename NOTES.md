@@ -4,7 +4,6 @@
 - **Does "most valuable" mean per unit, or in total?** Here it's the gain per delivered unit: the bid, less the asking price of the water that has to be given up to deliver it. So a large offer can't push past a better price.
 - **Must the best workable trade always go next?** Here a refused pair waits until the others have had their turns. So if a trade shifts the rounding, a lower bid can get water that a higher one could now have had. Say 100 units are for sale at 90.00, across a dry channel that loses 10%. A bid for 8 at 101.00 is refused for rounding, one for 82 at 100.99 is filled, and one for 8 at 100.98 gets the rest. The order differed in 5 of 6,000 small random rounds. Going back to the top after every trade would be exact, but could take hours on a full round.
 - **How far should a trade be cut down to make it work?** Here by 49 units at most. Across a dry channel that loses 0.01%, a bid for 15,000 at 100.00 gets nothing at 99.99, though 9,999 would break even. Such a trade gains no more than the rounding is worth. Trying every size could take hours.
-- **How is a stolen password changed?** Here it can't be.
 - **Who may have an account?** Here anyone, so a stranger can take a trader's name first, or one that looks the same, and get the allowance that the planner enters for it. The alternative is for the planner to invite each trader.
 - **At what price is a trade made?** Here the buyer and the seller split the gain evenly, and the exchange takes nothing. So each can work out the other's price after closing.
 - **What if the river breaks a limit before any trade?** Here the planner's entry is refused, and names the channel. The planner has to cut allowances or change the limit.
@@ -22,6 +21,8 @@
 7. Trades get their turns in order of value, and if mine is refused, I'm told which stretch of river blocked it.
 8. A week is cleared on the river and allowances that the planner entered, and no accepted plan or offer can stop it from being cleared.
 9. Once a planner has been replaced, they can do and see only what an ordinary member can.
+10. Once I've changed my password, neither the old one nor any earlier token gets into my account. Nobody can set another member's password.
+11. Replacing a planner or changing a password changes no round, offer, schedule or bill.
 
 ## Other rules
 - A week is one lump of water. Schedules give weekly totals, and there's no travel time or storage.
@@ -42,3 +43,5 @@
 - Accounts and closed rounds are never deleted.
 - A former planner can log in, and trade if a plan names them.
 - If `PLANNER_NAME` names one of several planners, and the others' removal can't be saved, the service doesn't start.
+- A password has at least 8 characters and at most 4,096 bytes, and can't be a common one or the member's own name. A new one is checked before the old one is.
+- A member may choose a password that they've had before, even the current one. It then works, but their earlier tokens still end.

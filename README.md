@@ -53,6 +53,15 @@ planner's, or the account can't be added, as with too short a password, the serv
 planner as before. It does so too if `PLANNER_NAME` isn't set. If older data has several planners,
 start with the name of the one to keep.
 
+**To change your password,** send `old_password` and `new_password` to `POST /password`. It answers
+as `/login` does, with a new token, and all of your earlier tokens stop working. A wrong old password
+gets 403 `bad_password`, and a new one that `/join` would refuse gets 400 `bad_password`. The planner
+does the same, since `PLANNER_PASSWORD` is only used to add an account.
+
+**If you've lost your account,** nobody can set its password for you, not even the planner. Join
+under a new name, which the planner then enters in place of the old one. For a round that's already
+open, they have to cancel it and enter it again. Earlier bills stay with the old account.
+
 ## Routes
 
 All but `/join`, `/login` and `/healthz` need a bearer token. Where a route lists allowances,
@@ -61,6 +70,7 @@ offers, pumping or bills, a trader gets their own, and the planner gets everyone
 | Route | What it does |
 |-|-|
 | `POST /join`, `/login`, `/logout` | Accounts, by `name` and `password` |
+| `POST /password` | Changes the caller's password, by `old_password` and `new_password` |
 | `POST /rounds` | The planner opens the round of the `week` that starts on that Monday |
 | `GET /rounds?from=&limit=` | Lists the rounds, latest first. Pass a page's `next` as `from` |
 | `GET /rounds/:week` | Its `status`, its flows before trading, and its allowances |

@@ -1,4 +1,8 @@
-// Signing up and logging in. An account can't be deleted, since its bills have to stay.
+// Signing up, logging in and changing a password. An account can't be deleted, since its bills have
+// to stay.
+import error
+import unicode
+import server/account
 import server/http { Anyone, NoLimit, Request, Response, SignedIn }
 import server/members
 import server/verbs { Verbs }
@@ -11,6 +15,7 @@ pub fn add_routes(edit router: http.Router<Text>) {
   router.with(members.slow, group => {
     group.write("POST /join", join)
     group.write("POST /login", log_in)
+    group.write("POST /password", change_password)
   })
 }
 
@@ -25,4 +30,28 @@ fn log_in(_: Anyone<NoLimit>, request: Request) -> Response {
 
 fn log_out(caller: SignedIn<Text>, request: Request) -> Response {
   members.log_out(request, caller, database)
+}
+
+// This ends all of the caller's sessions, and answers with a new one.
+fn change_password(caller: SignedIn<Text>, request: Request) -> Response {
+  current = account.password_in(request, "old_password")
+  wanted = account.password_in(request, "new_password")
+  refuse_own_name(caller, request)
+  members.new_password(request, caller, current, wanted, database, (_, member) => {
+    member.to_response()
+  })
+}
+
+// Of the rules for a password at sign-up, this is the one that `members.new_password` leaves out.
+fn refuse_own_name(caller: SignedIn<Text>, request: Request) {
+  member = database.members().get(caller.id) else panic("an account is never deleted")
+
+  // This fails on a NUL, which a password may have and a name can't.
+  wanted = account.text_in(request, "new_password") catch error.Error { status: 400, .. } { return }
+  if unicode.name_key(wanted) == unicode.name_key(member.name) {
+    fail error.bad_request(
+      "the password can't be the name that you sign in with",
+      code: "bad_password",
+    )
+  }
 }

@@ -30,6 +30,9 @@ claim never uses private_rows.read_as except [
 // No route can make or unmake a planner.
 claim never uses members.set_role except [planner.appoint]
 
+// This is the one call that could set a password without knowing the old one.
+claim never uses members.set_password
+
 fn add_routes(edit router: http.Router<Text>) {
   accounts.add_routes(edit router)
   rounds.add_routes(edit router)

@@ -167,6 +167,7 @@ test "nobody else can tell that an offer was sealed, not even the planner" {
     for outsider in [planner, town, anonymous()] {
       _ = outsider.get("{round}/offers/{sealed_offer.text_at("id")}/refusals")
       _ = outsider.delete("{round}/offers/{sealed_offer.text_at("id")}")
+      _ = change_password(outsider, "farm password", "a stolen account")
     }
   })
 }
@@ -459,7 +460,8 @@ fn set_up_customer(name: Str) -> Customer {
   expect trader.delete("{open_offers}/{withdrawn}").status() == 204
 
   // These give the tests a working request for each of the other routes.
-  _ = sign_up("{name}-neighbor")
+  password = "{name}-neighbor password"
+  expect change_password(sign_up("{name}-neighbor"), password, password).status() == 200
   expect planner.post("/rounds", new_round("2027-03-22")).status() == 201
   expect planner.delete("/rounds/2027-03-22").status() == 204
 
