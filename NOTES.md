@@ -1,15 +1,7 @@
 # Notes
 
 ## Open questions about the spec
-- **Does "most valuable" mean per unit, or in total?** Here it's the gain per delivered unit: the bid, less the asking price of the water that has to be given up to deliver it. So a large offer can't push past a better price.
-- **Must the best workable trade always go next?** Here a refused pair waits until the others have had their turns. So if a trade shifts the rounding, a lower bid can get water that a higher one could now have had. Say 100 units are for sale at 90.00, across a dry channel that loses 10%. A bid for 8 at 101.00 is refused for rounding, one for 82 at 100.99 is filled, and one for 8 at 100.98 gets the rest. The order differed in 5 of 6,000 small random rounds. Going back to the top after every trade would be exact, but could take hours on a full round.
-- **How far should a trade be cut down to make it work?** Here by 49 units at most. Across a dry channel that loses 0.01%, a bid for 15,000 at 100.00 gets nothing at 99.99, though 9,999 would break even. Such a trade gains no more than the rounding is worth. Trying every size could take hours.
-- **Who may have an account?** Here anyone, so a stranger can take a trader's name first, or one that looks the same, and get the allowance that the planner enters for it. The alternative is for the planner to invite each trader.
-- **At what price is a trade made?** Here the buyer and the seller split the gain evenly, and the exchange takes nothing. So each can work out the other's price after closing.
-- **What if the river breaks a limit before any trade?** Here the planner's entry is refused, and names the channel. The planner has to cut allowances or change the limit.
-- **May branches rejoin?** Here tributaries may join and canals may fork off, but there is just one route between any two sites. Enter both sides of an island as one channel.
-- **Who closes a week?** Here the planner does, by a request. There's no timer.
-- **May the planner cancel a round that's `closing`?** Here they can't, since by then they can read the offers, and could rerun the week knowing them. A round that can't be cleared or saved, for lack of memory or disk, is tried again until it can be.
+None.
 
 ## What must always hold
 1. No trade takes a channel below its protected flow or above its capacity.
@@ -27,19 +19,24 @@
 ## Other rules
 - A week is one lump of water. Schedules give weekly totals, and there's no travel time or storage.
 - A channel's capacity applies where the water enters it, and its protected flow at the far end, after seepage.
+- Tributaries may join and canals may fork off, but branches don't rejoin, so there is just one route between any two sites. Both sides of an island are entered as one channel.
+- A plan that breaks a limit before any trade is refused, and the refusal names the channel.
+- A trade's value is its gain per delivered unit: the bid, less the asking price of the water that has to be given up to deliver it.
 - Of trades with equal gain, to a millionth of a cent, the earlier bid goes first, and then the earlier offer to sell.
 - An offer may be partly filled. A trade is as large as both offers and the river allow, and the rest of one that's cut down is listed as refused.
-- If rounding would take the largest trade over the bid, the next 49 smaller sizes are tried. Each side gets or gives at least one unit.
+- If rounding would take the largest trade over the bid, it's cut by 49 units at most, and is refused even if a still smaller one would work. Each side gets or gives at least one unit.
 - A pair whose bid meets the asking price, but doesn't cover the route's seepage, has its turn after all that do. It trades only if the cost in whole units is within the bid, as when the flow's losses don't rise by a unit.
-- A refused pair is tried again once the others have had their turns, until nothing more trades, and at most ten times. One that's refused for seepage isn't. So in the rare case that a later trade makes it workable, it may go after some that are worth less.
+- A refused pair is tried again once the others have had their turns, until nothing more trades, and at most ten times. One that's refused for seepage isn't. So in the rare case that a later trade makes it workable, some that are worth less may get the water first.
 - Once a round has 20,000 trades, a further one is made only if it fills one of its two offers. Any other is refused, for the channel or the rounding that would have cut it down.
 - A pair counts as refused only if both offers had units left at its turn, and its prices meet, either as written or after seepage. A bid that's simply too low has no refusals.
 - If several channels block a trade's next unit, the one nearest the buyer is named. A bid that doesn't cover the seepage is refused for that, unless not even one unit could get through. For seepage and rounding, it's the seeping channel on the route without whose seepage the seller would give up the least, and of equals, the one nearest the seller.
-- The buyer keeps an odd cent. The service issues bills, and doesn't collect them.
-- Anyone may join, and every member sees the river's flows and each site's total pumping. Only those whom the plan names may trade, so the planner should check who owns a name.
+- The buyer and the seller split the gain evenly, so each can work out the other's price. The buyer keeps an odd cent, and the exchange takes nothing. The service issues bills, and doesn't collect them.
+- Anyone may join, and every member sees the river's flows and each site's total pumping. Only those whom the plan names may trade, and the planner checks who owns a name before entering it.
 - A trader has one allowance in a round, at one site. It may be 0. Their bids have to be below their own asking prices.
 - After closing, a trader is told the other offer's id and site, but not who made it.
 - A plan can't be edited. The planner cancels the round and enters it again, and traders then seal new offers.
+- The planner closes a round by a request, and there's no timer.
+- A round that's `closing` can't be canceled. If it can't be cleared or saved, for lack of memory or disk, it's tried again until it can be.
 - Accounts and closed rounds are never deleted.
 - A former planner can log in, and trade if a plan names them.
 - If `PLANNER_NAME` names one of several planners, and the others' removal can't be saved, the service doesn't start.
