@@ -727,21 +727,45 @@ fn stored_rounds() -> List<StoredRow> {
   )
 }
 
+// After a start that tried to add the warden, either they or the old planner is the only one.
+fn expect_one_planner(earlier: TestClient) {
+  restart_naming("")
+  login = send_login("/login", "warden")
+  if login.status() == 200 {
+    expect [earlier, as_user("warden").with_login(login)].map(bills_seen) == [0, 2]
+  } else {
+    expect login.status() == 401 and bills_seen(earlier) == 2
+  }
+}
+
 test "whatever fails while a planner is replaced, there's one planner, and no round changes" {
   set_time_limit(5m)
   with_example(example => {
     rows = stored_rounds()
+    kill()
     simulate(() => restart_naming("warden"))
-    restart_naming("")
-
-    login = send_login("/login", "warden")
-    if login.status() == 200 {
-      expect [example.planner, as_user("warden").with_login(login)].map(bills_seen) == [0, 2]
-    } else {
-      expect login.status() == 401 and bills_seen(example.planner) == 2
-    }
-
+    expect_one_planner(example.planner)
     expect not rows.is_empty() and stored_rounds() == rows
+  })
+}
+
+// `simulate` always finishes the start that it interrupted, which an operator may not.
+test "a replacement that's cut short and never tried again leaves one planner" {
+  with_example(example => {
+    kill()
+    since = checkpoint()
+    good_syncs = each(0..=30)
+    set_disk_fault(:error_after(good_syncs), optional: true)
+    restart_naming("warden")
+
+    // A start may fail to open the data, but goes on if it only fails to add the account.
+    expect since.exit_codes() is [] | [1]
+    if since.was_logged("the admin can't be added") { expect bills_seen(example.planner) == 2 }
+    if good_syncs == 30 { expect bills_seen(example.planner) == 0 }
+
+    power_loss()
+    set_disk_fault(:ok)
+    expect_one_planner(example.planner)
   })
 }
 
@@ -919,10 +943,10 @@ test "only an account's latest password, and the tokens issued since, ever get i
 
 test "when a thief races with a change of password, just one of them keeps the account" {
   set_time_limit(5m)
-  with_example(example => {
-    thief = session("/login", "farm")
+  with_server(() => {
+    (farm, thief) = (session("/join", "farm"), session("/login", "farm"))
     replies = simulate(only: [], () => tasks.map_index(3, racer => match racer {
-      0 => change_password(example.farm, first_password, second_password)
+      0 => change_password(farm, first_password, second_password)
       1 => change_password(thief, first_password, Password.third.text)
       else => send_login("/login", "farm")
     }))
@@ -934,7 +958,7 @@ test "when a thief races with a change of password, just one of them keeps the a
     expect has_access is [true, false, false] | [false, true, false]
     expect replies[..2].map(reply => reply.status() == 200) == has_access[..2]
     expect Password.all.map(it => can_log_in("farm", it.text)) == [false] + has_access[..2]
-    expect not [example.farm, thief].any(is_signed_in)
+    expect not [farm, thief].any(is_signed_in)
   })
 }
 
