@@ -133,6 +133,10 @@ offers, pumping or bills, a trader gets their own, and the planner gets everyone
 - A bill shows each of the statement's trades. What's due is its charges less its credits, which is
   never more than those trades come to at the trader's own prices.
 
+**Proved, about accounts**
+- Only the code that appoints the planner uses the library's call to change a member's role, and
+  nothing uses its call to set a password without the old one. What that code does is only tested.
+
 These proofs stop at the store and at the routes. They don't say that a route picks the right rows
 or writes them as JSON, or that it doesn't panic while it does. A clearing that made no trades
 would also meet them.
@@ -154,3 +158,7 @@ would also meet them.
   names.
 - That offers and closings survive races, crashes and disk faults, and that no reply gives away
   another trader's offer.
+- Who the planner is after a restart, and that a replaced one has only a member's rights.
+- That a change of password shuts out the old one and every earlier token, through races and crashes
+  too, and touches nobody else's account.
+- That neither of those changes a round, an offer or a result.

@@ -27,10 +27,10 @@ claim never uses private_rows.read_as except [
   access.unseal_holdings,
 ]
 
-// No route can make or unmake a planner.
+// A member's role changes only when a start appoints the planner.
 claim never uses members.set_role except [planner.appoint]
 
-// This is the one call that could set a password without knowing the old one.
+// This call would set a member's password without the old one.
 claim never uses members.set_password
 
 fn add_routes(edit router: http.Router<Text>) {
