@@ -1,7 +1,7 @@
 # Notes
 
 ## Open questions about the spec
-None.
+- Should a revision that's sent from an out-of-date copy of the plan be refused? Today the last one accepted wins, and the offers that an earlier one shrank or removed stay so. A preview shows the grants first.
 
 ## What must always hold
 1. No trade takes a channel below its protected flow or above its capacity.
@@ -9,18 +9,24 @@ None.
 3. I never pay more per delivered unit than I bid, and never get less per unit that I give up than I asked.
 4. I never buy or sell more than I offered, or sell more than my allowance.
 5. Nobody else, not even the planner, sees my offers before closing.
-6. A week is cleared once, with every offer that was acknowledged and not withdrawn, and its schedules and bills never change afterward.
+6. A week is cleared once, with every offer that was acknowledged and not withdrawn, as any revisions left it, and its schedules and bills never change afterward.
 7. Trades get their turns in order of value, and if mine is refused, I'm told which stretch of river blocked it.
-8. A week is cleared on the river and allowances that the planner entered, and no accepted plan or offer can stop it from being cleared.
+8. A week is cleared on the river of its latest accepted plan and the allowances granted under it, and no accepted plan, revision or offer can stop it from being cleared.
 9. Once a planner has been replaced, they can do and see only what an ordinary member can.
 10. Once I've changed my password, neither the old one nor any earlier token gets into my account. Nobody can set another member's password.
 11. Replacing a planner or changing a password changes no round, offer, schedule or bill.
+12. My allowance is never cut while the river could spare me another unit, and no entitlement of a later priority changes what I'm granted.
+13. A revision never leaves me selling water that I meant to keep. What I hadn't offered for sale stays unoffered, as far as my new allowance goes.
+14. A revision tells the planner nothing about anyone's offers.
 
 ## Other rules
 - A week is one lump of water. Schedules give weekly totals, and there's no travel time or storage.
 - A channel's capacity applies where the water enters it, and its protected flow at the far end, after seepage.
 - Tributaries may join and canals may fork off, but branches don't rejoin, so there is just one route between any two sites. Both sides of an island are entered as one channel.
-- A plan that breaks a limit before any trade is refused, and the refusal names the channel.
+- A plan that breaks a limit before any trade, even after any rationing that it asks for, is refused, and the refusal names the site or the channel.
+- Rationing serves priority 1 first. Within a priority, it's as if each unit went to whoever has the smallest fraction of their entitlement, and of equals, the earlier in the plan. An allowance stops when it's full, or its next unit would leave a site short or a channel below its protected flow. Diversions are never cut.
+- In testing for a shortage, a channel carries no more than its capacity. That goes for a river with nothing granted too, so a channel that's too small for its own protected flow gets `protected_flow`, and not `capacity`.
+- A plan without `ration` may give priorities. They're shown, and change nothing.
 - A trade's value is its gain per delivered unit: the bid, less the asking price of the water that has to be given up to deliver it.
 - Of trades with equal gain, to a millionth of a cent, the earlier bid goes first, and then the earlier offer to sell.
 - An offer may be partly filled. A trade is as large as both offers and the river allow, and the rest of one that's cut down is listed as refused.
@@ -34,7 +40,10 @@ None.
 - Anyone may join, and every member sees the river's flows and each site's total pumping. Only those whom the plan names may trade, and the planner checks who owns a name before entering it.
 - A trader has one allowance in a round, at one site. It may be 0. Their bids have to be below their own asking prices.
 - After closing, a trader is told the other offer's id and site, but not who made it.
-- A plan can't be edited. The planner cancels the round and enters it again, and traders then seal new offers.
+- A revision replaces an open round's whole plan, and counts even if it changes nothing. One that's refused changes nothing. A missing or closed round is reported before a plan that doesn't work out.
+- In a revision, offers keep their ids and their order. A trader who is left out, or put at a site of another name, loses all of theirs. A site's name has to match exactly, and a trader's only has to name the same member.
+- If a trader's granted allowance falls, with or without rationing, their offers to sell shrink by as much in all, or to nothing: the dearest first, and of equals, the later. Bids don't shrink, and a later rise restores no offer. The trader isn't sent word, and sees it in their offers and the round's `revision`.
+- A preview lists the allowances in the order that a round would, which needn't be the plan's.
 - The planner closes a round by a request, and there's no timer.
 - A round that's `closing` can't be canceled. If it can't be cleared or saved, for lack of memory or disk, it's tried again until it can be.
 - Accounts and closed rounds are never deleted.
