@@ -2,7 +2,7 @@
 import server/http
 import server/private_rows { Private }
 import server/saved_state { Tx }
-import ./holding { Holding }
+import ./holding { Cut, Holding, Priority }
 import ./river { Name, Units }
 import ./settlement
 import ./state { planner_role, State, Week }
@@ -16,8 +16,8 @@ pub fn viewer_for(caller: http.SignedIn<Text>) -> Viewer {
   Viewer { id: caller.id, is_planner: caller.role >= planner_role }
 }
 
-// The part of a holding that the planner entered.
-pub data Granted { trader: Name, site: Size, units: Units }
+// The part of a holding that comes from the plan.
+pub data Granted { trader: Name, site: Size, units: Units, priority: Priority, cut: Cut? }
 
 pub fn read_allowance(viewer: Viewer, stored: Private<Holding>) -> Granted? {
   claim (result is not none) == (viewer.id == stored.owner or viewer.is_planner)
@@ -26,11 +26,19 @@ pub fn read_allowance(viewer: Viewer, stored: Private<Holding>) -> Granted? {
   claim if result is some(shown) {
     stored.read(private_rows.read_as(stored.owner)) is some(row)
       and (shown.trader, shown.site, shown.units) == (row.trader, row.site, row.allowance)
+      and shown.priority == row.priority
+      and shown.cut == row.cut
   }
 
   held =
     try stored.read(private_rows.read_as(if viewer.is_planner { stored.owner } else { viewer.id }))
-  Granted { trader: held.trader, site: held.site, units: held.allowance }
+  Granted {
+    trader: held.trader,
+    site: held.site,
+    units: held.allowance,
+    priority: held.priority,
+    cut: held.cut,
+  }
 }
 
 // The store's rules ask these two questions, whose answers don't depend on any offer.

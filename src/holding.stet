@@ -22,12 +22,23 @@ fn Offer.would_buy(self, other: Offer) -> Bool {
   @side is :buy and other.side is :sell and @price >= other.price
 }
 
-// `site` is a position in the river's sites.
+// In a drought, priority 1 is served first.
+pub type Priority = Int where 1 <= it <= 9
+
+// Where the river would run short.
+pub type Place = site(Name) | channel(Name)
+
+// Rationing granted less than `entitlement`, since one more unit would leave `limited_by` short.
+pub data Cut { entitlement: Units, limited_by: Place }
+
+// `site` is a position in the river's sites, and `allowance` is what was granted.
 pub type Holding {
   pub readonly trader: Name,
   pub readonly site: Size,
   pub readonly allowance: Units,
   pub readonly offers: List<Offer> = [],
+  pub readonly priority: Priority = 1,
+  pub readonly cut: Cut? = none,
 }
   claim @offers.size <= max_offers
   claim @offers.sum(offer => offer.units_for_sale()) <= @allowance
@@ -36,14 +47,24 @@ pub type Holding {
   claim every offer in @offers { not @offers.any(other => offer.would_buy(other)) }
   // Sealing and withdrawing leave the planner's part alone.
   claim every method {
-    @trader == old @trader and @site == old @site and @allowance == old @allowance
+    @trader == old @trader
+      and @site == old @site
+      and @allowance == old @allowance
+      and @priority == old @priority
+      and @cut == old @cut
   }
 
 pub Holding is store.Row
 pub Holding is Equal
 
-pub fn Holding.new(take trader: Name, site: Size, allowance: Units) -> Holding {
-  Holding { trader, site, allowance }
+pub fn Holding.new(
+  take trader: Name,
+  site: Size,
+  allowance: Units,
+  priority: Priority = 1,
+  take cut: Cut? = none,
+) -> Holding {
+  Holding { trader, site, allowance, priority, cut }
 }
 
 pub type OfferError = too_many_offers | over_allowance | trades_with_self

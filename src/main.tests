@@ -82,6 +82,8 @@ test "a bad plan is refused with the field at fault, and none of it is saved" {
       (`"town"`, `"FARM"`, 400, "plan.allowances[3].trader"),
       (`percent": 20`, `percent": 100`, 400, "plan.channels[3].seepage_percent"),
       ("1100", "1100.5", 400, "plan.sites[0].inflow"),
+      ("160", `160, "priority": 0`, 400, "plan.allowances[2].priority"),
+      ("160", `160, "priority": 10`, 400, "plan.allowances[2].priority"),
       ("810", "901", 422, "plan.channels[1]"),
     ] {
       reply = planner.post("/rounds", new_round().replace(right, wrong))
@@ -98,8 +100,18 @@ test "members see the river and their own allowance, and the planner sees every 
     seen = farm.get(round)
     expect seen.json_at("planned.balance")
       == `{"entering":1200,"taken":660,"lost":140,"flowing_out":400}`
-    expect seen.json_at("allowances") == `[{"trader":"farm","site":"fields","units":160}]`
+    expect seen.json_at("allowances")
+      == `[{"trader":"farm","site":"fields","entitlement":160,"priority":1,"units":160}]`
     expect planner.get(round).int_at("allowances.size") == 4
+  })
+}
+
+test "a plan that isn't rationed grants everything, whatever its priorities" {
+  with_server(() => {
+    Valley { planner, farm, .. } = join_valley()
+    expect planner.post("/rounds", new_round().replace("160", `160, "priority": 9`)).status() == 201
+    expect farm.get(round).json_at("allowances")
+      == `[{"trader":"farm","site":"fields","entitlement":160,"priority":9,"units":160}]`
   })
 }
 

@@ -2,7 +2,7 @@
 import error
 import graph
 import json { Json }
-import ./holding { Holding }
+import ./holding { Holding, Priority }
 import ./river { Channel, max_sites, Name, River, Seepage, Site, Units, Unworkable }
 import ./settlement
 
@@ -22,7 +22,7 @@ pub data PlannedChannel {
   diversion: Units? = none,
 }
 
-pub data Allowance { trader: Name, site: Name, units: Units }
+pub data Allowance { trader: Name, site: Name, units: Units, priority: Priority = 1 }
 
 type Sites = List<PlannedSite> where 1 <= it.size <= max_sites
 type Allowances = List<Allowance> where it.size <= max_traders
@@ -58,7 +58,9 @@ pub fn Plan.holdings(self) -> List<Holding> {
 
   var holdings = List<Holding>()
   for at, allowance in @allowances {
-    holdings.push(Holding(allowance.trader, @site_of_allowance(at), allowance.units))
+    holdings.push(
+      Holding(allowance.trader, @site_of_allowance(at), allowance.units, allowance.priority)
+    )
   }
 
   holdings
@@ -68,6 +70,7 @@ spec fn Plan.grants(self, held: Holding, entered: Allowance) -> Bool {
   held.trader == entered.trader
     and @sites.get(held.site)?.name == entered.site
     and held.allowance == entered.units
+    and held.priority == entered.priority
 }
 
 // Any plan that's accepted can be settled, whatever offers its traders then seal.

@@ -4,9 +4,11 @@ import json { Json }
 import server/http { Created, Reply, Request, Response, SignedIn, Staff }
 import server/private_rows { Private }
 import server/verbs { Verbs }
-import ./access
+import ./access { Granted }
 import ./flows { Flows }
-import ./plan { Allowance, Plan }
+import ./holding { Place, Priority }
+import ./plan { Plan }
+import ./river { Name, River, Units }
 import ./state { database, Round, Status, Week }
 
 pub fn add_routes(edit router: http.Router<Text>) {
@@ -73,11 +75,31 @@ fn list(_: SignedIn<Text>, request: Request, wanted: Wanted) -> RoundList {
   })
 }
 
+data ShownAllowance {
+  trader: Name,
+  site: Name,
+  entitlement: Units,
+  priority: Priority,
+  units: Units,
+  limited_by: Place?,
+}
+
+fn ShownAllowance.new(planned: River, granted: Granted) -> ShownAllowance {
+  ShownAllowance {
+    trader: granted.trader,
+    site: planned.sites[granted.site].name,
+    entitlement: granted.cut?.entitlement else granted.units,
+    priority: granted.priority,
+    units: granted.units,
+    limited_by: granted.cut?.limited_by,
+  }
+}
+
 data RoundDetails is Json {
   week: Week,
   status: Status,
   planned: Flows,
-  allowances: List<Allowance>,
+  allowances: List<ShownAllowance>,
 }
 
 fn show(caller: SignedIn<Text>, request: Request, week: Week) -> RoundDetails {
@@ -86,11 +108,10 @@ fn show(caller: SignedIn<Text>, request: Request, week: Week) -> RoundDetails {
     status = error.found(state.status(week))
     planned = state.planned_rivers.get(week) else panic("every round has a river")
 
-    var allowances = List<Allowance>()
+    var allowances = List<ShownAllowance>()
     for row in state.holdings.all().under(week) {
       granted = access.read_allowance(viewer, row.value()) else continue
-      site = planned.sites[granted.site].name
-      allowances.push(Allowance { trader: granted.trader, site, units: granted.units })
+      allowances.push(ShownAllowance(planned, granted))
     }
 
     RoundDetails { week, status, planned: Flows(planned), allowances }

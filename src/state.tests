@@ -1,6 +1,6 @@
 // These tests break each rule in `State.rules` on purpose. The routes never do, so nothing else
 // would notice if a rule were weakened.
-import ./holding { Offer }
+import ./holding { Cut, Offer }
 import ./river { Name, Site, Units }
 import ./samples { valley }
 
@@ -69,7 +69,13 @@ fn seal_for_ann(edit state: State) {
 }
 
 test "a holding keeps its trader, site and allowance" {
-  changed = each(Holding("bo", 0, 100), Holding("ann", 1, 100), Holding("ann", 0, 101))
+  changed = each(
+    Holding("bo", 0, 100),
+    Holding("ann", 1, 100),
+    Holding("ann", 0, 101),
+    Holding("ann", 0, 100, priority: 2),
+    Holding("ann", 0, 100, cut: Cut { entitlement: 101, limited_by: :site("dam") }),
+  )
   expect not is_allowed(
     with_round(:open),
     "ann",
