@@ -1,5 +1,5 @@
 // These tests run the real server on a simulated network, disk and clock.
-import json
+import json { Json }
 import sim
 import tasks
 import server/access_test { Customer }
@@ -9,7 +9,8 @@ import server/scenarios {
   power_loss, run_command, served_routes, set_disk_fault, start, stored_rows, wait,
 }
 import server/two_worlds
-import ./samples { valley_json }
+import ./plan { Allowance, Plan, PlannedChannel, PlannedSite }
+import ./samples { drought, valley_json }
 
 with scenarios
 
@@ -497,7 +498,7 @@ test "no sequence of requests breaks a rule" (seed: request_search.Seed) {
   request_search.run(with_shared_rounds, seed, set_up_customer)
 }
 
-// The rest of these tests are about losing access, and start from the example in README.md.
+// The next tests are about losing access, and start from the example in README.md.
 const example_json = `
   {
     "sites": [{"name": "dam", "inflow": 1200}, {"name": "mouth"}],
@@ -981,5 +982,67 @@ test "whatever fails, a password and its tokens end together, and for good once 
     is_changed = can_log_in("farm", second_password)
     if reply.end is :status(200) { expect is_changed }
     expect can_log_in("farm", first_password) != is_changed and is_signed_in(farm) != is_changed
+  })
+}
+
+// The rest of these tests are about rationing and revising.
+data Drought {
+  planner: TestClient,
+  farm: TestClient,
+  orchard: TestClient,
+  town: TestClient,
+  dairy: TestClient,
+}
+
+fn with_drought(scene: fn(Drought)) {
+  with_server(() => scene(Drought {
+    planner: log_in("planner"),
+    farm: sign_up("farm"),
+    orchard: sign_up("orchard"),
+    town: sign_up("town"),
+    dairy: sign_up("dairy"),
+  }))
+}
+
+fn open_round(planner: TestClient, entered: Plan, week: Str = "2027-03-08") {
+  expect planner.post("/rounds", new_round(week, json.encode(entered))).status() == 201
+}
+
+data SeenAllowance is Json { trader: Text, units: Int }
+
+// The units that a reply shows for each trader, in the order of their names.
+fn grants_in(reply: Reply) -> Text {
+  seen = json.decode<List<SeenAllowance>>(reply.json_at("allowances"))
+  seen.map(it => Text("{it.trader} {it.units}")).sorted().join(", ")
+}
+
+test "a trader sees what they were granted and why, and can sell only that much" {
+  with_drought(Drought { planner, dairy, .. } => {
+    var entered = drought()
+    entered.sites.push(PlannedSite { name: "spring", inflow: 100 })
+    entered.channels.push(PlannedChannel {
+      name: "creek",
+      from: "spring",
+      to: "mouth",
+      capacity: 100,
+      protected_flow: 60,
+      seepage_percent: 0,
+    })
+
+    entered.allowances.push(Allowance { trader: "dairy", site: "spring", units: 80 })
+    open_round(planner, entered)
+    kill()
+    start([])
+
+    expect grants_in(planner.get(round)) == "dairy 40, farm 200, orchard 100, town 300"
+    expect dairy.get(round).json_at("allowances")
+      == `[{"trader":"dairy","site":"spring","entitlement":80,"priority":1,"units":40,`
+        + `"limited_by":{"channel":"creek"}}]`
+    refused = offer(dairy, "sell", 41, "1")
+    expect refused.status() == 409 and refused.text_at("error") == "over_allowance"
+    expect offer(dairy, "sell", 40, "1").status() == 201
+
+    close(planner)
+    expect dairy.get("{round}/pumping").int_at("pumping.0.pump") == 40
   })
 }

@@ -3,6 +3,7 @@ import error
 import graph
 import json { Json }
 import ./holding { Holding, Priority }
+import ./rationing { Basin }
 import ./river { Channel, max_sites, Name, River, Seepage, Site, Units, Unworkable }
 import ./settlement
 
@@ -27,30 +28,64 @@ pub data Allowance { trader: Name, site: Name, units: Units, priority: Priority 
 type Sites = List<PlannedSite> where 1 <= it.size <= max_sites
 type Allowances = List<Allowance> where it.size <= max_traders
 
-pub data Plan is Json { sites: Sites, channels: List<PlannedChannel>, allowances: Allowances }
+// With `ration`, an allowance's units are an entitlement, which may be cut.
+pub data Plan is Json {
+  sites: Sites,
+  channels: List<PlannedChannel>,
+  allowances: Allowances,
+  ration: Bool = false,
+}
+
+// What a round gets from its plan. The holdings are in the order of the plan's allowances.
+pub data Allotment { planned: River, holdings: List<Holding> }
 
 // Fails with a 400 if the plan isn't of a branching river, or a 422 if its water doesn't work out.
 // Either names the field at fault.
+pub fn Plan.allot(self) -> Allotment {
+  if not @ration {
+    return Allotment { planned: @river(), holdings: @holdings() }
+  }
+
+  Course { sites, channels, main_channels } = @course()
+  entitled = @holdings()
+  holdings = Basin(sites, channels, main_channels).ration(entitled) catch problem {
+    fail explain(problem)
+  }
+
+  var granted = copy self
+  for at, held in holdings { granted.allowances[at].units = held.allowance }
+  Allotment { planned: granted.river(), holdings }
+}
+
+// The river with every allowance taken in full.
 pub fn Plan.river(self) -> River {
   claim if succeeds { @has_sites(result.sites) and @has_channels(result.channels) }
   claim if succeeds { result.is_whole() and @has_unique_sites() }
 
-  check_unique("sites", @sites.map(site => site.name))
-  check_unique("channels", @channels.map(channel => channel.name))
-
-  sites = @entered_sites()
-  var channels = @entered_channels()
-  check_branching(sites.size, channels)
-  main_channels = @main_channels(channels)
+  var course = @course()
   {
-    fill_main_channels(sites, edit channels, main_channels)
-    River(sites, channels)
+    fill_main_channels(course.sites, edit course.channels, course.main_channels)
+    River(course.sites, course.channels)
   } catch problem {
     fail explain(problem)
   }
 }
 
-// A holding for each allowance, in order.
+// A branching river, whose main channels have no flow yet.
+data Course { sites: List<Site>, channels: List<Channel>, main_channels: Map<Size, Size> }
+
+fn Plan.course(self) -> Course {
+  check_unique("sites", @sites.map(site => site.name))
+  check_unique("channels", @channels.map(channel => channel.name))
+
+  sites = @entered_sites()
+  channels = @entered_channels()
+  check_branching(sites.size, channels)
+  main_channels = @main_channels(channels)
+  Course { sites, channels, main_channels }
+}
+
+// A holding for each allowance in full, in order.
 pub fn Plan.holdings(self) -> List<Holding> {
   claim if succeeds {
     result.size == @allowances.size and every at, held in result { @grants(held, @allowances[at]) }
@@ -233,13 +268,7 @@ fn fill_main_channels(sites: [Site], edit channels: [Channel], main_channels: Ma
       and (channel.flow == (old channels)[at].flow or any _, main in main_channels { main == at })
   }
 
-  fed_by = channels.map(channel => (Int(channel.to), Int(channel.from)))
-  :sorted(upstream_first) = graph.dependency_order(
-    List.filled_by(sites.size, at => Int(at)),
-    fed_by,
-  ) else panic("a branching river has no loop")
-
-  for at in upstream_first {
+  for at in river.upstream_first(sites.size, channels) {
     main = main_channels.get(at) else continue
     left = river.water_left(sites, channels, at)
     if left < 0 { fail Unworkable.short_of_water(at) }

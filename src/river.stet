@@ -122,6 +122,14 @@ pub fn is_in_one_piece(channels: [Channel], site_count: Size) -> Bool {
   channels.size < site_count and is_with_first.all(it => it)
 }
 
+// The positions of a branching river's sites, each after all of those whose water reaches it.
+pub fn upstream_first(site_count: Size, channels: [Channel]) -> List<Size> {
+  fed_by = channels.map(channel => (channel.to, channel.from))
+  :sorted(sites) = graph.dependency_order(List.filled_by(site_count, at => Size(at)), fed_by)
+    else panic("a branching river has no loop")
+  sites
+}
+
 pub type Unworkable = short_of_water(site: Size) | past_limit(channel: Size, limit: Limit)
 
 // What's left at a site once its users and its channels have had their water.

@@ -7,7 +7,7 @@ import server/verbs { Verbs }
 import ./access { Granted }
 import ./flows { Flows }
 import ./holding { Place, Priority }
-import ./plan { Plan }
+import ./plan { Allotment, Plan }
 import ./river { Name, River, Units }
 import ./state { database, Round, Status, Week }
 
@@ -25,7 +25,7 @@ data NewRound is Json { week: Monday, plan: Plan }
 pub data RoundSummary is Json { week: Week, status: Status }
 
 fn open(planner: Staff<Text>, request: Request, new: NewRound) -> Response {
-  (planned, holdings) = (new.plan.river(), new.plan.holdings())
+  Allotment { planned, holdings } = new.plan.allot()
   database.write(request, planner, (state, tx) => {
     if state.rounds.has(new.week) {
       fail error.conflict("That week already has a round.", code: "round_exists")

@@ -9,7 +9,7 @@ import json
 import ./holding { Offer, Price }
 import ./market { Listing }
 import ./plan { Plan }
-import ./river { PositiveUnits }
+import ./river { PositiveUnits, Units }
 
 pub const valley_json = `
   {
@@ -50,6 +50,25 @@ pub const lower = 0
 pub const gorge = 1
 pub const creek = 2
 pub const canal = 3
+
+// A plan that asks to be rationed, though with this inflow the river can meet it in full.
+pub const drought_json = `
+  {
+    "ration": true,
+    "sites": [{"name": "dam", "inflow": 1200}, {"name": "mouth"}],
+    "channels": [{"name": "gorge", "from": "dam", "to": "mouth",
+                  "capacity": 1100, "protected_flow": 800, "seepage_percent": 10}],
+    "allowances": [{"trader": "farm", "site": "dam", "units": 200, "priority": 2},
+                   {"trader": "orchard", "site": "dam", "units": 100, "priority": 2},
+                   {"trader": "town", "site": "mouth", "units": 300}]
+  }
+  `
+
+pub fn drought(inflow: Units = 1200) -> Plan {
+  var plan = json.decode<Plan>(drought_json)
+  plan.sites[dam].inflow = inflow
+  plan
+}
 
 pub fn buying(site: Size, units: PositiveUnits, price: Price) -> Listing {
   Listing { offer: Offer { id: "", side: :buy, units, price }, site }

@@ -1,0 +1,153 @@
+// Sharing out a river that can't meet every allowance.
+//
+// The result is as if water were granted a unit at a time. Taking more never ends a shortage, so an
+// allowance that has stopped stays stopped, and the next one to stop can be found by halving.
+import ./holding { Cut, Holding, Place, Priority }
+import ./river { Channel, max_units, Site, surviving, Units, Unworkable }
+
+// A site and the channels that leave it, by their positions. `main` takes what the rest leave.
+data Junction { site: Size, diverted: Int, outlets: List<Size>, main: Size? }
+
+// A river before anything is granted. Its junctions are in order, upstream first.
+pub type Basin { sites: List<Site>, channels: List<Channel>, junctions: List<Junction> }
+
+// Only the channels with a diversion may have a flow. What the sites take is ignored.
+pub fn Basin.new(
+  take sites: List<Site>,
+  take channels: List<Channel>,
+  main_channels: Map<Size, Size>,
+) -> Basin {
+  junctions = river.upstream_first(sites.size, channels).map(site => {
+    outlets = List.filled_by(channels.size, at => Size(at)).filter(at => channels[at].from == site)
+    diverted = outlets.sum(at => Int(channels[at].flow))
+    Junction { site, diverted, outlets, main: main_channels.get(site) }
+  })
+
+  Basin { sites, channels, junctions }
+}
+
+// The first place that's short, going downstream, if each site takes so much. Here a channel
+// carries no more than its capacity, so nobody is granted water that could only reach them in a
+// flood, which a later priority might then take away.
+fn Basin.shortage(self, taken: [Int]) -> Unworkable? {
+  var reaching = @sites.map(site => Int(site.inflow))
+  for junction in @junctions {
+    left = reaching[junction.site] - taken[junction.site] - junction.diverted
+    if left < 0 { return :short_of_water(junction.site) }
+
+    for at in junction.outlets {
+      channel = @channels[at]
+      flow = if junction.main == at { left } else { Int(channel.flow) }
+      arriving = surviving(min(flow, channel.capacity), channel.seepage)
+      if arriving < channel.protected_flow { return :past_limit(at, :protected_flow) }
+      reaching[channel.to] += arriving
+    }
+  }
+
+  none
+}
+
+fn Basin.place_of(self, shortage: Unworkable) -> Place {
+  match shortage {
+    :short_of_water(at) => :site(@sites[at].name)
+    :past_limit(at, _) => :channel(@channels[at].name)
+  }
+}
+
+// An allowance, of which `units` have been granted so far.
+data Share { site: Size, priority: Priority, entitlement: Units, units: Units = 0 }
+
+fn Basin.taken_by(self, shares: [Share]) -> List<Int> {
+  var taken = List.filled(@sites.size, 0)
+  for share in shares { taken[share.site] += share.units }
+  taken
+}
+
+fn Basin.can_supply(self, shares: [Share]) -> Bool { @shortage(@taken_by(shares)) is none }
+
+// For each site, the first place that one more unit there would leave short.
+fn Basin.limits(self, shares: [Share]) -> List<Unworkable?> {
+  taken = @taken_by(shares)
+  List.filled_by(@sites.size, site => {
+    var more = copy taken
+    more[site] += 1
+    @shortage(more)
+  })
+}
+
+// Cuts the holdings, whose allowances are entitlements, to what the river can spare. Fails if it's
+// short even with nothing granted.
+pub fn Basin.ration(self, entitled: [Holding]) -> List<Holding> {
+  var shares = entitled.map(held => Share {
+    site: held.site,
+    priority: held.priority,
+    entitlement: held.allowance,
+  })
+
+  if @shortage(@taken_by(shares)) is some(shortage) { fail shortage }
+
+  // Each pass stops all of one site's allowances, or finishes a priority.
+  loop {
+    limits = @limits(shares)
+    waiting = List.filled_by(shares.size, at => Size(at)).filter(at => {
+      shares[at].units < shares[at].entitlement and limits[shares[at].site] is none
+    })
+
+    first =
+      waiting.map(at => shares[at].priority).min() else return @cut_down(entitled, shares, limits)
+    @grant_until_one_stops(edit shares, waiting.filter(at => shares[at].priority == first))
+  }
+}
+
+fn Basin.cut_down(
+  self,
+  entitled: [Holding],
+  shares: [Share],
+  limits: [Unworkable?],
+) -> List<Holding> {
+  var holdings = List<Holding>()
+  for at, held in entitled {
+    units = shares[at].units
+    cut: Cut? = if units == held.allowance {
+      none
+    } else {
+      shortage = limits[held.site] else panic("an allowance only stops short at a limit")
+      Cut { entitlement: held.allowance, limited_by: @place_of(shortage) }
+    }
+
+    holdings.push(Holding(held.trader, held.site, units, held.priority, cut))
+  }
+
+  holdings
+}
+
+// Grants units to the shares at the positions in `served`, each to the one with the smallest
+// fraction, until they're all full or the next unit would leave the river short.
+fn Basin.grant_until_one_stops(self, edit shares: List<Share>, served: [Size]) {
+  level = (max_units - 1).partition_point(below => @can_supply(raised(shares, served, below + 1)))
+  shares = raised(shares, served, level)
+
+  // The sort is stable, so equals stay in the plan's order.
+  var due = served.filter(at => shares[at].units < shares[at].units_at(level + 1))
+  due.sort_with((one, other) => shares[one].has_smaller_fraction(shares[other]))
+  count = due.size.partition_point(last => @can_supply(raised(shares, due[..last + 1], level + 1)))
+  shares = raised(shares, due[..count], level + 1)
+}
+
+// A fraction of an entitlement, out of `max_units`. So a level adds at most one unit to a share.
+type Level = Int where 0 <= it <= max_units
+
+// The fewest units that bring a share up to a level.
+fn Share.units_at(self, level: Level) -> Units { (@entitlement * level).ceil_div(max_units) }
+
+fn Share.has_smaller_fraction(self, other: Share) -> Bool {
+  @units * other.entitlement < other.units * @entitlement
+}
+
+fn raised(take shares: List<Share>, positions: [Size], level: Level) -> List<Share> {
+  for at in positions {
+    shares[at].units = max(shares[at].units, shares[at].units_at(level))
+  }
+
+  shares
+}
