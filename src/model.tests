@@ -2,8 +2,10 @@
 // code. It ranks by exact fractions, and finds each flow and each size of trade by searching for
 // it.
 import big { Integer }
+import ./holding { Place }
 import ./market { Listing }
-import ./plan { Plan }
+import ./plan { Allowance, Plan, PlannedChannel }
+import ./river { Name }
 
 // `price` is in cents, and `left` is the units that are still to be traded.
 data Order { is_buy: Bool, site: Int, price: Int, left: Int }
@@ -67,6 +69,94 @@ fn spare(plan: Plan, name: Str) -> Int {
 pub fn is_workable(plan: Plan) -> Bool {
   plan.sites.all(site => spare(plan, site.name) >= 0)
     and Model(plan, []).reaches.all(reach => reach.is_within_limits())
+}
+
+// The water that's left at a site in the test for a shortage, where a channel carries no more than
+// its capacity.
+fn left_when_capped(plan: Plan, name: Str) -> Int {
+  var left = plan.sites.sum(site => if site.name == name { Int(site.inflow) } else { 0 })
+  left -= plan.allowances.sum(it => if it.site == name { Int(it.units) } else { 0 })
+  for channel in plan.channels {
+    if channel.to == name { left += tail_when_capped(plan, channel) }
+    if channel.from == name { left -= channel.diversion else 0 }
+  }
+
+  left
+}
+
+fn tail_when_capped(plan: Plan, channel: PlannedChannel) -> Int {
+  sent = if channel.diversion is some(units) {
+    Int(units)
+  } else {
+    left_when_capped(plan, channel.from)
+  }
+
+  flow = min(sent, channel.capacity)
+  flow - (flow * channel.seepage_percent.units).ceil_div(10_000)
+}
+
+pub fn is_short_at(plan: Plan, place: Place) -> Bool {
+  match place {
+    :site(name) => left_when_capped(plan, name) < 0
+    :channel(name) => plan.channels.any(channel => {
+      channel.name == name and tail_when_capped(plan, channel) < channel.protected_flow
+    })
+  }
+}
+
+pub fn is_short(plan: Plan) -> Bool {
+  plan.sites.any(site => is_short_at(plan, :site(site.name)))
+    or plan.channels.any(channel => is_short_at(plan, :channel(channel.name)))
+}
+
+// The first place that's short, going downstream from a site.
+pub fn first_short_place(plan: Plan, site: Name) -> Place? {
+  if is_short_at(plan, :site(site)) { return :site(site) }
+  for channel in plan.channels.filter(channel => channel.from == site) {
+    if is_short_at(plan, :channel(channel.name)) { return :channel(channel.name) }
+    if first_short_place(plan, channel.to) is some(place) { return place }
+  }
+
+  none
+}
+
+pub fn with_nothing_granted(plan: Plan) -> Plan {
+  Plan {
+    ..plan,
+    allowances: plan.allowances.map(it => Allowance { ..it, units: 0 }),
+    ration: false,
+  }
+}
+
+// The plan with what's granted in place of its entitlements, which is found a unit at a time.
+pub fn ration(plan: Plan) -> Plan {
+  var granted = with_nothing_granted(plan)
+  var has_stopped = plan.allowances.map(it => it.units == 0)
+  for priority in 1..=9 {
+    loop {
+      var neediest: Int? = none
+      for at, entitled in plan.allowances {
+        if has_stopped[at] or entitled.priority != priority { continue }
+        if neediest is some(other)
+            and granted.allowances[other].units * entitled.units
+              <= granted.allowances[at].units * plan.allowances[other].units {
+          continue
+        }
+
+        neediest = at
+      }
+
+      next = neediest else break
+      granted.allowances[next].units += 1
+      has_stopped[next] = granted.allowances[next].units == plan.allowances[next].units
+      if is_short(granted) {
+        granted.allowances[next].units -= 1
+        has_stopped[next] = true
+      }
+    }
+  }
+
+  granted
 }
 
 pub fn Model.flows(self) -> List<Int> { @reaches.map(reach => reach.flow) }

@@ -36,6 +36,30 @@ pub fn RandomRound.new(seed: u64, scale: Scale) -> RandomRound {
   RandomRound { plan, holdings, listings }
 }
 
+// A plan that asks to be rationed. Its entitlements are often more than the river can meet, and now
+// and then the river floods, or is short with nothing granted.
+pub fn random_drought(seed: u64, scale: Scale) -> Plan {
+  var plan = RandomRound(seed, scale).plan, rng = random.new(seed)
+  plan.ration = true
+  rng.shuffle(edit plan.allowances)
+
+  priorities = [1, 9, rng.between(1, 9)]
+  common = up_to(edit rng, min(5 * scale.units, max_units))
+  for edit allowance in plan.allowances {
+    allowance.priority = priorities[rng.below(priorities.size)]
+    more = allowance.units + up_to(edit rng, 3 * scale.units)
+    allowance.units = if rng.chance(0.3) { common } else { min(more, max_units) }
+  }
+
+  edit site = plan.sites[rng.below(plan.sites.size)]
+  site.inflow = (site.inflow + rng.between(-3 * scale.units, scale.units)).clamp(0, max_units)
+  if rng.chance(0.1) and not plan.channels.is_empty() {
+    plan.channels[0].capacity -= up_to(edit rng, plan.channels[0].capacity / 4)
+  }
+
+  plan
+}
+
 // Each channel runs to a site with a higher number, and there are tributaries and forks.
 fn dry_river(edit rng: Rng, scale: Scale) -> Plan {
   var numbers = List.filled_by(rng.between(1, site_count), at => at)

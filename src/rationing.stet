@@ -144,10 +144,12 @@ fn Share.has_smaller_fraction(self, other: Share) -> Bool {
   @units * other.entitlement < other.units * @entitlement
 }
 
-fn raised(take shares: List<Share>, positions: [Size], level: Level) -> List<Share> {
+// The shares, with those at `positions` brought up to a level if they're below it.
+fn raised(shares: [Share], positions: [Size], level: Level) -> List<Share> {
+  var after = copy shares
   for at in positions {
-    shares[at].units = max(shares[at].units, shares[at].units_at(level))
+    after[at].units = max(after[at].units, after[at].units_at(level))
   }
 
-  shares
+  after
 }

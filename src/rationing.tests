@@ -1,5 +1,8 @@
 import error
-import ./plan { Allowance, Plan }
+import random
+import ./model { Model }
+import ./plan { Allotment, Allowance, Plan }
+import ./random_round { huge, random_drought, small, watertight }
 import ./samples { canal, dam, drought, gorge, lower, valley, weir }
 
 // Each allowance's grant and what limits it, or else the code and the field of the plan's refusal.
@@ -84,4 +87,107 @@ test "the most traders share the most water to the unit" {
     expect entered.allot().holdings.map(held => Int(held.allowance))
       == [first] + List.filled(499, 1_000_000)
   }
+}
+
+test "a plan is rationed as in the model, a unit at a time" (seed: u64) {
+  entered = random_drought(seed, each(watertight, small))
+  dry = model.with_nothing_granted(entered)
+  if model.is_short(dry) {
+    sites = List
+      .filled_by(dry.sites.size, at => at)
+      .filter(at => model.is_short_at(dry, :site(dry.sites[at].name)))
+    channels = List
+      .filled_by(dry.channels.size, at => at)
+      .filter(at => model.is_short_at(dry, :channel(dry.channels[at].name)))
+    expect sites.any(at => outcome(entered) == "short_of_water sites[{at}]")
+      or channels.any(at => outcome(entered) == "protected_flow channels[{at}]")
+    return
+  }
+
+  granted = model.ration(entered)
+  if not model.is_workable(granted) {
+    expect outcome(entered).starts_with("capacity ")
+    return
+  }
+
+  Allotment { planned, holdings } = entered.allot()
+  expect planned.channels.map(channel => Int(channel.flow)) == Model(granted, []).flows()
+  expect holdings.map(held => held.allowance) == granted.allowances.map(it => it.units)
+  for at, entitled in entered.allowances {
+    if holdings[at].allowance == entitled.units {
+      expect holdings[at].cut is none
+      continue
+    }
+
+    limited_by = model.first_short_place(with_extra(granted, at, 1), entitled.site)
+    expect holdings[at].cut?.entitlement == entitled.units
+    expect limited_by is not none and holdings[at].cut?.limited_by == limited_by
+  }
+}
+
+fn with_extra(take granted: Plan, at: Size, units: Int) -> Plan {
+  granted.allowances[at].units += units
+  granted
+}
+
+// The plan with what's granted in place of its entitlements, or none if it's refused.
+fn as_granted(entered: Plan) -> Plan? {
+  allotted = entered.allot() catch _ { return none }
+  var granted = Plan { ..entered, ration: false }
+  for at, held in allotted.holdings { granted.allowances[at].units = held.allowance }
+  granted
+}
+
+test "no allowance is cut while the river could spare it another unit" (seed: u64) {
+  entered = random_drought(seed, each(small, huge))
+  granted = as_granted(entered) else return
+  expect model.is_workable(granted)
+  for at, entitled in entered.allowances {
+    expect granted.allowances[at].units <= entitled.units
+    if granted.allowances[at].units < entitled.units {
+      expect not model.is_workable(with_extra(granted, at, 1))
+    }
+  }
+}
+
+test "no entitlement of a later priority changes what's granted" (seed: u64) {
+  scale = each(small, huge)
+  entered = random_drought(seed, scale)
+  var changed = copy entered, rng = random.new(seed)
+  last_kept = rng.between(1, 8)
+  for edit allowance in changed.allowances {
+    if allowance.priority <= last_kept { continue }
+    allowance.units = rng.between(0, min(9 * scale.units, max_units))
+    allowance.priority = rng.between(last_kept + 1, 9)
+    allowance.site = changed.sites[rng.below(changed.sites.size)].name
+  }
+
+  (before, after) = (as_granted(entered) else return, as_granted(changed) else return)
+  expect before.allowances.filter(it => it.priority <= last_kept)
+    == after.allowances.filter(it => it.priority <= last_kept)
+}
+
+// The model is too slow for numbers this large, whose fractions can differ by a part in 10^18. So
+// this checks that nobody's last unit came after the one that someone else at their site was
+// refused.
+test "of a site's traders at one priority, none is served out of turn" (seed: u64) {
+  entered = random_drought(seed, huge)
+  granted = (as_granted(entered) else return).allowances
+  for at, refused in entered.allowances {
+    for other, served in entered.allowances {
+      if (refused.site, refused.priority) != (served.site, served.priority) { continue }
+      if granted[at].units == refused.units or granted[other].units == 0 { continue }
+      expect ((granted[other].units - 1) * refused.units, other)
+        < (granted[at].units * served.units, at)
+    }
+  }
+}
+
+test "fractions that differ by a part in 10^18 are told apart" {
+  (larger, smaller) = (max_units, max_units - 1)
+  var entered = Plan { ..drought(3), channels: [] }
+  entered.sites.truncate(1)
+  entered.allowances =
+    [smaller, larger].map(units => Allowance { trader: "{units}", site: "dam", units })
+  expect outcome(entered) == "1 at dam, 2 at dam"
 }
