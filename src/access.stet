@@ -19,6 +19,16 @@ pub fn viewer_for(caller: http.SignedIn<Text>) -> Viewer {
 // The part of a holding that comes from the plan.
 pub data Granted { trader: Name, site: Size, units: Units, priority: Priority, cut: Cut? }
 
+pub fn Granted.new(held: Holding) -> Granted {
+  Granted {
+    trader: held.trader,
+    site: held.site,
+    units: held.allowance,
+    priority: held.priority,
+    cut: held.cut,
+  }
+}
+
 pub fn read_allowance(viewer: Viewer, stored: Private<Holding>) -> Granted? {
   claim (result is not none) == (viewer.id == stored.owner or viewer.is_planner)
 
@@ -32,13 +42,7 @@ pub fn read_allowance(viewer: Viewer, stored: Private<Holding>) -> Granted? {
 
   held =
     try stored.read(private_rows.read_as(if viewer.is_planner { stored.owner } else { viewer.id }))
-  Granted {
-    trader: held.trader,
-    site: held.site,
-    units: held.allowance,
-    priority: held.priority,
-    cut: held.cut,
-  }
+  Granted(held)
 }
 
 // The store's rules ask these two questions, whose answers don't depend on any offer.

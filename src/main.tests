@@ -181,6 +181,7 @@ test "nobody else can tell that an offer was sealed, not even the planner" {
       _ = outsider.get("{round}/offers/{sealed_offer.text_at("id")}/refusals")
       _ = outsider.delete("{round}/offers/{sealed_offer.text_at("id")}")
       _ = change_password(outsider, "farm password", "a stolen account")
+      _ = preview(outsider, samples.valley())
     }
   })
 }
@@ -477,11 +478,17 @@ fn set_up_customer(name: Str) -> Customer {
   expect change_password(sign_up("{name}-neighbor"), password, password).status() == 200
   expect planner.post("/rounds", new_round("2027-03-22")).status() == 201
   expect planner.delete("/rounds/2027-03-22").status() == 204
+  expect preview(planner, samples.valley()).status() == 200
 
   Customer {
     people: [trader],
     staff: [planner],
-    staff_only: ["POST /rounds", "DELETE /rounds/:week", "POST /rounds/:week/close"],
+    staff_only: [
+      "POST /rounds",
+      "DELETE /rounds/:week",
+      "POST /rounds/:week/close",
+      "POST /plans/preview",
+    ],
     leavers: [(spare, spare.new_request("POST", "/logout", ""))],
   }
 }
@@ -1044,5 +1051,69 @@ test "a trader sees what they were granted and why, and can sell only that much"
 
     close(planner)
     expect dairy.get("{round}/pumping").int_at("pumping.0.pump") == 40
+  })
+}
+
+fn plan_body(entered: Plan) -> Text { "\{\"plan\":{json.encode(entered)}}" }
+
+fn preview(member: TestClient, entered: Plan) -> Reply {
+  member.post("/plans/preview", plan_body(entered))
+}
+
+test "a preview is for the planner alone, and stores nothing" {
+  with_drought(Drought { planner, farm, .. } => {
+    full = planner.post("/plans/preview", "\{\"plan\":{samples.drought_json}}")
+    expect grants_in(full) == "farm 200, orchard 100, town 300" and not full.contains("limited_by")
+
+    cut = preview(planner, drought(989))
+    expect cut.status() == 200 and grants_in(cut) == "farm 67, orchard 33, town 300"
+    expect cut.int_at("planned.channels.0.release") == 889
+    expect cut.body.count(`"limited_by":{"channel":"gorge"}`) == 2
+
+    expect preview(farm, drought()).status() == 403
+    expect preview(anonymous(), drought()).status() == 401
+    expect planner.get("/rounds").int_at("rounds.size") == 0 and stored_rounds().is_empty()
+  })
+}
+
+test "a preview shows just what a round would, in the same order" {
+  with_drought(Drought { planner, .. } => {
+    var entered = drought(1000)
+    entered.allowances[2].units = 850
+    (first, grants) =
+      each((0, "farm 37, orchard 18, town 850"), (2, "farm 36, orchard 19, town 850"))
+    entered.allowances.swap(0, first)
+    previewed = preview(planner, entered)
+    expect grants_in(previewed) == grants
+    expect previewed.body.count(`"limited_by":{"site":"mouth"}`) == 2
+
+    open_round(planner, entered)
+    for part in ["planned", "allowances"] {
+      expect previewed.json_at(part) == planner.get(round).json_at(part)
+    }
+  })
+}
+
+// Each of these changes spoils the plan in `drought_json`, and gets that status and code.
+const spoilers: [(Str, Str, Int, Str)] = [
+  ("1200", "888", 422, "protected_flow"),
+  ("1200", "1500", 422, "capacity"),
+  (`"capacity"`, `"diversion": 1201, "capacity"`, 422, "short_of_water"),
+  (`"town"`, `"ghost"`, 400, "bad_plan"),
+  (`"town"`, `"FARM"`, 400, "bad_plan"),
+  (`"site": "mouth"`, `"site": "moon"`, 400, "bad_plan"),
+  (`"to": "mouth"`, `"to": "dam"`, 400, "bad_plan"),
+  (`"priority": 2`, `"priority": 0`, 400, "bad_request"),
+  (`"priority": 2`, `"priority": 10`, 400, "bad_request"),
+]
+
+test "a preview refuses a plan as opening a round would" {
+  with_drought(Drought { planner, .. } => {
+    for (right, wrong, status, code) in spoilers {
+      spoiled = samples.drought_json.replace(right, wrong)
+      refused = planner.post("/plans/preview", "\{\"plan\":{spoiled}}")
+      expect refused.status() == status and refused.text_at("error") == code
+      expect refused.body == planner.post("/rounds", new_round(plan_json: spoiled)).body
+    }
   })
 }

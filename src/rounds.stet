@@ -2,11 +2,12 @@
 import error
 import json { Json }
 import server/http { Created, Reply, Request, Response, SignedIn, Staff }
+import server/members { Members }
 import server/private_rows { Private }
 import server/verbs { Verbs }
 import ./access { Granted }
 import ./flows { Flows }
-import ./holding { Place, Priority }
+import ./holding { Holding, Place, Priority }
 import ./plan { Allotment, Plan }
 import ./river { Name, River, Units }
 import ./state { database, Round, Status, Week }
@@ -15,7 +16,12 @@ pub fn add_routes(edit router: http.Router<Text>) {
   router.read("GET /rounds", list)
   router.read("GET /rounds/:week", show)
   router.write("DELETE /rounds/:week", cancel)
-  router.with(http.Options { max_body: 1 << 20 }, group => group.write("POST /rounds", open))
+
+  // These take a whole plan, and may have to ration it.
+  router.with(http.Options { max_body: 1 << 20, cpu: 2s }, group => {
+    group.read("POST /plans/preview", preview)
+    group.write("POST /rounds", open)
+  })
 }
 
 // Weeks can't overlap, or the same water could be sold in two of them.
@@ -33,19 +39,41 @@ fn open(planner: Staff<Text>, request: Request, new: NewRound) -> Response {
 
     state.rounds.insert(new.week, Round {})
     state.planned_rivers.insert(new.week, planned)
-    for at, granted in holdings {
-      field = "allowances[{at}].trader"
-      member = tx.members.by_name(granted.trader)
-        else fail plan.bad_field(field, "Nobody has joined under that name.")
-      if state.holdings.has((new.week, member.id)) {
-        fail plan.bad_field(field, "That trader already has an allowance.")
-      }
-
-      state.holdings.insert((new.week, member.id), Private(member.id, granted))
+    for id, granted in by_member(tx.members, holdings) {
+      state.holdings.insert((new.week, id), Private(id, granted))
     }
 
     Created(RoundSummary { week: new.week, status: :open }).respond()
   })
+}
+
+// A plan's holdings by their traders' ids. Two spellings of a name may be the same member's.
+fn by_member(joined: Members, holdings: [Holding]) -> Map<Text, Holding> {
+  var by_id = Map<Text, Holding>()
+  for at, granted in holdings {
+    field = "allowances[{at}].trader"
+    member = joined.by_name(granted.trader)
+      else fail plan.bad_field(field, "Nobody has joined under that name.")
+    if by_id.has(member.id) {
+      fail plan.bad_field(field, "That trader already has an allowance.")
+    }
+
+    by_id[member.id] = granted
+  }
+
+  by_id
+}
+
+data NewPlan is Json { plan: Plan }
+data Preview is Json { planned: Flows, allowances: List<ShownAllowance> }
+
+fn preview(_: Staff<Text>, new: NewPlan) -> Preview {
+  Allotment { planned, holdings } = new.plan.allot()
+
+  // A round lists its allowances in the order of their traders' ids.
+  entries = by_member(database.members(), holdings).entry_list().sorted_by(entry => entry.key[..])
+  allowances = entries.map(entry => ShownAllowance(planned, Granted(entry.value)))
+  Preview { planned: Flows(planned), allowances }
 }
 
 // This is how the planner corrects a plan. Its offers go with it, since they were made for it.
