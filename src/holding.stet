@@ -107,3 +107,32 @@ pub fn Holding.withdraw(edit self, id: Str) -> Bool {
   _ = @offers.remove(at)
   true
 }
+
+// Takes over the offers that the trader had before a revision. A cut in their allowance comes out
+// of the water for sale first, so that what they meant to keep stays unoffered.
+pub fn Holding.inherit_offers(edit self, earlier: Holding) {
+  var offers = copy earlier.offers, to_cut = earlier.allowance - @allowance
+  while to_cut > 0 {
+    at = dearest_sale(offers) else break
+    if offers[at].units > to_cut {
+      offers[at].units -= to_cut
+      break
+    }
+
+    to_cut -= offers.remove(at).units
+  }
+
+  @offers = offers
+}
+
+// Of equals, this is the one that was sealed last.
+fn dearest_sale(offers: [Offer]) -> Size? {
+  var dearest: Size? = none
+  for at, offer in offers {
+    if offer.side is :buy { continue }
+    if dearest is some(other) and offers[other].price > offer.price { continue }
+    dearest = at
+  }
+
+  dearest
+}
