@@ -3,7 +3,7 @@ import server/http
 import server/private_rows { Private }
 import server/saved_state { Tx }
 import ./holding { Cut, Holding, Priority }
-import ./river { Name, Units }
+import ./river { Name, River, Units }
 import ./settlement
 import ./state { planner_role, State, Week }
 
@@ -14,6 +14,13 @@ pub fn viewer_for(caller: http.SignedIn<Text>) -> Viewer {
   claim result.id == caller.id and result.is_planner == (caller.role >= planner_role)
 
   Viewer { id: caller.id, is_planner: caller.role >= planner_role }
+}
+
+// The member whom a change is for.
+pub fn viewer_in(tx: Tx) -> Viewer {
+  claim result.id == tx.user_id and result.is_planner == (tx.role >= planner_role)
+
+  Viewer { id: tx.user_id, is_planner: tx.role >= planner_role }
 }
 
 // The part of a holding that comes from the plan.
@@ -28,6 +35,8 @@ pub fn Granted.new(held: Holding) -> Granted {
     cut: held.cut,
   }
 }
+
+fn Granted.holding(self) -> Holding { Holding(@trader, @site, @units, @priority, @cut) }
 
 pub fn read_allowance(viewer: Viewer, stored: Private<Holding>) -> Granted? {
   claim (result is not none) == (viewer.id == stored.owner or viewer.is_planner)
@@ -53,12 +62,52 @@ pub fn is_same_grant(was: Private<Holding>, now: Private<Holding>) -> Bool {
 pub fn can_be_settled(state: State, week: Week) -> Bool {
   planned = state.planned_rivers.get(week) else return false
   grants = state.holdings.all().under(week).values().map(stored => grant_in(stored))
-  settlement.can_settle(planned, grants.map(it => Holding(it.trader, it.site, it.units)))
+  settlement.can_settle(planned, grants.map(it => it.holding()))
 }
 
 fn grant_in(stored: Private<Holding>) -> Granted {
   read_allowance(Viewer { id: stored.owner, is_planner: false }, stored)
     else panic("its owner can read a row")
+}
+
+// The rows that a round has once it's revised to the river `planned`. `granted` has the new plan's
+// holdings, by their traders' ids.
+pub fn revised_holdings(
+  before: State,
+  week: Week,
+  planned: River,
+  granted: Map<Text, Holding>,
+) -> List<Private<Holding>> {
+  earlier_river = before.planned_rivers.get(week) else panic("every round has a river")
+  granted.map((id, held) => match before.holdings.get((week, id)) {
+    some(stored) => carry_over(stored, earlier_river, held, planned)
+    none => Private(id, held)
+  })
+}
+
+// The offers go from one private row to another, so whoever revises the round never has them. A
+// site is known by its name, since a revision may list the sites in another order.
+pub fn carry_over(
+  stored: Private<Holding>,
+  earlier_river: River,
+  granted: Holding,
+  planned: River,
+) -> Private<Holding> {
+  earlier = stored.read(private_rows.read_as(stored.owner)) else panic("its owner can read a row")
+  var held = copy granted
+  if earlier_river.sites[earlier.site].name == planned.sites[granted.site].name {
+    held.inherit_offers(earlier)
+  }
+
+  Private(stored.owner, held)
+}
+
+// Whether a revision left each trader with their own offers, changed only as it has to change them.
+pub fn has_carried_offers_over(before: State, after: State, week: Week) -> Bool {
+  planned = after.planned_rivers.get(week) else return false
+  rows = after.holdings.all().under(week).values()
+  granted = Map.of(rows, stored => (stored.owner, grant_in(stored).holding()))
+  rows == revised_holdings(before, week, planned, granted)
 }
 
 // Reads a trader's row of the round of `week`. The planner may too, once no offer can be changed.

@@ -12,7 +12,7 @@ import server/verbs { Verbs }
 import ./access
 import ./rounds { RoundSummary }
 import ./settlement { Settlement }
-import ./state { database, Round, State, Week }
+import ./state { database, State, Week }
 
 pub fn add_routes(edit router: http.Router<Text>) {
   router.write("POST /rounds/:week/close", close)
@@ -37,7 +37,7 @@ Closings is jobs.Queue {
 fn close(planner: Staff<Text>, request: Request, week: Week) -> Response {
   database.write(request, planner, (state, tx) => {
     state.check_open(week)
-    state.rounds.put(week, Round { status: :closing })
+    state.set_status(week, :closing)
     Closings {}.add(edit tx, "{week}", Closing { week })
     Accepted(RoundSummary { week, status: :closing }).respond()
   })
@@ -60,7 +60,7 @@ fn settle(job: jobs.Job<Closing>) -> Settled {
 fn issue(edit state: State, edit _tx: Tx, closing: Closing, settled: Settled) {
   week = closing.week
   Settled { owners, results } = settled
-  state.rounds.put(week, Round { status: :closed })
+  state.set_status(week, :closed)
   state.outcomes.insert(week, results.outcome)
   for holder, statement in results.statements {
     state.statements.insert((week, owners[holder]), Private(owners[holder], statement))

@@ -24,6 +24,7 @@ claim never uses private_rows.read_as except [
   access.read_allowance,
   access.read_sealed,
   access.own_holding,
+  access.carry_over,
   access.unseal_holdings,
 ]
 

@@ -182,6 +182,7 @@ test "nobody else can tell that an offer was sealed, not even the planner" {
       _ = outsider.delete("{round}/offers/{sealed_offer.text_at("id")}")
       _ = change_password(outsider, "farm password", "a stolen account")
       _ = preview(outsider, samples.valley())
+      _ = revise(outsider, samples.valley())
     }
   })
 }
@@ -477,6 +478,7 @@ fn set_up_customer(name: Str) -> Customer {
   password = "{name}-neighbor password"
   expect change_password(sign_up("{name}-neighbor"), password, password).status() == 200
   expect planner.post("/rounds", new_round("2027-03-22")).status() == 201
+  expect revise(planner, samples.valley(), "2027-03-22").status() == 200
   expect planner.delete("/rounds/2027-03-22").status() == 204
   expect preview(planner, samples.valley()).status() == 200
 
@@ -488,6 +490,7 @@ fn set_up_customer(name: Str) -> Customer {
       "DELETE /rounds/:week",
       "POST /rounds/:week/close",
       "POST /plans/preview",
+      "PUT /rounds/:week/plan",
     ],
     leavers: [(spare, spare.new_request("POST", "/logout", ""))],
   }
@@ -589,6 +592,7 @@ test "a replaced planner is an ordinary member, on an old token or a new one" {
       expect former.post("/rounds", new_round("2027-03-15", example_json)).status() == 403
       expect former.post("{round}/close", "").status() == 403
       expect former.delete(round).status() == 403
+      expect [preview(former, drought()), revise(former, drought())].all(it => it.status() == 403)
     }
 
     warden = session("/login", "warden")
@@ -1115,5 +1119,62 @@ test "a preview refuses a plan as opening a round would" {
       expect refused.status() == status and refused.text_at("error") == code
       expect refused.body == planner.post("/rounds", new_round(plan_json: spoiled)).body
     }
+  })
+}
+
+fn revise(member: TestClient, entered: Plan, week: Str = "2027-03-08") -> Reply {
+  member.put("/rounds/{week}/plan", plan_body(entered))
+}
+
+// Opens the round, and returns the ids of its offers in the order that they were sealed.
+fn open_with_offers(members: Drought) -> List<Text> {
+  Drought { planner, farm, orchard, town, .. } = members
+  open_round(planner, drought())
+  [
+    offer(farm, "sell", 40, "3"),
+    offer(farm, "sell", 80, "2"),
+    offer(orchard, "sell", 20, "5"),
+    offer(orchard, "sell", 20, "5"),
+    offer(town, "buy", 150, "4"),
+  ].map(reply => reply.text_at("id"))
+}
+
+data SeenOffer is Json { id: Text, units: Int }
+
+// The units that are left in each of those offers, which is 0 if it's gone. There are no others.
+fn units_left(members: Drought, ids: [Text]) -> List<Int> {
+  seen = [members.farm, members.orchard, members.town, members.dairy].flat_map(trader => {
+    json.decode<List<SeenOffer>>(trader.get("{round}/offers").json_at("offers"))
+  })
+
+  expect seen.all(it => ids.has(it.id) and it.units > 0)
+  ids.map(id => seen.sum(it => if it.id == id { it.units } else { 0 }))
+}
+
+const as_sealed: List<Int> = [40, 80, 20, 20, 150]
+const after_cut: List<Int> = [0, 61, 10, 0, 150]  // by a revision to an inflow of 1,100
+
+test "a revision cuts the water for sale, and closing uses the revised plan" {
+  with_drought(members => {
+    Drought { planner, town, .. } = members
+    ids = open_with_offers(members)
+    revised = revise(planner, drought(1100))
+    expect revised.status() == 200 and revised.body == planner.get(round).body
+    expect revised.int_at("revision") == 1
+    expect grants_in(revised) == "farm 141, orchard 70, town 300"
+    expect units_left(members, ids) == after_cut
+    expect planner.get("{round}/offers").json_at("offers") == "[]"
+
+    close(planner)
+    bill = town.get("{round}/bills")
+    expect bill.json_at("bills.0.due") == "171.00" and bill.int_at("bills.0.trades.size") == 1
+    expect bill.int_at("bills.0.trades.0.delivered") == 55
+    expect bill.int_at("bills.0.trades.0.released") == 61
+    expect [members.farm, members.orchard, town].map(trader => {
+      trader.get("{round}/pumping").int_at("pumping.0.pump")
+    }) == [80, 70, 355]
+
+    expect town.get("{round}/releases").int_at("channels.0.release") == 950
+    expect town.get(round).int_at("revision") == 1
   })
 }

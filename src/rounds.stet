@@ -5,12 +5,12 @@ import server/http { Created, Reply, Request, Response, SignedIn, Staff }
 import server/members { Members }
 import server/private_rows { Private }
 import server/verbs { Verbs }
-import ./access { Granted }
+import ./access { Granted, Viewer }
 import ./flows { Flows }
 import ./holding { Holding, Place, Priority }
 import ./plan { Allotment, Plan }
 import ./river { Name, River, Units }
-import ./state { database, Round, Status, Week }
+import ./state { database, Round, State, Status, Week }
 
 pub fn add_routes(edit router: http.Router<Text>) {
   router.read("GET /rounds", list)
@@ -21,6 +21,7 @@ pub fn add_routes(edit router: http.Router<Text>) {
   router.with(http.Options { max_body: 1 << 20, cpu: 2s }, group => {
     group.read("POST /plans/preview", preview)
     group.write("POST /rounds", open)
+    group.write("PUT /rounds/:week/plan", revise)
   })
 }
 
@@ -76,7 +77,23 @@ fn preview(_: Staff<Text>, new: NewPlan) -> Preview {
   Preview { planned: Flows(planned), allowances }
 }
 
-// This is how the planner corrects a plan. Its offers go with it, since they were made for it.
+fn revise(planner: Staff<Text>, request: Request, week: Week, new: NewPlan) -> Response {
+  Allotment { planned, holdings } = new.plan.allot() catch refusal {
+    database.state().check_open(week)  // No plan would do for a round that isn't open.
+    fail refusal
+  }
+
+  database.write(request, planner, (state, tx) => {
+    state.check_open(week)
+    rows = access.revised_holdings(state, week, planned, by_member(tx.members, holdings))
+    _ = state.holdings.remove_range(:under(week))
+    for row in rows { state.holdings.insert((week, row.owner), row) }
+    state.planned_rivers.put(week, planned)
+    _ = state.rounds.update(week, round => { round.revision += 1 })
+    http.json_of(200, details(state, access.viewer_in(tx), week))
+  })
+}
+
 fn cancel(planner: Staff<Text>, request: Request, week: Week) -> Response {
   database.write(request, planner, (state, _) => {
     state.check_open(week)
@@ -126,22 +143,24 @@ fn ShownAllowance.new(planned: River, granted: Granted) -> ShownAllowance {
 data RoundDetails is Json {
   week: Week,
   status: Status,
+  revision: Size,
   planned: Flows,
   allowances: List<ShownAllowance>,
 }
 
 fn show(caller: SignedIn<Text>, request: Request, week: Week) -> RoundDetails {
-  database.read(request, state => {
-    viewer = access.viewer_for(caller)
-    status = error.found(state.status(week))
-    planned = state.planned_rivers.get(week) else panic("every round has a river")
+  database.read(request, state => details(state, access.viewer_for(caller), week))
+}
 
-    var allowances = List<ShownAllowance>()
-    for row in state.holdings.all().under(week) {
-      granted = access.read_allowance(viewer, row.value()) else continue
-      allowances.push(ShownAllowance(planned, granted))
-    }
+fn details(state: State, viewer: Viewer, week: Week) -> RoundDetails {
+  Round { status, revision } = error.found(state.rounds.get(week))
+  planned = state.planned_rivers.get(week) else panic("every round has a river")
 
-    RoundDetails { week, status, planned: Flows(planned), allowances }
-  })
+  var allowances = List<ShownAllowance>()
+  for row in state.holdings.all().under(week) {
+    granted = access.read_allowance(viewer, row.value()) else continue
+    allowances.push(ShownAllowance(planned, granted))
+  }
+
+  RoundDetails { week, status, revision, planned: Flows(planned), allowances }
 }

@@ -17,8 +17,8 @@ pub type Week = time.Date
 // While a round is `closing`, its offers are frozen and are being cleared.
 pub type Status = open | closing | closed
 
-// One week's trading.
-pub data Round { status: Status = :open }
+// One week's trading. `revision` counts the times that its plan has been replaced.
+pub data Round { status: Status = :open, revision: Size = 0 }
 
 pub type State {
   pub rounds: store.Table<Week, Round> = store.Table(),
@@ -37,6 +37,10 @@ pub const database = saved_state.Database<State>.new()
 
 pub fn State.status(self, week: Week) -> Status? { @rounds.get(week)?.status }
 
+pub fn State.set_status(edit self, week: Week, status: Status) {
+  if not @rounds.update(week, round => { round.status = status }) { panic("there's no such round") }
+}
+
 pub fn State.check_open(self, week: Week) {
   if error.found(@status(week)) is not :open {
     fail error.conflict("This round is no longer open.", code: "not_open")
@@ -54,13 +58,23 @@ pub State is saved_state.Stored {
     in_order = rounds.all_changes(
       before.rounds,
       (week, was, now) => match (was?.status, now?.status) {
-        (none, some(:open)) | (some(:open), none | some(:closing)) => tx.role >= planner_role
+        (none, some(:open)) | (some(:open), none | some(:open | :closing)) =>
+          tx.role >= planner_role
         (some(:closing), some(:closed)) => outcomes.has(week)
         else => false
       },
     )
 
-    tx.guard_rule("only the planner opens, cancels or closes a round, and only once", in_order)
+    tx.guard_rule("only the planner opens, revises, cancels or closes a round, in order", in_order)
+
+    counts_revisions = rounds.all_changes(before.rounds, (week, was, now) => match (was, now) {
+      (_, none) => true
+      (none, some(round)) => round.revision == 0
+      (some(earlier), some(later)) =>
+        later.revision == earlier.revision + (if is_revised(before, after, week) { 1 } else { 0 })
+    })
+
+    tx.guard_rule("a round counts its revisions", counts_revisions)
 
     issued_once = outcomes.all_changes(
       before.outcomes,
@@ -78,19 +92,22 @@ pub State is saved_state.Stored {
     tx.guard_rule("results are issued at closing, and never change", issued_once)
 
     river_is_fixed = planned_rivers.all_changes(before.planned_rivers, (week, _, _) => {
-      is_opened_or_canceled(before, after, week)
+      is_replanned(before, after, week)
     })
 
-    tx.guard_rule("a round's planned river doesn't change", river_is_fixed)
+    tx.guard_rule("a round's planned river changes only with its plan", river_is_fixed)
 
     by_owner_in_time = holdings.all_changes(before.holdings, ((week, trader), _, _) => {
-      is_opened_or_canceled(before, after, week)
+      is_replanned(before, after, week)
         or (trader == tx.user_id
           and before.holdings.has((week, trader))
           and before.status(week) is some(:open))
     })
 
-    tx.guard_rule("only its trader changes a holding, and only before closing", by_owner_in_time)
+    tx.guard_rule(
+      "only its trader or a revision changes a holding, before closing",
+      by_owner_in_time,
+    )
 
     true_owner = holdings.all_changes(
       before.holdings,
@@ -99,26 +116,41 @@ pub State is saved_state.Stored {
     tx.guard_rule("a holding is private to its own trader", true_owner)
 
     // With the rules above, these two keep a round from getting stuck at `closing`.
-    opens_sound = rounds.all_changes(before.rounds, (week, was, _) => {
-      was is not none or access.can_be_settled(after, week)
+    plan_is_sound = rounds.all_changes(before.rounds, (week, _, now) => {
+      now?.status is not some(:open) or access.can_be_settled(after, week)
     })
 
-    tx.guard_rule("a round opens with a river and allowances that can be settled", opens_sound)
+    tx.guard_rule("each plan gives a river and allowances that can be settled", plan_is_sound)
 
     grant_is_fixed = holdings.all_changes(
       before.holdings,
       ((week, _), was, now) => match (was, now) {
-        (some(earlier), some(later)) => access.is_same_grant(earlier, later)
-        else => is_opened_or_canceled(before, after, week)
+        (some(earlier), some(later)) =>
+          access.is_same_grant(earlier, later) or is_revised(before, after, week)
+        else => is_replanned(before, after, week)
       },
     )
 
-    tx.guard_rule("a holding keeps its trader, site and allowance", grant_is_fixed)
+    tx.guard_rule("a holding keeps its trader, site and allowance until a revision", grant_is_fixed)
+
+    // This looks at all of the round's holdings, since one that's left as it was may be wrong too.
+    offers_are_kept = plan_is_sound and rounds.all_changes(before.rounds, (week, _, _) => {
+      not is_revised(before, after, week) or access.has_carried_offers_over(before, after, week)
+    })
+
+    tx.guard_rule("a revision changes offers only as the new plan requires", offers_are_kept)
   }
 }
 
-fn is_opened_or_canceled(before: State, after: State, week: Week) -> Bool {
-  before.rounds.has(week) != after.rounds.has(week)
+// The round is opened, canceled or revised.
+fn is_replanned(before: State, after: State, week: Week) -> Bool {
+  before.rounds.has(week) != after.rounds.has(week) or is_revised(before, after, week)
+}
+
+fn is_revised(before: State, after: State, week: Week) -> Bool {
+  before.status(week) is some(:open)
+    and after.status(week) is some(:open)
+    and before.rounds.get(week) != after.rounds.get(week)
 }
 
 fn is_just_closed(before: State, after: State, week: Week) -> Bool {

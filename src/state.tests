@@ -1,7 +1,9 @@
 // These tests break each rule in `State.rules` on purpose. The routes never do, so nothing else
 // would notice if a rule were weakened.
+import json
 import ./holding { Cut, Offer }
-import ./river { Name, Site, Units }
+import ./plan { Plan }
+import ./river { Name, PositiveUnits, Site, Units }
 import ./samples { valley }
 
 const week = time.Date { year: 2027, month: 3, day: 8 }
@@ -107,6 +109,76 @@ test "a holding is private to its own trader" {
   )
 }
 
+// The orchard offers 30 of its 100 units in the valley.
+fn with_sale(status: Status = :open) -> State {
+  var state = State {}
+  open_valley(edit state)
+  put_sale(edit state, Holding("orchard", 0, 100), 30)
+  state.set_status(week, status)
+  state
+}
+
+fn put_sale(edit state: State, take held: Holding, units: PositiveUnits) {
+  held.seal(Offer { id: "a", side: :sell, units, price: 1 })
+  state.holdings.put((week, "orchard"), Private("orchard", held))
+}
+
+// Revises the valley so that the orchard has 90 units, and offers 20.
+fn cut_orchard(edit state: State) {
+  var entered = valley()
+  entered.allowances[0].units = 90
+  state.planned_rivers.put(week, entered.river())
+  put_sale(edit state, Holding("orchard", 0, 90), 20)
+  state.rounds.put(week, Round { revision: 1 })
+}
+
+test "only the planner revises a round, and only while it's open" {
+  expect is_allowed(with_sale(), "planner", cut_orchard)
+  expect not is_allowed(with_sale(), "orchard", cut_orchard)
+  expect not is_allowed(with_sale(each(:closing, :closed)), "planner", cut_orchard)
+}
+
+test "a round counts its revisions" {
+  miscounted = each(Round {}, Round { revision: 2 }, Round { status: :closing, revision: 1 })
+  expect not is_allowed(with_sale(), "planner", state => {
+    cut_orchard(edit state)
+    state.rounds.put(week, miscounted)
+  })
+
+  expect not is_allowed(State {}, "planner", state => {
+    open_valley(edit state)
+    state.rounds.put(week, Round { revision: 1 })
+  })
+
+  var revised = with_sale()
+  cut_orchard(edit revised)
+  expect is_allowed(revised, "planner", state => state.set_status(week, :closing))
+  expect not is_allowed(revised, "planner", state => state.rounds.put(week, Round {
+    status: :closing,
+  }))
+}
+
+test "a revision leaves a round that can be settled" {
+  expect not is_allowed(with_sale(), "planner", state => {
+    cut_orchard(edit state)
+    state.planned_rivers.put(week, valley().river())
+  })
+}
+
+test "a revision changes offers only as the new plan requires" {
+  expect not is_allowed(with_sale(), "planner", state => {
+    cut_orchard(edit state)
+    put_sale(edit state, Holding("orchard", 0, 90), each(19, 21, 30))
+  })
+
+  // The orchard's row is left alone here, though its site now has another name.
+  renamed = json.decode<Plan>(samples.valley_json.replace("dam", "lake")).river()
+  expect not is_allowed(with_sale(), "planner", state => {
+    state.planned_rivers.put(week, renamed)
+    state.rounds.put(week, Round { revision: 1 })
+  })
+}
+
 fn issue_outcome(edit state: State) {
   state.rounds.put(week, Round { status: :closed })
   planned = state.planned_rivers.get(week) else panic("every round has a river")
@@ -136,7 +208,14 @@ test "results are issued at closing, and never change" {
   )
 }
 
-type Edit = remove_round | remove_river | remove_holding | regrant | add_holding | start_closing
+type Edit =
+  | remove_round
+  | remove_river
+  | remove_holding
+  | regrant
+  | add_holding
+  | count_revision
+  | start_closing
 
 fn State.apply(edit self, made: Edit) {
   match made {
@@ -145,6 +224,7 @@ fn State.apply(edit self, made: Edit) {
     :remove_holding => @holdings.remove((week, "orchard"))
     :regrant => grant(edit self, "orchard", 99)
     :add_holding => grant(edit self, "ann", 1)
+    :count_revision => @rounds.put(week, Round { revision: 1 })
     :start_closing => @rounds.put(week, Round { status: :closing })
   }
 }
