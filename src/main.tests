@@ -1139,7 +1139,7 @@ fn open_with_offers(members: Drought) -> List<Text> {
   ].map(reply => reply.text_at("id"))
 }
 
-data SeenOffer is Json { id: Text, units: Int }
+data SeenOffer is Json { id: Text, side: Text, units: Int }
 
 // The units that are left in each of those offers, which is 0 if it's gone. There are no others.
 fn units_left(members: Drought, ids: [Text]) -> List<Int> {
@@ -1176,5 +1176,156 @@ test "a revision cuts the water for sale, and closing uses the revised plan" {
 
     expect town.get("{round}/releases").int_at("channels.0.release") == 950
     expect town.get(round).int_at("revision") == 1
+  })
+}
+
+test "a later rise restores no offer, and the planner's replies are the same without any offers" {
+  with_drought(members => {
+    Drought { planner, farm, .. } = members
+    var ids = open_with_offers(members)
+    open_round(planner, drought(), "2027-03-15")
+    for entered in [drought(1100), drought()] {
+      expect revise(planner, entered).body
+        == revise(planner, entered, "2027-03-15").body.replace("2027-03-15", "2027-03-08")
+    }
+
+    shown = planner.get(round)
+    expect shown.int_at("revision") == 2 and grants_in(shown) == "farm 200, orchard 100, town 300"
+    expect units_left(members, ids) == after_cut
+    expect offer(farm, "sell", 140, "2").text_at("error") == "over_allowance"
+    ids.push(offer(farm, "sell", 139, "2").text_at("id"))
+
+    power_loss()
+    start([])
+    expect planner.get(round).body == shown.body
+    expect planner.get("/rounds/2027-03-15").body.replace("2027-03-15", "2027-03-08") == shown.body
+    expect units_left(members, ids) == after_cut + [139]
+  })
+}
+
+test "a trader who is left out or moved loses their offers, and one who is added may trade" {
+  with_drought(members => {
+    Drought { planner, orchard, dairy, .. } = members
+    var ids = open_with_offers(members)
+    var entered = drought()
+    entered.sites.reverse()
+    entered.allowances[1].trader = "dairy"
+    expect revise(planner, entered).status() == 200
+    expect units_left(members, ids) == [40, 80, 0, 0, 150]
+
+    refused = offer(orchard, "sell", 1, "5")
+    expect refused.status() == 403 and refused.text_at("error") == "no_allowance"
+    ids.push(offer(dairy, "sell", 100, "5").text_at("id"))
+
+    entered = drought()
+    entered.allowances[2] = Allowance { trader: "town", site: "dam", units: 0 }
+    expect revise(planner, entered).status() == 200
+    expect units_left(members, ids) == [40, 80, 0, 0, 0, 0]
+  })
+}
+
+test "a refused revision changes nothing" {
+  with_drought(members => {
+    Drought { planner, farm, town, .. } = members
+    ids = open_with_offers(members)
+    rows = stored_rounds()
+    for (right, wrong, status, code) in spoilers {
+      spoiled = samples.drought_json.replace(right, wrong).replace("1200", "1100")
+      refused = planner.put("{round}/plan", "\{\"plan\":{spoiled}}")
+      expect refused.status() == status and refused.text_at("error") == code
+    }
+
+    expect revise(farm, drought(1100)).status() == 403
+    for inflow in [1100, 888] {
+      expect revise(planner, drought(inflow), "2027-03-15").status() == 404
+    }
+
+    expect planner.get(round).int_at("revision") == 0 and units_left(members, ids) == as_sealed
+    expect stored_rounds() == rows
+
+    close(planner)
+    closed_rows = stored_rounds()
+    for inflow in [1100, 888] {
+      late = revise(planner, drought(inflow))
+      expect late.status() == 409 and late.text_at("error") == "not_open"
+    }
+
+    expect stored_rounds() == closed_rows
+    expect town.get("{round}/pumping").int_at("pumping.0.bought") == 108
+    expect town.get("{round}/bills").json_at("bills.0.due") == "356.00"
+  })
+}
+
+test "a shrunken offer keeps its place in the order of sealing" {
+  with_drought(Drought { planner, farm, orchard, town, .. } => {
+    open_round(planner, drought())
+    earlier = offer(orchard, "sell", 100, "2").text_at("id")
+    _ = offer(farm, "sell", 200, "2")
+    _ = offer(town, "buy", 9, "4")
+
+    var entered = drought(1100)
+    entered.sites.reverse()
+    expect revise(planner, entered).status() == 200
+    close(planner)
+    trade = town.get("{round}/bills")
+    expect trade.text_at("bills.0.trades.0.other_offer") == earlier
+    expect trade.text_at("bills.0.trades.0.other_site") == "dam"
+  })
+}
+
+data Entry { units: Twenties, is_left_out: Bool, is_at_mouth: Bool, is_respelled: Bool }
+type Twenties = Int where 0 <= it <= 5
+type Move = sell(Twenties) | bid | replan(entry: Entry, is_dry: Bool, is_reordered: Bool)
+
+// What the farm can see of its own part in the round.
+data Position { site: Text, granted: Int, for_sale: Int, bids: Int }
+
+fn position_of(farm: TestClient) -> Position {
+  offers = json.decode<List<SeenOffer>>(farm.get("{round}/offers").json_at("offers"))
+  shown = farm.get(round)
+  is_named = shown.int_at("allowances.size") == 1
+  Position {
+    site: if is_named { shown.text_at("allowances.0.site") } else { "" },
+    granted: if is_named { shown.int_at("allowances.0.units") } else { 0 },
+    for_sale: offers.sum(it => if it.side == "sell" { it.units } else { 0 }),
+    bids: offers.sum(it => if it.side == "buy" { it.units } else { 0 }),
+  }
+}
+
+test "after any offers and revisions, nobody sells water that they meant to keep" (
+  moves: [Move; 8],
+) {
+  with_drought(Drought { planner, farm, .. } => {
+    open_round(planner, drought())
+    for move in moves {
+      before = position_of(farm)
+      match move {
+        :sell(twenties) => _ = offer(farm, "sell", 20 * twenties + 1, "{9 - twenties}")
+        :bid => _ = offer(farm, "buy", 7, "1")
+        :replan(entry, is_dry, is_reordered) => {
+          var entered = drought(if is_dry { 989 } else { 1200 })
+          entered.allowances[0].units = 200 + 20 * entry.units
+          if entry.is_at_mouth { entered.allowances[0].site = "mouth" }
+          if entry.is_respelled { entered.allowances[0].trader = "FARM" }
+          entered.channels[0].capacity = 1200
+          if entry.is_left_out { _ = entered.allowances.remove(0) }
+          if is_reordered { entered.sites.reverse() }
+          expect revise(planner, entered).status() == 200
+
+          after = position_of(farm)
+          expect after.granted - after.for_sale
+            >= min(before.granted - before.for_sale, after.granted)
+          if after.site == before.site {
+            expect after.for_sale
+              == max(before.for_sale - max(before.granted - after.granted, 0), 0)
+            expect after.bids == before.bids
+          } else {
+            expect (after.for_sale, after.bids) == (0, 0)
+          }
+        }
+      }
+    }
+
+    close(planner)
   })
 }
