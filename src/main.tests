@@ -1329,3 +1329,82 @@ test "after any offers and revisions, nobody sells water that they meant to keep
     close(planner)
   })
 }
+
+test "no revision tells the planner whether it shrank or removed an offer" {
+  set_time_limit(5m)
+  var moved = drought(1100), left_out = drought(1100)
+  moved.allowances[0].site = "mouth"
+  _ = left_out.allowances.remove(0)
+  last = each(drought(889), moved, left_out)
+
+  two_worlds.run(with_server, worlds => {
+    Valley { planner, farm, .. } = join_valley()
+    open_round(planner, drought())
+    _ = worlds.secretly(owner: farm, outsiders: [planner], () => offer(farm, "sell", 177, "12.34"))
+
+    expect preview(planner, drought(1100)).status() == 200
+    expect revise(planner, drought(888)).status() == 422
+    for entered in [drought(1100), drought(), last] {
+      expect revise(planner, entered).status() == 200
+      for reader in [planner, farm] { _ = reader.get("{round}/offers") }
+    }
+
+    _ = change_password(planner, "farm password", "a stolen account")
+  })
+}
+
+test "an offer or a withdrawal that races with a revision comes wholly before it or after it" {
+  with_drought(members => {
+    Drought { planner, farm, orchard, .. } = members
+    var ids = open_with_offers(members)
+    replies = simulate(only: [], () => tasks.map_index(3, racer => match racer {
+      0 => revise(planner, drought(1100))
+      1 => offer(farm, "sell", 70, "4")
+      else => orchard.delete("{round}/offers/{ids[3]}")
+    }))
+
+    expect replies[0].status() == 200 and replies[1].status() == 201
+    ids.push(replies[1].text_at("id"))
+    left = units_left(members, ids)
+    expect [left[0], left[1], left[5]] is [40, 80, 11] | [0, 61, 70]
+    expect (replies[2].status(), left[2], left[3]) is (204, 0, 0) | (404, 10, 0)
+  })
+}
+
+test "of revisions that race with closing, just those that were acknowledged count" {
+  with_drought(members => {
+    Drought { planner, farm, town, .. } = members
+    _ = open_with_offers(members)
+    statuses = simulate(only: [], () => tasks.map_index(3, racer => match racer {
+      0 => planner.post("{round}/close", "").status()
+      else => revise(planner, drought(1100)).status()
+    }))
+
+    expect statuses is [202, 200 | 409, 200 | 409]
+    wait_for_closing(town)
+    accepted = statuses.count(status => status == 200)
+    expect town.get(round).int_at("revision") == accepted
+    pumping = farm.get("{round}/pumping")
+    expect (pumping.int_at("pumping.0.allowance"), pumping.int_at("pumping.0.sold"))
+      == (if accepted > 0 { (141, 61) } else { (200, 120) })
+  })
+}
+
+test "whatever fails, a revision is saved whole or not at all, and a retry doesn't count twice" {
+  set_time_limit(5m)
+  with_drought(members => {
+    ids = open_with_offers(members)
+    retrying = members.planner.with_header("idempotency-key", "revision")
+    reply = simulate(() => revise(retrying, drought(1100)))
+
+    shown = members.farm.get(round)
+    is_revised = shown.int_at("revision") == 1
+    if reply.end is :status(200) { expect is_revised }
+    expect shown.int_at("planned.balance.entering") == (if is_revised { 1100 } else { 1200 })
+    expect shown.int_at("allowances.0.units") == (if is_revised { 141 } else { 200 })
+    expect units_left(members, ids) == (if is_revised { after_cut } else { as_sealed })
+
+    expect revise(retrying, drought(1100)).int_at("revision") == 1
+    expect units_left(members, ids) == after_cut
+  })
+}
