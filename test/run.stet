@@ -1,5 +1,5 @@
 // Runs the largest rounds that the limits allow through the built server: those on the longest
-// river, and the one with the most trades.
+// river, the one with the most trades, and those that take the most rationing.
 import exec
 import json { Json }
 import settings
@@ -56,7 +56,15 @@ data Channel {
 }
 
 data Allowance { trader: Text, site: Text, units: Int }
-data Plan { sites: List<Site>, channels: List<Channel>, allowances: List<Allowance> }
+
+data Plan {
+  sites: List<Site>,
+  channels: List<Channel>,
+  allowances: List<Allowance>,
+  ration: Bool = false,
+}
+
+data NewPlan is Json { plan: Plan }
 data Round is Json { week: Text, plan: Plan }
 data Offer is Json { side: Text, units: Int, price: Hundredths }
 
@@ -126,7 +134,94 @@ fn offer_on_gated_lakes(trader: Int) -> Offer {
   }
 }
 
-fn trade_and_close(
+// Every trader is at the dam, and is entitled to all of its water.
+fn crowded_dam(protected_flow: Int) -> Plan {
+  Plan {
+    ration: true,
+    sites: [Site { name: "dam", inflow: 1_000_000_000 }, Site { name: "mouth", inflow: 0 }],
+    channels: [
+      Channel {
+        name: "gorge",
+        from: "dam",
+        to: "mouth",
+        capacity: 1_000_000_000,
+        protected_flow,
+        seepage_percent: 10,
+      },
+    ],
+    allowances: List.filled_by(trader_count, at => Allowance {
+      trader: "trader{at}",
+      site: "dam",
+      units: 1_000_000_000,
+    }),
+  }
+}
+
+// Each site can spare `step` more than the one above it, so their traders stop a site at a time.
+fn staircase(step: Int) -> Plan {
+  inflow = 1_000_000_000 / site_count
+  Plan {
+    ration: true,
+    sites: List.filled_by(site_count, at => Site { name: longest_name(at), inflow }),
+    channels: List.filled_by(site_count - 1, at => Channel {
+      name: longest_name(at),
+      from: longest_name(at),
+      to: longest_name(at + 1),
+      capacity: 1_000_000_000,
+      protected_flow: inflow * (at + 1) - step * (at + 1) * (at + 2) / 2,
+      seepage_percent: 0,
+    }),
+    allowances: List.filled_by(trader_count, at => Allowance {
+      trader: "trader{at}",
+      site: longest_name(at % site_count),
+      units: 1_000_000_000 - at,
+    }),
+  }
+}
+
+data Grant { trader: Text, units: Int }
+data Grants is Json { allowances: List<Grant> }
+
+// Previews or revises a plan, and returns each trader's grant, which has to come in two seconds.
+fn send_plan(planner: web.Client, method: Text, path: Url, plan: Plan) -> Map<Text, Int> {
+  call = web.Request { method, body: :json(json.encode(NewPlan { plan })) }
+  started = Clock.monotonic()
+  reply = planner.request(path, call)
+  took = Clock.monotonic() - started
+  Console.print("a {method} of {plan.sites.size} sites was rationed in {took}")
+  if took > 2s { panic("rationing took too long") }
+  Map.of(json.decode<Grants>(reply.body).allowances, grant => (grant.trader, grant.units))
+}
+
+fn ration_and_revise(planner: web.Client, traders: [web.Client]) {
+  for (protected_flow, extra) in [(450_000_000, 0), (449_999_999, 1)] {
+    grants = send_plan(planner, "POST", "/plans/preview", crowded_dam(protected_flow))
+    if List.filled_by(trader_count, at => grants.get("trader{at}") else 0)
+        != [1_000_000 + extra] + List.filled(trader_count - 1, 1_000_000) {
+      panic("the dam isn't shared evenly")
+    }
+  }
+
+  // Everyone offers 4,000 units, and then all but those at the mouth are cut.
+  before = send_plan(planner, "POST", "/plans/preview", staircase(12_060))
+  round = Round { week: "2027-03-29", plan: staircase(12_060) }
+  open_and_trade(planner, traders, round, _ => Offer { side: "sell", units: 1000, price: 1 })
+  after = send_plan(planner, "PUT", "/rounds/{round.week}/plan", staircase(12_000))
+  for at, trader in traders {
+    fall = (before.get("trader{at}") else 0) - (after.get("trader{at}") else 0)
+    offers = fetch(trader, "/rounds/{round.week}/offers")
+    if offers.at("offers").items().map(it => it.at("units").int()).sum()
+        != (4000 - fall).clamp(0, 4000) {
+      panic("a cut didn't come out of the water for sale")
+    }
+  }
+
+  if after.get("trader0") != 4000 or after.values().sum() != 1_000_000_000 {
+    panic("the staircase isn't granted what it can spare")
+  }
+}
+
+fn open_and_trade(
   planner: web.Client,
   traders: [web.Client],
   round: Round,
@@ -138,7 +233,15 @@ fn trade_and_close(
       _ = trader.post("/rounds/{round.week}/offers", :json(json.encode(offer_of(at))))
     }
   }
+}
 
+fn trade_and_close(
+  planner: web.Client,
+  traders: [web.Client],
+  round: Round,
+  offer_of: fn(Int) -> Offer,
+) {
+  open_and_trade(planner, traders, round, offer_of)
   _ = planner.post("/rounds/{round.week}/close", :json(`{}`))
 }
 
@@ -218,6 +321,8 @@ fn main() {
     offer_on_gated_lakes,
   )
   if read_results(planner, "2027-03-22").is_empty() { panic("a refusal isn't explained") }
+
+  ration_and_revise(planner, traders)
 
   // On Windows, :term is a kill.
   stopped = exec.stop(server, :term, 10s)
