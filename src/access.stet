@@ -79,26 +79,26 @@ pub fn revised_holdings(
   granted: Map<Text, Holding>,
 ) -> List<Private<Holding>> {
   earlier_river = before.planned_rivers.get(week) else panic("every round has a river")
-  granted.map((id, held) => match before.holdings.get((week, id)) {
-    some(stored) => carry_over(stored, earlier_river, held, planned)
-    none => Private(id, held)
+  granted.map((id, held) => {
+    stored = before.holdings.get((week, id)) else return Private(id, held)
+
+    // A site is known by its name, since a revision may list the sites in another order.
+    has_moved = earlier_river.sites[grant_in(stored).site].name != planned.sites[held.site].name
+    if has_moved { Private(id, held) } else { carry_over(stored, held) }
   })
 }
 
-// The offers go from one private row to another, so whoever revises the round never has them. A
-// site is known by its name, since a revision may list the sites in another order.
-pub fn carry_over(
-  stored: Private<Holding>,
-  earlier_river: River,
-  granted: Holding,
-  planned: River,
-) -> Private<Holding> {
+// The offers go from one private row to another, so whoever revises the round never has them.
+pub fn carry_over(stored: Private<Holding>, granted: Holding) -> Private<Holding> {
+  // No offer can make this go wrong, or change what the planner can read of the new row.
+  claim never panics
+  claim succeeds and result.owner == stored.owner
+  claim result.read(private_rows.read_as(stored.owner)) is some(row)
+    and Granted(row) == Granted(granted)
+
   earlier = stored.read(private_rows.read_as(stored.owner)) else panic("its owner can read a row")
   var held = copy granted
-  if earlier_river.sites[earlier.site].name == planned.sites[granted.site].name {
-    held.inherit_offers(earlier)
-  }
-
+  held.inherit_offers(earlier)
   Private(stored.owner, held)
 }
 

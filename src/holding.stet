@@ -111,8 +111,34 @@ pub fn Holding.withdraw(edit self, id: Str) -> Bool {
 // Takes over the offers that the trader had before a revision. A cut in their allowance comes out
 // of the water for sale first, so that what they meant to keep stays unoffered.
 pub fn Holding.inherit_offers(edit self, earlier: Holding) {
+  claim never panics
+  claim terminates
+  claim total_for_sale(@offers)
+    == max(total_for_sale(earlier.offers) - max(earlier.allowance - @allowance, 0), 0)
+
+  // What wasn't for sale stays unoffered, as far as the new allowance goes.
+  claim @allowance - total_for_sale(@offers)
+    >= min(earlier.allowance - total_for_sale(earlier.offers), @allowance)
+
+  // No offer is new or larger, every bid stays, and without a cut nothing changes.
+  claim every offer in @offers {
+    any sealed in earlier.offers { offer.is_part_of(sealed) }
+  }
+
+  claim @offers.filter(it => it.side is :buy) == earlier.offers.filter(it => it.side is :buy)
+  claim if @allowance >= earlier.allowance { @offers == earlier.offers }
+
   var offers = copy earlier.offers, to_cut = earlier.allowance - @allowance
   while to_cut > 0 {
+    invariant total_for_sale(offers) - to_cut
+      == total_for_sale(earlier.offers) - (earlier.allowance - @allowance)
+    invariant offers.size <= earlier.offers.size
+      and every offer in offers { earlier.offers.has(offer) }
+    invariant offers.filter(it => it.side is :buy) == earlier.offers.filter(it => it.side is :buy)
+    invariant if @allowance >= earlier.allowance { offers == earlier.offers and to_cut <= 0 }
+    invariant to_cut >= 0 or offers == earlier.offers
+    decreases offers.size
+
     at = dearest_sale(offers) else break
     if offers[at].units > to_cut {
       offers[at].units -= to_cut
@@ -125,8 +151,27 @@ pub fn Holding.inherit_offers(edit self, earlier: Holding) {
   @offers = offers
 }
 
+pub spec fn total_for_sale(offers: [Offer]) -> Int {
+  offers.sum(offer => if offer.side is :sell { offer.units } else { 0 })
+}
+
+spec fn Offer.is_part_of(self, whole: Offer) -> Bool {
+  @id == whole.id and @side == whole.side and @price == whole.price and @units <= whole.units
+}
+
 // Of equals, this is the one that was sealed last.
 fn dearest_sale(offers: [Offer]) -> Size? {
+  claim match result {
+    some(dearest) => dearest < offers.size
+      and offers[dearest].side is :sell
+      and every at, other in offers {
+        other.side is :buy
+          or other.price < offers[dearest].price
+          or (other.price == offers[dearest].price and at <= dearest)
+      }
+    none => every offer in offers { offer.side is :buy }
+  }
+
   var dearest: Size? = none
   for at, offer in offers {
     if offer.side is :buy { continue }
@@ -135,4 +180,15 @@ fn dearest_sale(offers: [Offer]) -> Size? {
   }
 
   dearest
+}
+
+// This is the entitled holding with nothing taken off, or else with a cut that says how much was.
+pub spec fn Holding.is_share_of(self, entitled: Holding) -> Bool {
+  @trader == entitled.trader
+    and @site == entitled.site
+    and @priority == entitled.priority
+    and match @cut {
+      some(cut) => @allowance < entitled.allowance and cut.entitlement == entitled.allowance
+      none => @allowance == entitled.allowance
+    }
 }

@@ -1340,7 +1340,8 @@ test "no revision tells the planner whether it shrank or removed an offer" {
   two_worlds.run(with_server, worlds => {
     Valley { planner, farm, .. } = join_valley()
     open_round(planner, drought())
-    _ = worlds.secretly(owner: farm, outsiders: [planner], () => offer(farm, "sell", 177, "12.34"))
+    sale =
+      worlds.secretly(owner: farm, outsiders: [planner], () => offer(farm, "sell", 177, "12.34"))
 
     expect preview(planner, drought(1100)).status() == 200
     expect revise(planner, drought(888)).status() == 422
@@ -1349,6 +1350,7 @@ test "no revision tells the planner whether it shrank or removed an offer" {
       for reader in [planner, farm] { _ = reader.get("{round}/offers") }
     }
 
+    _ = planner.delete("{round}/offers/{sale.text_at("id")}")
     _ = change_password(planner, "farm password", "a stolen account")
   })
 }

@@ -42,6 +42,19 @@ pub data Allotment { planned: River, holdings: List<Holding> }
 // Fails with a 400 if the plan isn't of a branching river, or a 422 if its water doesn't work out.
 // Either names the field at fault.
 pub fn Plan.allot(self) -> Allotment {
+  claim if succeeds {
+    result.planned.is_whole() and @has_channels(result.planned.channels)
+  }
+
+  claim if succeeds { @has_inflows(result.planned.sites) }
+
+  // Each site takes just what's granted there, so the round can be settled.
+  claim if succeeds { settlement.is_sound(result.planned, result.holdings) }
+  claim if succeeds {
+    result.holdings.size == @allowances.size
+      and every at, held in result.holdings { @allots(held, @allowances[at]) }
+  }
+
   if not @ration {
     return Allotment { planned: @river(), holdings: @holdings() }
   }
@@ -55,6 +68,24 @@ pub fn Plan.allot(self) -> Allotment {
   var granted = copy self
   for at, held in holdings { granted.allowances[at].units = held.allowance }
   Allotment { planned: granted.river(), holdings }
+}
+
+// These are the sites that the planner entered, in order.
+spec fn Plan.has_inflows(self, built: [Site]) -> Bool {
+  built.size == @sites.size and every at, site in built {
+    site.name == @sites[at].name and site.inflow == @sites[at].inflow
+  }
+}
+
+// The holding is as the planner entered it, unless they asked for rationing and it shows a cut.
+spec fn Plan.allots(self, held: Holding, entered: Allowance) -> Bool {
+  held.trader == entered.trader
+    and @sites.get(held.site)?.name == entered.site
+    and held.priority == entered.priority
+    and match held.cut {
+      some(cut) => @ration and held.allowance < entered.units and cut.entitlement == entered.units
+      none => held.allowance == entered.units
+    }
 }
 
 // The river with every allowance taken in full.

@@ -78,6 +78,13 @@ fn Basin.limits(self, shares: [Share]) -> List<Unworkable?> {
 // Cuts the holdings, whose allowances are entitlements, to what the river can spare. Fails if it's
 // short even with nothing granted.
 pub fn Basin.ration(self, entitled: [Holding]) -> List<Holding> {
+  claim if succeeds {
+    result.size == entitled.size and every at, held in result { held.is_share_of(entitled[at]) }
+  }
+
+  // An allowance is cut only if one more unit would leave the river short, at the place it names.
+  claim if succeeds { @explains_cuts(result, @limits(result.map(share_in))) }
+
   var shares = entitled.map(held => Share {
     site: held.site,
     priority: held.priority,
@@ -88,6 +95,8 @@ pub fn Basin.ration(self, entitled: [Holding]) -> List<Holding> {
 
   // Each pass stops all of one site's allowances, or finishes a priority.
   loop {
+    invariant are_shares_of(shares, entitled)
+
     limits = @limits(shares)
     waiting = List.filled_by(shares.size, at => Size(at)).filter(at => {
       shares[at].units < shares[at].entitlement and limits[shares[at].site] is none
@@ -99,14 +108,48 @@ pub fn Basin.ration(self, entitled: [Holding]) -> List<Holding> {
   }
 }
 
+spec fn Basin.explains_cuts(self, holdings: [Holding], limits: [Unworkable?]) -> Bool {
+  every held in holdings {
+    if held.cut is some(cut) {
+      limits.get(held.site) is some(some(shortage)) and @place_of(shortage) == cut.limited_by
+    }
+  }
+}
+
+spec fn share_in(held: Holding) -> Share {
+  entitlement = held.cut?.entitlement else held.allowance
+  Share { site: held.site, priority: held.priority, entitlement, units: held.allowance }
+}
+
+spec fn are_shares_of(shares: [Share], entitled: [Holding]) -> Bool {
+  shares.size == entitled.size and every at, share in shares {
+    share.site == entitled[at].site
+      and share.priority == entitled[at].priority
+      and share.units <= share.entitlement == entitled[at].allowance
+  }
+}
+
 fn Basin.cut_down(
   self,
   entitled: [Holding],
   shares: [Share],
   limits: [Unworkable?],
 ) -> List<Holding> {
+  proved require are_shares_of(shares, entitled)
+  proved require every share in shares {
+    share.units == share.entitlement or limits.get(share.site) is some(some(_))
+  }
+
+  claim result.size == entitled.size and every at, held in result { held.is_share_of(entitled[at]) }
+  claim result.map(share_in) == shares and @explains_cuts(result, limits)
+
   var holdings = List<Holding>()
   for at, held in entitled {
+    invariant holdings.size == at and @explains_cuts(holdings, limits)
+    invariant every done, made in holdings {
+      made.is_share_of(entitled[done]) and share_in(made) == shares[done]
+    }
+
     units = shares[at].units
     cut: Cut? = if units == held.allowance {
       none
@@ -124,6 +167,8 @@ fn Basin.cut_down(
 // Grants units to the shares at the positions in `served`, each to the one with the smallest
 // fraction, until they're all full or the next unit would leave the river short.
 fn Basin.grant_until_one_stops(self, edit shares: List<Share>, served: [Size]) {
+  claim only_grow(old shares, shares)
+
   level = (max_units - 1).partition_point(below => @can_supply(raised(shares, served, below + 1)))
   shares = raised(shares, served, level)
 
@@ -146,10 +191,20 @@ fn Share.has_smaller_fraction(self, other: Share) -> Bool {
 
 // The shares, with those at `positions` brought up to a level if they're below it.
 fn raised(shares: [Share], positions: [Size], level: Level) -> List<Share> {
+  claim only_grow(shares, result)
+
   var after = copy shares
   for at in positions {
     after[at].units = max(after[at].units, after[at].units_at(level))
   }
 
   after
+}
+
+// Only the units have changed, and none has fallen or risen past its entitlement.
+spec fn only_grow(before: [Share], after: [Share]) -> Bool {
+  after.size == before.size and every at, share in after {
+    share == Share { ..before[at], units: share.units }
+      and before[at].units <= share.units <= max(before[at].units, share.entitlement)
+  }
 }
