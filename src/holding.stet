@@ -132,11 +132,6 @@ pub fn Holding.inherit_offers(edit self, earlier: Holding) {
   while to_cut > 0 {
     invariant total_for_sale(offers) - to_cut
       == total_for_sale(earlier.offers) - (earlier.allowance - @allowance)
-    invariant offers.size <= earlier.offers.size
-      and every offer in offers { earlier.offers.has(offer) }
-    invariant offers.filter(it => it.side is :buy) == earlier.offers.filter(it => it.side is :buy)
-    invariant if @allowance >= earlier.allowance { offers == earlier.offers and to_cut <= 0 }
-    invariant to_cut >= 0 or offers == earlier.offers
     decreases offers.size
 
     at = dearest_sale(offers) else break

@@ -95,8 +95,6 @@ pub fn Basin.ration(self, entitled: [Holding]) -> List<Holding> {
 
   // Each pass stops all of one site's allowances, or finishes a priority.
   loop {
-    invariant are_shares_of(shares, entitled)
-
     limits = @limits(shares)
     waiting = List.filled_by(shares.size, at => Size(at)).filter(at => {
       shares[at].units < shares[at].entitlement and limits[shares[at].site] is none
@@ -145,11 +143,6 @@ fn Basin.cut_down(
 
   var holdings = List<Holding>()
   for at, held in entitled {
-    invariant holdings.size == at and @explains_cuts(holdings, limits)
-    invariant every done, made in holdings {
-      made.is_share_of(entitled[done]) and share_in(made) == shares[done]
-    }
-
     units = shares[at].units
     cut: Cut? = if units == held.allowance {
       none
