@@ -1,7 +1,7 @@
 # Notes
 
 ## Open questions about the spec
-- Should a revision that's sent from an out-of-date copy of the plan be refused? Today the last one accepted wins, and the offers that an earlier one shrank or removed stay so. A preview shows the grants first.
+- Does "a channel carries no more than its capacity" also apply in testing whether a rationed river is short with nothing granted? Today it does. So a channel that's too small for its own protected flow gets 422 `protected_flow` with `ration`, and 422 `capacity` without. The plan is refused either way.
 
 ## What must always hold
 1. No trade takes a channel below its protected flow or above its capacity.
@@ -25,7 +25,7 @@
 - Tributaries may join and canals may fork off, but branches don't rejoin, so there is just one route between any two sites. Both sides of an island are entered as one channel.
 - A plan that breaks a limit before any trade, even after any rationing that it asks for, is refused, and the refusal names the site or the channel.
 - Rationing serves priority 1 first. Within a priority, it's as if each unit went to whoever has the smallest fraction of their entitlement, and of equals, the earlier in the plan. An allowance stops when it's full, or its next unit would leave a site short or a channel below its protected flow. Diversions are never cut.
-- In testing for a shortage, a channel carries no more than its capacity. That goes for a river with nothing granted too, so a channel that's too small for its own protected flow gets `protected_flow`, and not `capacity`.
+- In testing for a shortage, a channel carries no more than its capacity. A cut allowance names the first place downstream that one more unit would leave short, once all the granting is done.
 - A plan without `ration` may give priorities. They're shown, and change nothing.
 - A trade's value is its gain per delivered unit: the bid, less the asking price of the water that has to be given up to deliver it.
 - Of trades with equal gain, to a millionth of a cent, the earlier bid goes first, and then the earlier offer to sell.
@@ -40,7 +40,7 @@
 - Anyone may join, and every member sees the river's flows and each site's total pumping. Only those whom the plan names may trade, and the planner checks who owns a name before entering it.
 - A trader has one allowance in a round, at one site. It may be 0. Their bids have to be below their own asking prices.
 - After closing, a trader is told the other offer's id and site, but not who made it.
-- A revision replaces an open round's whole plan, and counts even if it changes nothing. One that's refused changes nothing. A missing or closed round is reported before a plan that doesn't work out.
+- A revision replaces an open round's whole plan, and counts even if it changes nothing. Of two that are sent together, the one that's saved last stands. One that's refused changes nothing. A missing or closed round is reported before a plan that doesn't work out.
 - In a revision, offers keep their ids and their order. A trader who is left out, or put at a site of another name, loses all of theirs. A site's name has to match exactly, and a trader's only has to name the same member.
 - If a trader's granted allowance falls, with or without rationing, their offers to sell shrink by as much in all, or to nothing: the dearest first, and of equals, the later. Bids don't shrink, and a later rise restores no offer. The trader isn't sent word, and sees it in their offers and the round's `revision`.
 - A preview lists the allowances in the order that a round would, which needn't be the plan's.

@@ -1,9 +1,10 @@
 # Drought Water Exchange
 
 An HTTP service that clears sealed offers to buy and sell water along a branching river. Each week,
-the planner enters the river and the allowances, and traders seal their offers. At closing, the
-service accepts the most valuable workable trades in turn. It then issues release and pumping
-schedules, bills, and the stretch of river that blocked each refused trade.
+the planner enters the river and the allowances, which the service can ration, and traders seal
+their offers. At closing, the service accepts the most valuable workable trades in turn. It then
+issues release and pumping schedules, bills, and the stretch of river that blocked each refused
+trade.
 
 ## Running it
 
@@ -39,6 +40,44 @@ call "$town" $round/bills                 # 280.00 for 90 units, from the farm's
 call "$town" $round/offers/$bid/refusals  # the gorge would rise above its capacity
 ```
 
+## Rationing and revising a week
+
+With `"ration": true`, each allowance's `units` is an entitlement, and the service grants what the
+river can spare. `priority` runs from 1, the default, which is served first, to 9. Those of one
+priority get equal fractions of their entitlements, as far as the river allows. In the same shell:
+
+```sh
+orchard=$(enter join orchard)
+plan() { echo '{"ration": true,
+  "sites": [{"name": "dam", "inflow": '$1'}, {"name": "mouth"}],
+  "channels": [{"name": "gorge", "from": "dam", "to": "mouth",
+                "capacity": 1100, "protected_flow": 800, "seepage_percent": 10}],
+  "allowances": [{"trader": "farm", "site": "dam", "units": 200, "priority": 2},
+                 {"trader": "orchard", "site": "dam", "units": 100, "priority": 2},
+                 {"trader": "town", "site": "mouth", "units": 300}]}'; }
+
+call "$planner" /plans/preview "{\"plan\": $(plan 989)}"  # 67, 33 and 300, and nothing is stored
+call "$planner" /rounds "{\"week\": \"2027-03-15\", \"plan\": $(plan 1200)}"  # all in full
+
+round=/rounds/2027-03-15
+call "$farm" $round/offers '{"side": "sell", "units": 40, "price": 3.00}'
+call "$farm" $round/offers '{"side": "sell", "units": 80, "price": 2.00}'
+call "$town" $round/offers '{"side": "buy", "units": 150, "price": 4.00}'
+
+# The forecast falls, and the grants become 141, 70 and 300.
+curl -s -X PUT "127.0.0.1:8080$round/plan" -H "Authorization: Bearer $planner" \
+  --json "{\"plan\": $(plan 1100)}"; echo
+
+call "$orchard" $round      # revision 1: 70 units of an entitlement of 100, limited by the gorge
+call "$farm" $round/offers  # its cut of 59 took all of the dearer offer, and left 61 at 2.00
+call "$planner" $round/close '{}'; sleep 1
+call "$town" $round/bills   # 171.00 for 55 units, from the farm's 61
+```
+
+A revision replaces the whole plan. A cut comes out of a trader's offers to sell, the dearest first,
+and a trader who is left out or moved to another site loses all of their offers. Revising the plan
+back restores none of them, so preview it first.
+
 ## Accounts
 
 **To replace the planner,** restart with a `PLANNER_NAME` that nobody has, and a `PLANNER_PASSWORD`:
@@ -60,7 +99,8 @@ does the same, since `PLANNER_PASSWORD` is only used to add an account.
 
 **If you've lost your account,** nobody can set its password for you, not even the planner. Join
 under a new name, which the planner then enters in place of the old one. For a round that's already
-open, they have to cancel it and enter it again. Earlier bills stay with the old account.
+open, they revise its plan, which removes the old account's offers. Earlier bills stay with the old
+account.
 
 ## Routes
 
@@ -72,8 +112,10 @@ offers, pumping or bills, a trader gets their own, and the planner gets everyone
 | `POST /join`, `/login`, `/logout` | Accounts, by `name` and `password` |
 | `POST /password` | Changes the caller's password, by `old_password` and `new_password` |
 | `POST /rounds` | The planner opens the round of the `week` that starts on that Monday |
+| `POST /plans/preview` | Shows the planner the flows and allowances that a `plan` would give |
 | `GET /rounds?from=&limit=` | Lists the rounds, latest first. Pass a page's `next` as `from` |
-| `GET /rounds/:week` | Its `status`, its flows before trading, and its allowances |
+| `GET /rounds/:week` | Its `status`, its `revision`, its flows before trading, and its allowances |
+| `PUT /rounds/:week/plan` | The planner replaces an open round's `plan`. It answers as the `GET` does |
 | `DELETE /rounds/:week` | The planner cancels an open round, with its offers |
 | `POST /rounds/:week/offers` | Seals an offer. Send an `idempotency-key` header to retry safely |
 | `GET /rounds/:week/offers` | Lists offers. The planner sees nobody else's while the round is open |
@@ -87,6 +129,8 @@ offers, pumping or bills, a trader gets their own, and the planner gets everyone
 - **Sites** are where water enters, channels meet and traders pump. At a fork, give all channels but
   one a `diversion`, which is its flow before trading. The one without takes the rest. Where there's
   no such channel, the rest flows out of the river.
+- **An allowance** shows its `entitlement`, its `priority`, and the `units` that were granted. If it
+  was cut, `limited_by` is the first `site` or `channel` that one more unit would leave short.
 - **An offer to buy** counts delivered units, and **an offer to sell** counts units given up. Buying
   from upstream raises the flow between the two sites, and loses more to seepage. Buying from
   downstream lowers it, and loses less.
@@ -96,6 +140,7 @@ offers, pumping or bills, a trader gets their own, and the planner gets everyone
   1,000,000.00, and names of 100 bytes. A full round usually closes in a second or two. With a
   million blocked pairs it took 12 seconds, and with a million that each just fail to break even, 5
   minutes. If those had all ten retries, that would be about half of the hour that a try may take.
+  Rationing 500 traders who stop at 200 different sites took under 0.1 seconds.
 
 [NOTES.md](NOTES.md) has the rules, and the choices made where the spec is silent.
 
@@ -103,15 +148,23 @@ offers, pumping or bills, a trader gets their own, and the planner gets everyone
 
 **Proved, about the plan and the offers**
 - An accepted plan's river has the sites, inflows, capacities, protected flows, seepage and
-  diversions that the planner entered. Each site takes just its allowances, and each trader's holding
-  has the site and allowance that were entered.
+  diversions that the planner entered. Each site takes just what's granted there, and each trader's
+  holding has the site, entitlement and priority that were entered.
+- Nobody is granted more than their entitlement, or less unless the plan asks for rationing.
+- An allowance is cut only if the test for a shortage fails with one more unit at its site, and it
+  names the place that the test does. That this test is right about the river is only tested.
 - A trader's offers to sell never add up to more than their allowance. An offer that fits the
   allowance and the quota, and couldn't trade with the trader's own, is accepted into their holding.
   A withdrawal removes just that offer.
-- Outside the code that closes a round, a stored offer is read only for its trader, or for the
-  planner once the round is no longer open. An allowance that's read is just the holding's trader,
-  site and units. This trusts sign-in, the store, and that a route names the offer's own week. It
-  doesn't follow an offer once it's been read.
+- When offers are carried into a revised holding, the units for sale fall by just as much as the
+  allowance did, or to nothing. What wasn't for sale stays unoffered, as far as the new allowance
+  goes. No offer is new, larger or repriced, every bid stays, and without a cut nothing changes.
+- Outside the code that closes a round or carries offers over, a stored offer is read only for its
+  trader, or for the planner once the round is no longer open. An allowance that's read is just the
+  holding's trader, site, units, priority and cut. This trusts sign-in, the store, and that a route
+  names the offer's own week. It doesn't follow an offer once it's been read.
+- Carrying offers over gives back only a row that's private to the same trader. Whatever the offers
+  are, it doesn't fail or panic, and the planner can read just the allowance that was granted.
 
 **Proved, about clearing**
 - For any accepted plan and any offers, clearing ends, and doesn't panic. This leaves out running
@@ -142,10 +195,13 @@ or writes them as JSON, or that it doesn't panic while it does. A clearing that 
 would also meet them.
 
 **Checked at run time,** on every change to the store
-- Only the planner opens, cancels or closes a round. Once it has opened, only its trader changes an
-  offer, and only until it closes. Results never change.
-- A round opens only with a river and allowances that the proof of clearing covers, and they don't
-  change afterward. The job checks that again before it clears, and that the offers are frozen.
+- Only the planner opens, revises, cancels or closes a round. Only its trader or a revision changes
+  an offer, and only until the round closes. Results never change.
+- A round has only a river and allowances that the proof of clearing covers, and they change only in
+  a revision, which is counted. The job checks that they're covered again before it clears, and that
+  the offers are frozen.
+- A revision leaves each trader with just the offers that carrying them over gives, or with none if
+  they've moved. This check uses the same code as the route does.
 
 **Only tested**
 - Which trades are made, their order and sizes, and the very channel and reason of each refusal.
@@ -154,10 +210,16 @@ would also meet them.
 - That a lone bid at or above the asking price is filled, if the river and the money allow it.
 - The cut-offs of 50 sizes, ten retries and 20,000 trades.
 - That a workable plan is accepted, and that a channel with no diversion takes all that's left.
+- Who is granted each unit, which place limits them, and which rationed plans are refused. These are
+  compared with a model that grants a unit at a time, on small random plans of up to five sites.
+- That no allowance is cut while the river could spare it a unit, and that a later priority changes
+  no earlier grant. These are also tried with units and seepage up to their limits.
+- Which offer a cut shrinks first, who loses their offers in a revision, and that a preview shows
+  what a round would.
 - Saving the plan and the results, the routes' replies, and the other offer that a bill or a refusal
   names.
-- That offers and closings survive races, crashes and disk faults, and that no reply gives away
-  another trader's offer.
+- That offers, revisions and closings survive races, crashes and disk faults, and that no reply,
+  even to a revision, gives away another trader's offer. How long a reply takes isn't compared.
 - Who the planner is after a restart, and that a replaced one has only a member's rights.
 - That a change of password shuts out the old one and every earlier token, through races and crashes
   too, and touches nobody else's account.
