@@ -1,12 +1,12 @@
 # Notes
 
 ## Open questions about the spec
-- Does "a channel carries no more than its capacity" also apply in testing whether a rationed river is short with nothing granted? Today it does. So a channel that's too small for its own protected flow gets 422 `protected_flow` with `ration`, and 422 `capacity` without. The plan is refused either way.
+- What should happen when the levy would take a buyer past their bid? The spec says that buyers never pay more per delivered unit than they bid, and the levy may change no trade and nothing that a seller is paid. So today the exchange gives way, and takes only as much of that trade's levy as the bid leaves room for. With a levy of 1.00, the town that bid 4.00 for 90 units and owes 280.00 for them pays a levy of 80.00, and not 90.00. A trade at just the bid pays none. If a bid is meant to leave out the levy, the spec and rule 3 have to say so, and rounds that have closed by then have to keep their bills.
 
 ## What must always hold
 1. No trade takes a channel below its protected flow or above its capacity.
 2. The water that enters equals the water taken, lost and flowing out, in whole units, at each site and over the whole river.
-3. I never pay more per delivered unit than I bid, and never get less per unit that I give up than I asked.
+3. I never pay more per delivered unit than I bid, even with the levy, and never get less per unit that I give up than I asked.
 4. I never buy or sell more than I offered, or sell more than my allowance.
 5. Nobody else, not even the planner, sees my offers before closing.
 6. A week is cleared once, with every offer that was acknowledged and not withdrawn, as any revisions left it, and its schedules and bills never change afterward.
@@ -18,6 +18,8 @@
 12. My allowance is never cut while the river could spare me another unit, and no entitlement of a later priority changes what I'm granted.
 13. A revision never leaves me selling water that I meant to keep. What I hadn't offered for sale stays unoffered, as far as my new allowance goes.
 14. A revision tells the planner nothing about anyone's offers.
+15. Over all of a week's bills, what's due adds up to `total_levy`, to the cent.
+16. A levy changes no trade, schedule or refusal, and nothing that I'm paid for the water that I sell.
 
 ## Other rules
 - A week is one lump of water. Schedules give weekly totals, and there's no travel time or storage.
@@ -26,6 +28,7 @@
 - A plan that breaks a limit before any trade, even after any rationing that it asks for, is refused, and the refusal names the site or the channel.
 - Rationing serves priority 1 first. Within a priority, it's as if each unit went to whoever has the smallest fraction of their entitlement, and of equals, the earlier in the plan. An allowance stops when it's full, or its next unit would leave a site short or a channel below its protected flow. Diversions are never cut.
 - In testing for a shortage, a channel carries no more than its capacity. A cut allowance names the first place downstream that one more unit would leave short, once all the granting is done.
+- In a rationed plan, a channel that's too small for its own protected flow gets 422 `protected_flow`.
 - A plan without `ration` may give priorities. They're shown, and change nothing.
 - A trade's value is its gain per delivered unit: the bid, less the asking price of the water that has to be given up to deliver it.
 - Of trades with equal gain, to a millionth of a cent, the earlier bid goes first, and then the earlier offer to sell.
@@ -36,7 +39,9 @@
 - Once a round has 20,000 trades, a further one is made only if it fills one of its two offers. Any other is refused, for the channel or the rounding that would have cut it down.
 - A pair counts as refused only if both offers had units left at its turn, and its prices meet, either as written or after seepage. A bid that's simply too low has no refusals.
 - If several channels block a trade's next unit, the one nearest the buyer is named. A bid that doesn't cover the seepage is refused for that, unless not even one unit could get through. For seepage and rounding, it's the seeping channel on the route without whose seepage the seller would give up the least, and of equals, the one nearest the seller.
-- The buyer and the seller split the gain evenly, so each can work out the other's price. The buyer keeps an odd cent, and the exchange takes nothing. The service issues bills, and doesn't collect them.
+- The buyer and the seller split the gain evenly, so each can work out the other's price. The buyer keeps an odd cent. The service issues bills, and doesn't collect them.
+- The buyer pays the levy of the round's latest accepted plan on each delivered unit, on top of the trade's amount, as far as their bid for those units goes. That's worked out for each trade alone, so what's waived on one isn't made up on another. Sellers pay none.
+- A revision that leaves out the levy sets it to 0.00. One that changes only the levy leaves every offer as it was.
 - Anyone may join, and every member sees the river's flows and each site's total pumping. Only those whom the plan names may trade, and the planner checks who owns a name before entering it.
 - A trader has one allowance in a round, at one site. It may be 0. Their bids have to be below their own asking prices.
 - After closing, a trader is told the other offer's id and site, but not who made it.
