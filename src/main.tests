@@ -9,6 +9,7 @@ import server/scenarios {
   power_loss, run_command, served_routes, set_disk_fault, start, stored_rows, wait,
 }
 import server/two_worlds
+import ./holding { Price }
 import ./plan { Allowance, Plan, PlannedChannel, PlannedSite }
 import ./samples { drought, valley_json }
 
@@ -996,7 +997,7 @@ test "whatever fails, a password and its tokens end together, and for good once 
   })
 }
 
-// The rest of these tests are about rationing and revising.
+// The next tests are about rationing and revising.
 data Drought {
   planner: TestClient,
   farm: TestClient,
@@ -1408,5 +1409,70 @@ test "whatever fails, a revision is saved whole or not at all, and a retry doesn
 
     expect revise(retrying, drought(1100)).int_at("revision") == 1
     expect units_left(members, ids) == after_cut
+  })
+}
+
+// The rest of these tests are about the levy.
+fn levied(levy: Price) -> Plan { Plan { ..json.decode<Plan>(example_json), levy } }
+
+fn example_with_levy(written: Str) -> Text {
+  example_json.replace(`"sites"`, "\"levy\": {written}, \"sites\"")
+}
+
+test "a preview and a round show the plan's levy, which is 0.00 if it's left out" {
+  (plan_json, shown) = each(
+    (example_with_levy("0.25"), "0.25"),
+    (example_with_levy("0"), "0.00"),
+    (example_with_levy("1000000"), "1000000.00"),
+    (Text(example_json), "0.00"),
+  )
+
+  with_drought(Drought { planner, dairy, .. } => {
+    expect planner.post("/plans/preview", "\{\"plan\":{plan_json}}").json_at("levy") == shown
+    expect planner.post("/rounds", new_round(plan_json: plan_json)).status() == 201
+    expect [planner, dairy].all(member => member.get(round).json_at("levy") == shown)
+  })
+}
+
+// Opens the round, in which the farm offers 200 at 2.00 and the town bids for 150 at 4.00.
+fn open_example(members: Drought, plan_json: Str) {
+  expect members.planner.post("/rounds", new_round(plan_json: plan_json)).status() == 201
+  expect offer(members.farm, "sell", 200, "2.00").status() == 201
+  expect offer(members.town, "buy", 150, "4.00").status() == 201
+}
+
+test "a revision changes the levy, unless it isn't a price" {
+  with_drought(members => {
+    Drought { planner, farm, town, .. } = members
+    open_example(members, example_with_levy("0.25"))
+    revised = revise(planner, levied(0.50))
+    expect revised.int_at("revision") == 1 and revised.json_at("levy") == "0.50"
+    expect [farm, town].map(it => it.get("{round}/offers").int_at("offers.0.units")) == [200, 150]
+
+    for written in ["-0.01", "0.005", "1000000.01", "null", "true", `"free"`] {
+      plan_json = example_with_levy(written)
+      for refused in [
+        planner.put("{round}/plan", "\{\"plan\":{plan_json}}"),
+        planner.post("/plans/preview", "\{\"plan\":{plan_json}}"),
+        planner.post("/rounds", new_round("2027-03-15", plan_json)),
+      ] {
+        expect refused.status() == 400 and refused.text_at("field") == "plan.levy"
+      }
+    }
+
+    expect planner.get(round).body == revised.body
+    close(planner)
+    kill()
+    start([])
+    expect town.get(round).json_at("levy") == "0.50"
+  })
+}
+
+test "a revision that leaves out the levy sets it to 0.00" {
+  with_drought(members => {
+    Drought { planner, town, .. } = members
+    open_example(members, example_with_levy("0.25"))
+    expect planner.put("{round}/plan", "\{\"plan\":{example_json}}").status() == 200
+    expect town.get(round).json_at("levy") == "0.00"
   })
 }

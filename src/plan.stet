@@ -2,7 +2,7 @@
 import error
 import graph
 import json { Json }
-import ./holding { Holding, Priority }
+import ./holding { Holding, Price, Priority }
 import ./rationing { Basin }
 import ./river { Channel, max_sites, Name, River, Seepage, Site, Units, Unworkable }
 import ./settlement
@@ -28,12 +28,14 @@ pub data Allowance { trader: Name, site: Name, units: Units, priority: Priority 
 type Sites = List<PlannedSite> where 1 <= it.size <= max_sites
 type Allowances = List<Allowance> where it.size <= max_traders
 
-// With `ration`, an allowance's units are an entitlement, which may be cut.
+// With `ration`, an allowance's units are an entitlement, which may be cut. `levy` is what a buyer
+// pays the exchange for each delivered unit.
 pub data Plan is Json {
   sites: Sites,
   channels: List<PlannedChannel>,
   allowances: Allowances,
   ration: Bool = false,
+  levy: Price = 0,
 }
 
 // What a round gets from its plan. The holdings are in the order of the plan's allowances.

@@ -7,7 +7,7 @@ import server/private_rows { Private }
 import server/verbs { Verbs }
 import ./access { Granted, Viewer }
 import ./flows { Flows }
-import ./holding { Holding, Place, Priority }
+import ./holding { Holding, Place, Price, Priority }
 import ./plan { Allotment, Plan }
 import ./river { Name, River, Units }
 import ./state { database, Round, State, Status, Week }
@@ -38,7 +38,7 @@ fn open(planner: Staff<Text>, request: Request, new: NewRound) -> Response {
       fail error.conflict("That week already has a round.", code: "round_exists")
     }
 
-    state.rounds.insert(new.week, Round {})
+    state.rounds.insert(new.week, Round { levy: new.plan.levy })
     state.planned_rivers.insert(new.week, planned)
     for id, granted in by_member(tx.members, holdings) {
       state.holdings.insert((new.week, id), Private(id, granted))
@@ -66,7 +66,7 @@ fn by_member(joined: Members, holdings: [Holding]) -> Map<Text, Holding> {
 }
 
 data NewPlan is Json { plan: Plan }
-data Preview is Json { planned: Flows, allowances: List<ShownAllowance> }
+data Preview is Json { levy: Price, planned: Flows, allowances: List<ShownAllowance> }
 
 fn preview(_: Staff<Text>, new: NewPlan) -> Preview {
   Allotment { planned, holdings } = new.plan.allot()
@@ -74,7 +74,7 @@ fn preview(_: Staff<Text>, new: NewPlan) -> Preview {
   // A round lists its allowances in the order of their traders' ids.
   entries = by_member(database.members(), holdings).entry_list().sorted_by(entry => entry.key[..])
   allowances = entries.map(entry => ShownAllowance(planned, Granted(entry.value)))
-  Preview { planned: Flows(planned), allowances }
+  Preview { levy: new.plan.levy, planned: Flows(planned), allowances }
 }
 
 fn revise(planner: Staff<Text>, request: Request, week: Week, new: NewPlan) -> Response {
@@ -89,7 +89,11 @@ fn revise(planner: Staff<Text>, request: Request, week: Week, new: NewPlan) -> R
     _ = state.holdings.remove_range(:under(week))
     for row in rows { state.holdings.insert((week, row.owner), row) }
     state.planned_rivers.put(week, planned)
-    _ = state.rounds.update(week, round => { round.revision += 1 })
+    _ = state.rounds.update(week, round => {
+      round.revision += 1
+      round.levy = new.plan.levy
+    })
+
     http.json_of(200, details(state, access.viewer_in(tx), week))
   })
 }
@@ -144,6 +148,7 @@ data RoundDetails is Json {
   week: Week,
   status: Status,
   revision: Size,
+  levy: Price,
   planned: Flows,
   allowances: List<ShownAllowance>,
 }
@@ -153,7 +158,7 @@ fn show(caller: SignedIn<Text>, request: Request, week: Week) -> RoundDetails {
 }
 
 fn details(state: State, viewer: Viewer, week: Week) -> RoundDetails {
-  Round { status, revision } = error.found(state.rounds.get(week))
+  Round { status, revision, levy } = error.found(state.rounds.get(week))
   planned = state.planned_rivers.get(week) else panic("every round has a river")
 
   var allowances = List<ShownAllowance>()
@@ -162,5 +167,5 @@ fn details(state: State, viewer: Viewer, week: Week) -> RoundDetails {
     allowances.push(ShownAllowance(planned, granted))
   }
 
-  RoundDetails { week, status, revision, planned: Flows(planned), allowances }
+  RoundDetails { week, status, revision, levy, planned: Flows(planned), allowances }
 }

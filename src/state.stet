@@ -5,7 +5,7 @@ import server/private_rows { Private }
 import server/saved_state { Tx }
 import server/store
 import ./access
-import ./holding { Holding }
+import ./holding { Holding, Price }
 import ./river { River }
 import ./settlement { Outcome, Refused, Statement }
 
@@ -17,8 +17,9 @@ pub type Week = time.Date
 // While a round is `closing`, its offers are frozen and are being cleared.
 pub type Status = open | closing | closed
 
-// One week's trading. `revision` counts the times that its plan has been replaced.
-pub data Round { status: Status = :open, revision: Size = 0 }
+// One week's trading. `revision` counts the times that its plan has been replaced, and `levy` is
+// the latest plan's.
+pub data Round { status: Status = :open, revision: Size = 0, levy: Price = 0 }
 
 pub type State {
   pub rounds: store.Table<Week, Round> = store.Table(),
@@ -75,6 +76,12 @@ pub State is saved_state.Stored {
     })
 
     tx.guard_rule("a round counts its revisions", counts_revisions)
+
+    levy_is_fixed = rounds.all_changes(before.rounds, (week, was, now) => {
+      was?.levy == now?.levy or is_replanned(before, after, week)
+    })
+
+    tx.guard_rule("a round's levy changes only with its plan", levy_is_fixed)
 
     issued_once = outcomes.all_changes(
       before.outcomes,

@@ -158,6 +158,23 @@ test "a round counts its revisions" {
   }))
 }
 
+test "a round's levy changes only in a revision" {
+  expect is_allowed(with_sale(), "planner", state => state.rounds.put(week, Round {
+    revision: 1,
+    levy: 1,
+  }))
+
+  expect not is_allowed(with_sale(), "planner", state => state.rounds.put(week, Round {
+    status: each(:open, :closing),
+    levy: 1,
+  }))
+
+  expect not is_allowed(with_round(each(:closing, :closed)), each("", "planner"), state => {
+    if state.status(week) is some(:closing) { issue_outcome(edit state) }
+    state.rounds.put(week, Round { status: :closed, levy: 1 })
+  })
+}
+
 test "a revision leaves a round that can be settled" {
   expect not is_allowed(with_sale(), "planner", state => {
     cut_orchard(edit state)
