@@ -246,7 +246,7 @@ test "closing issues schedules, bills and explanations" {
     expect bill.int_at("bills.size") == 1 and bill.json_at("bills.0.due") == "156.00"
     expect bill.json_at("bills.0.trades.0").replace(purchase, "P").replace(sale, "S")
       == `{"offer":"P","side":"buy","price":4.00,"other_offer":"S","other_site":"dam",`
-        + `"released":56,"delivered":50,"amount":156.00}`
+        + `"released":56,"delivered":50,"amount":156.00,"levy":0.00}`
     expect orchard.get("{round}/bills").json_at("bills.0.due") == "-156.00"
     expect farm.get("{round}/bills").json_at("bills.0.due") == "0.00"
 
@@ -1441,6 +1441,143 @@ fn open_example(members: Drought, plan_json: Str) {
   expect offer(members.town, "buy", 150, "4.00").status() == 201
 }
 
+// The sums on a trader's bill, and then on each of its trades.
+fn billed(trader: TestClient) -> List<Text> {
+  reply = trader.get("{round}/bills")
+  sums = ["charges", "levy", "credits", "due"].map(name => reply.json_at("bills.0.{name}"))
+  var lines: List<Text> = ["{sums[0]} + {sums[1]} - {sums[2]} = {sums[3]}"]
+  for at in 0..reply.int_at("bills.0.trades.size") {
+    parts = ["delivered", "released", "amount", "levy"].map(name => {
+      reply.json_at("bills.0.trades.{at}.{name}")
+    })
+
+    lines.push("{parts[0]} from {parts[1]} for {parts[2]} + {parts[3]}")
+  }
+
+  lines
+}
+
+test "the buyer pays the levy on top of the amount, and the seller pays none" {
+  with_drought(members => {
+    Drought { planner, farm, town, .. } = members
+    open_example(members, example_with_levy("0.25"))
+    close(planner)
+    expect billed(town) == ["280.00 + 22.50 - 0.00 = 302.50", "90 from 100 for 280.00 + 22.50"]
+    expect billed(farm) == ["0.00 + 0.00 - 280.00 = -280.00", "90 from 100 for 280.00 + 0.00"]
+  })
+}
+
+test "a levy changes no schedule or refusal, and nothing that the seller is paid" {
+  plan_json = each(Text(example_json), example_with_levy("0.25"), example_with_levy("1000000"))
+  with_drought(members => {
+    Drought { planner, farm, town, .. } = members
+    open_example(members, plan_json)
+    close(planner)
+
+    releases = town.get("{round}/releases")
+    expect releases.int_at("channels.0.release") == 1100
+    expect releases.json_at("balance")
+      == `{"entering":1200,"taken":490,"lost":110,"flowing_out":600}`
+    expect [farm, town].map(it => it.get("{round}/pumping").int_at("pumping.0.pump")) == [100, 390]
+
+    bid = town.get("{round}/offers").text_at("offers.0.id")
+    refused = town.get("{round}/offers/{bid}/refusals")
+    expect refused.int_at("refusals.size") == 1
+    expect refused.text_at("refusals.0.explanation")
+      == "gorge, from dam to mouth, would rise above its capacity of 1100."
+    expect billed(farm) == ["0.00 + 0.00 - 280.00 = -280.00", "90 from 100 for 280.00 + 0.00"]
+  })
+}
+
+test "the levy is on the units delivered, even if fewer were given up" {
+  with_drought(Drought { planner, farm, town, .. } => {
+    open_round(planner, levied(0.10))
+    _ = offer(town, "sell", 100, "1.00")
+    _ = offer(farm, "buy", 50, "3.00")
+    close(planner)
+    expect billed(farm) == ["97.50 + 5.00 - 0.00 = 102.50", "50 from 45 for 97.50 + 5.00"]
+    expect billed(town) == ["0.00 + 0.00 - 97.50 = -97.50", "50 from 45 for 97.50 + 0.00"]
+  })
+}
+
+test "a bill's levy is the sum over its trades" {
+  with_drought(Drought { planner, farm, orchard, town, dairy } => {
+    var entered = levied(0.15)
+    entered.allowances.push(Allowance { trader: "orchard", site: "dam", units: 100 })
+    entered.allowances.push(Allowance { trader: "dairy", site: "dam", units: 0 })
+    open_round(planner, entered)
+    _ = offer(farm, "sell", 60, "1.00")
+    _ = offer(orchard, "sell", 100, "2.00")
+    _ = offer(town, "buy", 90, "5.00")
+    _ = offer(dairy, "buy", 25, "3.00")
+    close(planner)
+
+    expect billed(town) == [
+      "295.00 + 13.50 - 0.00 = 308.50",
+      "54 from 60 for 165.00 + 8.10",
+      "36 from 40 for 130.00 + 5.40",
+    ]
+
+    expect billed(dairy) == ["62.50 + 3.75 - 0.00 = 66.25", "25 from 25 for 62.50 + 3.75"]
+    expect billed(farm)[0] == "0.00 + 0.00 - 165.00 = -165.00"
+    expect billed(orchard)[0] == "0.00 + 0.00 - 192.50 = -192.50"
+  })
+}
+
+test "the levy on the most water is billed to the cent" {
+  with_drought(Drought { planner, farm, town, .. } => {
+    open_round(planner, Plan {
+      levy: 400_000.01,
+      sites: [PlannedSite { name: "lake", inflow: 1_000_000_000 }],
+      channels: [],
+      allowances: [
+        Allowance { trader: "farm", site: "lake", units: 1_000_000_000 },
+        Allowance { trader: "town", site: "lake", units: 0 },
+      ],
+    })
+
+    _ = offer(farm, "sell", 1_000_000_000, "0.00")
+    _ = offer(town, "buy", 1_000_000_000, "1000000.00")
+    close(planner)
+    expect billed(town) == [
+      "500000000000000.00 + 400000010000000.00 - 0.00 = 900000010000000.00",
+      "1000000000 from 1000000000 for 500000000000000.00 + 400000010000000.00",
+    ]
+  })
+}
+
+// The town's bid of 4.00 comes to 360.00 for its 90 units.
+test "a levy that's raised after the bids are sealed takes nobody past their bid" {
+  (levy, bill) = each(
+    (Price(0.88), "280.00 + 79.20 - 0.00 = 359.20"),
+    (0.89, "280.00 + 80.00 - 0.00 = 360.00"),
+    (1_000_000, "280.00 + 80.00 - 0.00 = 360.00"),
+  )
+
+  with_drought(members => {
+    open_example(members, example_json)
+    expect revise(members.planner, levied(levy)).status() == 200
+    close(members.planner)
+    expect billed(members.town)[0] == bill
+  })
+}
+
+test "a trade at just the bid pays no levy, and the trader's others don't make up for it" {
+  with_server(() => {
+    Valley { planner, mill, town, .. } = join_valley()
+    open_round(planner, Plan { ..samples.valley(), levy: 0.25 })
+    _ = offer(town, "sell", 10, "1")
+    _ = offer(town, "sell", 20, "2")
+    _ = offer(mill, "buy", 30, "2")
+    close(planner)
+    expect billed(mill) == [
+      "55.00 + 2.50 - 0.00 = 57.50",
+      "10 from 10 for 15.00 + 2.50",
+      "20 from 20 for 40.00 + 0.00",
+    ]
+  })
+}
+
 test "a revision changes the levy, unless it isn't a price" {
   with_drought(members => {
     Drought { planner, farm, town, .. } = members
@@ -1462,9 +1599,12 @@ test "a revision changes the levy, unless it isn't a price" {
 
     expect planner.get(round).body == revised.body
     close(planner)
-    kill()
-    start([])
-    expect town.get(round).json_at("levy") == "0.50"
+    for has_restarted in [false, true] {
+      if has_restarted { start([]) }
+      shown = town.get(round)
+      expect shown.int_at("revision") == 1 and shown.json_at("levy") == "0.50"
+      expect billed(town) == ["280.00 + 45.00 - 0.00 = 325.00", "90 from 100 for 280.00 + 45.00"]
+    }
   })
 }
 
@@ -1474,5 +1614,7 @@ test "a revision that leaves out the levy sets it to 0.00" {
     open_example(members, example_with_levy("0.25"))
     expect planner.put("{round}/plan", "\{\"plan\":{example_json}}").status() == 200
     expect town.get(round).json_at("levy") == "0.00"
+    close(planner)
+    expect billed(town)[0] == "280.00 + 0.00 - 0.00 = 280.00"
   })
 }

@@ -70,10 +70,19 @@ data BilledTrade {
   released: Int,
   delivered: Int,
   amount: Money,
+  levy: Money,
 }
 
 // `due` is negative if the trader is owed money.
-data Bill { trader: Name, charges: Money, credits: Money, due: Money, trades: List<BilledTrade> }
+data Bill {
+  trader: Name,
+  charges: Money,
+  levy: Money,
+  credits: Money,
+  due: Money,
+  trades: List<BilledTrade>,
+}
+
 data Bills is Json { bills: List<Bill> }
 
 spec fn BilledTrade.shows(self, line: BillLine) -> Bool {
@@ -88,12 +97,21 @@ spec fn BilledTrade.at_own_price(self) -> Int {
   if @side is :buy { @price.units * @delivered } else { -@price.units * @released }
 }
 
-fn Bill.new(outcome: Outcome, statement: Statement) -> Bill {
+// What the exchange takes on one side of a trade. A buyer never pays more than they bid, and the
+// levy can't change the trade, so it's the levy that gives way.
+fn levy_on(line: BillLine, per_unit: Price) -> Money {
+  if line.offer.side is :sell { return 0 }
+  min(per_unit * line.delivered, line.offer.price * line.delivered - line.amount)
+}
+
+fn Bill.new(outcome: Outcome, statement: Statement, levy_per_unit: Price) -> Bill {
   claim result.trader == statement.trader and result.trades.size == statement.lines.size
   claim every at, trade in result.trades { trade.shows(statement.lines[at]) }
   claim result.charges.units
     == result.trades.sum(trade => if trade.side is :buy { trade.amount.units } else { 0 })
-  claim result.due.units == statement.cents_due() == result.charges.units - result.credits.units
+  claim result.charges.units - result.credits.units == statement.cents_due()
+  claim result.levy.units == result.trades.sum(trade => trade.levy.units)
+  claim result.due.units == result.charges.units + result.levy.units - result.credits.units
 
   // Nobody is overbilled, even if they both buy and sell.
   claim if every line in statement.lines { line.keeps_price() } {
@@ -111,18 +129,21 @@ fn Bill.new(outcome: Outcome, statement: Statement) -> Bill {
       released: line.released,
       delivered: line.delivered,
       amount: line.amount,
+      levy: levy_on(line, levy_per_unit),
     }
   })
 
   (charges, credits) = (statement.charges(), statement.credits())
-  Bill { trader: statement.trader, charges, credits, due: charges - credits, trades }
+  levy = trades.sum(trade => trade.levy)
+  Bill { trader: statement.trader, charges, levy, credits, due: charges + levy - credits, trades }
 }
 
 fn show_bills(caller: SignedIn<Text>, request: Request, week: Week) -> Bills {
   database.read(request, state => {
     outcome = outcome_of(state, week)
     statements = visible_statements(state, access.viewer_for(caller), week)
-    Bills { bills: statements.map(statement => Bill(outcome, statement)) }
+    levy = error.found(state.rounds.get(week)).levy
+    Bills { bills: statements.map(statement => Bill(outcome, statement, levy)) }
   })
 }
 
