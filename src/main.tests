@@ -1457,13 +1457,25 @@ fn billed(trader: TestClient) -> List<Text> {
   lines
 }
 
+fn total_levy_seen(member: TestClient) -> Text { member.get("{round}/bills").json_at("total_levy") }
+
 test "the buyer pays the levy on top of the amount, and the seller pays none" {
   with_drought(members => {
-    Drought { planner, farm, town, .. } = members
+    Drought { planner, farm, town, dairy, .. } = members
     open_example(members, example_with_levy("0.25"))
     close(planner)
+    expect [planner, town, farm, dairy].map(total_levy_seen) == ["22.50", "22.50", "0.00", "0.00"]
     expect billed(town) == ["280.00 + 22.50 - 0.00 = 302.50", "90 from 100 for 280.00 + 22.50"]
     expect billed(farm) == ["0.00 + 0.00 - 280.00 = -280.00", "90 from 100 for 280.00 + 0.00"]
+  })
+}
+
+test "the exchange takes nothing if the plan gives no levy" {
+  with_drought(members => {
+    open_example(members, example_json)
+    close(members.planner)
+    expect billed(members.town)[0] == "280.00 + 0.00 - 0.00 = 280.00"
+    expect total_levy_seen(members.planner) == "0.00"
   })
 }
 
@@ -1521,6 +1533,7 @@ test "a bill's levy is the sum over its trades" {
     expect billed(dairy) == ["62.50 + 3.75 - 0.00 = 66.25", "25 from 25 for 62.50 + 3.75"]
     expect billed(farm)[0] == "0.00 + 0.00 - 165.00 = -165.00"
     expect billed(orchard)[0] == "0.00 + 0.00 - 192.50 = -192.50"
+    expect [planner, town, dairy].map(total_levy_seen) == ["17.25", "13.50", "3.75"]
   })
 }
 
@@ -1543,6 +1556,8 @@ test "the levy on the most water is billed to the cent" {
       "500000000000000.00 + 400000010000000.00 - 0.00 = 900000010000000.00",
       "1000000000 from 1000000000 for 500000000000000.00 + 400000010000000.00",
     ]
+
+    expect total_levy_seen(planner) == "400000010000000.00"
   })
 }
 
@@ -1604,6 +1619,7 @@ test "a revision changes the levy, unless it isn't a price" {
       shown = town.get(round)
       expect shown.int_at("revision") == 1 and shown.json_at("levy") == "0.50"
       expect billed(town) == ["280.00 + 45.00 - 0.00 = 325.00", "90 from 100 for 280.00 + 45.00"]
+      expect total_levy_seen(planner) == "45.00"
     }
   })
 }

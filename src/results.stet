@@ -83,7 +83,7 @@ data Bill {
   trades: List<BilledTrade>,
 }
 
-data Bills is Json { bills: List<Bill> }
+data Bills is Json { bills: List<Bill>, total_levy: json.Number }
 
 spec fn BilledTrade.shows(self, line: BillLine) -> Bool {
   (@offer, @side, @price) == (line.offer.id[..], line.offer.side, line.offer.price)
@@ -138,12 +138,26 @@ fn Bill.new(outcome: Outcome, statement: Statement, levy_per_unit: Price) -> Bil
   Bill { trader: statement.trader, charges, levy, credits, due: charges + levy - credits, trades }
 }
 
+// In cents. One bill fits in a Money, but a large river's levies together may not.
+fn total_levy(bills: [Bill]) -> i128 { bills.sum(bill => i128(bill.levy.units)) }
+
+// Writes cents as a Money would be written.
+fn as_money(cents: i128) -> json.Number {
+  require cents >= 0
+
+  json.Number.of("{cents / 100}.{Int(cents % 100).zero_pad(2)}") else panic("that's a number")
+}
+
+fn Bills.new(outcome: Outcome, statements: [Statement], levy_per_unit: Price) -> Bills {
+  bills = statements.map(statement => Bill(outcome, statement, levy_per_unit))
+  Bills { total_levy: as_money(total_levy(bills)), bills }
+}
+
 fn show_bills(caller: SignedIn<Text>, request: Request, week: Week) -> Bills {
   database.read(request, state => {
     outcome = outcome_of(state, week)
     statements = visible_statements(state, access.viewer_for(caller), week)
-    levy = error.found(state.rounds.get(week)).levy
-    Bills { bills: statements.map(statement => Bill(outcome, statement, levy)) }
+    Bills(outcome, statements, error.found(state.rounds.get(week)).levy)
   })
 }
 
