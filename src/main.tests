@@ -1398,16 +1398,18 @@ test "whatever fails, a revision is saved whole or not at all, and a retry doesn
   with_drought(members => {
     ids = open_with_offers(members)
     retrying = members.planner.with_header("idempotency-key", "revision")
-    reply = simulate(() => revise(retrying, drought(1100)))
+    entered = Plan { ..drought(1100), levy: 0.25 }
+    reply = simulate(() => revise(retrying, entered))
 
     shown = members.farm.get(round)
     is_revised = shown.int_at("revision") == 1
     if reply.end is :status(200) { expect is_revised }
     expect shown.int_at("planned.balance.entering") == (if is_revised { 1100 } else { 1200 })
     expect shown.int_at("allowances.0.units") == (if is_revised { 141 } else { 200 })
+    expect shown.json_at("levy") == (if is_revised { "0.25" } else { "0.00" })
     expect units_left(members, ids) == (if is_revised { after_cut } else { as_sealed })
 
-    expect revise(retrying, drought(1100)).int_at("revision") == 1
+    expect revise(retrying, entered).int_at("revision") == 1
     expect units_left(members, ids) == after_cut
   })
 }
@@ -1632,5 +1634,26 @@ test "a revision that leaves out the levy sets it to 0.00" {
     expect town.get(round).json_at("levy") == "0.00"
     close(planner)
     expect billed(town)[0] == "280.00 + 0.00 - 0.00 = 280.00"
+  })
+}
+
+test "of levies that race with closing, the bills have the last one that was accepted" {
+  with_drought(members => {
+    Drought { planner, town, .. } = members
+    open_example(members, example_with_levy("0.25"))
+    replies = simulate(only: [], () => tasks.map_index(3, racer => match racer {
+      0 => planner.post("{round}/close", "")
+      1 => revise(planner, levied(0.50))
+      else => revise(planner, levied(0.10))
+    }))
+
+    expect replies.map(reply => reply.status()) is [202, 200 | 409, 200 | 409]
+    wait_for_closing(town)
+    accepted = replies.filter(reply => reply.status() == 200)
+    latest = accepted.max_by(reply => reply.int_at("revision"))?.json_at("levy") else "0.25"
+    expect town.get(round).json_at("levy") == latest
+    expect (latest[..], total_levy_seen(planner)[..]) is ("0.25", "22.50")
+      | ("0.50", "45.00")
+      | ("0.10", "9.00")
   })
 }

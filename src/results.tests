@@ -1,5 +1,7 @@
+import random
 import ./holding { Holding, Offer }
 import ./plan { Allowance, Plan, PlannedChannel, PlannedSite }
+import ./random_round { huge, RandomRound, small, thin }
 import ./river { max_sites, max_units }
 import ./settlement { Settlement }
 
@@ -37,4 +39,47 @@ test "a week's levies are added up to the cent, even past what a Money holds" {
   Settlement { outcome, statements, .. } = settlement.settle(chain_of_lakes().river(), holdings)
   expect json.encode(Bills(outcome, statements, 499_999.99))
     .ends_with(`"total_levy":99999998000000000.00}`)
+}
+
+// A random round's bills without a levy, and with one that's on the scale of its prices.
+data Compared { per_unit: Price, free: Bills, levied: Bills }
+
+fn Compared.new(seed: u64) -> Compared {
+  scale = each(small, thin, huge)
+  RandomRound { plan, holdings, .. } = RandomRound(seed, scale)
+  Settlement { outcome, statements, .. } = settlement.settle(plan.river(), holdings)
+
+  var rng = random.new(seed)
+  per_unit = Money.units(rng.between(1, (scale.cents - scale.least_cents) / 2))
+  Compared {
+    per_unit,
+    free: Bills(outcome, statements, 0),
+    levied: Bills(outcome, statements, per_unit),
+  }
+}
+
+test "what's due adds up to the total levy" (seed: u64) {
+  Compared { free, levied, .. } = Compared(seed)
+  for week in [free, levied] {
+    expect json.encode(week.bills.sum(bill => bill.due)) == json.encode(week.total_levy)
+  }
+}
+
+test "a buyer pays the whole levy, or else just their bid, and never more" (seed: u64) {
+  Compared { per_unit, levied, .. } = Compared(seed)
+  for trade in levied.bills.flat_map(bill => bill.trades.filter(it => it.side is :buy)) {
+    (paid, bid) = (trade.amount + trade.levy, trade.price * trade.delivered)
+    expect paid <= bid and 0 <= trade.levy <= per_unit * trade.delivered
+    expect trade.levy == per_unit * trade.delivered or paid == bid
+  }
+}
+
+test "a levy only adds to what a trader pays for the water that they buy" (seed: u64) {
+  Compared { free, levied, .. } = Compared(seed)
+  expect free.bills == levied.bills.map(bill => Bill {
+    ..bill,
+    levy: 0,
+    due: bill.due - bill.trades.sum(it => if it.side is :buy { it.levy } else { 0 }),
+    trades: bill.trades.map(it => if it.side is :buy { BilledTrade { ..it, levy: 0 } } else { it }),
+  })
 }
