@@ -1,5 +1,6 @@
 // Runs the largest rounds that the limits allow through the built server: those on the longest
-// river, the one with the most trades, and those that take the most rationing.
+// river, the one with the most trades, the one with the most levy, and those that take the most
+// rationing.
 import exec
 import json { Json }
 import settings
@@ -62,6 +63,7 @@ data Plan {
   channels: List<Channel>,
   allowances: List<Allowance>,
   ration: Bool = false,
+  levy: Hundredths = 0,
 }
 
 data NewPlan is Json { plan: Plan }
@@ -76,6 +78,7 @@ fn is_seller(trader: Int) -> Bool { trader % 2 == 0 }
 // the mouth. The first channel has `room` to spare.
 fn longest_river(room: Int) -> Plan {
   Plan {
+    levy: 123_456.78,
     sites: List.filled_by(site_count, at => Site {
       name: longest_name(at),
       inflow: if at == 0 { 1_000_000_000 } else { 0 },
@@ -106,6 +109,7 @@ fn offer_on_longest_river(trader: Int) -> Offer {
 // loses 1%. The sellers are at the lakes, which are sites 0 and 2, and the buyers are at the farms.
 fn gated_lakes() -> Plan {
   Plan {
+    levy: 1_000_000,
     sites: List.filled_by(4, at => Site { name: longest_name(at), inflow: 250_000_000 }),
     channels: [(0, 2), (0, 1), (2, 3)].map(((from, to)) => Channel {
       name: longest_name(to),
@@ -131,6 +135,43 @@ fn offer_on_gated_lakes(trader: Int) -> Offer {
     Offer { side: "sell", units: 500_000, price: 990_000 - Hundredths.units(trader / 4) }
   } else {
     Offer { side: "buy", units: 99 * 1400 + 60, price: 1_000_000 }
+  }
+}
+
+// Each site has all the water that it may, with one or two sellers and as many buyers. No channel
+// has any room.
+fn chain_of_lakes() -> Plan {
+  Plan {
+    levy: 499_999.99,
+    sites: List.filled_by(site_count, at => Site { name: longest_name(at), inflow: 1_000_000_000 }),
+    channels: List.filled_by(site_count - 1, at => Channel {
+      name: longest_name(at),
+      from: longest_name(at),
+      to: longest_name(at + 1),
+      capacity: 0,
+      protected_flow: 0,
+      seepage_percent: 0,
+    }),
+    allowances: List.filled_by(trader_count, at => Allowance {
+      trader: "trader{at}",
+      site: longest_name(lake_of(at)),
+      units: if is_seller(at) { share_of_lake(at) } else { 0 },
+    }),
+  }
+}
+
+fn lake_of(trader: Int) -> Int { trader / 2 % site_count }
+
+fn share_of_lake(trader: Int) -> Int {
+  if lake_of(trader) < trader_count / 2 - site_count { 500_000_000 } else { 1_000_000_000 }
+}
+
+fn offer_on_chain_of_lakes(trader: Int) -> Offer {
+  units = share_of_lake(trader) / offers_each
+  if is_seller(trader) {
+    Offer { side: "sell", units, price: 0 }
+  } else {
+    Offer { side: "buy", units, price: 1_000_000 }
   }
 }
 
@@ -247,9 +288,7 @@ fn trade_and_close(
 
 fn fetch(client: web.Client, path: Url) -> json.Doc { json.parse(client.get(path).body) }
 
-// Waits for the round to close, and reads all of its results. Returns the reason for each of the
-// last offer's refusals.
-fn read_results(planner: web.Client, week: Str) -> List<Text> {
+fn wait_for_closing(planner: web.Client, week: Str) {
   started = Clock.monotonic()
   while fetch(planner, "/rounds/{week}").at("status").text() != "closed" {
     if Clock.monotonic() - started > 5m { panic("the round didn't close") }
@@ -257,6 +296,28 @@ fn read_results(planner: web.Client, week: Str) -> List<Text> {
   }
 
   Console.print("{week} closed in {Clock.monotonic() - started}")
+}
+
+// Checks that the bills add up, and returns the week's levy in cents.
+fn read_bills(planner: web.Client, week: Str) -> i128 {
+  started = Clock.monotonic()
+  Bills { bills, total_levy } = planner.get_json<Bills>("/rounds/{week}/bills")
+  Console.print("its bills were read in {Clock.monotonic() - started}")
+
+  cents = i128.parse(total_levy.source.replace(".", ""))
+  if bills.all(bill => bill.due == 0) { panic("nothing was traded") }
+  if bills.sum(bill => i128(bill.due.units)) != cents { panic("the bills don't come to the levy") }
+  if bills.sum(bill => i128(bill.due.units - bill.levy.units)) != 0 {
+    panic("the bills don't cancel out")
+  }
+
+  cents
+}
+
+// Waits for the round to close, and reads all of its results. Returns the reason for each of the
+// last offer's refusals.
+fn read_results(planner: web.Client, week: Str) -> List<Text> {
+  wait_for_closing(planner, week)
   balance = fetch(planner, "/rounds/{week}/releases").at("balance").decode<Balance>()
   pumped = fetch(planner, "/rounds/{week}/pumping")
     .at("pumping")
@@ -264,10 +325,7 @@ fn read_results(planner: web.Client, week: Str) -> List<Text> {
     .map(it => it.at("pump").int())
     .sum()
   if pumped + balance.lost + balance.flowing_out != 1_000_000_000 { panic("water went missing") }
-
-  bills = planner.get_json<Bills>("/rounds/{week}/bills").bills
-  if bills.all(bill => bill.due == 0) { panic("nothing was traded") }
-  if bills.sum(bill => bill.due) != 0 { panic("the bills don't cancel out") }
+  if read_bills(planner, week) == 0 { panic("nothing was levied") }
 
   offers = fetch(planner, "/rounds/{week}/offers")
   last = offers.at("offers").item(trader_count * offers_each - 1).at("id").text()
@@ -278,8 +336,8 @@ fn read_results(planner: web.Client, week: Str) -> List<Text> {
 }
 
 data Balance is Json { lost: Int, flowing_out: Int }
-data Bill { due: Hundredths }
-data Bills is Json { bills: List<Bill> }
+data Bill { levy: Hundredths, due: Hundredths }
+data Bills is Json { bills: List<Bill>, total_levy: json.Number }
 
 fn main() {
   var server = start()
@@ -321,6 +379,18 @@ fn main() {
     offer_on_gated_lakes,
   )
   if read_results(planner, "2027-03-22").is_empty() { panic("a refusal isn't explained") }
+
+  // Here the levies come to more cents than an Int holds.
+  trade_and_close(
+    planner,
+    traders,
+    Round { week: "2027-04-05", plan: chain_of_lakes() },
+    offer_on_chain_of_lakes,
+  )
+  wait_for_closing(planner, "2027-04-05")
+  if read_bills(planner, "2027-04-05") != i128(49_999_999) * site_count * 1_000_000_000 {
+    panic("some water wasn't levied")
+  }
 
   ration_and_revise(planner, traders)
 
