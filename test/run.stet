@@ -342,8 +342,10 @@ data Bills is Json { bills: List<Bill>, total_levy: json.Number }
 fn main() {
   var server = start()
   planner = enter("/login", "planner")
-  var traders = List<web.Client>()
-  for at in 0..trader_count { traders.push(enter("/join", "trader{at}")) }
+
+  // Hashing a password is slow, so several join at once. The last one's offers are listed last.
+  var traders = tasks.map_index(trader_count - 1, max_tasks: 8, at => enter("/join", "trader{at}"))
+  traders.push(enter("/join", "trader{trader_count - 1}"))
 
   // Here all that's refused is a seller's last few units, which wouldn't reach the mouth.
   trade_and_close(
