@@ -97,6 +97,19 @@ spec fn BilledTrade.at_own_price(self) -> Int {
   if @side is :buy { @price.units * @delivered } else { -@price.units * @released }
 }
 
+// A seller pays no levy. A buyer pays all of it, unless that would take them past their bid, and
+// then they pay just their bid.
+spec fn BilledTrade.is_levied_at(self, per_unit: Price) -> Bool {
+  in_full = per_unit.units * @delivered
+  if @side is :sell {
+    @levy == 0
+  } else if @amount.units + in_full <= @price.units * @delivered {
+    @levy.units == in_full
+  } else {
+    @amount.units + @levy.units == @price.units * @delivered
+  }
+}
+
 // What the exchange takes on one side of a trade. A buyer never pays more than they bid, and the
 // levy can't change the trade, so it's the levy that gives way.
 fn levy_on(line: BillLine, per_unit: Price) -> Money {
@@ -107,6 +120,7 @@ fn levy_on(line: BillLine, per_unit: Price) -> Money {
 fn Bill.new(outcome: Outcome, statement: Statement, levy_per_unit: Price) -> Bill {
   claim result.trader == statement.trader and result.trades.size == statement.lines.size
   claim every at, trade in result.trades { trade.shows(statement.lines[at]) }
+  claim every trade in result.trades { trade.is_levied_at(levy_per_unit) }
   claim result.charges.units
     == result.trades.sum(trade => if trade.side is :buy { trade.amount.units } else { 0 })
   claim result.charges.units - result.credits.units == statement.cents_due()
@@ -116,6 +130,15 @@ fn Bill.new(outcome: Outcome, statement: Statement, levy_per_unit: Price) -> Bil
   // Nobody is overbilled, even if they both buy and sell.
   claim if every line in statement.lines { line.keeps_price() } {
     result.due.units <= result.trades.sum(trade => trade.at_own_price())
+  }
+
+  // The exchange never pays out or takes more than its levy, and no trade costs more than was bid.
+  claim if every line in statement.lines { line.keeps_price() } {
+    every trade in result.trades {
+      0 <= trade.levy.units <= levy_per_unit.units * trade.delivered
+        and (trade.side is :sell
+          or trade.amount.units + trade.levy.units <= trade.price.units * trade.delivered)
+    }
   }
 
   trades = statement.lines.map(line => {
@@ -139,7 +162,11 @@ fn Bill.new(outcome: Outcome, statement: Statement, levy_per_unit: Price) -> Bil
 }
 
 // In cents. One bill fits in a Money, but a large river's levies together may not.
-fn total_levy(bills: [Bill]) -> i128 { bills.sum(bill => i128(bill.levy.units)) }
+fn total_levy(bills: [Bill]) -> i128 {
+  claim result == bills.sum(bill => bill.levy.units)
+
+  bills.sum(bill => i128(bill.levy.units))
+}
 
 // Writes cents as a Money would be written.
 fn as_money(cents: i128) -> json.Number {
@@ -149,7 +176,23 @@ fn as_money(cents: i128) -> json.Number {
 }
 
 fn Bills.new(outcome: Outcome, statements: [Statement], levy_per_unit: Price) -> Bills {
+  claim result.bills.size == statements.size
+  claim every at, bill in result.bills {
+    bill.due.units - bill.levy.units == statements[at].cents_due()
+      and every trade in bill.trades { trade.is_levied_at(levy_per_unit) }
+  }
+
+  claim result.total_levy == as_money(total_levy(result.bills))
+
+  // A whole week's statements cancel out, so what's due on its bills is just what the exchange
+  // takes.
+  claim if statements.sum(statement => statement.cents_due()) == 0 {
+    result.bills.sum(bill => bill.due.units) == total_levy(result.bills)
+  }
+
   bills = statements.map(statement => Bill(outcome, statement, levy_per_unit))
+  prove bills.sum(bill => bill.due.units - bill.levy.units)
+    == statements.sum(statement => statement.cents_due())
   Bills { total_levy: as_money(total_levy(bills)), bills }
 }
 
