@@ -78,6 +78,42 @@ A revision replaces the whole plan. A cut comes out of a trader's offers to sell
 and a trader who is left out or moved to another site loses all of their offers. Revising the plan
 back restores none of them, so preview it first.
 
+## Charging a levy
+
+A plan's `levy` is what a buyer pays the exchange for each delivered unit, on top of the trade's
+`amount`. It's written as a price is, and is 0.00 if left out, even in a revision. Every member sees
+it in the round. Here is the first week again, with a levy, in the same shell:
+
+```sh
+call "$planner" /rounds '{"week": "2027-03-22", "plan": {"levy": 0.25,
+  "sites": [{"name": "dam", "inflow": 1200}, {"name": "mouth"}],
+  "channels": [{"name": "gorge", "from": "dam", "to": "mouth",
+                "capacity": 1100, "protected_flow": 800, "seepage_percent": 10}],
+  "allowances": [{"trader": "farm", "site": "dam", "units": 200},
+                 {"trader": "town", "site": "mouth", "units": 300}]}}'
+
+round=/rounds/2027-03-22
+call "$farm" $round/offers '{"side": "sell", "units": 200, "price": 2.00}'
+call "$town" $round/offers '{"side": "buy", "units": 150, "price": 4.00}'
+call "$planner" $round/close '{}'; sleep 1
+call "$town" $round/bills
+```
+
+```json
+{"bills": [{"trader": "town", "charges": 280.00, "levy": 22.50, "credits": 0.00, "due": 302.50,
+            "trades": [{"offer": "…", "side": "buy", "price": 4.00,
+                        "other_offer": "…", "other_site": "dam",
+                        "released": 100, "delivered": 90, "amount": 280.00, "levy": 22.50}]}],
+ "total_levy": 22.50}
+```
+
+The farm pays no levy, and is still owed 280.00. `total_levy` is the sum over the bills that are
+listed, so the planner's is what the exchange takes that week.
+
+**A levy never takes a buyer past their bid.** Where it would, that trade's levy is only what the
+bid leaves. With a levy of 1.00, the town would pay 80.00 and not 90.00, which makes 4.00 a unit in
+all.
+
 ## Accounts
 
 **To replace the planner,** restart with a `PLANNER_NAME` that nobody has, and a `PLANNER_PASSWORD`:
@@ -112,9 +148,9 @@ offers, pumping or bills, a trader gets their own, and the planner gets everyone
 | `POST /join`, `/login`, `/logout` | Accounts, by `name` and `password` |
 | `POST /password` | Changes the caller's password, by `old_password` and `new_password` |
 | `POST /rounds` | The planner opens the round of the `week` that starts on that Monday |
-| `POST /plans/preview` | Shows the planner the flows and allowances that a `plan` would give |
+| `POST /plans/preview` | Shows the planner the levy, flows and allowances that a `plan` would give |
 | `GET /rounds?from=&limit=` | Lists the rounds, latest first. Pass a page's `next` as `from` |
-| `GET /rounds/:week` | Its `status`, its `revision`, its flows before trading, and its allowances |
+| `GET /rounds/:week` | Its `status`, its `revision`, its `levy`, its flows before trading, and its allowances |
 | `PUT /rounds/:week/plan` | The planner replaces an open round's `plan`. It answers as the `GET` does |
 | `DELETE /rounds/:week` | The planner cancels an open round, with its offers |
 | `POST /rounds/:week/offers` | Seals an offer. Send an `idempotency-key` header to retry safely |
@@ -123,7 +159,7 @@ offers, pumping or bills, a trader gets their own, and the planner gets everyone
 | `POST /rounds/:week/close` | The planner closes it. Its status goes from `open` to `closing`, and then `closed` |
 | `GET /rounds/:week/releases` | What to release into each channel, and the water balance |
 | `GET /rounds/:week/pumping` | What each trader pumps |
-| `GET /rounds/:week/bills` | Each trade, and what's `due`, which is negative if the trader is owed |
+| `GET /rounds/:week/bills` | Each trade, its levy, and what's `due`, which is negative if the trader is owed |
 | `GET /rounds/:week/offers/:id/refusals` | The offer's refused trades, each with a `channel` and a `reason` |
 
 - **Sites** are where water enters, channels meet and traders pump. At a fork, give all channels but
@@ -136,10 +172,10 @@ offers, pumping or bills, a trader gets their own, and the planner gets everyone
   downstream lowers it, and loses less.
 - **A refusal's reason** is `capacity`, `protected_flow`, `seepage` (the bid doesn't cover the
   losses) or `rounding` (the trade doesn't work out in whole units).
-- **Limits:** 200 sites and 500 traders in a round, 4 offers each, 1,000,000,000 units, a price of
-  1,000,000.00, and names of 100 bytes. A full round usually closes in a second or two. With a
-  million blocked pairs it took 12 seconds, and with a million that each just fail to break even, 5
-  minutes. If those had all ten retries, that would be about half of the hour that a try may take.
+- **Limits:** 200 sites and 500 traders in a round, 4 offers each, 1,000,000,000 units, a price or a
+  levy of 1,000,000.00, and names of 100 bytes. A full round usually closes in a second or two. With
+  a million blocked pairs it took 12 seconds, and with a million that each just fail to break even,
+  5 minutes. If those had all ten retries, that would be about half of the hour that a try may take.
   Rationing 500 traders who stop at 200 different sites took under 0.1 seconds.
 
 [NOTES.md](NOTES.md) has the rules, and the choices made where the spec is silent.
@@ -177,14 +213,19 @@ offers, pumping or bills, a trader gets their own, and the planner gets everyone
 - Each trade on a trader's statement is for one of their own offers. A buyer pays no more per
   delivered unit than they bid, a seller gets no less than they asked, and no offer is filled past
   its units.
-- The buyers pay just what the sellers get. Each site's traders pump just what the river gives that
-  site, and nobody pumps less than nothing.
+- Before the levy, the buyers pay just what the sellers get. Each site's traders pump just what the
+  river gives that site, and nobody pumps less than nothing.
 
 **Proved, about what's issued**
 - A release schedule shows the cleared river's own flows, limits and balance.
 - A pumping schedule shows the statement's allowance, plus what was bought, less what was sold.
-- A bill shows each of the statement's trades. What's due is its charges less its credits, which is
-  never more than those trades come to at the trader's own prices.
+- A bill shows each of the statement's trades, with the same units and amount whatever the levy is.
+  What's due is its charges plus its trades' levies, less its credits, which is never more than
+  those trades come to at the trader's own prices.
+- A seller pays no levy. A buyer pays all of it on each delivered unit, unless that would take the
+  trade past their bid, and then they pay just their bid. No levy is negative.
+- Over all of a week's bills, what's due adds up to the levies, to the cent. Writing that sum as
+  `total_levy` is only tested.
 
 **Proved, about accounts**
 - Only the code that appoints the planner uses the library's call to change a member's role, and
@@ -200,6 +241,7 @@ would also meet them.
 - A round has only a river and allowances that the proof of clearing covers, and they change only in
   a revision, which is counted. The job checks that they're covered again before it clears, and that
   the offers are frozen.
+- A round's levy changes only in a revision.
 - A revision leaves each trader with just the offers that carrying them over gives, or with none if
   they've moved. This check uses the same code as the route does.
 
@@ -216,6 +258,8 @@ would also meet them.
   no earlier grant. These are also tried with units and seepage up to their limits.
 - Which offer a cut shrinks first, who loses their offers in a revision, and that a preview shows
   what a round would.
+- That a round is billed at its latest plan's levy, and that a levy changes no trade, schedule or
+  refusal. Clearing isn't given the levy.
 - Saving the plan and the results, the routes' replies, and the other offer that a bill or a refusal
   names.
 - That offers, revisions and closings survive races, crashes and disk faults, and that no reply,
