@@ -182,58 +182,61 @@ offers, pumping or bills, a trader gets their own, and the planner gets everyone
 
 ## What's proved, and what's tested
 
-**Proved, about the plan and the offers**
+The proofs cover the code that works out a round. They don't cover signing in, finding the member
+whom a plan names, saving and fetching the right data, or writing replies, and they don't rule out a
+panic there. Nor do they say that a workable plan is accepted, or that a workable trade is made.
+
+**Proved, about the plan**
 - An accepted plan's river has the sites, inflows, capacities, protected flows, seepage and
-  diversions that the planner entered. Each site takes just what's granted there, and each trader's
-  holding has the site, entitlement and priority that were entered.
+  diversions that the planner entered. Each allowance has the site, entitlement and priority that
+  were entered, and each site takes just what's granted there.
 - Nobody is granted more than their entitlement, or less unless the plan asks for rationing.
-- An allowance is cut only if the test for a shortage fails with one more unit at its site, and it
-  names the place that the test does. That this test is right about the river is only tested.
-- A trader's offers to sell never add up to more than their allowance. An offer that fits the
-  allowance and the quota, and couldn't trade with the trader's own, is accepted into their holding.
-  A withdrawal removes just that offer.
-- When offers are carried into a revised holding, the units for sale fall by just as much as the
-  allowance did, or to nothing. What wasn't for sale stays unoffered, as far as the new allowance
-  goes. No offer is new, larger or repriced, every bid stays, and without a cut nothing changes.
-- Outside the code that closes a round or carries offers over, a stored offer is read only for its
-  trader, or for the planner once the round is no longer open. An allowance that's read is just the
-  holding's trader, site, units, priority and cut. This trusts sign-in, the store, and that a route
-  names the offer's own week. It doesn't follow an offer once it's been read.
-- Carrying offers over gives back only a row that's private to the same trader. Whatever the offers
-  are, it doesn't fail or panic, and the planner can read just the allowance that was granted.
+- An allowance is cut only where the service finds a shortage, and it names the place that was
+  found. That the river really couldn't spare it one more unit is only tested.
+
+**Proved, about offers**
+- A trader's offers to sell never add up to more than their allowance.
+- An offer is accepted if it fits the allowance and the limit of four, and couldn't trade with the
+  trader's own. A withdrawal removes just that offer.
+- When a trader's offers are fitted to a smaller allowance, the units for sale fall by just as much
+  as the allowance did, or to nothing. What wasn't for sale stays unoffered, as far as the new
+  allowance goes. No offer is new, larger or repriced, every bid stays, and without a cut nothing
+  changes. That a revision does this for each trader who stays at their site is only tested.
+- A stored offer is read only for its trader, to close or revise its round, or for the planner once
+  the round is no longer open. That no reply then gives it away is only tested.
+- Reading an allowance shows nothing about its trader's offers. In a revision, the offers that are
+  kept stay private to their trader, and keeping them can't fail or change the allowance that the
+  planner sees.
 
 **Proved, about clearing**
-- For any accepted plan and any offers, clearing ends, and doesn't panic. This leaves out running
-  out of memory or of the job's hour, and saving the results.
-- A round's bills have at most 50,000 lines. Saving and reading them is only tested, with 40,000.
+- For any accepted plan and any offers, clearing ends, and doesn't panic. It could still run out of
+  memory, or of the hour that a try may take.
 - No channel goes below its protected flow or above its capacity, and trading changes no limit,
   inflow or outflow.
 - The water that enters equals the water taken, lost and flowing out, at each site and over the
   whole river, before and after any trades. A channel loses its percentage, rounded up.
-- Each trade on a trader's statement is for one of their own offers. A buyer pays no more per
-  delivered unit than they bid, a seller gets no less than they asked, and no offer is filled past
-  its units.
-- Before the levy, the buyers pay just what the sellers get. Each site's traders pump just what the
-  river gives that site, and nobody pumps less than nothing.
+- A trader trades only under their own offers, and no offer is filled past its units. A buyer pays
+  no more per delivered unit than they bid, and a seller gets no less than they asked.
+- Before the levy, the buyers pay just what the sellers get.
+- Each site's traders pump just what the river gives that site, and nobody pumps less than nothing.
+- A round's bills have at most 50,000 lines. Saving and reading them is only tested, with 40,000.
 
-**Proved, about what's issued**
-- A release schedule shows the cleared river's own flows, limits and balance.
-- A pumping schedule shows the statement's allowance, plus what was bought, less what was sold.
-- A bill shows each of the statement's trades, with the same units and amount whatever the levy is.
-  What's due is its charges plus its trades' levies, less its credits, which is never more than
-  those trades come to at the trader's own prices.
+**Proved, about schedules and bills**
+- A release schedule shows the river's flows, limits and balance after trading.
+- A pumping schedule shows the trader's allowance, plus what they bought, less what they sold.
+- A bill shows each of the trader's trades, with the same units and amount whatever the levy is.
+- What's due is the bill's charges plus its levy, less its credits. It's never more than the trades
+  would come to at the trader's own prices.
 - A seller pays no levy. A buyer pays all of it on each delivered unit, unless that would take the
-  trade past their bid, and then they pay just their bid. No levy is negative.
+  trade past their bid, and then they pay just their bid. No levy is negative. That the levy is the
+  one in the round's latest plan is only tested.
 - Over all of a week's bills, what's due adds up to the levies, to the cent. Writing that sum as
   `total_levy` is only tested.
 
 **Proved, about accounts**
-- Only the code that appoints the planner uses the library's call to change a member's role, and
-  nothing uses its call to set a password without the old one. What that code does is only tested.
-
-These proofs stop at the store and at the routes. They don't say that a route picks the right rows
-or writes them as JSON, or that it doesn't panic while it does. A clearing that made no trades
-would also meet them.
+- Only the code that appoints the planner uses the library's call to change a member's role. Whom it
+  appoints is only tested.
+- Nothing uses the library's call to set a password without the old one.
 
 **Checked at run time,** on every change to the store
 - Only the planner opens, revises, cancels or closes a round. Only its trader or a revision changes
