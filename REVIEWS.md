@@ -59,3 +59,70 @@ All of it was against the built server.
   data file cut short, the service refuses to start.
 - Rounds of 500 traders and 2,000 offers, on up to 200 sites. Bills of 40,000 lines took 0.15
   seconds to read.
+
+## 2027-01-08, second review, at 2a12c96
+The code is the same as in the review above, so its bug still stands.
+
+### Bug: a week's bills can never be read if one seller is owed too much
+This takes a river and prices near the limits, so an ordinary week won't meet it.
+
+**Input.** The planner opens a round with no levy, and:
+- a site `lake`, and 185 sites `spring0` to `spring184`, each of the 186 with an inflow of
+  1,000,000,000
+- a channel from each spring to the lake, with a `capacity` of 1,000,000,000, a `protected_flow` of
+  0 and a `seepage_percent` of 99.5
+- a seller at the lake with 1,000,000,000 units, and a buyer at each spring with 0
+
+The seller offers 1,000,000,000 at 0.00, and each buyer bids for 1,000,000,000 at 1,000,000.00. All
+of it is accepted, and the round closes. Then ask for `GET /rounds/:week/bills`.
+
+**Right answer.** 200. Each buyer owes 500,000,000,000,000.00, so the seller has `credits` of
+92,500,000,000,000,000.00. SPEC.md says that closing issues bills, and every number that was entered
+is within README.md's limits. With 184 springs, the bills are right.
+
+**What it did.** The seller and the planner both get 500 `internal`, and the log shows a panic,
+"Overflow". So the planner can read nobody's bill for that week, nor its `total_levy`. A buyer still
+gets their own bill, and the schedules still tell the seller to give up the water. A restart doesn't
+help, and a closed round can't be canceled or revised.
+
+### For the owner to decide
+README.md or NOTES.md allows each of these, but each could hurt a user.
+
+1. **A first priority can get nothing while water runs to waste,** since diversions are never cut. A
+   weir with 1,000 units diverts 600 to a canal, and has to leave 400 in the river. A town at the
+   weir, of priority 1, was granted 0 of 300. A farm on the canal, of priority 9, got all of its
+   100, and 500 flowed out of the canal's end. The town's `limited_by` names the river.
+2. **The last site may pump all of a protected flow.** In README.md's rationed river, a town at the
+   mouth that's entitled to 5,000 was granted all 990 that arrive. The gorge protects 800, and
+   nothing flows out. To keep water at the mouth, the planner has to add a channel below it.
+3. **Anyone can read the business of a trader who is alone at a site.** In README.md's first week, a
+   stranger who had just joined saw the dam's `taken` go from 200 to 100, and the mouth's from 300
+   to 390. Those are the farm's and the town's allowances and trades, without their names.
+4. **A member can block the planner's replacement,** by joining first under the new name. The
+   service then starts, and the old planner keeps every right. Only a line in the log says so.
+   Going back to a former planner's name leaves the present one in place too.
+5. **Canceling a week and opening it again drops its offers, and leaves no sign.** The round shows
+   `revision` 0, as before. A trader who then repeats their offer under its `idempotency-key` gets
+   201 with the old id, though they have no offer. Only the header `x-already-done` differs.
+6. **Closing the wrong week can't be undone.** I closed a week that was two months away, with no
+   offers. It can't be canceled or opened again, so nobody can ever trade that week's water.
+7. **A closing can take 17 minutes.** That was with 984,064 pairs that each just fail in whole
+   units, across 195 channels, and four more traders who force all ten retries. It's within the half
+   hour that README.md allows for, and a restart begins the work again.
+
+### What I tried, and found right
+All of it was against the built server.
+- Upgrades from the builds at ca9c713 and d7d76f8, with a week that was open, one that was closed,
+  and one that was killed just after the request to close it. Tokens, offers, bills and idempotency
+  keys all carried over. The old builds then refuse the newer data, and don't drop any of it.
+- 1,500 random rationed rounds of 10 to 60 sites, with forks and tributaries. For each pair that had
+  units left, I worked out the trade on the final flows. None whose prices met lacked a refusal,
+  none could still be made at its largest size, and each channel that was named for its capacity or
+  protected flow did block the next unit. What's due added up to `total_levy`.
+- Ten stops, and ten kills, during a closing. A closing that ran out of memory at 64 MB, which let
+  another week close, and finished after a restart with more.
+- Bills of 32 MB, with names of control characters, read by twelve callers at once.
+- A planner whose name is an email address, is too long, or is spelled in another case or Unicode
+  form. Older data with two planners. A replaced planner who repeats a revision under its key.
+- One idempotency key from two traders, on two bodies, and on a login with a wrong password.
+- Odd numbers in offers, odd passwords, and members' names in several scripts.
