@@ -1414,7 +1414,7 @@ test "whatever fails, a revision is saved whole or not at all, and a retry doesn
   })
 }
 
-// The rest of these tests are about the levy.
+// The next tests are about the levy.
 fn levied(levy: Price) -> Plan { Plan { ..json.decode<Plan>(example_json), levy } }
 
 fn example_with_levy(written: Str) -> Text {
@@ -1655,5 +1655,54 @@ test "of levies that race with closing, the bills have the last one that was acc
     expect (latest[..], total_levy_seen(planner)[..]) is ("0.25", "22.50")
       | ("0.50", "45.00")
       | ("0.10", "9.00")
+  })
+}
+
+// The rest of these tests are about the names that a plan may give.
+const farm_name = "Farm @ Millbrook"
+
+fn with_addresses() -> Plan {
+  json.decode<Plan>(example_json.replace("farm", farm_name).replace("town", "Ann@Example.com"))
+}
+
+test "members with an @ in their names trade like any others" {
+  with_server(() => {
+    planner = log_in("planner")
+    (farm, ann) = (session("/join", farm_name), session("/join", "ann@example.com"))
+    expect preview(planner, with_addresses()).status() == 200
+    open_round(planner, with_addresses())
+    expect offer(farm, "sell", 200, "2.00").status() == 201
+    expect offer(ann, "buy", 150, "4.00").status() == 201
+    expect revise(planner, with_addresses()).status() == 200
+    close(planner)
+    expect billed(ann) == ["280.00 + 0.00 - 0.00 = 280.00", "90 from 100 for 280.00 + 0.00"]
+  })
+}
+
+test "a name with an @ has to be a member's, and has only one allowance" {
+  with_server(() => {
+    planner = log_in("planner")
+    for name in [farm_name, "ann@example.com"] { _ = session("/join", name) }
+
+    var entered = with_addresses()
+    trader = each(Text("bob@example.com"), "ann@example.com")
+    entered.allowances.push(Allowance { trader, site: "dam", units: 0 })
+    refused = planner.post("/rounds", new_round(plan_json: json.encode(entered)))
+    expect refused.status() == 400 and refused.text_at("error") == "bad_plan"
+    expect refused.text_at("field") == "plan.allowances[2].trader"
+  })
+}
+
+test "a plan can name whoever has joined, and a member's name has at most 64 bytes" {
+  with_server(() => {
+    planner = log_in("planner")
+    for name in [Text("@farm"), "farm@", "a@b@c", `"Ann" \ Bo`, "x".repeat(64), "É@.".repeat(16)] {
+      _ = session("/join", name)
+      var entered = json.decode<Plan>(example_json)
+      entered.allowances = [Allowance { trader: name, site: "dam", units: 200 }]
+      expect grants_in(preview(planner, entered)) == "{name} 200"
+    }
+
+    expect send_login("/join", "x".repeat(65)).status() == 400
   })
 }
