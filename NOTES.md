@@ -20,6 +20,7 @@
 14. A revision tells the planner nothing about anyone's offers.
 15. Over all of a week's bills, what's due adds up to `total_levy`, to the cent.
 16. A levy changes no trade, schedule or refusal, and nothing that I'm paid for the water that I sell.
+17. A plan can name anyone who has joined.
 
 ## Other rules
 - A week is one lump of water. Schedules give weekly totals, and there's no travel time or storage.
@@ -42,7 +43,7 @@
 - The buyer and the seller split the gain evenly, so each can work out the other's price. The buyer keeps an odd cent. The service issues bills, and doesn't collect them.
 - The buyer pays the levy of the round's latest accepted plan on each delivered unit, on top of the trade's amount, as far as their bid for those units goes. That's worked out for each trade alone, so what's waived on one isn't made up on another. Sellers pay none.
 - A revision that leaves out the levy sets it to 0.00. One that changes only the levy leaves every offer as it was.
-- Anyone may join, and every member sees the river's flows and each site's total pumping. Only those whom the plan names may trade, and the planner checks who owns a name before entering it.
+- Anyone may join, and every member sees the river's flows and each site's total pumping. Only those whom the plan names may trade, and the planner checks who owns a name before entering it. That goes for a name with an `@` too, since the service confirms no address.
 - A trader has one allowance in a round, at one site. It may be 0. Their bids have to be below their own asking prices.
 - After closing, a trader is told the other offer's id and site, but not who made it.
 - A revision replaces an open round's whole plan, and counts even if it changes nothing. Of two that are sent together, the one that's saved last stands. One that's refused changes nothing. A missing or closed round is reported before a plan that doesn't work out.

@@ -173,10 +173,11 @@ offers, pumping or bills, a trader gets their own, and the planner gets everyone
 - **A refusal's reason** is `capacity`, `protected_flow`, `seepage` (the bid doesn't cover the
   losses) or `rounding` (the trade doesn't work out in whole units).
 - **Limits:** 200 sites and 500 traders in a round, 4 offers each, 1,000,000,000 units, a price or a
-  levy of 1,000,000.00, and names of 100 bytes. A full round usually closes in a second or two. With
-  a million blocked pairs it took 12 seconds, and with a million that each just fail to break even,
-  5 minutes. If those had all ten retries, that would be about half of the hour that a try may take.
-  Rationing 500 traders who stop at 200 different sites took under 0.1 seconds.
+  levy of 1,000,000.00, 64 bytes in a member's name, and 100 in a site's or a channel's. A full
+  round usually closes in a second or two. With a million blocked pairs it took 12 seconds, and with
+  a million that each just fail to break even, 5 minutes. If those had all ten retries, that would
+  be about half of the hour that a try may take. Rationing 500 traders who stop at 200 different
+  sites took under 0.1 seconds.
 
 [NOTES.md](NOTES.md) has the rules, and the choices made where the spec is silent.
 
@@ -255,6 +256,7 @@ panic there. Nor do they say that a workable plan is accepted, or that a workabl
 - That a lone bid at or above the asking price is filled, if the river and the money allow it.
 - The cut-offs of 50 sizes, ten retries and 20,000 trades.
 - That a workable plan is accepted, and that a channel with no diversion takes all that's left.
+- That a plan can name anyone who has joined.
 - Who is granted each unit, which place limits them, and which rationed plans are refused. These are
   compared with a model that grants a unit at a time, on small random plans of up to five sites.
 - That no allowance is cut while the river could spare it a unit, and that a later priority changes

@@ -53,7 +53,10 @@ fn by_member(joined: Members, holdings: [Holding]) -> Map<Text, Holding> {
   var by_id = Map<Text, Holding>()
   for at, granted in holdings {
     field = "allowances[{at}].trader"
-    member = joined.by_name(granted.trader)
+
+    // `by_name` would miss a name with an @, which it takes for an address to be confirmed. Here
+    // it's the planner who checks who owns a name.
+    member = joined.any_by_name(granted.trader)
       else fail plan.bad_field(field, "Nobody has joined under that name.")
     if by_id.has(member.id) {
       fail plan.bad_field(field, "That trader already has an allowance.")
