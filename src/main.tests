@@ -11,6 +11,7 @@ import server/scenarios {
 import server/two_worlds
 import ./holding { Price }
 import ./plan { Allowance, Plan, PlannedChannel, PlannedSite }
+import ./river { Units }
 import ./samples { drought, valley_json }
 
 with scenarios
@@ -1271,6 +1272,61 @@ test "a shrunken offer keeps its place in the order of sealing" {
     trade = town.get("{round}/bills")
     expect trade.text_at("bills.0.trades.0.other_offer") == earlier
     expect trade.text_at("bills.0.trades.0.other_site") == "dam"
+  })
+}
+
+// Revises the dam's inflow, and lists the offers that the farm is left with.
+fn offers_at(members: Drought, inflow: Units) -> List<SeenOffer> {
+  expect revise(members.planner, drought(inflow)).status() == 200
+  json.decode<List<SeenOffer>>(members.farm.get("{round}/offers").json_at("offers"))
+}
+
+// Opens the round with a grant of 141 for the farm, which offers 60 and so means to keep 81.
+fn open_keeping_81(members: Drought) -> SeenOffer {
+  open_round(members.planner, drought(1100))
+  SeenOffer { id: offer(members.farm, "sell", 60, "2.00").text_at("id"), side: "sell", units: 60 }
+}
+
+test "a forecast that rises and falls back takes nothing from an offer" {
+  with_drought(members => {
+    sale = open_keeping_81(members)
+    expect offers_at(members, 1200) == [sale]
+    start([])
+    expect offers_at(members, 1100) == [sale]
+    for inflow in [1050, 1200, 1050] {
+      expect offers_at(members, inflow) == [SeenOffer { ..sale, units: 26 }]
+    }
+
+    for inflow in [989, 1200] { expect offers_at(members, inflow).is_empty() }
+  })
+}
+
+test "a trader means to keep what they left unoffered when they last sealed an offer" {
+  with_drought(members => {
+    sale = open_keeping_81(members)
+    _ = offers_at(members, 1200)
+    expect offer(members.farm, "sell", 20, "3.00").status() == 201
+    expect offers_at(members, 1100) == [SeenOffer { ..sale, units: 21 }]
+  })
+}
+
+test "withdrawing an offer, even a bid, also says what a trader means to keep" {
+  with_drought(members => {
+    sale = open_keeping_81(members)
+    bid = offer(members.farm, "buy", 5, "1.00").text_at("id")
+    _ = offers_at(members, 1200)
+    expect members.farm.delete("{round}/offers/{bid}").status() == 204
+    expect offers_at(members, 1100) == [SeenOffer { ..sale, units: 1 }]
+  })
+}
+
+test "a refused request doesn't change what a trader means to keep" {
+  with_drought(members => {
+    sale = open_keeping_81(members)
+    _ = offers_at(members, 1200)
+    expect offer(members.farm, "sell", 141, "2.00").status() == 409
+    expect members.farm.delete("{round}/offers/missing").status() == 404
+    expect offers_at(members, 1100) == [sale]
   })
 }
 
