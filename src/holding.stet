@@ -187,3 +187,20 @@ pub spec fn Holding.is_share_of(self, entitled: Holding) -> Bool {
       none => @allowance == entitled.allowance
     }
 }
+
+// A trader who is revised to a higher allowance and then to a lower one has as much for sale as if
+// they'd gone straight to the lower. Only the prover runs this.
+pub fn detour_costs_nothing(
+  earlier: Holding,
+  take higher: Holding,
+  lower: Holding,
+) -> ProofOnly<Bool> {
+  require higher.allowance >= lower.allowance
+  claim result
+
+  var direct = copy lower, roundabout = copy lower
+  direct.inherit_offers(earlier)
+  higher.inherit_offers(earlier)
+  roundabout.inherit_offers(higher)
+  proof_only(total_for_sale(roundabout.offers) == total_for_sale(direct.offers))
+}

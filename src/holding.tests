@@ -52,29 +52,43 @@ test "a cut shrinks the dearest sale first, and of equals the later, and never a
 type Few = Int where 1 <= it <= 5
 type Allowed = Int where 0 <= it <= 20
 
-test "offers shrink as if a cut were taken a unit at a time" (
-  wanted: [(Side, Few, Few); 6],
-  allowances: (Allowed, Allowed),
+type Step = seal(Side, units: Few, price: Few) | withdraw(Few) | revise(Allowed)
+
+fn sales_in(offers: [Offer]) -> Int {
+  offers.sum(it => if it.side is :sell { it.units } else { 0 })
+}
+
+// Takes units off the offers to sell, one at a time, until no more than `most` are for sale.
+fn shrunk_to(offers: [Offer], most: Int) -> List<Offer> {
+  var left = copy offers
+  while sales_in(left) > most {
+    sales = List.filled_by(left.size, at => at).filter(at => left[at].side is :sell)
+    dearest = sales.max_by(at => (left[at].price, at)) else break
+    if left[dearest].units == 1 { _ = left.remove(dearest) } else { left[dearest].units -= 1 }
+  }
+
+  left
+}
+
+test "after any history, a revision takes just the units that its trader needs to keep" (
+  first: Allowed,
+  steps: [Step; 16],
 ) {
-  var earlier = Holding("farm", 0, allowances.0)
-  for at, (side, units, price) in wanted {
-    earlier.seal(Offer { id: "{at}", side, units, price: Money(price) }) catch _ { continue }
-  }
+  var held = Holding("farm", 0, first), meant_to_keep = Int(first)
+  for at, step in steps {
+    match step {
+      :seal(side, units, price) => {
+        held.seal(Offer { id: "{at}", side, units, price: Money(price) }) catch _ { continue }
+      }
+      :withdraw(nth) => if not held.withdraw(held.offers.get(nth - 1)?.id else "") { continue }
+      :revise(allowance) => {
+        earlier = replace(edit held, Holding("farm", 0, allowance))
+        held.inherit_offers(earlier)
+        expect held.offers == shrunk_to(earlier.offers, allowance - meant_to_keep)
+        continue
+      }
+    }
 
-  var left = earlier.offers.map(offer => Int(offer.units))
-  for _ in allowances.1..allowances.0 {
-    sales = List
-      .filled_by(left.size, at => at)
-      .filter(at => earlier.offers[at].side is :sell and left[at] > 0)
-    left[sales.max_by(at => (earlier.offers[at].price, at)) else break] -= 1
+    meant_to_keep = held.allowance - sales_in(held.offers)
   }
-
-  var expected = List<Offer>()
-  for at, offer in earlier.offers {
-    if left[at] > 0 { expected.push(Offer { ..offer, units: left[at] }) }
-  }
-
-  var held = Holding("farm", 0, allowances.1)
-  held.inherit_offers(earlier)
-  expect held.offers == expected
 }
