@@ -16,7 +16,7 @@
 10. Once I've changed my password, neither the old one nor any earlier token gets into my account. Nobody can set another member's password.
 11. Replacing a planner or changing a password changes no round, offer, schedule or bill.
 12. My allowance is never cut while the river could spare me another unit, and no entitlement of a later priority changes what I'm granted.
-13. A revision never leaves me selling water that I meant to keep. What I hadn't offered for sale stays unoffered, as far as my new allowance goes.
+13. A revision never leaves me selling water that I meant to keep. If I stay at my site, it takes no more from my offers than that needs.
 14. A revision tells the planner nothing about anyone's offers.
 15. Over all of a week's bills, what's due adds up to `total_levy`, to the cent.
 16. A levy changes no trade, schedule or refusal, and nothing that I'm paid for the water that I sell.
@@ -48,7 +48,8 @@
 - After closing, a trader is told the other offer's id and site, but not who made it.
 - A revision replaces an open round's whole plan, and counts even if it changes nothing. Of two that are sent together, the one that's saved last stands. One that's refused changes nothing. A missing or closed round is reported before a plan that doesn't work out.
 - In a revision, offers keep their ids and their order. A trader who is left out, or put at a site of another name, loses all of theirs. A site's name has to match exactly, and a trader's only has to name the same member.
-- If a trader's granted allowance falls, with or without rationing, their offers to sell shrink by as much in all, or to nothing: the dearest first, and of equals, the later. Bids don't shrink, and a later rise restores no offer. The trader isn't sent word, and sees it in their offers and the round's `revision`.
+- What a trader means to keep is what they left unoffered when they last sealed or withdrew an offer in that round, of either side. A refused request doesn't count, and nor does a repeat under an `idempotency-key`. In a round that was stored before this was recorded, it's what was unoffered at the upgrade.
+- A revision, with or without rationing, shrinks a trader's offers to sell only as far as is needed to leave them what they mean to keep, or to nothing: the dearest first, and of equals, the later. Bids don't shrink, and a later rise restores no offer. The trader isn't sent word, and sees it in their offers and the round's `revision`.
 - A preview lists the allowances in the order that a round would, which needn't be the plan's.
 - The planner closes a round by a request, and there's no timer.
 - A round that's `closing` can't be canceled. If it can't be cleared or saved, for lack of memory or disk, it's tried again until it can be.

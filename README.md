@@ -74,9 +74,10 @@ call "$planner" $round/close '{}'; sleep 1
 call "$town" $round/bills   # 171.00 for 55 units, from the farm's 61
 ```
 
-A revision replaces the whole plan. A cut comes out of a trader's offers to sell, the dearest first,
-and a trader who is left out or moved to another site loses all of their offers. Revising the plan
-back restores none of them, so preview it first.
+A revision replaces the whole plan. It shrinks a trader's offers to sell, the dearest first, only as
+far as is needed to leave them what they mean to keep. That's what they left unoffered when they
+last sealed or withdrew an offer. A trader who is left out or moved to another site loses all of
+their offers. Revising the plan back restores none of them, so preview it first.
 
 ## Charging a levy
 
@@ -199,10 +200,13 @@ panic there. Nor do they say that a workable plan is accepted, or that a workabl
 - A trader's offers to sell never add up to more than their allowance.
 - An offer is accepted if it fits the allowance and the limit of four, and couldn't trade with the
   trader's own. A withdrawal removes just that offer.
-- When a trader's offers are fitted to a smaller allowance, the units for sale fall by just as much
-  as the allowance did, or to nothing. What wasn't for sale stays unoffered, as far as the new
-  allowance goes. No offer is new, larger or repriced, every bid stays, and without a cut nothing
-  changes. That a revision does this for each trader who stays at their site is only tested.
+- Sealing or withdrawing an offer records what's then unoffered as what the trader means to keep,
+  and a refused one doesn't. None of that water is ever for sale.
+- When a trader's offers are fitted to a new allowance, what they mean to keep stays the same, and
+  the units for sale fall just far enough to leave it, or to nothing. So passing through a higher
+  allowance costs them nothing. No offer is new, larger or repriced, every bid stays, and without a
+  cut no offer changes. That a revision does this for each trader who stays at their site is only
+  tested.
 - A stored offer is read only for its trader, to close or revise its round, or for the planner once
   the round is no longer open. That no reply then gives it away is only tested.
 - Reading an allowance shows nothing about its trader's offers. In a revision, the offers that are

@@ -18,6 +18,8 @@ fn Offer.units_for_sale(self) -> Units {
   if @side is :sell { @units } else { 0 }
 }
 
+fn units_for_sale(offers: [Offer]) -> Int { offers.sum(offer => offer.units_for_sale()) }
+
 fn Offer.would_buy(self, other: Offer) -> Bool {
   @side is :buy and other.side is :sell and @price >= other.price
 }
@@ -31,7 +33,8 @@ pub type Place = site(Name) | channel(Name)
 // Rationing granted less than `entitlement`, since one more unit would leave `limited_by` short.
 pub data Cut { entitlement: Units, limited_by: Place }
 
-// `site` is a position in the river's sites, and `allowance` is what was granted.
+// `site` is a position in the river's sites, and `allowance` is what was granted. `kept` is what
+// the trader left unoffered when they last sealed or withdrew an offer, and is none in older data.
 pub type Holding {
   pub readonly trader: Name,
   pub readonly site: Size,
@@ -39,9 +42,12 @@ pub type Holding {
   pub readonly offers: List<Offer> = [],
   pub readonly priority: Priority = 1,
   pub readonly cut: Cut? = none,
+  kept: Units? = none,
 }
   claim @offers.size <= max_offers
   claim @offers.sum(offer => offer.units_for_sale()) <= @allowance
+  // Nobody sells water that they mean to keep.
+  claim @offers.sum(offer => offer.units_for_sale()) <= max(@allowance - (@kept else 0), 0)
   // Nobody trades with themselves.
   // allow(slow-guard): there are only a few offers.
   claim every offer in @offers { not @offers.any(other => offer.would_buy(other)) }
@@ -64,13 +70,20 @@ pub fn Holding.new(
   priority: Priority = 1,
   take cut: Cut? = none,
 ) -> Holding {
-  Holding { trader, site, allowance, priority, cut }
+  Holding { trader, site, allowance, priority, cut, kept: allowance }
+}
+
+fn Holding.meant_to_keep(self) -> Units {
+  claim result == (@kept else (@allowance - total_for_sale(@offers)))
+
+  @kept else (@allowance - units_for_sale(@offers))
 }
 
 pub type OfferError = too_many_offers | over_allowance | trades_with_self
 
 pub fn Holding.seal(edit self, take offer: Offer) {
   claim @offers == if succeeds { old @offers + [old offer] } else { old @offers }
+  claim if succeeds { @kept == @allowance - total_for_sale(@offers) } else { @kept == old @kept }
 
   // An offer is accepted unless one of the three rules stands in its way.
   claim succeeds
@@ -87,13 +100,14 @@ pub fn Holding.seal(edit self, take offer: Offer) {
       })
 
   if @offers.size == max_offers { fail OfferError.too_many_offers }
-  for_sale = @offers.sum(sealed_offer => sealed_offer.units_for_sale()) + offer.units_for_sale()
+  for_sale = units_for_sale(@offers) + offer.units_for_sale()
   if for_sale > @allowance { fail OfferError.over_allowance }
   if @offers.any(other => offer.would_buy(other) or other.would_buy(offer)) {
     fail OfferError.trades_with_self
   }
 
   @offers.push(offer)
+  @kept = @allowance - for_sale
 }
 
 // Returns false if there's no such offer.
@@ -103,22 +117,25 @@ pub fn Holding.withdraw(edit self, id: Str) -> Bool {
     none => not result and @offers == old @offers
   }
 
+  claim if result { @kept == @allowance - total_for_sale(@offers) } else { @kept == old @kept }
+
   at = @offers.find_where(offer => offer.id == id) else return false
   _ = @offers.remove(at)
+  @kept = @allowance - units_for_sale(@offers)
   true
 }
 
-// Takes over the offers that the trader had before a revision. A cut in their allowance comes out
-// of the water for sale first, so that what they meant to keep stays unoffered.
+// Takes over the offers that the trader had before a revision. Those to sell shrink only as far
+// as is needed to leave them what they meant to keep.
 pub fn Holding.inherit_offers(edit self, earlier: Holding) {
   claim never panics
   claim terminates
+  claim @meant_to_keep() == earlier.meant_to_keep()
   claim total_for_sale(@offers)
-    == max(total_for_sale(earlier.offers) - max(earlier.allowance - @allowance, 0), 0)
+    == min(total_for_sale(earlier.offers), max(@allowance - earlier.meant_to_keep(), 0))
 
-  // What wasn't for sale stays unoffered, as far as the new allowance goes.
-  claim @allowance - total_for_sale(@offers)
-    >= min(earlier.allowance - total_for_sale(earlier.offers), @allowance)
+  // What they meant to keep stays unoffered, as far as the new allowance goes.
+  claim @allowance - total_for_sale(@offers) >= min(earlier.meant_to_keep(), @allowance)
 
   // No offer is new or larger, every bid stays, and without a cut nothing changes.
   claim every offer in @offers {
@@ -128,10 +145,10 @@ pub fn Holding.inherit_offers(edit self, earlier: Holding) {
   claim @offers.filter(it => it.side is :buy) == earlier.offers.filter(it => it.side is :buy)
   claim if @allowance >= earlier.allowance { @offers == earlier.offers }
 
-  var offers = copy earlier.offers, to_cut = earlier.allowance - @allowance
+  kept = earlier.meant_to_keep()
+  var offers = copy earlier.offers, to_cut = units_for_sale(offers) - (@allowance - kept)
   while to_cut > 0 {
-    invariant total_for_sale(offers) - to_cut
-      == total_for_sale(earlier.offers) - (earlier.allowance - @allowance)
+    invariant total_for_sale(offers) - to_cut == @allowance - kept
     decreases offers.size
 
     at = dearest_sale(offers) else break
@@ -144,6 +161,7 @@ pub fn Holding.inherit_offers(edit self, earlier: Holding) {
   }
 
   @offers = offers
+  @kept = kept
 }
 
 pub spec fn total_for_sale(offers: [Offer]) -> Int {

@@ -49,6 +49,21 @@ test "a cut shrinks the dearest sale first, and of equals the later, and never a
   expect offers_after(held, each(80, 79, 0)) == "b 500"
 }
 
+test "in a holding from older data, the trader means to keep what's unoffered" {
+  stored = Holding {
+    trader: "farm",
+    site: 0,
+    allowance: 141,
+    offers: [Offer { id: "a", side: :sell, units: 60, price: 2 }],
+  }
+
+  var raised = Holding("farm", 0, 200)
+  raised.inherit_offers(stored)
+  for earlier in [stored, raised] {
+    expect [141, 107, 81].map(units => offers_after(earlier, units)) == ["a 60", "a 26", ""]
+  }
+}
+
 type Few = Int where 1 <= it <= 5
 type Allowed = Int where 0 <= it <= 20
 

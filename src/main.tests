@@ -1354,6 +1354,7 @@ test "after any offers and revisions, nobody sells water that they meant to keep
 ) {
   with_drought(Drought { planner, farm, .. } => {
     open_round(planner, drought())
+    var meant_to_keep = 0
     for move in moves {
       before = position_of(farm)
       match move {
@@ -1370,17 +1371,20 @@ test "after any offers and revisions, nobody sells water that they meant to keep
           expect revise(planner, entered).status() == 200
 
           after = position_of(farm)
-          expect after.granted - after.for_sale
-            >= min(before.granted - before.for_sale, after.granted)
+          expect after.granted - after.for_sale >= min(meant_to_keep, after.granted)
           if after.site == before.site {
-            expect after.for_sale
-              == max(before.for_sale - max(before.granted - after.granted, 0), 0)
+            expect after.for_sale == min(before.for_sale, max(after.granted - meant_to_keep, 0))
             expect after.bids == before.bids
           } else {
             expect (after.for_sale, after.bids) == (0, 0)
           }
+
+          continue
         }
       }
+
+      now = position_of(farm)
+      if now != before { meant_to_keep = now.granted - now.for_sale }
     }
 
     close(planner)
