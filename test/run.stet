@@ -138,6 +138,33 @@ fn offer_on_gated_lakes(trader: Int) -> Offer {
   }
 }
 
+// The river of README.md, with the gated lakes and their first `crowd` traders on a closed branch.
+fn crowded_gorge(crowd: Int) -> Plan {
+  var plan = Plan { ..gated_lakes(), levy: 0 }
+  plan.sites.append([Site { name: "dam", inflow: 1200 }, Site { name: "mouth", inflow: 0 }])
+  plan.channels.append([
+    Channel { ..plan.channels[0], name: "sluice", to: "mouth", capacity: 0 },
+    Channel {
+      name: "gorge",
+      from: "dam",
+      to: "mouth",
+      capacity: 1100,
+      protected_flow: 800,
+      seepage_percent: 10,
+    },
+  ])
+
+  plan.allowances.truncate(crowd)
+  plan.allowances.append([
+    Allowance { trader: "farm", site: "dam", units: 200 },
+    Allowance { trader: "town", site: "mouth", units: 300 },
+    Allowance { trader: "orchard", site: "mouth", units: 10 },
+    Allowance { trader: "dairy", site: "dam", units: 0 },
+  ])
+
+  plan
+}
+
 // Each site has all the water that it may, with one or two sellers and as many buyers. No channel
 // has any room.
 fn chain_of_lakes() -> Plan {
@@ -339,6 +366,69 @@ data Balance is Json { lost: Int, flowing_out: Int }
 data Bill { levy: Hundredths, due: Hundredths }
 data Bills is Json { bills: List<Bill>, total_levy: json.Number }
 
+// A trader's trades, and then the refusals of their only offer.
+fn story(trader: web.Client, week: Str) -> List<Text> {
+  bills = fetch(trader, "/rounds/{week}/bills")
+  trades = bills.at("bills").item(0).at("trades").decode<List<Trade>>()
+  id = Text(fetch(trader, "/rounds/{week}/offers").at("offers").item(0).at("id").text())
+  refusals = trader.get_json<Refusals>("/rounds/{week}/offers/{id}/refusals").refusals
+  trades.map(it => "{it.delivered} from {it.released} at {it.other_site} for {it.amount}")
+    + refusals.map(it => "{it.reason} in {it.channel}: {it.explanation}")
+}
+
+data Trade is Json { delivered: Int, released: Int, other_site: Text, amount: Hundredths }
+data Refusal { channel: Text, reason: Text, explanation: Text }
+data Refusals is Json { refusals: List<Refusal> }
+
+fn expect_story(trader: web.Client, week: Str, expected: List<Text>) {
+  told = story(trader, week)
+  Console.print("in {week}, a trader was told {told}")
+  if told != expected { panic("that isn't what they should be told") }
+}
+
+// The crowd makes 20,000 trades before the town has its turn.
+fn trade_beside_a_crowd(planner: web.Client, traders: [web.Client]) {
+  [farm, town, orchard, dairy] =
+    ["farm", "town", "orchard", "dairy"].map(it => enter("/join", it)) else panic("there are four")
+  offers = [
+    (farm, Offer { side: "sell", units: 200, price: 2.00 }),
+    (town, Offer { side: "buy", units: 150, price: 2.50 }),
+    (orchard, Offer { side: "sell", units: 10, price: 2.00 }),
+    (dairy, Offer { side: "buy", units: 10, price: 2.29 }),
+  ]
+
+  for (week, crowd, local_count) in [
+    ("2027-04-12", 496, 2),
+    ("2027-04-19", 496, 4),
+    ("2027-04-26", 0, 4),
+  ] {
+    var round = Round { week, plan: crowded_gorge(crowd) }
+    round.plan.allowances.truncate(crowd + local_count)
+    open_and_trade(planner, traders[..crowd], round, offer_on_gated_lakes)
+    for (trader, offer) in offers[..local_count] {
+      _ = trader.post("/rounds/{week}/offers", :json(json.encode(offer)))
+    }
+
+    _ = planner.post("/rounds/{week}/close", :json(`{}`))
+    wait_for_closing(planner, week)
+  }
+
+  (from_farm, from_orchard) = ("90 from 100 at dam for 212.50", "10 from 10 at mouth for 22.50")
+  full = "capacity in gorge: gorge, from dam to mouth, would rise above its capacity of 1100."
+  limited = "trade_limit in gorge: gorge, from dam to mouth, would have allowed a trade, "
+    + "but the round had reached its limit of trades."
+
+  expect_story(town, "2027-04-12", [from_farm, full])
+  releases = fetch(town, "/rounds/2027-04-12/releases")
+  if releases.at("channels").item(4).at("release").int() != 1100 { panic("the gorge isn't full") }
+
+  expect_story(town, "2027-04-19", [from_orchard, limited])
+  expect_story(town, "2027-04-26", [from_orchard, from_farm, full])
+  for week in ["2027-04-19", "2027-04-26"] {
+    expect_story(dairy, week, ["10 from 10 at dam for 21.45"])
+  }
+}
+
 fn main() {
   var server = start()
   planner = enter("/login", "planner")
@@ -381,6 +471,8 @@ fn main() {
     offer_on_gated_lakes,
   )
   if read_results(planner, "2027-03-22").is_empty() { panic("a refusal isn't explained") }
+
+  trade_beside_a_crowd(planner, traders)
 
   // Here the levies come to more cents than an Int holds.
   trade_and_close(
