@@ -1,6 +1,6 @@
 // Gives each pair of offers its turn to trade, the most valuable first.
 import ./atlas { Atlas, Passage }
-import ./market { Gain, gain_per_unit, Listing, Market, Obstacle, Pair }
+import ./market { Gain, gain_per_unit, Listing, Market, max_free_trades, Obstacle, Pair }
 import ./river { River }
 
 // A trade in the opposite direction can make room for one that was refused, so the refused pairs
@@ -19,16 +19,18 @@ pub spec fn Refusal.is_within(self, listings: [Listing], planned: River) -> Bool
 
 pub data Clearing { traded: Market, refusals: List<Refusal> }
 
-// The listings are in the order that they were sealed, which settles ties.
-pub fn clear(planned: River, listings: [Listing]) -> Clearing {
+// The listings are in the order that they were sealed, which settles ties. Only tests pass
+// a `trade_limit`.
+pub fn clear(planned: River, listings: [Listing], trade_limit: Size = max_free_trades) -> Clearing {
   proved require planned.is_whole() and market.fit(listings, planned)
   claim never panics
   claim terminates
   claim every refusal in result.refusals { refusal.is_within(listings, planned) }
   claim result.traded.planned == planned and result.traded.listings == listings
+  claim result.traded.trade_limit == trade_limit
 
   routes = Atlas(planned)
-  var traded = Market(planned, listings), refusals = List<Refusal>()
+  var traded = Market(planned, listings, trade_limit), refusals = List<Refusal>()
   for candidate in ranked(listings, routes, proof_only(planned)) {
     invariant may_be_retried(refusals, listings, routes, planned)
 

@@ -241,6 +241,18 @@ fn Clearing.expect_to_match(self, modeled: Model) {
   expect @traded.flowing.channels.map(channel => Int(channel.flow)) == modeled.flows()
 }
 
+fn Clearing.expect_same_refusals(self, modeled: Model) {
+  excuses = @refusals.map(refusal => Excuse {
+    buy: refusal.pair.buy,
+    sell: refusal.pair.sell,
+    reach: refusal.obstacle.channel,
+    why: refusal.obstacle.reason.name,
+  })
+
+  expect excuses.sorted_by(it => (it.buy, it.sell))
+    == modeled.excuses.sorted_by(it => (it.buy, it.sell))
+}
+
 test "without seepage, each trade is the most valuable one that's workable" (seed: u64) {
   RandomRound { plan, listings, .. } = RandomRound(seed, watertight)
   var modeled = Model(plan, listings)
@@ -262,15 +274,53 @@ test "each refused pair is given once, with the very channel and reason that sto
   var modeled = Model(plan, listings)
   modeled.clear_in_sweeps()
 
-  excuses = clear(plan.river(), listings).refusals.map(refusal => Excuse {
-    buy: refusal.pair.buy,
-    sell: refusal.pair.sell,
-    reach: refusal.obstacle.channel,
-    why: refusal.obstacle.reason.name,
+  clear(plan.river(), listings).expect_same_refusals(modeled)
+}
+
+// Four large offers of each side are often cut down by the river, and so trade many times.
+fn busy_round(seed: u64) -> (Plan, List<Listing>) {
+  var plan = gated_lakes(), rng = random.new(seed)
+  plan.channels[0].capacity = rng.between(1, 300)
+  plan.channels[1].capacity = rng.between(100, 2000)
+  listings = List.filled_by(8, at => {
+    (site, units) = (rng.below(4), rng.between(1, 1000))
+    if at % 2 == 0 {
+      buying(site, units, Money.units(rng.between(99, 102)))
+    } else {
+      selling(site % 2, units, Money.units(rng.between(98, 100)))
+    }
   })
 
-  expect excuses.sorted_by(it => (it.buy, it.sell))
-    == modeled.excuses.sorted_by(it => (it.buy, it.sell))
+  (plan, listings)
+}
+
+test "past the limit on trades, the trades and the refusals are still the model's" (seed: u64) {
+  (plan, listings) = busy_round(seed)
+  trade_limit = each(0, 3)
+  var modeled = Model(plan, listings, trade_limit)
+  modeled.clear_in_sweeps()
+
+  cleared = clear(plan.river(), listings, trade_limit)
+  cleared.expect_to_match(modeled)
+  cleared.expect_same_refusals(modeled)
+}
+
+// This has no model. It looks at the first trade that a round makes only if it has no limit.
+test "the limit stops nobody's first trade, and the river is never blamed for it" (seed: u64) {
+  (plan, listings) = busy_round(seed)
+  free = clear(plan.river(), listings).traded.trades
+  for trade_limit in 0..=free.size {
+    Clearing { traded, refusals } = clear(plan.river(), listings, trade_limit)
+    parting =
+      List.filled_by(free.size, at => traded.trades.get(at) == free[at]).find(false) else continue
+    (made, stopped) = (free[..parting], free[parting].pair)
+
+    expect made.size >= trade_limit
+    expect made.any(it => it.pair.buy == stopped.buy)
+      and made.any(it => it.pair.sell == stopped.sell)
+    expect refusals.all(it => it.pair != stopped or it.obstacle.reason.name == "trade_limit")
+    expect refusals.any(it => it.pair == stopped) or not traded.is_live(stopped)
+  }
 }
 
 // The two branches seep alike, though in a different order, so routes often tie or break even.

@@ -10,7 +10,7 @@ const sizes_tried = 50
 
 // Two pairs can pass the same few units back and forth through a narrow channel. So after this many
 // trades, each further one has to fill an offer, which keeps the bills few enough to save.
-const max_free_trades = 20_000
+pub const max_free_trades = 20_000
 
 pub data Listing { offer: Offer, site: Size }
 
@@ -30,6 +30,7 @@ pub type Market {
   pub readonly planned: River,
   pub readonly flowing: River,
   pub readonly trades: List<Trade> = [],
+  pub readonly trade_limit: Size,
   unfilled: List<Units>,
 }
   claim @unfilled.size == @listings.size
@@ -38,7 +39,7 @@ pub type Market {
   claim every at, listing in @listings {
     @trades.sum(trade => filled_by(trade, at)) + @unfilled[at] == listing.offer.units
   }
-  claim @trades.size <= max_free_trades + @unfilled.count(units => units == 0)
+  claim @trades.size <= @trade_limit + @unfilled.count(units => units == 0)
   // Trading leaves the planner's limits alone, and each site takes just what the trades give it.
   claim @flowing.is_same_course(@planned)
   claim every at, site in @flowing.sites {
@@ -112,13 +113,13 @@ pub proof fn picked_stay_within(traded: Market, is_picked: [Bool], count: Int) {
   if count > 0 { picked_stay_within(traded, is_picked, count - 1) }
 }
 
-pub fn Market.new(planned: River, listings: [Listing]) -> Market {
+pub fn Market.new(planned: River, listings: [Listing], trade_limit: Size = max_free_trades) -> Market {
   proved require planned.channels.size < max_sites and fit(listings, planned)
   claim never panics
-  claim result.planned == planned and result.listings == listings
+  claim result.planned == planned and result.listings == listings and result.trade_limit == trade_limit
 
   unfilled = listings.map(listing => Units(listing.offer.units))
-  Market { listings, planned, flowing: planned, unfilled }
+  Market { listings, planned, flowing: planned, trade_limit, unfilled }
 }
 
 pub type Gain = Int where it >= -Int.max_value()
@@ -189,7 +190,7 @@ pub fn Market.try_trade(edit self, pair: Pair, passage: Passage) -> Obstacle? {
     // Going upstream, a very small trade can round to no release at all, and that isn't a sale.
     if @flowing.quote(route, delivered) is :needs(released)
         and 0 < released <= supply
-        and (@trades.size < max_free_trades or delivered == wanted or released == supply)
+        and (@trades.size < @trade_limit or delivered == wanted or released == supply)
         and fair_amount(buy.offer.price, delivered, sell.offer.price, released) is not none {
       @accept(pair, route, delivered)
       return none
@@ -223,7 +224,7 @@ fn Market.accept(edit self, pair: Pair, route: Route, delivered: PositiveUnits) 
   proved require route.runs_along(@flowing.channels) and delivered <= @unfilled[pair.buy]
   proved require route.needs_at(0, @flowing.channels, delivered) is some(needed)
     and 0 < needed <= @unfilled[pair.sell]
-    and (@trades.size < max_free_trades
+    and (@trades.size < @trade_limit
       or delivered == @unfilled[pair.buy]
       or needed == @unfilled[pair.sell])
     and @listings[pair.sell].offer.price.units * needed

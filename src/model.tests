@@ -18,11 +18,12 @@ pub data Excuse { buy: Int, sell: Int, reach: Int, why: Text }
 pub type Model {
   orders: List<Order>,
   reaches: List<Reach>,
+  trade_limit: Int,
   pub deals: List<Deal> = [],
   pub excuses: List<Excuse> = [],
 }
 
-pub fn Model.new(plan: Plan, listings: [Listing]) -> Model {
+pub fn Model.new(plan: Plan, listings: [Listing], trade_limit: Int = 20_000) -> Model {
   Model {
     orders: listings.map(it => Order {
       is_buy: it.offer.side is :buy,
@@ -31,6 +32,7 @@ pub fn Model.new(plan: Plan, listings: [Listing]) -> Model {
       left: it.offer.units,
     }),
     reaches: List.filled_by(plan.channels.size, at => planned_reach(plan, at)),
+    trade_limit,
   }
 }
 
@@ -252,13 +254,18 @@ fn Model.largest(self, pair: (Int, Int)) -> Int {
 
 // Makes the largest workable trade of a pair, and returns false if there's none. As NOTES.md says,
 // it tries the largest size and the next 49.
-fn Model.trade(edit self, pair: (Int, Int)) -> Bool {
+fn Model.trade(edit self, pair: (Int, Int), heeds_limit: Bool = true) -> Bool {
   (buy, sell) = pair
   largest = @largest(pair)
   for delivered in reverse max(largest - 49, 1)..largest + 1 {
     :made(reaches, released) = @deliver(pair, delivered) else panic("less would fit too")
     (worth, cost) = (@orders[buy].price * delivered, @orders[sell].price * released)
-    if 1 <= released <= @orders[sell].left and cost <= worth {
+    is_allowed = @deals.size < @trade_limit
+      or delivered == @orders[buy].left
+      or released == @orders[sell].left
+      or not @deals.any(deal => deal.buy == buy)
+      or not @deals.any(deal => deal.sell == sell)
+    if 1 <= released <= @orders[sell].left and cost <= worth and (is_allowed or not heeds_limit) {
       @reaches = reaches
       @orders[buy].left -= delivered
       @orders[sell].left -= released
@@ -302,15 +309,22 @@ fn Model.has_units_left(self, pair: (Int, Int)) -> Bool {
   @orders[pair.0].left > 0 and @orders[pair.1].left > 0
 }
 
-// A pair's excuse is the one from the last turn that it had. After seepage, it gets no more.
+fn Model.has_excuse(self, pair: (Int, Int), why: Str) -> Bool {
+  @excuses.any(it => (it.buy, it.sell) == pair and it.why == why)
+}
+
+// A pair's excuse is the one from the last turn that it had, except that the limit on trades stays
+// the reason once it has been. After seepage, it gets no more turns.
 fn Model.take_turn(edit self, pair: (Int, Int)) {
-  if not @has_units_left(pair) { return }
-  if @excuses.any(it => (it.buy, it.sell) == pair and it.why == "seepage") { return }
+  if not @has_units_left(pair) or @has_excuse(pair, "seepage") { return }
+  was_limited = @has_excuse(pair, "trade_limit")
   @excuses.retain(excuse => (excuse.buy, excuse.sell) != pair)
   while @trade(pair) {}
   if @has_units_left(pair) {
     (reach, why) = @blame(pair)
-    @excuses.push(Excuse { buy: pair.0, sell: pair.1, reach, why })
+    var unlimited = copy self
+    is_limited = was_limited or unlimited.trade(pair, heeds_limit: false)
+    @excuses.push(Excuse { buy: pair.0, sell: pair.1, reach, why: if is_limited { "trade_limit" } else { why } })
   }
 }
 
