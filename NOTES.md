@@ -10,7 +10,7 @@
 4. I never buy or sell more than I offered, or sell more than my allowance.
 5. Nobody else, not even the planner, sees my offers before closing.
 6. A week is cleared once, with every offer that was acknowledged and not withdrawn, as any revisions left it, and its schedules and bills never change afterward.
-7. Trades get their turns in order of value, and if mine is refused, I'm told which stretch of river blocked it.
+7. Trades get their turns in order of value, and if mine is refused, I'm told which stretch of river blocked it. I'm never told that the river stopped a trade that only the limit on trades stopped.
 8. A week is cleared on the river of its latest accepted plan and the allowances granted under it, and no accepted plan, revision or offer can stop it from being cleared.
 9. Once a planner has been replaced, they can do and see only what an ordinary member can.
 10. Once I've changed my password, neither the old one nor any earlier token gets into my account. Nobody can set another member's password.
@@ -37,7 +37,8 @@
 - If rounding would take the largest trade over the bid, it's cut by 49 units at most, and is refused even if a still smaller one would work. Each side gets or gives at least one unit.
 - A pair whose bid meets the asking price, but doesn't cover the route's seepage, has its turn after all that do. It trades only if the cost in whole units is within the bid, as when the flow's losses don't rise by a unit.
 - A refused pair is tried again once the others have had their turns, until nothing more trades, and at most ten times. One that's refused for seepage isn't. So in the rare case that a later trade makes it workable, some that are worth less may get the water first.
-- Once a round has 20,000 trades, a further one is made only if it fills one of its two offers. Any other is refused, for the channel or the rounding that would have cut it down.
+- Once a round has 20,000 trades, a further one is made only if it fills one of its two offers, or is the first trade of either offer. A pair that could trade but for this limit is refused for `trade_limit`, and names the channel that it would for any other reason.
+- A pair that's refused for `trade_limit` is tried again, and keeps that reason unless it then trades, even if later trades have taken the room that it had. Rounds that closed before there was such a reason keep their refusals.
 - A pair counts as refused only if both offers had units left at its turn, and its prices meet, either as written or after seepage. A bid that's simply too low has no refusals.
 - If several channels block a trade's next unit, the one nearest the buyer is named. A bid that doesn't cover the seepage is refused for that, unless not even one unit could get through. For seepage and rounding, it's the seeping channel on the route without whose seepage the seller would give up the least, and of equals, the one nearest the seller.
 - The buyer and the seller split the gain evenly, so each can work out the other's price. The buyer keeps an odd cent. The service issues bills, and doesn't collect them.

@@ -172,7 +172,8 @@ offers, pumping or bills, a trader gets their own, and the planner gets everyone
   from upstream raises the flow between the two sites, and loses more to seepage. Buying from
   downstream lowers it, and loses less.
 - **A refusal's reason** is `capacity`, `protected_flow`, `seepage` (the bid doesn't cover the
-  losses) or `rounding` (the trade doesn't work out in whole units).
+  losses), `rounding` (the trade doesn't work out in whole units) or `trade_limit`. Once a round has
+  20,000 trades, a further one has to fill one of its offers, or be the first trade of either.
 - **Limits:** 200 sites and 500 traders in a round, 4 offers each, 1,000,000,000 units, a price or a
   levy of 1,000,000.00, 64 bytes in a member's name, and 100 in a site's or a channel's. A full
   round usually closes in a second or two. With a million blocked pairs it took 12 seconds, and with
@@ -224,6 +225,8 @@ panic there. Nor do they say that a workable plan is accepted, or that a workabl
   no more per delivered unit than they bid, and a seller gets no less than they asked.
 - Before the levy, the buyers pay just what the sellers get.
 - Each site's traders pump just what the river gives that site, and nobody pumps less than nothing.
+- The limit on trades is given as the reason for stopping a trade only once the round has reached
+  it, and both offers have traded. That no other reason is given in its place is only tested.
 - A round's bills have at most 50,000 lines. Saving and reading them is only tested, with 40,000.
 
 **Proved, about schedules and bills**
@@ -258,7 +261,8 @@ panic there. Nor do they say that a workable plan is accepted, or that a workabl
   These are compared with a plain model, on random plans of up to five sites, with units, prices and
   seepage up to their limits. Their gains and ranks are also compared on rivers of up to 199 sites.
 - That a lone bid at or above the asking price is filled, if the river and the money allow it.
-- The cut-offs of 50 sizes, ten retries and 20,000 trades.
+- The cut-offs of 50 sizes, ten retries and 20,000 trades. Random rounds with a small limit on
+  trades are compared with the model, and with the same round without a limit.
 - That a workable plan is accepted, and that a channel with no diversion takes all that's left.
 - That a plan can name anyone who has joined.
 - Who is granted each unit, which place limits them, and which rationed plans are refused. These are

@@ -104,7 +104,9 @@ fn retry(edit traded: Market, refusals: [Refusal], routes: Atlas) -> List<Refusa
 
     passage = passage_between(pair, traded.listings, routes)
     if take_turn(edit traded, pair, passage) is some(obstacle) {
-      standing.push(Refusal { pair, obstacle })
+      // The river isn't to blame if later trades have taken room that the limit kept a pair from.
+      reason = if refusal.obstacle.reason is :trade_limit { :trade_limit } else { obstacle.reason }
+      standing.push(Refusal { pair, obstacle: Obstacle { ..obstacle, reason } })
     }
   }
 

@@ -8,9 +8,9 @@ import ./samples { buying, dam, fields, gorge, lower, mouth, selling, spring, va
 
 // Clears the valley, and lists the trades and then the refusals. Each starts with the positions of
 // its buyer and its seller.
-fn story(listings: [Listing]) -> List<Text> {
+fn story(listings: [Listing], trade_limit: Size = max_free_trades) -> List<Text> {
   planned = valley().river()
-  Clearing { traded, refusals } = clear(planned, listings)
+  Clearing { traded, refusals } = clear(planned, listings, trade_limit)
   traded.trades.map(
     trade => "{trade.pair.buy}-{trade.pair.sell}: {trade.delivered} from {trade.released}"
   )
@@ -189,7 +189,7 @@ test "a refused pair is tried again ten times, and no more" {
   cleared.expect_to_match(modeled)
 }
 
-test "after 20,000 trades, a trade is made only if it fills an offer" {
+test "after 20,000 trades, a trade is made only if it fills an offer or is an offer's first" {
   set_time_limit(120s)
 
   // Each of these 400 buyers could get 99 units through the gate at each of 60 asking prices.
@@ -205,8 +205,29 @@ test "after 20,000 trades, a trade is made only if it fills an offer" {
   plan.allowances.push(Allowance { trader: "pond", site: "pond", units: 100 })
   listings.append([buying(4, 70, 1), selling(4, 60, 1), selling(4, 40, 1)])
 
+  // The first 50 prices make 20,000 trades, and then each of the other 20 sellers has one.
   trades = clear(plan.river(), listings).traded.trades
-  expect trades.map(trade => Int(trade.delivered)) == List.filled(20_000, 99) + [60, 10]
+  expect trades.map(trade => Int(trade.delivered)) == List.filled(20_000 + 20, 99) + [60, 10]
+}
+
+test "the limit is still the reason once a less valuable trade has taken the room" {
+  listings = [
+    buying(mouth, 100, 4),
+    selling(mouth, 10, 1),
+    buying(dam, 10, 3.90),
+    selling(weir, 100, 2),
+    buying(mouth, 50, 3),
+  ]
+
+  expect story(listings) == [
+    "0-1: 10 from 10",
+    "2-3: 10 from 9",
+    "0-3: 50 from 50",
+    "0-3: capacity in lower",
+    "4-3: capacity in lower",
+  ]
+  expect story(listings, trade_limit: 2)
+    == ["0-1: 10 from 10", "2-3: 10 from 9", "4-3: 50 from 50", "0-3: trade_limit in lower"]
 }
 
 fn channel_of(from: Str, to: Str, seepage_percent: Seepage) -> PlannedChannel {

@@ -9,7 +9,8 @@ import ./river { max_sites, PositiveUnits, River, Route, Units }
 const sizes_tried = 50
 
 // Two pairs can pass the same few units back and forth through a narrow channel. So after this many
-// trades, each further one has to fill an offer, which keeps the bills few enough to save.
+// trades, each further one has to fill an offer or be an offer's first, which keeps the bills few
+// enough to save.
 pub const max_free_trades = 20_000
 
 pub data Listing { offer: Offer, site: Size }
@@ -21,8 +22,8 @@ pub data Pair { buy: Size, sell: Size }
 pub data Trade { pair: Pair, delivered: PositiveUnits, released: PositiveUnits, amount: Money }
 
 // With `seepage`, the bid doesn't cover the water that's lost on the way. With `rounding` it would,
-// but not in whole units.
-pub type Reason = capacity | protected_flow | seepage | rounding
+// but not in whole units. With `trade_limit`, the river and the prices allowed a trade.
+pub type Reason = capacity | protected_flow | seepage | rounding | trade_limit
 pub data Obstacle { channel: Size, reason: Reason }
 
 pub type Market {
@@ -39,7 +40,9 @@ pub type Market {
   claim every at, listing in @listings {
     @trades.sum(trade => filled_by(trade, at)) + @unfilled[at] == listing.offer.units
   }
-  claim @trades.size <= @trade_limit + @unfilled.count(units => units == 0)
+  // An offer allows two trades past the limit: the one that fills it, and its first.
+  claim @trades.size
+    <= @trade_limit + @unfilled.count(units => units == 0) + traded_count(@listings, @unfilled)
   // Trading leaves the planner's limits alone, and each site takes just what the trades give it.
   claim @flowing.is_same_course(@planned)
   claim every at, site in @flowing.sites {
@@ -49,6 +52,39 @@ pub type Market {
   claim every listing in @listings { listing.site < @flowing.sites.size }
   // Every site takes at least the water that's still for sale there.
   claim every at, site in @flowing.sites { still_for_sale(@listings, @unfilled, at) <= site.taken }
+
+// How many of the offers have had a trade.
+spec fn traded_count(listings: [Listing], unfilled: [Units]) -> Int {
+  range_list(0, listings.size).sum(at => has_traded(listings, unfilled, at))
+}
+
+spec fn has_traded(listings: [Listing], unfilled: [Units], at: Int) -> Int {
+  if listings.get(at) is some(listing)
+      and unfilled.get(at) is some(left)
+      and left < listing.offer.units {
+    1
+  } else {
+    0
+  }
+}
+
+// An offer's first trade adds one to that count, and no trade lowers it.
+proof fn trade_is_counted(listings: [Listing], before: [Units], after: [Units], at: Int) {
+  require 0 <= at < listings.size and before.size == listings.size and after.size == listings.size
+  require every other, left in after {
+    if other == at { left < before[at] } else { left == before[other] }
+  }
+
+  claim traded_count(listings, after)
+    >= traded_count(listings, before) + (if before[at] == listings[at].offer.units { 1 } else { 0 })
+
+  sum_differs_at(
+    range_list(0, listings.size),
+    at,
+    it => has_traded(listings, before, it),
+    it => has_traded(listings, after, it),
+  )
+}
 
 pub spec fn Listing.units_for_sale_at(self, site: Int) -> Int {
   if @offer.side is :sell and @site == site { @offer.units } else { 0 }
@@ -113,10 +149,16 @@ pub proof fn picked_stay_within(traded: Market, is_picked: [Bool], count: Int) {
   if count > 0 { picked_stay_within(traded, is_picked, count - 1) }
 }
 
-pub fn Market.new(planned: River, listings: [Listing], trade_limit: Size = max_free_trades) -> Market {
+pub fn Market.new(
+  planned: River,
+  listings: [Listing],
+  trade_limit: Size = max_free_trades,
+) -> Market {
   proved require planned.channels.size < max_sites and fit(listings, planned)
   claim never panics
-  claim result.planned == planned and result.listings == listings and result.trade_limit == trade_limit
+  claim result.planned == planned
+    and result.listings == listings
+    and result.trade_limit == trade_limit
 
   unfilled = listings.map(listing => Units(listing.offer.units))
   Market { listings, planned, flowing: planned, trade_limit, unfilled }
@@ -149,6 +191,12 @@ pub fn Market.is_live(self, pair: Pair) -> Bool {
   @unfilled[pair.buy] > 0 and @unfilled[pair.sell] > 0
 }
 
+// Whether the limit on trades lets an offer trade this many of its units.
+fn Market.limit_allows(self, listing: Size, units: Units) -> Bool {
+  left = @unfilled[listing]
+  @trades.size < @trade_limit or units == left or left == @listings[listing].offer.units
+}
+
 // The pair is an offer to buy and one to sell, and this is the way from its seller to its buyer.
 // Unless seepage could make up the difference, their prices meet.
 pub spec fn Pair.may_trade_by(self, passage: Passage, listings: [Listing], mapped: River) -> Bool {
@@ -172,6 +220,13 @@ pub fn Market.try_trade(edit self, pair: Pair, passage: Passage) -> Obstacle? {
     none => @units_left(pair.buy) < (old self).units_left(pair.buy)
   }
 
+  // The limit stops a pair only once it's been reached, and both offers have had a trade.
+  claim if result?.reason == :trade_limit {
+    @trades.size >= @trade_limit
+      and @units_left(pair.buy) < @listings[pair.buy].offer.units
+      and @units_left(pair.sell) < @listings[pair.sell].offer.units
+  }
+
   (buy, sell, route) = (@listings[pair.buy], @listings[pair.sell], passage.route)
   (wanted, supply) = (@unfilled[pair.buy], @unfilled[pair.sell])
   most = @flowing.most_deliverable(route, supply, wanted)
@@ -182,6 +237,7 @@ pub fn Market.try_trade(edit self, pair: Pair, passage: Passage) -> Obstacle? {
     and @flowing.quote(route, smallest) is :needs(least_released)
     and sell.offer.price * least_released > buy.offer.price * most
   size_count = if is_hopeless { 0 } else { min(most, sizes_tried) }
+  var is_limited = false
   for less in 0..size_count {
     invariant less == 0 or passage.leakiest is not none or most < min(wanted, supply)
 
@@ -190,8 +246,10 @@ pub fn Market.try_trade(edit self, pair: Pair, passage: Passage) -> Obstacle? {
     // Going upstream, a very small trade can round to no release at all, and that isn't a sale.
     if @flowing.quote(route, delivered) is :needs(released)
         and 0 < released <= supply
-        and (@trades.size < @trade_limit or delivered == wanted or released == supply)
         and fair_amount(buy.offer.price, delivered, sell.offer.price, released) is not none {
+      // If this size fills neither offer, no smaller one would.
+      is_limited = not (@limit_allows(pair.buy, delivered) or @limit_allows(pair.sell, released))
+      if is_limited { break }
       @accept(pair, route, delivered)
       return none
     }
@@ -206,6 +264,7 @@ pub fn Market.try_trade(edit self, pair: Pair, passage: Passage) -> Obstacle? {
     return Obstacle {
       channel,
       reason: match limit {
+        _ if is_limited => :trade_limit
         :capacity => :capacity
         :protected_flow => :protected_flow
       },
@@ -214,7 +273,7 @@ pub fn Market.try_trade(edit self, pair: Pair, passage: Passage) -> Obstacle? {
 
   Obstacle {
     channel: passage.leakiest else panic("only seepage is rounded"),
-    reason: if is_losing { :seepage } else { :rounding },
+    reason: if is_limited { :trade_limit } else if is_losing { :seepage } else { :rounding },
   }
 }
 
@@ -224,9 +283,7 @@ fn Market.accept(edit self, pair: Pair, route: Route, delivered: PositiveUnits) 
   proved require route.runs_along(@flowing.channels) and delivered <= @unfilled[pair.buy]
   proved require route.needs_at(0, @flowing.channels, delivered) is some(needed)
     and 0 < needed <= @unfilled[pair.sell]
-    and (@trades.size < @trade_limit
-      or delivered == @unfilled[pair.buy]
-      or needed == @unfilled[pair.sell])
+    and (@limit_allows(pair.buy, delivered) or @limit_allows(pair.sell, needed))
     and @listings[pair.sell].offer.price.units * needed
       <= @listings[pair.buy].offer.price.units * delivered
   claim never panics
@@ -244,6 +301,12 @@ fn Market.accept(edit self, pair: Pair, route: Route, delivered: PositiveUnits) 
   released = @flowing.transfer(route, delivered)
   amount = fair_amount(bid, delivered, ask, released) else panic("a transfer matches its quote")
   @trades.push(Trade { pair, delivered, released, amount })
+
+  spec before = @unfilled
   @unfilled[pair.buy] -= delivered
+  proof trade_is_counted(@listings, before, @unfilled, pair.buy)
+
+  spec between = @unfilled
   @unfilled[pair.sell] -= released
+  proof trade_is_counted(@listings, between, @unfilled, pair.sell)
 }

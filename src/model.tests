@@ -324,7 +324,12 @@ fn Model.take_turn(edit self, pair: (Int, Int)) {
     (reach, why) = @blame(pair)
     var unlimited = copy self
     is_limited = was_limited or unlimited.trade(pair, heeds_limit: false)
-    @excuses.push(Excuse { buy: pair.0, sell: pair.1, reach, why: if is_limited { "trade_limit" } else { why } })
+    @excuses.push(Excuse {
+      buy: pair.0,
+      sell: pair.1,
+      reach,
+      why: if is_limited { "trade_limit" } else { why },
+    })
   }
 }
 

@@ -234,6 +234,7 @@ fn describe(reason: Reason, channel: Channel) -> Text {
     :protected_flow => "would fall below its protected flow of {channel.protected_flow}"
     :seepage => "loses {channel.seepage}%, and the bid doesn't cover the route's losses"
     :rounding => "loses {channel.seepage}%, and the trade doesn't work out in whole units"
+    :trade_limit => "would have allowed a trade, but the round had reached its limit of trades"
   }
 }
 
