@@ -11,7 +11,7 @@ import server/scenarios {
 import server/two_worlds
 import ./holding { Price }
 import ./plan { Allowance, Plan, PlannedChannel, PlannedSite }
-import ./river { Units }
+import ./river { max_units, Name, Units }
 import ./samples { drought, valley_json }
 
 with scenarios
@@ -1620,6 +1620,49 @@ test "the levy on the most water is billed to the cent" {
     ]
 
     expect total_levy_seen(planner) == "400000010000000.00"
+  })
+}
+
+// Each spring's buyer can have all of its water, for which the farm at the lake gives up a 200th.
+fn lake_and_springs(springs: [Name], levy: Price) -> Plan {
+  Plan {
+    levy,
+    sites: [PlannedSite { name: "lake", inflow: max_units }]
+      + springs.map(name => PlannedSite { name, inflow: max_units }),
+    channels: springs.map(name => PlannedChannel {
+      name,
+      from: name,
+      to: "lake",
+      capacity: max_units,
+      protected_flow: 0,
+      seepage_percent: 99.5,
+    }),
+    allowances: [Allowance { trader: "farm", site: "lake", units: max_units }]
+      + springs.map(name => Allowance { trader: name, site: name, units: 0 }),
+  }
+}
+
+test "a seller who is owed more than a Money holds is billed to the cent" {
+  set_time_limit(5m)
+  (count, levy, credits, due, total_levy) = each(
+    (185, Price(0), "92500000000000000.00", "500000000000000.00", "0.00"),
+    (199, 0.01, "99500000000000000.00", "500000010000000.00", "1990000000.00"),
+  )
+
+  with_drought(Drought { planner, farm, .. } => {
+    springs = List.filled_by(count, at => Name("spring{at}"))
+    buyers = springs.map(name => sign_up(name))
+    open_round(planner, lake_and_springs(springs, levy))
+    _ = offer(farm, "sell", max_units, "0.00")
+    for buyer in buyers { _ = offer(buyer, "buy", max_units, "1000000.00") }
+    close(planner)
+
+    owed = farm.get("{round}/bills")
+    expect owed.json_at("bills.0.credits") == credits
+      and owed.json_at("bills.0.due") == "-{credits}"
+    expect buyers.all(buyer => buyer.get("{round}/bills").json_at("bills.0.due") == due)
+    expect planner.get("{round}/bills").int_at("bills.size") == count + 1
+    expect total_levy_seen(planner) == total_levy
   })
 }
 
