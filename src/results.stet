@@ -7,6 +7,7 @@ import ./access { Viewer }
 import ./flows { Flows }
 import ./holding { Money, Price, Side }
 import ./market { Reason }
+import ./plan { max_traders }
 import ./river { Channel, Name }
 import ./settlement { BillLine, Outcome, Refused, Statement }
 import ./state { database, State, Week }
@@ -118,6 +119,8 @@ fn levy_on(line: BillLine, per_unit: Price) -> Money {
 }
 
 fn Bill.new(outcome: Outcome, statement: Statement, levy_per_unit: Price) -> Bill {
+  proved require statement.can_be_billed(outcome)
+  claim never panics
   claim result.trader == statement.trader and result.trades.size == statement.lines.size
   claim every at, trade in result.trades { trade.shows(statement.lines[at]) }
   claim every trade in result.trades { trade.is_levied_at(levy_per_unit) }
@@ -176,6 +179,10 @@ fn as_money(cents: i128) -> json.Number {
 }
 
 fn Bills.new(outcome: Outcome, statements: [Statement], levy_per_unit: Price) -> Bills {
+  // `settle` issues only such statements, and however much they come to, they can be shown.
+  require statements.size <= max_traders
+  require statements.all(statement => statement.can_be_billed(outcome))
+  claim never panics
   claim result.bills.size == statements.size
   claim every at, bill in result.bills {
     bill.due.units - bill.levy.units == statements[at].cents_due()

@@ -76,6 +76,15 @@ spec fn line_count(statements: [Statement]) -> Int {
   statements.sum(statement => statement.lines.size)
 }
 
+// Each line's other offer is one of the outcome's, and no amount is negative.
+pub fn Statement.can_be_billed(self, outcome: Outcome) -> Bool {
+  @lines.all(line => {
+    line.amount >= 0
+      and outcome.counterparts.get(line.counterpart) is some(other)
+      and other.site < outcome.flowing.sites.size
+  })
+}
+
 pub fn Statement.bought(self) -> Int { @purchases().sum(line => line.delivered) }
 
 pub fn Statement.sold(self) -> Int { @sales().sum(line => line.released) }
@@ -133,6 +142,7 @@ pub fn settle(planned: River, holdings: [Holding]) -> Settlement {
   claim result.outcome.flowing.is_same_course(planned)
   claim result.statements.size == holdings.size
   claim every at, statement in result.statements { statement.is_fair_to(holdings[at]) }
+  claim every statement in result.statements { statement.can_be_billed(result.outcome) }
 
   // No offer is filled past its units, and nor is any group of a trader's offers.
   claim every at, statement in result.statements {
@@ -214,6 +224,7 @@ fn draw_up_statements(holdings: [Holding], book: [HeldListing], traded: Market) 
   proved require traded.listings == book.map(held => held.listing)
   claim never panics
   claim are_fair(result, holdings) and total_due(result) == 0
+  claim are_of_book(result, book.size)
   claim line_count(result) == 2 * traded.trades.size
   claim every site: Int {
     water_at(result, site)
@@ -235,6 +246,7 @@ fn draw_up_statements(holdings: [Holding], book: [HeldListing], traded: Market) 
 
   for done, trade in traded.trades {
     invariant are_fair(statements, holdings) and total_due(statements) == 0
+    invariant are_of_book(statements, book.size)
     invariant line_count(statements) == 2 * done
     invariant every site: Int {
       water_at(statements, site)
@@ -279,6 +291,7 @@ fn add_both_sides(
   proved require every held in book { held.is_from(holdings) }
   claim never panics
   claim are_fair(statements, holdings) and total_due(statements) == total_due(old statements)
+  claim if are_of_book(old statements, book.size) { are_of_book(statements, book.size) }
   claim line_count(statements) == line_count(old statements) + 2
   claim every site: Int {
     water_at(statements, site) == water_at(old statements, site) + brought_by(trade, listings, site)

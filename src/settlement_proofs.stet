@@ -6,6 +6,13 @@ spec fn are_fair(statements: [Statement], holdings: [Holding]) -> Bool {
     and every at, statement in statements { statement.is_fair_to(holdings[at]) }
 }
 
+// Each line is one side of a trade among the book's offers, which the buyer pays for.
+spec fn are_of_book(statements: [Statement], offer_count: Int) -> Bool {
+  every statement in statements {
+    every line in statement.lines { line.counterpart < offer_count and line.amount >= 0 }
+  }
+}
+
 spec fn total_due(statements: [Statement]) -> Int {
   statements.sum(statement => statement.cents_due())
 }
