@@ -21,6 +21,7 @@
 15. Over all of a week's bills, what's due adds up to `total_levy`, to the cent.
 16. A levy changes no trade, schedule or refusal, and nothing that I'm paid for the water that I sell.
 17. A plan can name anyone who has joined.
+18. A closed week's bills can always be read, and show every sum exactly.
 
 ## Other rules
 - A week is one lump of water. Schedules give weekly totals, and there's no travel time or storage.

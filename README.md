@@ -171,6 +171,7 @@ offers, pumping or bills, a trader gets their own, and the planner gets everyone
 - **An offer to buy** counts delivered units, and **an offer to sell** counts units given up. Buying
   from upstream raises the flow between the two sites, and loses more to seepage. Buying from
   downstream lowers it, and loses less.
+- **A bill's sums** are exact, and may have more digits than a client's floating-point numbers hold.
 - **A refusal's reason** is `capacity`, `protected_flow`, `seepage` (the bid doesn't cover the
   losses), `rounding` (the trade doesn't work out in whole units) or `trade_limit`. Once a round has
   20,000 trades, a further one has to fill one of its offers, or be the first trade of either.
@@ -238,8 +239,9 @@ panic there. Nor do they say that a workable plan is accepted, or that a workabl
 - A seller pays no levy. A buyer pays all of it on each delivered unit, unless that would take the
   trade past their bid, and then they pay just their bid. No levy is negative. That the levy is the
   one in the round's latest plan is only tested.
-- Over all of a week's bills, what's due adds up to the levies, to the cent. Writing that sum as
-  `total_levy` is only tested.
+- Over all of a week's bills, what's due adds up to `total_levy`, to the cent.
+- Working out the bills of any round that was cleared doesn't panic, and no sum is too large for it.
+  Writing the sums in the reply is only tested.
 
 **Proved, about accounts**
 - Only the code that appoints the planner uses the library's call to change a member's role. Whom it

@@ -74,17 +74,32 @@ data BilledTrade {
   levy: Money,
 }
 
+// One trade's amount fits in a Money, but the sum of many may not. It's written as a Money would
+// be.
+data Total { cents: i128 }
+
+Total is StandIn {
+  fn stand_in(self) -> json.Number {
+    sign = if @cents < 0 { "-" } else { "" }
+    json.Number.of("{sign}{(@cents / 100).abs()}.{Int(@cents % 100).abs().zero_pad(2)}")
+      else panic("that's a number")
+  }
+
+  // Totals are only written.
+  fn from_stand_in(take _written: json.Number) -> Total? { none }
+}
+
 // `due` is negative if the trader is owed money.
 data Bill {
   trader: Name,
-  charges: Money,
-  levy: Money,
-  credits: Money,
-  due: Money,
+  charges: Total,
+  levy: Total,
+  credits: Total,
+  due: Total,
   trades: List<BilledTrade>,
 }
 
-data Bills is Json { bills: List<Bill>, total_levy: json.Number }
+data Bills is Json { bills: List<Bill>, total_levy: Total }
 
 spec fn BilledTrade.shows(self, line: BillLine) -> Bool {
   (@offer, @side, @price) == (line.offer.id[..], line.offer.side, line.offer.price)
@@ -124,15 +139,18 @@ fn Bill.new(outcome: Outcome, statement: Statement, levy_per_unit: Price) -> Bil
   claim result.trader == statement.trader and result.trades.size == statement.lines.size
   claim every at, trade in result.trades { trade.shows(statement.lines[at]) }
   claim every trade in result.trades { trade.is_levied_at(levy_per_unit) }
-  claim result.charges.units
+  claim result.charges.cents
     == result.trades.sum(trade => if trade.side is :buy { trade.amount.units } else { 0 })
-  claim result.charges.units - result.credits.units == statement.cents_due()
-  claim result.levy.units == result.trades.sum(trade => trade.levy.units)
-  claim result.due.units == result.charges.units + result.levy.units - result.credits.units
+  claim result.charges.cents - result.credits.cents == statement.cents_due()
+  claim result.levy.cents == result.trades.sum(trade => trade.levy.units)
+  claim result.due.cents == result.charges.cents + result.levy.cents - result.credits.cents
+
+  // This leaves room to add up all of a round's levies.
+  claim -(1 << 112) <= result.levy.cents <= 1 << 112
 
   // Nobody is overbilled, even if they both buy and sell.
   claim if every line in statement.lines { line.keeps_price() } {
-    result.due.units <= result.trades.sum(trade => trade.at_own_price())
+    result.due.cents <= result.trades.sum(trade => trade.at_own_price())
   }
 
   // The exchange never pays out or takes more than its levy, and no trade costs more than was bid.
@@ -159,23 +177,16 @@ fn Bill.new(outcome: Outcome, statement: Statement, levy_per_unit: Price) -> Bil
     }
   })
 
-  (charges, credits) = (statement.charges(), statement.credits())
-  levy = trades.sum(trade => trade.levy)
-  Bill { trader: statement.trader, charges, levy, credits, due: charges + levy - credits, trades }
-}
-
-// In cents. One bill fits in a Money, but a large river's levies together may not.
-fn total_levy(bills: [Bill]) -> i128 {
-  claim result == bills.sum(bill => bill.levy.units)
-
-  bills.sum(bill => i128(bill.levy.units))
-}
-
-// Writes cents as a Money would be written.
-fn as_money(cents: i128) -> json.Number {
-  require cents >= 0
-
-  json.Number.of("{cents / 100}.{Int(cents % 100).zero_pad(2)}") else panic("that's a number")
+  (charges, credits) = (statement.cents_charged(), statement.cents_credited())
+  levy = trades.sum(trade => i128(trade.levy.units))
+  Bill {
+    trader: statement.trader,
+    charges: Total { cents: charges },
+    levy: Total { cents: levy },
+    credits: Total { cents: credits },
+    due: Total { cents: charges + levy - credits },
+    trades,
+  }
 }
 
 fn Bills.new(outcome: Outcome, statements: [Statement], levy_per_unit: Price) -> Bills {
@@ -185,22 +196,31 @@ fn Bills.new(outcome: Outcome, statements: [Statement], levy_per_unit: Price) ->
   claim never panics
   claim result.bills.size == statements.size
   claim every at, bill in result.bills {
-    bill.due.units - bill.levy.units == statements[at].cents_due()
+    bill.due.cents - bill.levy.cents == statements[at].cents_due()
       and every trade in bill.trades { trade.is_levied_at(levy_per_unit) }
   }
 
-  claim result.total_levy == as_money(total_levy(result.bills))
+  claim result.total_levy.cents == result.bills.sum(bill => bill.levy.cents)
 
   // A whole week's statements cancel out, so what's due on its bills is just what the exchange
   // takes.
   claim if statements.sum(statement => statement.cents_due()) == 0 {
-    result.bills.sum(bill => bill.due.units) == total_levy(result.bills)
+    result.bills.sum(bill => bill.due.cents) == result.total_levy.cents
   }
 
   bills = statements.map(statement => Bill(outcome, statement, levy_per_unit))
-  prove bills.sum(bill => bill.due.units - bill.levy.units)
+  prove bills.sum(bill => bill.due.cents - bill.levy.cents)
     == statements.sum(statement => statement.cents_due())
-  Bills { total_levy: as_money(total_levy(bills)), bills }
+
+  var cents: i128 = 0
+  for done, bill in bills {
+    invariant cents == bills[..done].sum(it => it.levy.cents)
+      and -done * (1 << 112) <= cents <= done * (1 << 112)
+
+    cents += bill.levy.cents
+  }
+
+  Bills { bills, total_levy: Total { cents } }
 }
 
 fn show_bills(caller: SignedIn<Text>, request: Request, week: Week) -> Bills {

@@ -5,9 +5,12 @@ import ./random_round { huge, RandomRound, small, thin }
 import ./river { max_sites, max_units }
 import ./settlement { Settlement }
 
-test "a total is written as any other money is" (cents: Size) {
-  expect json.encode(as_money(cents)) == json.encode(Money.units(cents))
+test "a total is written as any other money is" (cents: Int) {
+  expect json.encode(Total { cents }) == json.encode(Money.units(cents))
 }
+
+expect json.encode(Total { cents: -5 }) == "-0.05"
+expect json.encode(Total { cents: i128(Int.min_value()) * 10 - 1 }) == "-922337203685477580.81"
 
 // Each site has all the water that it may, and a seller and a buyer. No channel has any room.
 fn chain_of_lakes() -> Plan {
@@ -61,7 +64,7 @@ fn Compared.new(seed: u64) -> Compared {
 test "what's due adds up to the total levy" (seed: u64) {
   Compared { free, levied, .. } = Compared(seed)
   for week in [free, levied] {
-    expect json.encode(week.bills.sum(bill => bill.due)) == json.encode(week.total_levy)
+    expect week.bills.sum(bill => bill.due.cents) == week.total_levy.cents
   }
 }
 
@@ -78,8 +81,11 @@ test "a levy only adds to what a trader pays for the water that they buy" (seed:
   Compared { free, levied, .. } = Compared(seed)
   expect free.bills == levied.bills.map(bill => Bill {
     ..bill,
-    levy: 0,
-    due: bill.due - bill.trades.sum(it => if it.side is :buy { it.levy } else { 0 }),
+    levy: Total { cents: 0 },
+    due: Total {
+      cents: bill.due.cents
+        - bill.trades.sum(it => if it.side is :buy { it.levy.units } else { 0 }),
+    },
     trades: bill.trades.map(it => if it.side is :buy { BilledTrade { ..it, levy: 0 } } else { it }),
   })
 }

@@ -91,9 +91,9 @@ pub fn Statement.sold(self) -> Int { @sales().sum(line => line.released) }
 
 pub fn Statement.to_pump(self) -> Size { @allowance + @bought() - @sold() }
 
-pub fn Statement.charges(self) -> Money { @purchases().sum(line => line.amount) }
+pub fn Statement.cents_charged(self) -> i128 { @purchases().sum(line => i128(line.amount.units)) }
 
-pub fn Statement.credits(self) -> Money { @sales().sum(line => line.amount) }
+pub fn Statement.cents_credited(self) -> i128 { @sales().sum(line => i128(line.amount.units)) }
 
 fn Statement.purchases(self) -> List<BillLine> { @lines.filter(line => line.offer.side is :buy) }
 

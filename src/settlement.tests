@@ -34,14 +34,14 @@ test "bills honor each offer and cancel out, and the pumps take what the river g
   RandomRound { plan, holdings, .. } = RandomRound(seed, each(small, huge))
   Settlement { outcome, statements, .. } = settle(plan.river(), holdings)
 
-  expect statements.sum(it => it.charges()) == statements.sum(it => it.credits())
+  expect statements.sum(it => it.cents_charged()) == statements.sum(it => it.cents_credited())
   for at, statement in statements {
     expect statement.lines.all(line => holdings[at].offers.has(line.offer))
     for offer in holdings[at].offers {
       own = Statement { ..statement, lines: statement.lines.filter(line => line.offer == offer) }
       expect own.bought() + own.sold() <= offer.units
-      expect own.charges() <= offer.price * own.bought()
-      expect own.credits() >= offer.price * own.sold()
+      expect own.cents_charged() <= offer.price.units * own.bought()
+      expect own.cents_credited() >= offer.price.units * own.sold()
     }
   }
 
