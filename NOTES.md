@@ -1,7 +1,7 @@
 # Notes
 
 ## Open questions about the spec
-- What should happen when the levy would take a buyer past their bid? The spec says that buyers never pay more per delivered unit than they bid, and the levy may change no trade and nothing that a seller is paid. So today the exchange gives way, and takes only as much of that trade's levy as the bid leaves room for. With a levy of 1.00, the town that bid 4.00 for 90 units and owes 280.00 for them pays a levy of 80.00, and not 90.00. A trade at just the bid pays none. If a bid is meant to leave out the levy, the spec and rule 3 have to say so, and rounds that have closed by then have to keep their bills.
+None.
 
 ## What must always hold
 1. No trade takes a channel below its protected flow or above its capacity.
@@ -43,7 +43,8 @@
 - A pair counts as refused only if both offers had units left at its turn, and its prices meet, either as written or after seepage. A bid that's simply too low has no refusals.
 - If several channels block a trade's next unit, the one nearest the buyer is named. A bid that doesn't cover the seepage is refused for that, unless not even one unit could get through. For seepage and rounding, it's the seeping channel on the route without whose seepage the seller would give up the least, and of equals, the one nearest the seller.
 - The buyer and the seller split the gain evenly, so each can work out the other's price. The buyer keeps an odd cent. The service issues bills, and doesn't collect them.
-- The buyer pays the levy of the round's latest accepted plan on each delivered unit, on top of the trade's amount, as far as their bid for those units goes. That's worked out for each trade alone, so what's waived on one isn't made up on another. Sellers pay none.
+- The buyer pays the levy of the round's latest accepted plan on each delivered unit, on top of the trade's amount. Sellers pay none.
+- A bid includes the levy, so where the levy would take a buyer past their bid, it gives way, and they pay just their bid. That's worked out for each trade alone, so what's waived on one isn't made up on another. A trade at just the bid pays none.
 - A revision that leaves out the levy sets it to 0.00. One that changes only the levy leaves every offer as it was.
 - Anyone may join, and every member sees the river's flows and each site's total pumping. Only those whom the plan names may trade, and the planner checks who owns a name before entering it. That goes for a name with an `@` too, since the service confirms no address.
 - A trader has one allowance in a round, at one site. It may be 0. Their bids have to be below their own asking prices.
