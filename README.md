@@ -226,9 +226,10 @@ panic there. Nor do they say that a workable plan is accepted, or that a workabl
   no more per delivered unit than they bid, and a seller gets no less than they asked.
 - Before the levy, the buyers pay just what the sellers get.
 - Each site's traders pump just what the river gives that site, and nobody pumps less than nothing.
-- The limit on trades is given as the reason for stopping a trade only once the round has reached
-  it, and both offers have traded. That no other reason is given in its place is only tested.
-- A round's bills have at most 50,000 lines. Saving and reading them is only tested, with 40,000.
+- An attempt at a trade blames the limit on trades only once the round has reached it, and both
+  offers have traded. That the river is never blamed in its place, and which reason a refusal keeps
+  through its retries, are only tested.
+- A round's bills have at most 50,000 lines. Saving and reading them is only tested, with 43,000.
 
 **Proved, about schedules and bills**
 - A release schedule shows the river's flows, limits and balance after trading.
