@@ -13,20 +13,16 @@ import ./holding { Price }
 import ./plan { Allowance, Plan, PlannedChannel, PlannedSite }
 import ./river { max_units, Name, Units }
 import ./samples { drought, valley_json }
+import ./scenes/helpers { change_password, log_in, second_password, send_login, sign_up }
 
 with scenarios
 
-const planner_settings: [Str] = ["PLANNER_NAME=planner", "PLANNER_PASSWORD=planner password"]
+// Every account in a scene starts with this password.
+pub const first_password = "a long password"
+
+const planner_settings: [Str] = ["PLANNER_NAME=planner", "PLANNER_PASSWORD={first_password}"]
 
 fn with_server(scene: fn()) { scenarios.run(main, settings: planner_settings, scene) }
-
-fn enter(path: Str, name: Str) -> TestClient {
-  as_user(name).with_login(anonymous().post(path, "name={name}&password={name}+password", :form))
-}
-
-fn sign_up(name: Str) -> TestClient { enter("/join", name) }
-
-fn log_in(name: Str) -> TestClient { enter("/login", name) }
 
 const round = "/rounds/2027-03-08"
 
@@ -182,7 +178,7 @@ test "nobody else can tell that an offer was sealed, not even the planner" {
     for outsider in [planner, town, anonymous()] {
       _ = outsider.get("{round}/offers/{sealed_offer.text_at("id")}/refusals")
       _ = outsider.delete("{round}/offers/{sealed_offer.text_at("id")}")
-      _ = change_password(outsider, "farm password", "a stolen account")
+      _ = change_password(outsider, "not their password", "a stolen account")
       _ = preview(outsider, samples.valley())
       _ = revise(outsider, samples.valley())
     }
@@ -478,7 +474,7 @@ fn set_up_customer(name: Str) -> Customer {
 
   // These give the tests a working request for each of the other routes.
   password = "{name}-neighbor password"
-  expect change_password(sign_up("{name}-neighbor"), password, password).status() == 200
+  expect change_password(sign_up("{name}-neighbor", password), password, password).status() == 200
   expect planner.post("/rounds", new_round("2027-03-22")).status() == 201
   expect revise(planner, samples.valley(), "2027-03-22").status() == 200
   expect planner.delete("/rounds/2027-03-22").status() == 204
@@ -522,15 +518,6 @@ const example_json = `
   `
 
 const closed_round = "/rounds/2027-03-01"
-const first_password = "a long password"
-
-fn send_login(path: Str, name: Str, password: Str = first_password) -> Reply {
-  anonymous().post(path, json.object().put("name", name).put("password", password).finish())
-}
-
-fn session(path: Str, name: Str, password: Str = first_password) -> TestClient {
-  as_user(name).with_login(send_login(path, name, password))
-}
 
 // Stands in for the releases that added a planner and kept the others.
 fn add_another_planner(_program: Str) -> u8 {
@@ -550,7 +537,7 @@ fn add_deputy() -> TestClient {
   deputy_settings = "PLANNER_NAME=deputy PLANNER_PASSWORD='{first_password}'"
   expect run_command(deputy_settings, program: "earlier").exit_code == 0
   restart_naming("")
-  session("/login", "deputy")
+  log_in("deputy")
 }
 
 // A setting that's empty isn't set.
@@ -564,8 +551,8 @@ data Example { planner: TestClient, farm: TestClient, town: TestClient }
 fn with_example(scene: fn(Example)) {
   first_settings = ["PLANNER_NAME=planner", "PLANNER_PASSWORD=a long password"]
   scenarios.run(main, settings: first_settings, other_programs: add_another_planner, () => {
-    planner = session("/login", "planner")
-    (farm, town) = (session("/join", "farm"), session("/join", "town"))
+    planner = log_in("planner")
+    (farm, town) = (sign_up("farm"), sign_up("town"))
     for week in ["2027-03-01", "2027-03-08"] {
       expect planner.post("/rounds", new_round(week, example_json)).status() == 201
       offers = "/rounds/{week}/offers"
@@ -585,7 +572,7 @@ fn bills_seen(member: TestClient) -> Int { member.get("{closed_round}/bills").in
 test "a replaced planner is an ordinary member, on an old token or a new one" {
   with_example(example => {
     restart_naming("warden")
-    for former in [example.planner, session("/login", "planner")] {
+    for former in [example.planner, log_in("planner")] {
       for list in ["offers", "pumping", "bills"] {
         expect former.get("{closed_round}/{list}").json_at(list) == "[]"
       }
@@ -597,7 +584,7 @@ test "a replaced planner is an ordinary member, on an old token or a new one" {
       expect [preview(former, drought()), revise(former, drought())].all(it => it.status() == 403)
     }
 
-    warden = session("/login", "warden")
+    warden = log_in("warden")
     expect warden.get("{closed_round}/offers").int_at("offers.size") == 2
     expect warden.get("{round}/offers").int_at("offers.size") == 0
   })
@@ -607,7 +594,7 @@ test "a new planner closes the old one's round, and earlier bills stand" {
   with_example(Example { planner, town, .. } => {
     bills = planner.get("{closed_round}/bills").body
     restart_naming("warden")
-    warden = session("/login", "warden")
+    warden = log_in("warden")
     close(warden)
 
     bill = town.get("{round}/bills")
@@ -621,7 +608,7 @@ test "a new planner closes the old one's round, and earlier bills stand" {
 test "a new planner cancels the old one's round, and a plan may name the old one as a trader" {
   with_example(Example { planner, .. } => {
     restart_naming("warden")
-    warden = session("/login", "warden")
+    warden = log_in("warden")
     expect warden.delete(round).status() == 204
     plan_json = example_json.replace("farm", "planner")
     expect warden.post("/rounds", new_round(plan_json: plan_json)).status() == 201
@@ -633,7 +620,7 @@ test "a new planner cancels the old one's round, and a plan may name the old one
 test "naming a former planner, a trader or nobody leaves the planner as before" {
   with_example(Example { planner, farm, .. } => {
     restart_naming("warden")
-    warden = session("/login", "warden")
+    warden = log_in("warden")
     for (name, password) in [("planner", first_password), ("farm", first_password), ("", "")] {
       restart_naming(name, password)
       expect [warden, farm, planner].map(bills_seen) == [2, 1, 0]
@@ -722,7 +709,7 @@ test "after any restarts, only the planner who was named last has more than a me
   restarts: [Restart; 4],
 ) {
   with_example(example => {
-    stranger = session("/join", "stranger")
+    stranger = sign_up("stranger")
     var appointed = Map.of_pairs([(Text("planner"), example.planner)])
     if has_deputy { appointed["deputy"] = add_deputy() }
     var planners = appointed.keys()
@@ -732,7 +719,7 @@ test "after any restarts, only the planner who was named last has more than a me
       name = named.account.lower_ascii()
       is_free = named is not (:nobody | :trader | :member) and not appointed.has(name)
       is_added = is_free and has_good_password
-      if is_added { appointed[name] = session("/login", name) }
+      if is_added { appointed[name] = log_in(name) }
       if is_added or planners.has(name) { planners = [name] }
 
       expect [example.farm, stranger].map(bills_seen) == [1, 0]
@@ -795,12 +782,6 @@ test "a replacement that's cut short and never tried again leaves one planner" {
   })
 }
 
-const second_password = "quite another password"
-
-fn change_password(member: TestClient, from: Str, to: Str) -> Reply {
-  member.post("/password", json.object().put("old_password", from).put("new_password", to).finish())
-}
-
 fn is_signed_in(member: TestClient) -> Bool {
   status = member.get("/rounds").status()
   expect status is 200 | 401
@@ -816,7 +797,7 @@ fn can_log_in(name: Str, password: Str) -> Bool {
 test "a new password shuts out the old one and every earlier token, and keeps the account" {
   with_example(example => {
     rows = stored_rounds()
-    (login, second) = (send_login("/login", "farm"), session("/login", "farm"))
+    (login, second) = (send_login("/login", "farm"), log_in("farm"))
     first = as_user("farm").with_login(login)
     changed = change_password(first, first_password, second_password)
     expect changed.status() == 200
@@ -854,7 +835,7 @@ test "a restart doesn't undo the planner's new password" {
     expect change_password(example.planner, first_password, second_password).status() == 200
     restart_naming("planner")
     expect not can_log_in("planner", first_password)
-    close(session("/login", "planner", second_password))
+    close(log_in("planner", second_password))
   })
 }
 
@@ -885,7 +866,7 @@ test "a new password that joining would refuse is refused in the same way" {
     refused = send_login("/join", name, password)
     expect refused.status() == 400 and refused.text_at("error") == "bad_password"
 
-    member = session("/join", name)
+    member = sign_up(name)
     changed = change_password(member, first_password, password)
     expect changed.status() == 400 and changed.body == refused.body
     expect is_signed_in(member) and can_log_in(name, first_password)
@@ -898,12 +879,13 @@ test "a new password that joining would accept is accepted" {
     "x".repeat(4096),
     "riverside\u{0}farm",
     "riverside farms",
-    "planner password",
+    second_password,  // This one is another member's too.
     first_password,
   )
 
   with_server(() => {
-    member = session("/join", "riverside farm")
+    _ = sign_up("orchard", second_password)
+    member = sign_up("riverside farm")
     expect send_login("/join", "town", password).status() == 200
     expect change_password(member, first_password, password).status() == 200
     expect can_log_in("riverside farm", password) and not is_signed_in(member)
@@ -970,7 +952,7 @@ test "only an account's latest password, and the tokens issued since, ever get i
 test "when a thief races with a change of password, just one of them keeps the account" {
   set_time_limit(5m)
   with_server(() => {
-    (farm, thief) = (session("/join", "farm"), session("/login", "farm"))
+    (farm, thief) = (sign_up("farm"), log_in("farm"))
     replies = simulate(only: [], () => tasks.map_index(3, racer => match racer {
       0 => change_password(farm, first_password, second_password)
       1 => change_password(thief, first_password, Password.third.text)
@@ -1412,7 +1394,7 @@ test "no revision tells the planner whether it shrank or removed an offer" {
     }
 
     _ = planner.delete("{round}/offers/{sale.text_at("id")}")
-    _ = change_password(planner, "farm password", "a stolen account")
+    _ = change_password(planner, "not their password", "a stolen account")
   })
 }
 
@@ -1771,7 +1753,7 @@ fn with_addresses() -> Plan {
 test "members with an @ in their names trade like any others" {
   with_server(() => {
     planner = log_in("planner")
-    (farm, ann) = (session("/join", farm_name), session("/join", "ann@example.com"))
+    (farm, ann) = (sign_up(farm_name), sign_up("ann@example.com"))
     expect preview(planner, with_addresses()).status() == 200
     open_round(planner, with_addresses())
     expect offer(farm, "sell", 200, "2.00").status() == 201
@@ -1785,7 +1767,7 @@ test "members with an @ in their names trade like any others" {
 test "a name with an @ has to be a member's, and has only one allowance" {
   with_server(() => {
     planner = log_in("planner")
-    for name in [farm_name, "ann@example.com"] { _ = session("/join", name) }
+    for name in [farm_name, "ann@example.com"] { _ = sign_up(name) }
 
     var entered = with_addresses()
     trader = each(Text("bob@example.com"), "ann@example.com")
@@ -1800,7 +1782,7 @@ test "a plan can name whoever has joined, and a member's name has at most 64 byt
   with_server(() => {
     planner = log_in("planner")
     for name in [Text("@farm"), "farm@", "a@b@c", `"Ann" \ Bo`, "x".repeat(64), "É@.".repeat(16)] {
-      _ = session("/join", name)
+      _ = sign_up(name)
       var entered = json.decode<Plan>(example_json)
       entered.allowances = [Allowance { trader: name, site: "dam", units: 200 }]
       expect grants_in(preview(planner, entered)) == "{name} 200"
