@@ -13,7 +13,9 @@ import ./holding { Price }
 import ./plan { Allowance, Plan, PlannedChannel, PlannedSite }
 import ./river { max_units, Name, Units }
 import ./samples { drought, valley_json }
-import ./scenes/helpers { change_password, log_in, second_password, send_login, sign_up }
+import ./scenes/helpers {
+  Cast, change_password, join_cast, log_in, second_password, send_login, sign_up, with_cast,
+}
 
 with scenarios
 
@@ -22,7 +24,7 @@ pub const first_password = "a long password"
 
 const planner_settings: [Str] = ["PLANNER_NAME=planner", "PLANNER_PASSWORD={first_password}"]
 
-fn with_server(scene: fn()) { scenarios.run(main, settings: planner_settings, scene) }
+pub fn with_server(scene: fn()) { scenarios.run(main, settings: planner_settings, scene) }
 
 const round = "/rounds/2027-03-08"
 
@@ -30,33 +32,16 @@ fn new_round(week: Str = "2027-03-08", plan_json: Str = valley_json) -> Text {
   "\{\"week\":\"{week}\",\"plan\":{plan_json}}"
 }
 
-data Valley {
-  planner: TestClient,
-  orchard: TestClient,
-  mill: TestClient,
-  farm: TestClient,
-  town: TestClient,
-}
-
-fn join_valley() -> Valley {
-  Valley {
-    planner: log_in("planner"),
-    orchard: sign_up("orchard"),
-    mill: sign_up("mill"),
-    farm: sign_up("farm"),
-    town: sign_up("town"),
-  }
-}
-
-fn open_valley() -> Valley {
-  valley = join_valley()
-  expect valley.planner.post("/rounds", new_round()).status() == 201
-  valley
+// The round is open, with the valley's plan and no offers.
+fn with_valley(scene: fn(Cast)) {
+  with_cast(cast => {
+    expect cast.planner.post("/rounds", new_round()).status() == 201
+    scene(cast)
+  })
 }
 
 test "only the planner opens a round, and only one for each week" {
-  with_server(() => {
-    Valley { planner, farm, .. } = join_valley()
+  with_cast(Cast { planner, farm, .. } => {
     expect anonymous().post("/rounds", new_round()).status() == 401
     expect farm.post("/rounds", new_round()).status() == 403
     expect planner.post("/rounds", new_round("2027-03-09")).text_at("field") == "week"
@@ -74,8 +59,7 @@ test "only the planner opens a round, and only one for each week" {
 }
 
 test "a bad plan is refused with the field at fault, and none of it is saved" {
-  with_server(() => {
-    planner = join_valley().planner
+  with_cast(Cast { planner, .. } => {
     for (right, wrong, status, field) in [
       (`"town"`, `"ghost"`, 400, "plan.allowances[3].trader"),
       (`"town"`, `"FARM"`, 400, "plan.allowances[3].trader"),
@@ -94,8 +78,7 @@ test "a bad plan is refused with the field at fault, and none of it is saved" {
 }
 
 test "members see the river and their own allowance, and the planner sees every allowance" {
-  with_server(() => {
-    Valley { planner, farm, .. } = open_valley()
+  with_valley(Cast { planner, farm, .. } => {
     seen = farm.get(round)
     expect seen.json_at("planned.balance")
       == `{"entering":1200,"taken":660,"lost":140,"flowing_out":400}`
@@ -106,8 +89,7 @@ test "members see the river and their own allowance, and the planner sees every 
 }
 
 test "a plan that isn't rationed grants everything, whatever its priorities" {
-  with_server(() => {
-    Valley { planner, farm, .. } = join_valley()
+  with_cast(Cast { planner, farm, .. } => {
     expect planner.post("/rounds", new_round().replace("160", `160, "priority": 9`)).status() == 201
     expect farm.get(round).json_at("allowances")
       == `[{"trader":"farm","site":"fields","entitlement":160,"priority":9,"units":160}]`
@@ -115,8 +97,7 @@ test "a plan that isn't rationed grants everything, whatever its priorities" {
 }
 
 test "the planner can cancel a round and enter it again" {
-  with_server(() => {
-    Valley { planner, farm, .. } = open_valley()
+  with_valley(Cast { planner, farm, .. } => {
     expect farm.delete(round).status() == 403
     expect planner.delete(round).status() == 204
     expect planner.delete(round).status() == 404
@@ -129,8 +110,7 @@ fn offer(trader: TestClient, side: Str, units: Int, price: Str) -> Reply {
 }
 
 test "a trader seals, lists and withdraws offers" {
-  with_server(() => {
-    Valley { farm, town, .. } = open_valley()
+  with_valley(Cast { farm, town, .. } => {
     id = offer(farm, "sell", 160, "2.5").text_at("id")
     expect offer(farm, "sell", 1, "3").text_at("error") == "over_allowance"
     expect farm.get("{round}/offers").json_at("offers.0.price") == "2.50"
@@ -142,8 +122,7 @@ test "a trader seals, lists and withdraws offers" {
 }
 
 test "an offer needs an allowance, whole units and a price in cents" {
-  with_server(() => {
-    farm = open_valley().farm
+  with_valley(Cast { farm, .. } => {
     expect offer(sign_up("stranger"), "buy", 1, "1").text_at("error") == "no_allowance"
     expect offer(farm, "lend", 1, "1").text_at("field") == "side"
     for units in [-1, 0, 1_000_000_001] {
@@ -157,8 +136,7 @@ test "an offer needs an allowance, whole units and a price in cents" {
 }
 
 test "offers that arrive together can't oversell an allowance" {
-  with_server(() => {
-    farm = open_valley().farm
+  with_valley(Cast { farm, .. } => {
     statuses =
       simulate(only: [], () => tasks.map_index(3, _ => offer(farm, "sell", 60, "1").status()))
     expect statuses.sorted() == [201, 201, 409]
@@ -168,7 +146,8 @@ test "offers that arrive together can't oversell an allowance" {
 test "nobody else can tell that an offer was sealed, not even the planner" {
   set_time_limit(5m)
   two_worlds.run(with_server, worlds => {
-    Valley { planner, farm, town, .. } = open_valley()
+    Cast { planner, farm, town, .. } = join_cast()
+    expect planner.post("/rounds", new_round()).status() == 201
     sealed_offer = worlds.secretly(
       owner: farm,
       outsiders: [planner, town, anonymous()],
@@ -195,8 +174,7 @@ fn close(planner: TestClient) {
 }
 
 test "closing is final, and opens the offers to the planner alone" {
-  with_server(() => {
-    Valley { planner, farm, town, .. } = open_valley()
+  with_valley(Cast { planner, farm, town, .. } => {
     id = offer(farm, "sell", 10, "1").text_at("id")
     expect farm.post("{round}/close", "").status() == 403
     close(planner)
@@ -216,8 +194,7 @@ test "closing is final, and opens the offers to the planner alone" {
 }
 
 test "closing issues schedules, bills and explanations" {
-  with_server(() => {
-    Valley { planner, orchard, farm, town, .. } = open_valley()
+  with_valley(Cast { planner, orchard, farm, town, .. } => {
     sale = offer(orchard, "sell", 100, "2").text_at("id")
     purchase = offer(town, "buy", 80, "4").text_at("id")
     low_bid = offer(farm, "buy", 10, "2.50").text_at("id")
@@ -262,8 +239,7 @@ test "closing issues schedules, bills and explanations" {
 }
 
 test "a trader who both buys and sells is billed for the difference, and pumps it" {
-  with_server(() => {
-    Valley { planner, orchard, mill, town, .. } = open_valley()
+  with_valley(Cast { planner, orchard, mill, town, .. } => {
     _ = offer(town, "sell", 30, "1")
     _ = offer(mill, "buy", 30, "2")
     _ = offer(mill, "sell", 18, "2.01")
@@ -279,8 +255,7 @@ test "a trader who both buys and sells is billed for the difference, and pumps i
 }
 
 test "the most water at the highest price is cleared, saved and billed to the cent" {
-  with_server(() => {
-    Valley { planner, farm, town, .. } = join_valley()
+  with_cast(Cast { planner, farm, town, .. } => {
     plan_json = `
       {
         "sites": [{"name": "dam", "inflow": 1000000000}, {"name": "mouth"}],
@@ -304,8 +279,7 @@ test "the most water at the highest price is cleared, saved and billed to the ce
 }
 
 test "the earlier of two equal bids gets the water above a protected flow" {
-  with_server(() => {
-    Valley { planner, mill, town, .. } = open_valley()
+  with_valley(Cast { planner, mill, town, .. } => {
     _ = offer(town, "sell", 300, "1")
     earlier = offer(mill, "buy", 80, "3").text_at("id")
     kill()
@@ -320,8 +294,7 @@ test "the earlier of two equal bids gets the water above a protected flow" {
 }
 
 test "there are no results before closing, and without offers the plan stands" {
-  with_server(() => {
-    planner = open_valley().planner
+  with_valley(Cast { planner, .. } => {
     for name in ["releases", "pumping", "bills"] {
       expect planner.get("{round}/{name}").text_at("error") == "not_closed"
       expect planner.get("/rounds/2027-03-15/{name}").status() == 404
@@ -333,8 +306,7 @@ test "there are no results before closing, and without offers the plan stands" {
 }
 
 test "an offer or a withdrawal that races with closing counts just if it was acknowledged" {
-  with_server(() => {
-    Valley { planner, mill, town, .. } = open_valley()
+  with_valley(Cast { planner, mill, town, .. } => {
     _ = offer(mill, "sell", 100, "1")
     first = offer(town, "buy", 10, "3").text_at("id")
     statuses = simulate(only: [], () => tasks.map_index(3, racer => match racer {
@@ -352,8 +324,7 @@ test "an offer or a withdrawal that races with closing counts just if it was ack
 
 test "whatever fails, an acknowledged offer is kept and a retry doesn't seal it twice" {
   set_time_limit(5m)
-  with_server(() => {
-    town = open_valley().town
+  with_valley(Cast { town, .. } => {
     retrying = town.with_header("idempotency-key", "bid")
     reply = simulate(() => offer(retrying, "buy", 10, "3"))
     if reply.end is :status(201) {
@@ -367,8 +338,7 @@ test "whatever fails, an acknowledged offer is kept and a retry doesn't seal it 
 
 test "whatever fails, an acknowledged closing is finished, and bills each trade once" {
   set_time_limit(5m)
-  with_server(() => {
-    Valley { planner, mill, town, .. } = open_valley()
+  with_valley(Cast { planner, mill, town, .. } => {
     _ = offer(mill, "sell", 100, "1")
     _ = offer(town, "buy", 10, "3")
     retrying = planner.with_header("idempotency-key", "close")
@@ -390,8 +360,7 @@ test "whatever fails, an acknowledged closing is finished, and bills each trade 
 }
 
 test "a closing is finished even if the disk fails for a week" {
-  with_server(() => {
-    Valley { planner, town, .. } = open_valley()
+  with_valley(Cast { planner, town, .. } => {
     set_disk_fault(:error_after(1))  // The request is saved, but the results can't be.
     expect planner.post("{round}/close", "").status() == 202
     wait(168h)
@@ -427,7 +396,8 @@ fn main_or_cramped() -> u8 {
 
 test "a closing that has failed for weeks is finished once the server has room for it" {
   scenarios.run(main_or_cramped, settings: planner_settings, () => {
-    Valley { planner, mill, town, .. } = open_valley()
+    Cast { planner, mill, town, .. } = join_cast()
+    expect planner.post("/rounds", new_round()).status() == 201
     for _ in 0..4 {
       _ = offer(mill, "sell", 10, "1")
       _ = offer(town, "buy", 10, "3")
@@ -449,7 +419,7 @@ test "a closing that has failed for weeks is finished once the server has room f
 fn with_shared_rounds(scene: fn()) {
   with_server(() => {
     (seller, buyer) = (access_test.names[0], access_test.names[1])
-    (planner, selling, buying) = (join_valley().planner, sign_up(seller), sign_up(buyer))
+    (planner, selling, buying) = (join_cast().planner, sign_up(seller), sign_up(buyer))
     plan_json = valley_json.replace("mill", seller).replace("town", buyer)
     for week in ["2027-03-08", "2027-03-15"] {
       expect planner.post("/rounds", new_round(week, plan_json)).status() == 201
@@ -545,14 +515,11 @@ fn restart_naming(planner: Str, password: Str = first_password) {
   start(["PLANNER_NAME={planner}", "PLANNER_PASSWORD={password}"])
 }
 
-data Example { planner: TestClient, farm: TestClient, town: TestClient }
-
 // The farm and the town have made the same offers in `closed_round` and in `round`, which is open.
-fn with_example(scene: fn(Example)) {
-  first_settings = ["PLANNER_NAME=planner", "PLANNER_PASSWORD=a long password"]
-  scenarios.run(main, settings: first_settings, other_programs: add_another_planner, () => {
-    planner = log_in("planner")
-    (farm, town) = (sign_up("farm"), sign_up("town"))
+fn with_two_rounds(scene: fn(Cast)) {
+  scenarios.run(main, settings: planner_settings, other_programs: add_another_planner, () => {
+    cast = join_cast()
+    Cast { planner, farm, town, .. } = cast
     for week in ["2027-03-01", "2027-03-08"] {
       expect planner.post("/rounds", new_round(week, example_json)).status() == 201
       offers = "/rounds/{week}/offers"
@@ -562,7 +529,7 @@ fn with_example(scene: fn(Example)) {
 
     expect planner.post("{closed_round}/close", "").status() == 202
     expect becomes_true(15m, () => planner.get(closed_round).text_at("status") == "closed")
-    scene(Example { planner, farm, town })
+    scene(cast)
   })
 }
 
@@ -570,9 +537,9 @@ fn with_example(scene: fn(Example)) {
 fn bills_seen(member: TestClient) -> Int { member.get("{closed_round}/bills").int_at("bills.size") }
 
 test "a replaced planner is an ordinary member, on an old token or a new one" {
-  with_example(example => {
+  with_two_rounds(cast => {
     restart_naming("warden")
-    for former in [example.planner, log_in("planner")] {
+    for former in [cast.planner, log_in("planner")] {
       for list in ["offers", "pumping", "bills"] {
         expect former.get("{closed_round}/{list}").json_at(list) == "[]"
       }
@@ -591,7 +558,7 @@ test "a replaced planner is an ordinary member, on an old token or a new one" {
 }
 
 test "a new planner closes the old one's round, and earlier bills stand" {
-  with_example(Example { planner, town, .. } => {
+  with_two_rounds(Cast { planner, town, .. } => {
     bills = planner.get("{closed_round}/bills").body
     restart_naming("warden")
     warden = log_in("warden")
@@ -606,7 +573,7 @@ test "a new planner closes the old one's round, and earlier bills stand" {
 }
 
 test "a new planner cancels the old one's round, and a plan may name the old one as a trader" {
-  with_example(Example { planner, .. } => {
+  with_two_rounds(Cast { planner, .. } => {
     restart_naming("warden")
     warden = log_in("warden")
     expect warden.delete(round).status() == 204
@@ -618,7 +585,7 @@ test "a new planner cancels the old one's round, and a plan may name the old one
 }
 
 test "naming a former planner, a trader or nobody leaves the planner as before" {
-  with_example(Example { planner, farm, .. } => {
+  with_two_rounds(Cast { planner, farm, .. } => {
     restart_naming("warden")
     warden = log_in("warden")
     for (name, password) in [("planner", first_password), ("farm", first_password), ("", "")] {
@@ -630,19 +597,19 @@ test "naming a former planner, a trader or nobody leaves the planner as before" 
 }
 
 test "the planner stays if the new one's account can't be added" {
-  with_example(example => {
+  with_two_rounds(cast => {
     restart_naming("warden", "short")
     for password in ["short", first_password] {
       expect send_login("/login", "warden", password).status() == 401
     }
 
-    close(example.planner)
+    close(cast.planner)
   })
 }
 
 test "of several planners, only the one who is named stays" {
-  with_example(example => {
-    planners = [example.planner, add_deputy()]
+  with_two_rounds(cast => {
+    planners = [cast.planner, add_deputy()]
     expect planners.map(bills_seen) == [2, 2]
 
     (name, seen) = each(("planner", [2, 0]), ("Deputy", [0, 2]))
@@ -652,17 +619,17 @@ test "of several planners, only the one who is named stays" {
 }
 
 test "a planner is replaced however many members joined before them" {
-  with_example(example => {
+  with_two_rounds(cast => {
     for at in 0..250 { _ = sign_up("member{at}") }
-    planners = [example.planner, add_deputy()]
+    planners = [cast.planner, add_deputy()]
     restart_naming("warden")
     expect planners.map(bills_seen) == [0, 0]
   })
 }
 
 test "a full disk stops a start only if a second planner would be left in place" {
-  with_example(example => {
-    planners = [example.planner, add_deputy()]
+  with_two_rounds(cast => {
+    planners = [cast.planner, add_deputy()]
     kill()
     since = checkpoint()
     set_disk_fault(:full)
@@ -708,9 +675,9 @@ test "after any restarts, only the planner who was named last has more than a me
   has_deputy: Bool,
   restarts: [Restart; 4],
 ) {
-  with_example(example => {
+  with_two_rounds(cast => {
     stranger = sign_up("stranger")
-    var appointed = Map.of_pairs([(Text("planner"), example.planner)])
+    var appointed = Map.of_pairs([(Text("planner"), cast.planner)])
     if has_deputy { appointed["deputy"] = add_deputy() }
     var planners = appointed.keys()
 
@@ -722,7 +689,7 @@ test "after any restarts, only the planner who was named last has more than a me
       if is_added { appointed[name] = log_in(name) }
       if is_added or planners.has(name) { planners = [name] }
 
-      expect [example.farm, stranger].map(bills_seen) == [1, 0]
+      expect [cast.farm, stranger].map(bills_seen) == [1, 0]
       for account, member in appointed {
         expect bills_seen(member) == (if planners.has(account) { 2 } else { 0 })
       }
@@ -753,18 +720,18 @@ fn expect_one_planner(earlier: TestClient) {
 
 test "whatever fails while a planner is replaced, there's one planner, and no round changes" {
   set_time_limit(5m)
-  with_example(example => {
+  with_two_rounds(cast => {
     rows = stored_rounds()
     kill()
     simulate(() => restart_naming("warden"))
-    expect_one_planner(example.planner)
+    expect_one_planner(cast.planner)
     expect not rows.is_empty() and stored_rounds() == rows
   })
 }
 
 // `simulate` always finishes the start that it interrupted, which an operator may not.
 test "a replacement that's cut short and never tried again leaves one planner" {
-  with_example(example => {
+  with_two_rounds(cast => {
     kill()
     since = checkpoint()
     good_syncs = each(0..=30)
@@ -773,12 +740,12 @@ test "a replacement that's cut short and never tried again leaves one planner" {
 
     // A start may fail to open the data, but goes on if it only fails to add the account.
     expect since.exit_codes() is [] | [1]
-    if since.was_logged("the admin can't be added") { expect bills_seen(example.planner) == 2 }
-    if good_syncs == 30 { expect bills_seen(example.planner) == 0 }
+    if since.was_logged("the admin can't be added") { expect bills_seen(cast.planner) == 2 }
+    if good_syncs == 30 { expect bills_seen(cast.planner) == 0 }
 
     power_loss()
     set_disk_fault(:ok)
-    expect_one_planner(example.planner)
+    expect_one_planner(cast.planner)
   })
 }
 
@@ -795,7 +762,7 @@ fn can_log_in(name: Str, password: Str) -> Bool {
 }
 
 test "a new password shuts out the old one and every earlier token, and keeps the account" {
-  with_example(example => {
+  with_two_rounds(cast => {
     rows = stored_rounds()
     (login, second) = (send_login("/login", "farm"), log_in("farm"))
     first = as_user("farm").with_login(login)
@@ -806,7 +773,7 @@ test "a new password shuts out the old one and every earlier token, and keeps th
     farm = as_user("farm").with_login(changed)
     for has_restarted in [false, true] {
       if has_restarted { restart_naming("planner") }
-      expect not [example.farm, first, second].any(is_signed_in)
+      expect not [cast.farm, first, second].any(is_signed_in)
       expect not can_log_in("farm", first_password) and can_log_in("farm", second_password)
       expect farm.get(round).int_at("allowances.0.units") == 200
       expect farm.get("{round}/offers").int_at("offers.0.units") == 200
@@ -817,7 +784,7 @@ test "a new password shuts out the old one and every earlier token, and keeps th
 }
 
 test "a wrong old password, a bad new one or a missing token changes nothing" {
-  with_example(Example { town, .. } => {
+  with_two_rounds(Cast { town, .. } => {
     wrong = change_password(town, "not the password", second_password)
     expect wrong.status() == 403 and wrong.text_at("error") == "bad_password"
     short = change_password(town, first_password, "short")
@@ -831,8 +798,8 @@ test "a wrong old password, a bad new one or a missing token changes nothing" {
 }
 
 test "a restart doesn't undo the planner's new password" {
-  with_example(example => {
-    expect change_password(example.planner, first_password, second_password).status() == 200
+  with_two_rounds(cast => {
+    expect change_password(cast.planner, first_password, second_password).status() == 200
     restart_naming("planner")
     expect not can_log_in("planner", first_password)
     close(log_in("planner", second_password))
@@ -840,7 +807,7 @@ test "a restart doesn't undo the planner's new password" {
 }
 
 test "the planner can't set a trader's password" {
-  with_example(Example { planner, farm, .. } => {
+  with_two_rounds(Cast { planner, farm, .. } => {
     id = send_login("/login", "farm").text_at("id")
     body = "name=farm&id={id}&old_password=a+long+password&new_password=quite+another+password"
     expect planner.post("/password", body, :form).text_at("name") == "planner"
@@ -912,9 +879,9 @@ data Keys {
 test "only an account's latest password, and the tokens issued since, ever get into it" (
   attempts: [(Bool, Attempt); 8],
 ) {
-  with_example(example => {
-    var farm = Keys { name: "farm", live: [example.farm], ended: [] }
-    var planner = Keys { name: "planner", live: [example.planner], ended: [] }
+  with_two_rounds(cast => {
+    var farm = Keys { name: "farm", live: [cast.farm], ended: [] }
+    var planner = Keys { name: "planner", live: [cast.planner], ended: [] }
     for (is_farm, attempt) in attempts {
       edit keys = if is_farm { farm } else { planner }
       match attempt {
@@ -972,31 +939,12 @@ test "when a thief races with a change of password, just one of them keeps the a
 
 test "whatever fails, a password and its tokens end together, and for good once acknowledged" {
   set_time_limit(5m)
-  with_example(Example { farm, .. } => {
+  with_two_rounds(Cast { farm, .. } => {
     reply = simulate(() => change_password(farm, first_password, second_password))
     is_changed = can_log_in("farm", second_password)
     if reply.end is :status(200) { expect is_changed }
     expect can_log_in("farm", first_password) != is_changed and is_signed_in(farm) != is_changed
   })
-}
-
-// The next tests are about rationing and revising.
-data Drought {
-  planner: TestClient,
-  farm: TestClient,
-  orchard: TestClient,
-  town: TestClient,
-  dairy: TestClient,
-}
-
-fn with_drought(scene: fn(Drought)) {
-  with_server(() => scene(Drought {
-    planner: log_in("planner"),
-    farm: sign_up("farm"),
-    orchard: sign_up("orchard"),
-    town: sign_up("town"),
-    dairy: sign_up("dairy"),
-  }))
 }
 
 fn open_round(planner: TestClient, entered: Plan, week: Str = "2027-03-08") {
@@ -1012,7 +960,7 @@ fn grants_in(reply: Reply) -> Text {
 }
 
 test "a trader sees what they were granted and why, and can sell only that much" {
-  with_drought(Drought { planner, dairy, .. } => {
+  with_cast(Cast { planner, dairy, .. } => {
     var entered = drought()
     entered.sites.push(PlannedSite { name: "spring", inflow: 100 })
     entered.channels.push(PlannedChannel {
@@ -1049,7 +997,7 @@ fn preview(member: TestClient, entered: Plan) -> Reply {
 }
 
 test "a preview is for the planner alone, and stores nothing" {
-  with_drought(Drought { planner, farm, .. } => {
+  with_cast(Cast { planner, farm, .. } => {
     full = planner.post("/plans/preview", "\{\"plan\":{samples.drought_json}}")
     expect grants_in(full) == "farm 200, orchard 100, town 300" and not full.contains("limited_by")
 
@@ -1065,7 +1013,7 @@ test "a preview is for the planner alone, and stores nothing" {
 }
 
 test "a preview shows just what a round would, in the same order" {
-  with_drought(Drought { planner, .. } => {
+  with_cast(Cast { planner, .. } => {
     var entered = drought(1000)
     entered.allowances[2].units = 850
     (first, grants) =
@@ -1096,7 +1044,7 @@ const spoilers: [(Str, Str, Int, Str)] = [
 ]
 
 test "a preview refuses a plan as opening a round would" {
-  with_drought(Drought { planner, .. } => {
+  with_cast(Cast { planner, .. } => {
     for (right, wrong, status, code) in spoilers {
       spoiled = samples.drought_json.replace(right, wrong)
       refused = planner.post("/plans/preview", "\{\"plan\":{spoiled}}")
@@ -1111,8 +1059,8 @@ fn revise(member: TestClient, entered: Plan, week: Str = "2027-03-08") -> Reply 
 }
 
 // Opens the round, and returns the ids of its offers in the order that they were sealed.
-fn open_with_offers(members: Drought) -> List<Text> {
-  Drought { planner, farm, orchard, town, .. } = members
+fn open_with_offers(cast: Cast) -> List<Text> {
+  Cast { planner, farm, orchard, town, .. } = cast
   open_round(planner, drought())
   [
     offer(farm, "sell", 40, "3"),
@@ -1126,8 +1074,8 @@ fn open_with_offers(members: Drought) -> List<Text> {
 data SeenOffer is Json { id: Text, side: Text, units: Int }
 
 // The units that are left in each of those offers, which is 0 if it's gone. There are no others.
-fn units_left(members: Drought, ids: [Text]) -> List<Int> {
-  seen = [members.farm, members.orchard, members.town, members.dairy].flat_map(trader => {
+fn units_left(cast: Cast, ids: [Text]) -> List<Int> {
+  seen = [cast.farm, cast.orchard, cast.town, cast.dairy].flat_map(trader => {
     json.decode<List<SeenOffer>>(trader.get("{round}/offers").json_at("offers"))
   })
 
@@ -1139,14 +1087,14 @@ const as_sealed: List<Int> = [40, 80, 20, 20, 150]
 const after_cut: List<Int> = [0, 61, 10, 0, 150]  // by a revision to an inflow of 1,100
 
 test "a revision cuts the water for sale, and closing uses the revised plan" {
-  with_drought(members => {
-    Drought { planner, town, .. } = members
-    ids = open_with_offers(members)
+  with_cast(cast => {
+    Cast { planner, town, .. } = cast
+    ids = open_with_offers(cast)
     revised = revise(planner, drought(1100))
     expect revised.status() == 200 and revised.body == planner.get(round).body
     expect revised.int_at("revision") == 1
     expect grants_in(revised) == "farm 141, orchard 70, town 300"
-    expect units_left(members, ids) == after_cut
+    expect units_left(cast, ids) == after_cut
     expect planner.get("{round}/offers").json_at("offers") == "[]"
 
     close(planner)
@@ -1154,7 +1102,7 @@ test "a revision cuts the water for sale, and closing uses the revised plan" {
     expect bill.json_at("bills.0.due") == "171.00" and bill.int_at("bills.0.trades.size") == 1
     expect bill.int_at("bills.0.trades.0.delivered") == 55
     expect bill.int_at("bills.0.trades.0.released") == 61
-    expect [members.farm, members.orchard, town].map(trader => {
+    expect [cast.farm, cast.orchard, town].map(trader => {
       trader.get("{round}/pumping").int_at("pumping.0.pump")
     }) == [80, 70, 355]
 
@@ -1164,9 +1112,9 @@ test "a revision cuts the water for sale, and closing uses the revised plan" {
 }
 
 test "a later rise restores no offer, and the planner's replies are the same without any offers" {
-  with_drought(members => {
-    Drought { planner, farm, .. } = members
-    var ids = open_with_offers(members)
+  with_cast(cast => {
+    Cast { planner, farm, .. } = cast
+    var ids = open_with_offers(cast)
     open_round(planner, drought(), "2027-03-15")
     for entered in [drought(1100), drought()] {
       expect revise(planner, entered).body
@@ -1175,7 +1123,7 @@ test "a later rise restores no offer, and the planner's replies are the same wit
 
     shown = planner.get(round)
     expect shown.int_at("revision") == 2 and grants_in(shown) == "farm 200, orchard 100, town 300"
-    expect units_left(members, ids) == after_cut
+    expect units_left(cast, ids) == after_cut
     expect offer(farm, "sell", 140, "2").text_at("error") == "over_allowance"
     ids.push(offer(farm, "sell", 139, "2").text_at("id"))
 
@@ -1183,19 +1131,19 @@ test "a later rise restores no offer, and the planner's replies are the same wit
     start([])
     expect planner.get(round).body == shown.body
     expect planner.get("/rounds/2027-03-15").body.replace("2027-03-15", "2027-03-08") == shown.body
-    expect units_left(members, ids) == after_cut + [139]
+    expect units_left(cast, ids) == after_cut + [139]
   })
 }
 
 test "a trader who is left out or moved loses their offers, and one who is added may trade" {
-  with_drought(members => {
-    Drought { planner, orchard, dairy, .. } = members
-    var ids = open_with_offers(members)
+  with_cast(cast => {
+    Cast { planner, orchard, dairy, .. } = cast
+    var ids = open_with_offers(cast)
     var entered = drought()
     entered.sites.reverse()
     entered.allowances[1].trader = "dairy"
     expect revise(planner, entered).status() == 200
-    expect units_left(members, ids) == [40, 80, 0, 0, 150]
+    expect units_left(cast, ids) == [40, 80, 0, 0, 150]
 
     refused = offer(orchard, "sell", 1, "5")
     expect refused.status() == 403 and refused.text_at("error") == "no_allowance"
@@ -1204,14 +1152,14 @@ test "a trader who is left out or moved loses their offers, and one who is added
     entered = drought()
     entered.allowances[2] = Allowance { trader: "town", site: "dam", units: 0 }
     expect revise(planner, entered).status() == 200
-    expect units_left(members, ids) == [40, 80, 0, 0, 0, 0]
+    expect units_left(cast, ids) == [40, 80, 0, 0, 0, 0]
   })
 }
 
 test "a refused revision changes nothing" {
-  with_drought(members => {
-    Drought { planner, farm, town, .. } = members
-    ids = open_with_offers(members)
+  with_cast(cast => {
+    Cast { planner, farm, town, .. } = cast
+    ids = open_with_offers(cast)
     rows = stored_rounds()
     for (right, wrong, status, code) in spoilers {
       spoiled = samples.drought_json.replace(right, wrong).replace("1200", "1100")
@@ -1224,7 +1172,7 @@ test "a refused revision changes nothing" {
       expect revise(planner, drought(inflow), "2027-03-15").status() == 404
     }
 
-    expect planner.get(round).int_at("revision") == 0 and units_left(members, ids) == as_sealed
+    expect planner.get(round).int_at("revision") == 0 and units_left(cast, ids) == as_sealed
     expect stored_rounds() == rows
 
     close(planner)
@@ -1241,7 +1189,7 @@ test "a refused revision changes nothing" {
 }
 
 test "a shrunken offer keeps its place in the order of sealing" {
-  with_drought(Drought { planner, farm, orchard, town, .. } => {
+  with_cast(Cast { planner, farm, orchard, town, .. } => {
     open_round(planner, drought())
     earlier = offer(orchard, "sell", 100, "2").text_at("id")
     _ = offer(farm, "sell", 200, "2")
@@ -1258,57 +1206,57 @@ test "a shrunken offer keeps its place in the order of sealing" {
 }
 
 // Revises the dam's inflow, and lists the offers that the farm is left with.
-fn offers_at(members: Drought, inflow: Units) -> List<SeenOffer> {
-  expect revise(members.planner, drought(inflow)).status() == 200
-  json.decode<List<SeenOffer>>(members.farm.get("{round}/offers").json_at("offers"))
+fn offers_at(cast: Cast, inflow: Units) -> List<SeenOffer> {
+  expect revise(cast.planner, drought(inflow)).status() == 200
+  json.decode<List<SeenOffer>>(cast.farm.get("{round}/offers").json_at("offers"))
 }
 
 // Opens the round with a grant of 141 for the farm, which offers 60 and so means to keep 81.
-fn open_keeping_81(members: Drought) -> SeenOffer {
-  open_round(members.planner, drought(1100))
-  SeenOffer { id: offer(members.farm, "sell", 60, "2.00").text_at("id"), side: "sell", units: 60 }
+fn open_keeping_81(cast: Cast) -> SeenOffer {
+  open_round(cast.planner, drought(1100))
+  SeenOffer { id: offer(cast.farm, "sell", 60, "2.00").text_at("id"), side: "sell", units: 60 }
 }
 
 test "a forecast that rises and falls back takes nothing from an offer" {
-  with_drought(members => {
-    sale = open_keeping_81(members)
-    expect offers_at(members, 1200) == [sale]
+  with_cast(cast => {
+    sale = open_keeping_81(cast)
+    expect offers_at(cast, 1200) == [sale]
     start([])
-    expect offers_at(members, 1100) == [sale]
+    expect offers_at(cast, 1100) == [sale]
     for inflow in [1050, 1200, 1050] {
-      expect offers_at(members, inflow) == [SeenOffer { ..sale, units: 26 }]
+      expect offers_at(cast, inflow) == [SeenOffer { ..sale, units: 26 }]
     }
 
-    for inflow in [989, 1200] { expect offers_at(members, inflow).is_empty() }
+    for inflow in [989, 1200] { expect offers_at(cast, inflow).is_empty() }
   })
 }
 
 test "a trader means to keep what they left unoffered when they last sealed an offer" {
-  with_drought(members => {
-    sale = open_keeping_81(members)
-    _ = offers_at(members, 1200)
-    expect offer(members.farm, "sell", 20, "3.00").status() == 201
-    expect offers_at(members, 1100) == [SeenOffer { ..sale, units: 21 }]
+  with_cast(cast => {
+    sale = open_keeping_81(cast)
+    _ = offers_at(cast, 1200)
+    expect offer(cast.farm, "sell", 20, "3.00").status() == 201
+    expect offers_at(cast, 1100) == [SeenOffer { ..sale, units: 21 }]
   })
 }
 
 test "withdrawing an offer, even a bid, also says what a trader means to keep" {
-  with_drought(members => {
-    sale = open_keeping_81(members)
-    bid = offer(members.farm, "buy", 5, "1.00").text_at("id")
-    _ = offers_at(members, 1200)
-    expect members.farm.delete("{round}/offers/{bid}").status() == 204
-    expect offers_at(members, 1100) == [SeenOffer { ..sale, units: 1 }]
+  with_cast(cast => {
+    sale = open_keeping_81(cast)
+    bid = offer(cast.farm, "buy", 5, "1.00").text_at("id")
+    _ = offers_at(cast, 1200)
+    expect cast.farm.delete("{round}/offers/{bid}").status() == 204
+    expect offers_at(cast, 1100) == [SeenOffer { ..sale, units: 1 }]
   })
 }
 
 test "a refused request doesn't change what a trader means to keep" {
-  with_drought(members => {
-    sale = open_keeping_81(members)
-    _ = offers_at(members, 1200)
-    expect offer(members.farm, "sell", 141, "2.00").status() == 409
-    expect members.farm.delete("{round}/offers/missing").status() == 404
-    expect offers_at(members, 1100) == [sale]
+  with_cast(cast => {
+    sale = open_keeping_81(cast)
+    _ = offers_at(cast, 1200)
+    expect offer(cast.farm, "sell", 141, "2.00").status() == 409
+    expect cast.farm.delete("{round}/offers/missing").status() == 404
+    expect offers_at(cast, 1100) == [sale]
   })
 }
 
@@ -1334,7 +1282,7 @@ fn position_of(farm: TestClient) -> Position {
 test "after any offers and revisions, nobody sells water that they meant to keep" (
   moves: [Move; 8],
 ) {
-  with_drought(Drought { planner, farm, .. } => {
+  with_cast(Cast { planner, farm, .. } => {
     open_round(planner, drought())
     var meant_to_keep = 0
     for move in moves {
@@ -1381,7 +1329,7 @@ test "no revision tells the planner whether it shrank or removed an offer" {
   last = each(drought(889), moved, left_out)
 
   two_worlds.run(with_server, worlds => {
-    Valley { planner, farm, .. } = join_valley()
+    Cast { planner, farm, .. } = join_cast()
     open_round(planner, drought())
     sale =
       worlds.secretly(owner: farm, outsiders: [planner], () => offer(farm, "sell", 177, "12.34"))
@@ -1399,9 +1347,9 @@ test "no revision tells the planner whether it shrank or removed an offer" {
 }
 
 test "an offer or a withdrawal that races with a revision comes wholly before it or after it" {
-  with_drought(members => {
-    Drought { planner, farm, orchard, .. } = members
-    var ids = open_with_offers(members)
+  with_cast(cast => {
+    Cast { planner, farm, orchard, .. } = cast
+    var ids = open_with_offers(cast)
     replies = simulate(only: [], () => tasks.map_index(3, racer => match racer {
       0 => revise(planner, drought(1100))
       1 => offer(farm, "sell", 70, "4")
@@ -1410,16 +1358,16 @@ test "an offer or a withdrawal that races with a revision comes wholly before it
 
     expect replies[0].status() == 200 and replies[1].status() == 201
     ids.push(replies[1].text_at("id"))
-    left = units_left(members, ids)
+    left = units_left(cast, ids)
     expect [left[0], left[1], left[5]] is [40, 80, 11] | [0, 61, 70]
     expect (replies[2].status(), left[2], left[3]) is (204, 0, 0) | (404, 10, 0)
   })
 }
 
 test "of revisions that race with closing, just those that were acknowledged count" {
-  with_drought(members => {
-    Drought { planner, farm, town, .. } = members
-    _ = open_with_offers(members)
+  with_cast(cast => {
+    Cast { planner, farm, town, .. } = cast
+    _ = open_with_offers(cast)
     statuses = simulate(only: [], () => tasks.map_index(3, racer => match racer {
       0 => planner.post("{round}/close", "").status()
       else => revise(planner, drought(1100)).status()
@@ -1437,22 +1385,22 @@ test "of revisions that race with closing, just those that were acknowledged cou
 
 test "whatever fails, a revision is saved whole or not at all, and a retry doesn't count twice" {
   set_time_limit(5m)
-  with_drought(members => {
-    ids = open_with_offers(members)
-    retrying = members.planner.with_header("idempotency-key", "revision")
+  with_cast(cast => {
+    ids = open_with_offers(cast)
+    retrying = cast.planner.with_header("idempotency-key", "revision")
     entered = Plan { ..drought(1100), levy: 0.25 }
     reply = simulate(() => revise(retrying, entered))
 
-    shown = members.farm.get(round)
+    shown = cast.farm.get(round)
     is_revised = shown.int_at("revision") == 1
     if reply.end is :status(200) { expect is_revised }
     expect shown.int_at("planned.balance.entering") == (if is_revised { 1100 } else { 1200 })
     expect shown.int_at("allowances.0.units") == (if is_revised { 141 } else { 200 })
     expect shown.json_at("levy") == (if is_revised { "0.25" } else { "0.00" })
-    expect units_left(members, ids) == (if is_revised { after_cut } else { as_sealed })
+    expect units_left(cast, ids) == (if is_revised { after_cut } else { as_sealed })
 
     expect revise(retrying, entered).int_at("revision") == 1
-    expect units_left(members, ids) == after_cut
+    expect units_left(cast, ids) == after_cut
   })
 }
 
@@ -1471,7 +1419,7 @@ test "a preview and a round show the plan's levy, which is 0.00 if it's left out
     (Text(example_json), "0.00"),
   )
 
-  with_drought(Drought { planner, dairy, .. } => {
+  with_cast(Cast { planner, dairy, .. } => {
     expect planner.post("/plans/preview", "\{\"plan\":{plan_json}}").json_at("levy") == shown
     expect planner.post("/rounds", new_round(plan_json: plan_json)).status() == 201
     expect [planner, dairy].all(member => member.get(round).json_at("levy") == shown)
@@ -1479,10 +1427,10 @@ test "a preview and a round show the plan's levy, which is 0.00 if it's left out
 }
 
 // Opens the round, in which the farm offers 200 at 2.00 and the town bids for 150 at 4.00.
-fn open_example(members: Drought, plan_json: Str) {
-  expect members.planner.post("/rounds", new_round(plan_json: plan_json)).status() == 201
-  expect offer(members.farm, "sell", 200, "2.00").status() == 201
-  expect offer(members.town, "buy", 150, "4.00").status() == 201
+fn open_example(cast: Cast, plan_json: Str) {
+  expect cast.planner.post("/rounds", new_round(plan_json: plan_json)).status() == 201
+  expect offer(cast.farm, "sell", 200, "2.00").status() == 201
+  expect offer(cast.town, "buy", 150, "4.00").status() == 201
 }
 
 // The sums on a trader's bill, and then on each of its trades.
@@ -1504,9 +1452,9 @@ fn billed(trader: TestClient) -> List<Text> {
 fn total_levy_seen(member: TestClient) -> Text { member.get("{round}/bills").json_at("total_levy") }
 
 test "the buyer pays the levy on top of the amount, and the seller pays none" {
-  with_drought(members => {
-    Drought { planner, farm, town, dairy, .. } = members
-    open_example(members, example_with_levy("0.25"))
+  with_cast(cast => {
+    Cast { planner, farm, town, dairy, .. } = cast
+    open_example(cast, example_with_levy("0.25"))
     close(planner)
     expect [planner, town, farm, dairy].map(total_levy_seen) == ["22.50", "22.50", "0.00", "0.00"]
     expect billed(town) == ["280.00 + 22.50 - 0.00 = 302.50", "90 from 100 for 280.00 + 22.50"]
@@ -1515,19 +1463,19 @@ test "the buyer pays the levy on top of the amount, and the seller pays none" {
 }
 
 test "the exchange takes nothing if the plan gives no levy" {
-  with_drought(members => {
-    open_example(members, example_json)
-    close(members.planner)
-    expect billed(members.town)[0] == "280.00 + 0.00 - 0.00 = 280.00"
-    expect total_levy_seen(members.planner) == "0.00"
+  with_cast(cast => {
+    open_example(cast, example_json)
+    close(cast.planner)
+    expect billed(cast.town)[0] == "280.00 + 0.00 - 0.00 = 280.00"
+    expect total_levy_seen(cast.planner) == "0.00"
   })
 }
 
 test "a levy changes no schedule or refusal, and nothing that the seller is paid" {
   plan_json = each(Text(example_json), example_with_levy("0.25"), example_with_levy("1000000"))
-  with_drought(members => {
-    Drought { planner, farm, town, .. } = members
-    open_example(members, plan_json)
+  with_cast(cast => {
+    Cast { planner, farm, town, .. } = cast
+    open_example(cast, plan_json)
     close(planner)
 
     releases = town.get("{round}/releases")
@@ -1546,7 +1494,7 @@ test "a levy changes no schedule or refusal, and nothing that the seller is paid
 }
 
 test "the levy is on the units delivered, even if fewer were given up" {
-  with_drought(Drought { planner, farm, town, .. } => {
+  with_cast(Cast { planner, farm, town, .. } => {
     open_round(planner, levied(0.10))
     _ = offer(town, "sell", 100, "1.00")
     _ = offer(farm, "buy", 50, "3.00")
@@ -1557,7 +1505,7 @@ test "the levy is on the units delivered, even if fewer were given up" {
 }
 
 test "a bill's levy is the sum over its trades" {
-  with_drought(Drought { planner, farm, orchard, town, dairy } => {
+  with_cast(Cast { planner, farm, orchard, town, dairy, .. } => {
     var entered = levied(0.15)
     entered.allowances.push(Allowance { trader: "orchard", site: "dam", units: 100 })
     entered.allowances.push(Allowance { trader: "dairy", site: "dam", units: 0 })
@@ -1582,7 +1530,7 @@ test "a bill's levy is the sum over its trades" {
 }
 
 test "the levy on the most water is billed to the cent" {
-  with_drought(Drought { planner, farm, town, .. } => {
+  with_cast(Cast { planner, farm, town, .. } => {
     open_round(planner, Plan {
       levy: 400_000.01,
       sites: [PlannedSite { name: "lake", inflow: 1_000_000_000 }],
@@ -1631,7 +1579,7 @@ test "a seller who is owed more than a Money holds is billed to the cent" {
     (199, 0.01, "99500000000000000.00", "500000010000000.00", "1990000000.00"),
   )
 
-  with_drought(Drought { planner, farm, .. } => {
+  with_cast(Cast { planner, farm, .. } => {
     springs = List.filled_by(count, at => Name("spring{at}"))
     buyers = springs.map(name => sign_up(name))
     open_round(planner, lake_and_springs(springs, levy))
@@ -1656,17 +1604,16 @@ test "a levy that's raised after the bids are sealed takes nobody past their bid
     (1_000_000, "280.00 + 80.00 - 0.00 = 360.00"),
   )
 
-  with_drought(members => {
-    open_example(members, example_json)
-    expect revise(members.planner, levied(levy)).status() == 200
-    close(members.planner)
-    expect billed(members.town)[0] == bill
+  with_cast(cast => {
+    open_example(cast, example_json)
+    expect revise(cast.planner, levied(levy)).status() == 200
+    close(cast.planner)
+    expect billed(cast.town)[0] == bill
   })
 }
 
 test "a trade at just the bid pays no levy, and the trader's others don't make up for it" {
-  with_server(() => {
-    Valley { planner, mill, town, .. } = join_valley()
+  with_cast(Cast { planner, mill, town, .. } => {
     open_round(planner, Plan { ..samples.valley(), levy: 0.25 })
     _ = offer(town, "sell", 10, "1")
     _ = offer(town, "sell", 20, "2")
@@ -1681,9 +1628,9 @@ test "a trade at just the bid pays no levy, and the trader's others don't make u
 }
 
 test "a revision changes the levy, unless it isn't a price" {
-  with_drought(members => {
-    Drought { planner, farm, town, .. } = members
-    open_example(members, example_with_levy("0.25"))
+  with_cast(cast => {
+    Cast { planner, farm, town, .. } = cast
+    open_example(cast, example_with_levy("0.25"))
     revised = revise(planner, levied(0.50))
     expect revised.int_at("revision") == 1 and revised.json_at("levy") == "0.50"
     expect [farm, town].map(it => it.get("{round}/offers").int_at("offers.0.units")) == [200, 150]
@@ -1712,9 +1659,9 @@ test "a revision changes the levy, unless it isn't a price" {
 }
 
 test "a revision that leaves out the levy sets it to 0.00" {
-  with_drought(members => {
-    Drought { planner, town, .. } = members
-    open_example(members, example_with_levy("0.25"))
+  with_cast(cast => {
+    Cast { planner, town, .. } = cast
+    open_example(cast, example_with_levy("0.25"))
     expect planner.put("{round}/plan", "\{\"plan\":{example_json}}").status() == 200
     expect town.get(round).json_at("levy") == "0.00"
     close(planner)
@@ -1723,9 +1670,9 @@ test "a revision that leaves out the levy sets it to 0.00" {
 }
 
 test "of levies that race with closing, the bills have the last one that was accepted" {
-  with_drought(members => {
-    Drought { planner, town, .. } = members
-    open_example(members, example_with_levy("0.25"))
+  with_cast(cast => {
+    Cast { planner, town, .. } = cast
+    open_example(cast, example_with_levy("0.25"))
     replies = simulate(only: [], () => tasks.map_index(3, racer => match racer {
       0 => planner.post("{round}/close", "")
       1 => revise(planner, levied(0.50))

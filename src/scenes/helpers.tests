@@ -2,7 +2,7 @@
 // and clock.
 import json { Json }
 import server/scenarios { Reply, TestClient, anonymous, as_user }
-import ../main { first_password }
+import ../main { first_password, with_server }
 
 pub const second_password = "quite another password"
 
@@ -23,3 +23,26 @@ pub fn log_in(name: Str, password: Str = first_password) -> TestClient {
 pub fn change_password(member: TestClient, from: Str, to: Str) -> Reply {
   member.post("/password", json.object().put("old_password", from).put("new_password", to).finish())
 }
+
+// The planner and five members, who join in this order. No sample plan names the dairy.
+pub data Cast {
+  planner: TestClient,
+  farm: TestClient,
+  orchard: TestClient,
+  mill: TestClient,
+  town: TestClient,
+  dairy: TestClient,
+}
+
+pub fn join_cast() -> Cast {
+  Cast {
+    planner: log_in("planner"),
+    farm: sign_up("farm"),
+    orchard: sign_up("orchard"),
+    mill: sign_up("mill"),
+    town: sign_up("town"),
+    dairy: sign_up("dairy"),
+  }
+}
+
+pub fn with_cast(scene: fn(Cast)) { with_server(() => scene(join_cast())) }
