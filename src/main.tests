@@ -12,9 +12,14 @@ import server/two_worlds
 import ./holding { Price }
 import ./plan { Allowance, Plan, PlannedChannel, PlannedSite }
 import ./river { max_units, Name, Units }
-import ./samples { drought, valley_json }
+import ./samples {
+  drought, drought_json, example, example_json, valley, valley_json, with_trader_renamed,
+}
 import ./scenes/helpers {
-  Cast, change_password, join_cast, log_in, second_password, send_login, sign_up, with_cast,
+  as_written, Cast, change_password, close, join_cast, last_week, log_in, next_week, offer,
+  open_example, open_round, preview, revise, round, second_password, send_login, sign_up,
+  start_closing, this_week, try_opening, wait_for_closing, with_cast, with_field, with_valley,
+  withdraw,
 }
 
 with scenarios
@@ -26,51 +31,36 @@ const planner_settings: [Str] = ["PLANNER_NAME=planner", "PLANNER_PASSWORD={firs
 
 pub fn with_server(scene: fn()) { scenarios.run(main, settings: planner_settings, scene) }
 
-const round = "/rounds/2027-03-08"
-
-fn new_round(week: Str = "2027-03-08", plan_json: Str = valley_json) -> Text {
-  "\{\"week\":\"{week}\",\"plan\":{plan_json}}"
-}
-
-// The round is open, with the valley's plan and no offers.
-fn with_valley(scene: fn(Cast)) {
-  with_cast(cast => {
-    expect cast.planner.post("/rounds", new_round()).status() == 201
-    scene(cast)
-  })
-}
-
 test "only the planner opens a round, and only one for each week" {
   with_cast(Cast { planner, farm, .. } => {
-    expect anonymous().post("/rounds", new_round()).status() == 401
-    expect farm.post("/rounds", new_round()).status() == 403
-    expect planner.post("/rounds", new_round("2027-03-09")).text_at("field") == "week"
-    expect planner.post("/rounds", new_round()).status() == 201
+    expect try_opening(anonymous(), valley()).status() == 401
+    expect try_opening(farm, valley()).status() == 403
+    expect try_opening(planner, valley(), "2027-03-09").text_at("field") == "week"
+    open_round(planner, valley())
 
     kill()
     start([])
-    expect planner.post("/rounds", new_round()).text_at("error") == "round_exists"
-    expect planner.post("/rounds", new_round("2027-03-15")).status() == 201
+    expect try_opening(planner, valley()).text_at("error") == "round_exists"
+    open_round(planner, valley(), next_week)
     newest = farm.get("/rounds?limit=1")
-    expect newest.text_at("rounds.0.week") == "2027-03-15"
-    expect farm.get("/rounds?from={newest.text_at("next")}").text_at("rounds.0.week")
-      == "2027-03-08"
+    expect newest.text_at("rounds.0.week") == next_week
+    expect farm.get("/rounds?from={newest.text_at("next")}").text_at("rounds.0.week") == this_week
   })
 }
 
 test "a bad plan is refused with the field at fault, and none of it is saved" {
   with_cast(Cast { planner, .. } => {
-    for (right, wrong, status, field) in [
-      (`"town"`, `"ghost"`, 400, "plan.allowances[3].trader"),
-      (`"town"`, `"FARM"`, 400, "plan.allowances[3].trader"),
-      (`percent": 20`, `percent": 100`, 400, "plan.channels[3].seepage_percent"),
-      ("1100", "1100.5", 400, "plan.sites[0].inflow"),
-      ("160", `160, "priority": 0`, 400, "plan.allowances[2].priority"),
-      ("160", `160, "priority": 10`, 400, "plan.allowances[2].priority"),
-      ("810", "901", 422, "plan.channels[1]"),
+    for (field, value, status, at_fault) in [
+      ("allowances.3.trader", `"ghost"`, 400, "plan.allowances[3].trader"),
+      ("allowances.3.trader", `"FARM"`, 400, "plan.allowances[3].trader"),
+      ("channels.3.seepage_percent", "100", 400, "plan.channels[3].seepage_percent"),
+      ("sites.0.inflow", "1100.5", 400, "plan.sites[0].inflow"),
+      ("allowances.2.priority", "0", 400, "plan.allowances[2].priority"),
+      ("allowances.2.priority", "10", 400, "plan.allowances[2].priority"),
+      ("channels.1.protected_flow", "901", 422, "plan.channels[1]"),
     ] {
-      reply = planner.post("/rounds", new_round().replace(right, wrong))
-      expect reply.status() == status and reply.text_at("field") == field
+      reply = try_opening(planner, with_field(valley_json, field, value))
+      expect reply.status() == status and reply.text_at("field") == at_fault
     }
 
     expect planner.get(round).status() == 404
@@ -90,7 +80,7 @@ test "members see the river and their own allowance, and the planner sees every 
 
 test "a plan that isn't rationed grants everything, whatever its priorities" {
   with_cast(Cast { planner, farm, .. } => {
-    expect planner.post("/rounds", new_round().replace("160", `160, "priority": 9`)).status() == 201
+    open_round(planner, with_field(valley_json, "allowances.2.priority", "9"))
     expect farm.get(round).json_at("allowances")
       == `[{"trader":"farm","site":"fields","entitlement":160,"priority":9,"units":160}]`
   })
@@ -101,12 +91,8 @@ test "the planner can cancel a round and enter it again" {
     expect farm.delete(round).status() == 403
     expect planner.delete(round).status() == 204
     expect planner.delete(round).status() == 404
-    expect planner.post("/rounds", new_round()).status() == 201
+    open_round(planner, valley())
   })
-}
-
-fn offer(trader: TestClient, side: Str, units: Int, price: Str) -> Reply {
-  trader.post("{round}/offers", "\{\"side\":\"{side}\",\"units\":{units},\"price\":{price}}")
 }
 
 test "a trader seals, lists and withdraws offers" {
@@ -115,8 +101,8 @@ test "a trader seals, lists and withdraws offers" {
     expect offer(farm, "sell", 1, "3").text_at("error") == "over_allowance"
     expect farm.get("{round}/offers").json_at("offers.0.price") == "2.50"
 
-    expect town.delete("{round}/offers/{id}").status() == 404
-    expect farm.delete("{round}/offers/{id}").status() == 204
+    expect withdraw(town, id).status() == 404
+    expect withdraw(farm, id).status() == 204
     expect farm.get("{round}/offers").int_at("offers.size") == 0
   })
 }
@@ -147,7 +133,7 @@ test "nobody else can tell that an offer was sealed, not even the planner" {
   set_time_limit(5m)
   two_worlds.run(with_server, worlds => {
     Cast { planner, farm, town, .. } = join_cast()
-    expect planner.post("/rounds", new_round()).status() == 201
+    open_round(planner, valley())
     sealed_offer = worlds.secretly(
       owner: farm,
       outsiders: [planner, town, anonymous()],
@@ -156,34 +142,25 @@ test "nobody else can tell that an offer was sealed, not even the planner" {
 
     for outsider in [planner, town, anonymous()] {
       _ = outsider.get("{round}/offers/{sealed_offer.text_at("id")}/refusals")
-      _ = outsider.delete("{round}/offers/{sealed_offer.text_at("id")}")
+      _ = withdraw(outsider, sealed_offer.text_at("id"))
       _ = change_password(outsider, "not their password", "a stolen account")
-      _ = preview(outsider, samples.valley())
-      _ = revise(outsider, samples.valley())
+      _ = preview(outsider, valley())
+      _ = revise(outsider, valley())
     }
   })
-}
-
-fn wait_for_closing(member: TestClient) {
-  expect becomes_true(15m, () => member.get(round).text_at("status") == "closed")
-}
-
-fn close(planner: TestClient) {
-  expect planner.post("{round}/close", "").status() == 202
-  wait_for_closing(planner)
 }
 
 test "closing is final, and opens the offers to the planner alone" {
   with_valley(Cast { planner, farm, town, .. } => {
     id = offer(farm, "sell", 10, "1").text_at("id")
-    expect farm.post("{round}/close", "").status() == 403
+    expect start_closing(farm).status() == 403
     close(planner)
 
     for late in [
       offer(farm, "sell", 10, "1"),
-      farm.delete("{round}/offers/{id}"),
+      withdraw(farm, id),
       planner.delete(round),
-      planner.post("{round}/close", ""),
+      start_closing(planner),
     ] {
       expect late.text_at("error") == "not_open"
     }
@@ -256,7 +233,7 @@ test "a trader who both buys and sells is billed for the difference, and pumps i
 
 test "the most water at the highest price is cleared, saved and billed to the cent" {
   with_cast(Cast { planner, farm, town, .. } => {
-    plan_json = `
+    sand_json = `
       {
         "sites": [{"name": "dam", "inflow": 1000000000}, {"name": "mouth"}],
         "channels": [{"name": "sand", "from": "dam", "to": "mouth", "capacity": 1000000000,
@@ -265,7 +242,7 @@ test "the most water at the highest price is cleared, saved and billed to the ce
                        {"trader": "town", "site": "dam", "units": 0}]
       }
       `
-    expect planner.post("/rounds", new_round(plan_json: plan_json)).status() == 201
+    open_round(planner, as_written(sand_json))
     _ = offer(farm, "sell", 100_000, "999999.99")
     for _ in 0..4 { _ = offer(town, "buy", 1_000_000_000, "1000000") }
     close(planner)
@@ -297,7 +274,7 @@ test "there are no results before closing, and without offers the plan stands" {
   with_valley(Cast { planner, .. } => {
     for name in ["releases", "pumping", "bills"] {
       expect planner.get("{round}/{name}").text_at("error") == "not_closed"
-      expect planner.get("/rounds/2027-03-15/{name}").status() == 404
+      expect planner.get("/rounds/{next_week}/{name}").status() == 404
     }
 
     close(planner)
@@ -310,8 +287,8 @@ test "an offer or a withdrawal that races with closing counts just if it was ack
     _ = offer(mill, "sell", 100, "1")
     first = offer(town, "buy", 10, "3").text_at("id")
     statuses = simulate(only: [], () => tasks.map_index(3, racer => match racer {
-      0 => planner.post("{round}/close", "").status()
-      1 => town.delete("{round}/offers/{first}").status()
+      0 => start_closing(planner).status()
+      1 => withdraw(town, first).status()
       else => offer(town, "buy", 20, "3").status()
     }))
 
@@ -343,12 +320,12 @@ test "whatever fails, an acknowledged closing is finished, and bills each trade 
     _ = offer(town, "buy", 10, "3")
     retrying = planner.with_header("idempotency-key", "close")
     reply = simulate(() => {
-      sent = retrying.post("{round}/close", "")
+      sent = start_closing(retrying)
       wait(2s)
       sent
     })
 
-    if reply.end is not :status(202) { expect retrying.post("{round}/close", "").status() == 202 }
+    if reply.end is not :status(202) { expect start_closing(retrying).status() == 202 }
     wait_for_closing(town)
     expect town.get("{round}/bills").json_at("bills.0.due") == "20.00"
 
@@ -362,7 +339,7 @@ test "whatever fails, an acknowledged closing is finished, and bills each trade 
 test "a closing is finished even if the disk fails for a week" {
   with_valley(Cast { planner, town, .. } => {
     set_disk_fault(:error_after(1))  // The request is saved, but the results can't be.
-    expect planner.post("{round}/close", "").status() == 202
+    expect start_closing(planner).status() == 202
     wait(168h)
     expect town.get(round).text_at("status") == "closing"
 
@@ -397,14 +374,14 @@ fn main_or_cramped() -> u8 {
 test "a closing that has failed for weeks is finished once the server has room for it" {
   scenarios.run(main_or_cramped, settings: planner_settings, () => {
     Cast { planner, mill, town, .. } = join_cast()
-    expect planner.post("/rounds", new_round()).status() == 201
+    open_round(planner, valley())
     for _ in 0..4 {
       _ = offer(mill, "sell", 10, "1")
       _ = offer(town, "buy", 10, "3")
     }
 
     start(["CRAMPED=yes"])
-    expect planner.post("{round}/close", "").status() == 202
+    expect start_closing(planner).status() == 202
     wait(3 * 168h)
     expect town.get(round).text_at("status") == "closing"
 
@@ -420,10 +397,8 @@ fn with_shared_rounds(scene: fn()) {
   with_server(() => {
     (seller, buyer) = (access_test.names[0], access_test.names[1])
     (planner, selling, buying) = (join_cast().planner, sign_up(seller), sign_up(buyer))
-    plan_json = valley_json.replace("mill", seller).replace("town", buyer)
-    for week in ["2027-03-08", "2027-03-15"] {
-      expect planner.post("/rounds", new_round(week, plan_json)).status() == 201
-    }
+    entered = with_trader_renamed(with_trader_renamed(valley(), "mill", seller), "town", buyer)
+    for week in [this_week, next_week] { open_round(planner, entered, week) }
 
     _ = offer(selling, "sell", 60, "1")
     _ = offer(buying, "buy", 60, "3")
@@ -437,18 +412,18 @@ fn set_up_customer(name: Str) -> Customer {
   refused = trader.get("{round}/offers").text_at("offers.0.id")
   expect trader.get("{round}/offers/{refused}/refusals").int_at("refusals.size") == 1
 
-  open_offers = "/rounds/2027-03-15/offers"
-  _ = trader.post(open_offers, `{"side":"sell","units":60,"price":3}`)
-  withdrawn = trader.post(open_offers, `{"side":"buy","units":5,"price":2}`).text_at("id")
-  expect trader.delete("{open_offers}/{withdrawn}").status() == 204
+  _ = offer(trader, "sell", 60, "3", next_week)
+  withdrawn = offer(trader, "buy", 5, "2", next_week).text_at("id")
+  expect withdraw(trader, withdrawn, next_week).status() == 204
 
   // These give the tests a working request for each of the other routes.
   password = "{name}-neighbor password"
   expect change_password(sign_up("{name}-neighbor", password), password, password).status() == 200
-  expect planner.post("/rounds", new_round("2027-03-22")).status() == 201
-  expect revise(planner, samples.valley(), "2027-03-22").status() == 200
-  expect planner.delete("/rounds/2027-03-22").status() == 204
-  expect preview(planner, samples.valley()).status() == 200
+  spare_week = "2027-03-22"
+  open_round(planner, valley(), spare_week)
+  expect revise(planner, valley(), spare_week).status() == 200
+  expect planner.delete("/rounds/{spare_week}").status() == 204
+  expect preview(planner, valley()).status() == 200
 
   Customer {
     people: [trader],
@@ -476,19 +451,6 @@ test "no sequence of requests breaks a rule" (seed: request_search.Seed) {
   request_search.run(with_shared_rounds, seed, set_up_customer)
 }
 
-// The next tests are about losing access, and start from the example in README.md.
-const example_json = `
-  {
-    "sites": [{"name": "dam", "inflow": 1200}, {"name": "mouth"}],
-    "channels": [{"name": "gorge", "from": "dam", "to": "mouth",
-                  "capacity": 1100, "protected_flow": 800, "seepage_percent": 10}],
-    "allowances": [{"trader": "farm", "site": "dam", "units": 200},
-                   {"trader": "town", "site": "mouth", "units": 300}]
-  }
-  `
-
-const closed_round = "/rounds/2027-03-01"
-
 // Stands in for the releases that added a planner and kept the others.
 fn add_another_planner(_program: Str) -> u8 {
   {
@@ -515,51 +477,46 @@ fn restart_naming(planner: Str, password: Str = first_password) {
   start(["PLANNER_NAME={planner}", "PLANNER_PASSWORD={password}"])
 }
 
-// The farm and the town have made the same offers in `closed_round` and in `round`, which is open.
+// The farm and the town have made the same offers last week and this week. Last week's round is
+// closed, and this week's is open.
 fn with_two_rounds(scene: fn(Cast)) {
   scenarios.run(main, settings: planner_settings, other_programs: add_another_planner, () => {
     cast = join_cast()
-    Cast { planner, farm, town, .. } = cast
-    for week in ["2027-03-01", "2027-03-08"] {
-      expect planner.post("/rounds", new_round(week, example_json)).status() == 201
-      offers = "/rounds/{week}/offers"
-      expect farm.post(offers, `{"side":"sell","units":200,"price":2.00}`).status() == 201
-      expect town.post(offers, `{"side":"buy","units":150,"price":4.00}`).status() == 201
-    }
-
-    expect planner.post("{closed_round}/close", "").status() == 202
-    expect becomes_true(15m, () => planner.get(closed_round).text_at("status") == "closed")
+    for week in [last_week, this_week] { open_example(cast, example(), week) }
+    close(cast.planner, last_week)
     scene(cast)
   })
 }
 
 // The planner sees two, each trader sees one, and other members see none.
-fn bills_seen(member: TestClient) -> Int { member.get("{closed_round}/bills").int_at("bills.size") }
+fn bills_seen(member: TestClient) -> Int {
+  member.get("/rounds/{last_week}/bills").int_at("bills.size")
+}
 
 test "a replaced planner is an ordinary member, on an old token or a new one" {
   with_two_rounds(cast => {
     restart_naming("warden")
     for former in [cast.planner, log_in("planner")] {
       for list in ["offers", "pumping", "bills"] {
-        expect former.get("{closed_round}/{list}").json_at(list) == "[]"
+        expect former.get("/rounds/{last_week}/{list}").json_at(list) == "[]"
       }
 
-      expect former.get(closed_round).json_at("allowances") == "[]"
-      expect former.post("/rounds", new_round("2027-03-15", example_json)).status() == 403
-      expect former.post("{round}/close", "").status() == 403
+      expect former.get("/rounds/{last_week}").json_at("allowances") == "[]"
+      expect try_opening(former, example(), next_week).status() == 403
+      expect start_closing(former).status() == 403
       expect former.delete(round).status() == 403
       expect [preview(former, drought()), revise(former, drought())].all(it => it.status() == 403)
     }
 
     warden = log_in("warden")
-    expect warden.get("{closed_round}/offers").int_at("offers.size") == 2
+    expect warden.get("/rounds/{last_week}/offers").int_at("offers.size") == 2
     expect warden.get("{round}/offers").int_at("offers.size") == 0
   })
 }
 
 test "a new planner closes the old one's round, and earlier bills stand" {
   with_two_rounds(Cast { planner, town, .. } => {
-    bills = planner.get("{closed_round}/bills").body
+    bills = planner.get("/rounds/{last_week}/bills").body
     restart_naming("warden")
     warden = log_in("warden")
     close(warden)
@@ -568,7 +525,7 @@ test "a new planner closes the old one's round, and earlier bills stand" {
     expect bill.int_at("bills.0.trades.0.delivered") == 90
     expect bill.json_at("bills.0.due") == "280.00"
     expect town.get("{round}/pumping").int_at("pumping.0.pump") == 390
-    expect warden.get("{closed_round}/bills").body == bills
+    expect warden.get("/rounds/{last_week}/bills").body == bills
   })
 }
 
@@ -577,8 +534,7 @@ test "a new planner cancels the old one's round, and a plan may name the old one
     restart_naming("warden")
     warden = log_in("warden")
     expect warden.delete(round).status() == 204
-    plan_json = example_json.replace("farm", "planner")
-    expect warden.post("/rounds", new_round(plan_json: plan_json)).status() == 201
+    open_round(warden, with_trader_renamed(example(), "farm", "planner"))
     expect offer(planner, "sell", 200, "2").status() == 201
     expect planner.get(round).int_at("allowances.size") == 1
   })
@@ -591,7 +547,7 @@ test "naming a former planner, a trader or nobody leaves the planner as before" 
     for (name, password) in [("planner", first_password), ("farm", first_password), ("", "")] {
       restart_naming(name, password)
       expect [warden, farm, planner].map(bills_seen) == [2, 1, 0]
-      expect farm.get("{closed_round}/bills").text_at("bills.0.trader") == "farm"
+      expect farm.get("/rounds/{last_week}/bills").text_at("bills.0.trader") == "farm"
     }
   })
 }
@@ -649,7 +605,7 @@ fn replies_to(member: TestClient) -> List<Text> {
   var replies = List<Text>()
   for (method, pattern) in served_routes() {
     if not pattern.starts_with("/rounds") { continue }
-    for path in fill_in_path(pattern, ["2027-03-01", "2027-03-08"]) {
+    for path in fill_in_path(pattern, [last_week, this_week]) {
       reply = member.call(method, path, "")
       replies.push("{method} {path}: {reply.status()} {reply.body}")
     }
@@ -777,7 +733,7 @@ test "a new password shuts out the old one and every earlier token, and keeps th
       expect not can_log_in("farm", first_password) and can_log_in("farm", second_password)
       expect farm.get(round).int_at("allowances.0.units") == 200
       expect farm.get("{round}/offers").int_at("offers.0.units") == 200
-      expect farm.get("{closed_round}/bills").json_at("bills.0.due") == "-280.00"
+      expect farm.get("/rounds/{last_week}/bills").json_at("bills.0.due") == "-280.00"
       expect stored_rounds() == rows
     }
   })
@@ -947,10 +903,6 @@ test "whatever fails, a password and its tokens end together, and for good once 
   })
 }
 
-fn open_round(planner: TestClient, entered: Plan, week: Str = "2027-03-08") {
-  expect planner.post("/rounds", new_round(week, json.encode(entered))).status() == 201
-}
-
 data SeenAllowance is Json { trader: Text, units: Int }
 
 // The units that a reply shows for each trader, in the order of their names.
@@ -990,15 +942,9 @@ test "a trader sees what they were granted and why, and can sell only that much"
   })
 }
 
-fn plan_body(entered: Plan) -> Text { "\{\"plan\":{json.encode(entered)}}" }
-
-fn preview(member: TestClient, entered: Plan) -> Reply {
-  member.post("/plans/preview", plan_body(entered))
-}
-
 test "a preview is for the planner alone, and stores nothing" {
   with_cast(Cast { planner, farm, .. } => {
-    full = planner.post("/plans/preview", "\{\"plan\":{samples.drought_json}}")
+    full = preview(planner, as_written(drought_json))
     expect grants_in(full) == "farm 200, orchard 100, town 300" and not full.contains("limited_by")
 
     cut = preview(planner, drought(989))
@@ -1030,32 +976,28 @@ test "a preview shows just what a round would, in the same order" {
   })
 }
 
-// Each of these changes spoils the plan in `drought_json`, and gets that status and code.
+// Giving the field that value spoils the plan in `drought_json`, and gets that status and code.
 const spoilers: [(Str, Str, Int, Str)] = [
-  ("1200", "888", 422, "protected_flow"),
-  ("1200", "1500", 422, "capacity"),
-  (`"capacity"`, `"diversion": 1201, "capacity"`, 422, "short_of_water"),
-  (`"town"`, `"ghost"`, 400, "bad_plan"),
-  (`"town"`, `"FARM"`, 400, "bad_plan"),
-  (`"site": "mouth"`, `"site": "moon"`, 400, "bad_plan"),
-  (`"to": "mouth"`, `"to": "dam"`, 400, "bad_plan"),
-  (`"priority": 2`, `"priority": 0`, 400, "bad_request"),
-  (`"priority": 2`, `"priority": 10`, 400, "bad_request"),
+  ("sites.0.inflow", "888", 422, "protected_flow"),
+  ("sites.0.inflow", "1500", 422, "capacity"),
+  ("channels.0.diversion", "1201", 422, "short_of_water"),
+  ("allowances.2.trader", `"ghost"`, 400, "bad_plan"),
+  ("allowances.2.trader", `"FARM"`, 400, "bad_plan"),
+  ("allowances.2.site", `"moon"`, 400, "bad_plan"),
+  ("channels.0.to", `"dam"`, 400, "bad_plan"),
+  ("allowances.0.priority", "0", 400, "bad_request"),
+  ("allowances.0.priority", "10", 400, "bad_request"),
 ]
 
 test "a preview refuses a plan as opening a round would" {
   with_cast(Cast { planner, .. } => {
-    for (right, wrong, status, code) in spoilers {
-      spoiled = samples.drought_json.replace(right, wrong)
-      refused = planner.post("/plans/preview", "\{\"plan\":{spoiled}}")
+    for (field, value, status, code) in spoilers {
+      spoiled = with_field(drought_json, field, value)
+      refused = preview(planner, spoiled)
       expect refused.status() == status and refused.text_at("error") == code
-      expect refused.body == planner.post("/rounds", new_round(plan_json: spoiled)).body
+      expect refused.body == try_opening(planner, spoiled).body
     }
   })
-}
-
-fn revise(member: TestClient, entered: Plan, week: Str = "2027-03-08") -> Reply {
-  member.put("/rounds/{week}/plan", plan_body(entered))
 }
 
 // Opens the round, and returns the ids of its offers in the order that they were sealed.
@@ -1115,10 +1057,10 @@ test "a later rise restores no offer, and the planner's replies are the same wit
   with_cast(cast => {
     Cast { planner, farm, .. } = cast
     var ids = open_with_offers(cast)
-    open_round(planner, drought(), "2027-03-15")
+    open_round(planner, drought(), next_week)
     for entered in [drought(1100), drought()] {
       expect revise(planner, entered).body
-        == revise(planner, entered, "2027-03-15").body.replace("2027-03-15", "2027-03-08")
+        == revise(planner, entered, next_week).body.replace(next_week, this_week)
     }
 
     shown = planner.get(round)
@@ -1130,7 +1072,7 @@ test "a later rise restores no offer, and the planner's replies are the same wit
     power_loss()
     start([])
     expect planner.get(round).body == shown.body
-    expect planner.get("/rounds/2027-03-15").body.replace("2027-03-15", "2027-03-08") == shown.body
+    expect planner.get("/rounds/{next_week}").body.replace(next_week, this_week) == shown.body
     expect units_left(cast, ids) == after_cut + [139]
   })
 }
@@ -1161,15 +1103,15 @@ test "a refused revision changes nothing" {
     Cast { planner, farm, town, .. } = cast
     ids = open_with_offers(cast)
     rows = stored_rounds()
-    for (right, wrong, status, code) in spoilers {
-      spoiled = samples.drought_json.replace(right, wrong).replace("1200", "1100")
-      refused = planner.put("{round}/plan", "\{\"plan\":{spoiled}}")
+    for (field, value, status, code) in spoilers {
+      spoiled = with_field(json.encode(drought(1100)), field, value)
+      refused = revise(planner, spoiled)
       expect refused.status() == status and refused.text_at("error") == code
     }
 
     expect revise(farm, drought(1100)).status() == 403
     for inflow in [1100, 888] {
-      expect revise(planner, drought(inflow), "2027-03-15").status() == 404
+      expect revise(planner, drought(inflow), next_week).status() == 404
     }
 
     expect planner.get(round).int_at("revision") == 0 and units_left(cast, ids) == as_sealed
@@ -1245,7 +1187,7 @@ test "withdrawing an offer, even a bid, also says what a trader means to keep" {
     sale = open_keeping_81(cast)
     bid = offer(cast.farm, "buy", 5, "1.00").text_at("id")
     _ = offers_at(cast, 1200)
-    expect cast.farm.delete("{round}/offers/{bid}").status() == 204
+    expect withdraw(cast.farm, bid).status() == 204
     expect offers_at(cast, 1100) == [SeenOffer { ..sale, units: 1 }]
   })
 }
@@ -1255,7 +1197,7 @@ test "a refused request doesn't change what a trader means to keep" {
     sale = open_keeping_81(cast)
     _ = offers_at(cast, 1200)
     expect offer(cast.farm, "sell", 141, "2.00").status() == 409
-    expect cast.farm.delete("{round}/offers/missing").status() == 404
+    expect withdraw(cast.farm, "missing").status() == 404
     expect offers_at(cast, 1100) == [sale]
   })
 }
@@ -1341,7 +1283,7 @@ test "no revision tells the planner whether it shrank or removed an offer" {
       for reader in [planner, farm] { _ = reader.get("{round}/offers") }
     }
 
-    _ = planner.delete("{round}/offers/{sale.text_at("id")}")
+    _ = withdraw(planner, sale.text_at("id"))
     _ = change_password(planner, "not their password", "a stolen account")
   })
 }
@@ -1353,7 +1295,7 @@ test "an offer or a withdrawal that races with a revision comes wholly before it
     replies = simulate(only: [], () => tasks.map_index(3, racer => match racer {
       0 => revise(planner, drought(1100))
       1 => offer(farm, "sell", 70, "4")
-      else => orchard.delete("{round}/offers/{ids[3]}")
+      else => withdraw(orchard, ids[3])
     }))
 
     expect replies[0].status() == 200 and replies[1].status() == 201
@@ -1369,7 +1311,7 @@ test "of revisions that race with closing, just those that were acknowledged cou
     Cast { planner, farm, town, .. } = cast
     _ = open_with_offers(cast)
     statuses = simulate(only: [], () => tasks.map_index(3, racer => match racer {
-      0 => planner.post("{round}/close", "").status()
+      0 => start_closing(planner).status()
       else => revise(planner, drought(1100)).status()
     }))
 
@@ -1405,32 +1347,21 @@ test "whatever fails, a revision is saved whole or not at all, and a retry doesn
 }
 
 // The next tests are about the levy.
-fn levied(levy: Price) -> Plan { Plan { ..json.decode<Plan>(example_json), levy } }
-
-fn example_with_levy(written: Str) -> Text {
-  example_json.replace(`"sites"`, "\"levy\": {written}, \"sites\"")
-}
+fn levied(levy: Price) -> Plan { Plan { ..example(), levy } }
 
 test "a preview and a round show the plan's levy, which is 0.00 if it's left out" {
-  (plan_json, shown) = each(
-    (example_with_levy("0.25"), "0.25"),
-    (example_with_levy("0"), "0.00"),
-    (example_with_levy("1000000"), "1000000.00"),
-    (Text(example_json), "0.00"),
+  (entered, shown) = each(
+    (with_field(example_json, "levy", "0.25"), "0.25"),
+    (with_field(example_json, "levy", "0"), "0.00"),
+    (with_field(example_json, "levy", "1000000"), "1000000.00"),
+    (as_written(example_json), "0.00"),
   )
 
   with_cast(Cast { planner, dairy, .. } => {
-    expect planner.post("/plans/preview", "\{\"plan\":{plan_json}}").json_at("levy") == shown
-    expect planner.post("/rounds", new_round(plan_json: plan_json)).status() == 201
+    expect preview(planner, entered).json_at("levy") == shown
+    open_round(planner, entered)
     expect [planner, dairy].all(member => member.get(round).json_at("levy") == shown)
   })
-}
-
-// Opens the round, in which the farm offers 200 at 2.00 and the town bids for 150 at 4.00.
-fn open_example(cast: Cast, plan_json: Str) {
-  expect cast.planner.post("/rounds", new_round(plan_json: plan_json)).status() == 201
-  expect offer(cast.farm, "sell", 200, "2.00").status() == 201
-  expect offer(cast.town, "buy", 150, "4.00").status() == 201
 }
 
 // The sums on a trader's bill, and then on each of its trades.
@@ -1454,7 +1385,7 @@ fn total_levy_seen(member: TestClient) -> Text { member.get("{round}/bills").jso
 test "the buyer pays the levy on top of the amount, and the seller pays none" {
   with_cast(cast => {
     Cast { planner, farm, town, dairy, .. } = cast
-    open_example(cast, example_with_levy("0.25"))
+    open_example(cast, levied(0.25))
     close(planner)
     expect [planner, town, farm, dairy].map(total_levy_seen) == ["22.50", "22.50", "0.00", "0.00"]
     expect billed(town) == ["280.00 + 22.50 - 0.00 = 302.50", "90 from 100 for 280.00 + 22.50"]
@@ -1464,7 +1395,7 @@ test "the buyer pays the levy on top of the amount, and the seller pays none" {
 
 test "the exchange takes nothing if the plan gives no levy" {
   with_cast(cast => {
-    open_example(cast, example_json)
+    open_example(cast, as_written(example_json))
     close(cast.planner)
     expect billed(cast.town)[0] == "280.00 + 0.00 - 0.00 = 280.00"
     expect total_levy_seen(cast.planner) == "0.00"
@@ -1472,10 +1403,10 @@ test "the exchange takes nothing if the plan gives no levy" {
 }
 
 test "a levy changes no schedule or refusal, and nothing that the seller is paid" {
-  plan_json = each(Text(example_json), example_with_levy("0.25"), example_with_levy("1000000"))
+  entered = levied(each(0, 0.25, 1_000_000))
   with_cast(cast => {
     Cast { planner, farm, town, .. } = cast
-    open_example(cast, plan_json)
+    open_example(cast, entered)
     close(planner)
 
     releases = town.get("{round}/releases")
@@ -1605,7 +1536,7 @@ test "a levy that's raised after the bids are sealed takes nobody past their bid
   )
 
   with_cast(cast => {
-    open_example(cast, example_json)
+    open_example(cast, as_written(example_json))
     expect revise(cast.planner, levied(levy)).status() == 200
     close(cast.planner)
     expect billed(cast.town)[0] == bill
@@ -1614,7 +1545,7 @@ test "a levy that's raised after the bids are sealed takes nobody past their bid
 
 test "a trade at just the bid pays no levy, and the trader's others don't make up for it" {
   with_cast(Cast { planner, mill, town, .. } => {
-    open_round(planner, Plan { ..samples.valley(), levy: 0.25 })
+    open_round(planner, Plan { ..valley(), levy: 0.25 })
     _ = offer(town, "sell", 10, "1")
     _ = offer(town, "sell", 20, "2")
     _ = offer(mill, "buy", 30, "2")
@@ -1630,17 +1561,17 @@ test "a trade at just the bid pays no levy, and the trader's others don't make u
 test "a revision changes the levy, unless it isn't a price" {
   with_cast(cast => {
     Cast { planner, farm, town, .. } = cast
-    open_example(cast, example_with_levy("0.25"))
+    open_example(cast, levied(0.25))
     revised = revise(planner, levied(0.50))
     expect revised.int_at("revision") == 1 and revised.json_at("levy") == "0.50"
     expect [farm, town].map(it => it.get("{round}/offers").int_at("offers.0.units")) == [200, 150]
 
     for written in ["-0.01", "0.005", "1000000.01", "null", "true", `"free"`] {
-      plan_json = example_with_levy(written)
+      entered = with_field(example_json, "levy", written)
       for refused in [
-        planner.put("{round}/plan", "\{\"plan\":{plan_json}}"),
-        planner.post("/plans/preview", "\{\"plan\":{plan_json}}"),
-        planner.post("/rounds", new_round("2027-03-15", plan_json)),
+        revise(planner, entered),
+        preview(planner, entered),
+        try_opening(planner, entered, next_week),
       ] {
         expect refused.status() == 400 and refused.text_at("field") == "plan.levy"
       }
@@ -1661,8 +1592,8 @@ test "a revision changes the levy, unless it isn't a price" {
 test "a revision that leaves out the levy sets it to 0.00" {
   with_cast(cast => {
     Cast { planner, town, .. } = cast
-    open_example(cast, example_with_levy("0.25"))
-    expect planner.put("{round}/plan", "\{\"plan\":{example_json}}").status() == 200
+    open_example(cast, levied(0.25))
+    expect revise(planner, as_written(example_json)).status() == 200
     expect town.get(round).json_at("levy") == "0.00"
     close(planner)
     expect billed(town)[0] == "280.00 + 0.00 - 0.00 = 280.00"
@@ -1672,9 +1603,9 @@ test "a revision that leaves out the levy sets it to 0.00" {
 test "of levies that race with closing, the bills have the last one that was accepted" {
   with_cast(cast => {
     Cast { planner, town, .. } = cast
-    open_example(cast, example_with_levy("0.25"))
+    open_example(cast, levied(0.25))
     replies = simulate(only: [], () => tasks.map_index(3, racer => match racer {
-      0 => planner.post("{round}/close", "")
+      0 => start_closing(planner)
       1 => revise(planner, levied(0.50))
       else => revise(planner, levied(0.10))
     }))
@@ -1694,7 +1625,7 @@ test "of levies that race with closing, the bills have the last one that was acc
 const farm_name = "Farm @ Millbrook"
 
 fn with_addresses() -> Plan {
-  json.decode<Plan>(example_json.replace("farm", farm_name).replace("town", "Ann@Example.com"))
+  with_trader_renamed(with_trader_renamed(example(), "farm", farm_name), "town", "Ann@Example.com")
 }
 
 test "members with an @ in their names trade like any others" {
@@ -1719,7 +1650,7 @@ test "a name with an @ has to be a member's, and has only one allowance" {
     var entered = with_addresses()
     trader = each(Text("bob@example.com"), "ann@example.com")
     entered.allowances.push(Allowance { trader, site: "dam", units: 0 })
-    refused = planner.post("/rounds", new_round(plan_json: json.encode(entered)))
+    refused = try_opening(planner, entered)
     expect refused.status() == 400 and refused.text_at("error") == "bad_plan"
     expect refused.text_at("field") == "plan.allowances[2].trader"
   })
@@ -1730,7 +1661,7 @@ test "a plan can name whoever has joined, and a member's name has at most 64 byt
     planner = log_in("planner")
     for name in [Text("@farm"), "farm@", "a@b@c", `"Ann" \ Bo`, "x".repeat(64), "É@.".repeat(16)] {
       _ = sign_up(name)
-      var entered = json.decode<Plan>(example_json)
+      var entered = example()
       entered.allowances = [Allowance { trader: name, site: "dam", units: 200 }]
       expect grants_in(preview(planner, entered)) == "{name} 200"
     }

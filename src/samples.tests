@@ -9,7 +9,7 @@ import json
 import ./holding { Offer, Price }
 import ./market { Listing }
 import ./plan { Plan }
-import ./river { PositiveUnits, Units }
+import ./river { Name, PositiveUnits, Units }
 
 pub const valley_json = `
   {
@@ -36,7 +36,9 @@ pub const valley_json = `
   }
   `
 
-pub fn valley() -> Plan { json.decode<Plan>(valley_json) }
+pub fn valley() -> Plan {
+  json.try_decode<Plan>(valley_json) else panic("the valley is a plan")
+}
 
 // The positions of the valley's sites.
 pub const dam = 0
@@ -51,7 +53,20 @@ pub const gorge = 1
 pub const creek = 2
 pub const canal = 3
 
-// A plan that asks to be rationed, though with this inflow the river can meet it in full.
+// The first week in README.md.
+pub const example_json = `
+  {
+    "sites": [{"name": "dam", "inflow": 1200}, {"name": "mouth"}],
+    "channels": [{"name": "gorge", "from": "dam", "to": "mouth",
+                  "capacity": 1100, "protected_flow": 800, "seepage_percent": 10}],
+    "allowances": [{"trader": "farm", "site": "dam", "units": 200},
+                   {"trader": "town", "site": "mouth", "units": 300}]
+  }
+  `
+
+pub fn example() -> Plan { json.decode<Plan>(example_json) }
+
+// The same river with an orchard too. It's rationed, though this inflow meets it in full.
 pub const drought_json = `
   {
     "ration": true,
@@ -67,6 +82,14 @@ pub const drought_json = `
 pub fn drought(inflow: Units = 1200) -> Plan {
   var plan = json.decode<Plan>(drought_json)
   plan.sites[dam].inflow = inflow
+  plan
+}
+
+pub fn with_trader_renamed(take plan: Plan, from: Str, to: Name) -> Plan {
+  for edit allowance in plan.allowances {
+    if allowance.trader == from { allowance.trader = to }
+  }
+
   plan
 }
 

@@ -1,8 +1,9 @@
 // What the scenes in this folder share. A scene runs the real server on a simulated network, disk
 // and clock.
 import json { Json }
-import server/scenarios { Reply, TestClient, anonymous, as_user }
+import server/scenarios { Reply, TestClient, anonymous, as_user, becomes_true }
 import ../main { first_password, with_server }
+import ../samples { valley_json }
 
 pub const second_password = "quite another password"
 
@@ -46,3 +47,81 @@ pub fn join_cast() -> Cast {
 }
 
 pub fn with_cast(scene: fn(Cast)) { with_server(() => scene(join_cast())) }
+
+// A helper acts on `this_week` unless it's given another.
+pub const last_week = "2027-03-01"
+pub const this_week = "2027-03-08"
+pub const next_week = "2027-03-15"
+
+pub const round: Text = "/rounds/{this_week}"
+
+// A plan just as it's written. Sending a Plan would spell out the fields that it leaves out.
+pub fn as_written(plan_json: Str) -> json.Tree { json.decode<json.Tree>(plan_json) }
+
+// Sets a field such as "sites.0.inflow" to any JSON, even what a Plan can't hold.
+pub fn with_field(plan_json: Str, field: Str, value_json: Str) -> json.Tree {
+  var plan = as_written(plan_json)
+  expect plan.put_at(field.split('.').list(), json.decode<json.Tree>(value_json))
+  plan
+}
+
+// Here and below, a plan is a Plan or a json.Tree.
+pub fn try_opening<P: Json>(member: TestClient, plan: P, week: Str = this_week) -> Reply {
+  member.post("/rounds", "\{\"week\":\"{week}\",\"plan\":{json.encode(plan)}}")
+}
+
+pub fn open_round<P: Json>(planner: TestClient, plan: P, week: Str = this_week) {
+  expect try_opening(planner, plan, week).status() == 201
+}
+
+fn plan_body<P: Json>(plan: P) -> Text { "\{\"plan\":{json.encode(plan)}}" }
+
+pub fn preview<P: Json>(member: TestClient, plan: P) -> Reply {
+  member.post("/plans/preview", plan_body(plan))
+}
+
+pub fn revise<P: Json>(member: TestClient, plan: P, week: Str = this_week) -> Reply {
+  member.put("/rounds/{week}/plan", plan_body(plan))
+}
+
+pub fn offer(
+  trader: TestClient,
+  side: Str,
+  units: Int,
+  price: Str,
+  week: Str = this_week,
+) -> Reply {
+  trader.post("/rounds/{week}/offers", "\{\"side\":\"{side}\",\"units\":{units},\"price\":{price}}")
+}
+
+pub fn withdraw(trader: TestClient, id: Str, week: Str = this_week) -> Reply {
+  trader.delete("/rounds/{week}/offers/{id}")
+}
+
+pub fn start_closing(member: TestClient, week: Str = this_week) -> Reply {
+  member.post("/rounds/{week}/close", "")
+}
+
+pub fn wait_for_closing(member: TestClient, week: Str = this_week) {
+  expect becomes_true(15m, () => member.get("/rounds/{week}").text_at("status") == "closed")
+}
+
+pub fn close(planner: TestClient, week: Str = this_week) {
+  expect start_closing(planner, week).status() == 202
+  wait_for_closing(planner, week)
+}
+
+// Opens a round, in which the farm offers 200 at 2.00 and the town bids for 150 at 4.00.
+pub fn open_example<P: Json>(cast: Cast, plan: P, week: Str = this_week) {
+  open_round(cast.planner, plan, week)
+  expect offer(cast.farm, "sell", 200, "2.00", week).status() == 201
+  expect offer(cast.town, "buy", 150, "4.00", week).status() == 201
+}
+
+// The round is open, with the valley's plan and no offers.
+pub fn with_valley(scene: fn(Cast)) {
+  with_cast(cast => {
+    open_round(cast.planner, as_written(valley_json))
+    scene(cast)
+  })
+}
