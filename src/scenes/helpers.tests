@@ -1,9 +1,11 @@
 // What the scenes in this folder share. A scene runs the real server on a simulated network, disk
 // and clock.
 import json { Json }
-import server/scenarios { Reply, TestClient, anonymous, as_user, becomes_true }
+import server/scenarios {
+  Reply, StoredRow, TestClient, anonymous, as_user, becomes_true, start, stored_rows,
+}
 import ../main { first_password, with_server }
-import ../samples { valley_json }
+import ../samples { example, valley_json }
 
 pub const second_password = "quite another password"
 
@@ -124,4 +126,30 @@ pub fn with_valley(scene: fn(Cast)) {
     open_round(cast.planner, as_written(valley_json))
     scene(cast)
   })
+}
+
+// The farm and the town have made the same offers last week and this week. Last week's round is
+// closed, and this week's is open.
+pub fn with_two_rounds(scene: fn(Cast)) {
+  with_cast(cast => {
+    for week in [last_week, this_week] { open_example(cast, example(), week) }
+    close(cast.planner, last_week)
+    scene(cast)
+  })
+}
+
+// The planner sees two, each trader sees one, and other members see none.
+pub fn bills_seen(member: TestClient) -> Int {
+  member.get("/rounds/{last_week}/bills").int_at("bills.size")
+}
+
+// A setting that's empty isn't set.
+pub fn restart_naming(planner: Str, password: Str = first_password) {
+  start(["PLANNER_NAME={planner}", "PLANNER_PASSWORD={password}"])
+}
+
+pub fn stored_rounds() -> List<StoredRow> {
+  ["rounds", "planned_rivers", "holdings", "outcomes", "statements", "refusals"].flat_map(
+    name => stored_rows(name)
+  )
 }
