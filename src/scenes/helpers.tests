@@ -153,3 +153,27 @@ pub fn stored_rounds() -> List<StoredRow> {
     name => stored_rows(name)
   )
 }
+
+data SeenAllowance is Json { trader: Text, units: Int }
+
+// The units that a reply shows for each trader, in the order of their names.
+pub fn grants_in(reply: Reply) -> Text {
+  seen = json.decode<List<SeenAllowance>>(reply.json_at("allowances"))
+  seen.map(it => Text("{it.trader} {it.units}")).sorted().join(", ")
+}
+
+// The sums on a trader's bill, and then on each of its trades.
+pub fn billed(trader: TestClient) -> List<Text> {
+  reply = trader.get("{round}/bills")
+  sums = ["charges", "levy", "credits", "due"].map(name => reply.json_at("bills.0.{name}"))
+  var lines: List<Text> = ["{sums[0]} + {sums[1]} - {sums[2]} = {sums[3]}"]
+  for at in 0..reply.int_at("bills.0.trades.size") {
+    parts = ["delivered", "released", "amount", "levy"].map(name => {
+      reply.json_at("bills.0.trades.{at}.{name}")
+    })
+
+    lines.push("{parts[0]} from {parts[1]} for {parts[2]} + {parts[3]}")
+  }
+
+  lines
+}
