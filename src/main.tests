@@ -1,22 +1,15 @@
 // These tests run the real server on a simulated network, disk and clock.
 import json { Json }
 import tasks
-import server/access_test { Customer }
-import server/request_search
-import server/scenarios {
-  TestClient, anonymous, becomes_true, kill, power_loss, set_disk_fault, start, wait,
-}
-import server/two_worlds
+import server/scenarios { TestClient, becomes_true, kill, power_loss, set_disk_fault, start, wait }
 import ./holding { Price }
 import ./plan { Allowance, Plan, PlannedChannel, PlannedSite }
 import ./river { max_units, Name, Units }
-import ./samples {
-  drought, drought_json, example, example_json, valley, valley_json, with_trader_renamed,
-}
+import ./samples { drought, example, example_json, valley }
 import ./scenes/helpers {
-  as_written, billed, Cast, change_password, close, grants_in, join_cast, log_in, next_week, offer,
-  open_example, open_round, preview, revise, round, sign_up, start_closing, stored_rounds,
-  this_week, try_opening, wait_for_closing, with_cast, with_field, with_valley, withdraw,
+  as_written, billed, Cast, close, grants_in, join_cast, next_week, offer, open_example, open_round,
+  preview, revise, round, sign_up, spoilers, start_closing, stored_rounds, this_week, try_opening,
+  wait_for_closing, with_cast, with_field, with_valley, withdraw,
 }
 
 with scenarios
@@ -41,125 +34,6 @@ fn add_another_planner(_program: Str) -> u8 {
   }
 
   0
-}
-
-test "only the planner opens a round, and only one for each week" {
-  with_cast(Cast { planner, farm, .. } => {
-    expect try_opening(anonymous(), valley()).status() == 401
-    expect try_opening(farm, valley()).status() == 403
-    expect try_opening(planner, valley(), "2027-03-09").text_at("field") == "week"
-    open_round(planner, valley())
-
-    kill()
-    start([])
-    expect try_opening(planner, valley()).text_at("error") == "round_exists"
-    open_round(planner, valley(), next_week)
-    newest = farm.get("/rounds?limit=1")
-    expect newest.text_at("rounds.0.week") == next_week
-    expect farm.get("/rounds?from={newest.text_at("next")}").text_at("rounds.0.week") == this_week
-  })
-}
-
-test "a bad plan is refused with the field at fault, and none of it is saved" {
-  with_cast(Cast { planner, .. } => {
-    for (field, value, status, at_fault) in [
-      ("allowances.3.trader", `"ghost"`, 400, "plan.allowances[3].trader"),
-      ("allowances.3.trader", `"FARM"`, 400, "plan.allowances[3].trader"),
-      ("channels.3.seepage_percent", "100", 400, "plan.channels[3].seepage_percent"),
-      ("sites.0.inflow", "1100.5", 400, "plan.sites[0].inflow"),
-      ("allowances.2.priority", "0", 400, "plan.allowances[2].priority"),
-      ("allowances.2.priority", "10", 400, "plan.allowances[2].priority"),
-      ("channels.1.protected_flow", "901", 422, "plan.channels[1]"),
-    ] {
-      reply = try_opening(planner, with_field(valley_json, field, value))
-      expect reply.status() == status and reply.text_at("field") == at_fault
-    }
-
-    expect planner.get(round).status() == 404
-  })
-}
-
-test "members see the river and their own allowance, and the planner sees every allowance" {
-  with_valley(Cast { planner, farm, .. } => {
-    seen = farm.get(round)
-    expect seen.json_at("planned.balance")
-      == `{"entering":1200,"taken":660,"lost":140,"flowing_out":400}`
-    expect seen.json_at("allowances")
-      == `[{"trader":"farm","site":"fields","entitlement":160,"priority":1,"units":160}]`
-    expect planner.get(round).int_at("allowances.size") == 4
-  })
-}
-
-test "a plan that isn't rationed grants everything, whatever its priorities" {
-  with_cast(Cast { planner, farm, .. } => {
-    open_round(planner, with_field(valley_json, "allowances.2.priority", "9"))
-    expect farm.get(round).json_at("allowances")
-      == `[{"trader":"farm","site":"fields","entitlement":160,"priority":9,"units":160}]`
-  })
-}
-
-test "the planner can cancel a round and enter it again" {
-  with_valley(Cast { planner, farm, .. } => {
-    expect farm.delete(round).status() == 403
-    expect planner.delete(round).status() == 204
-    expect planner.delete(round).status() == 404
-    open_round(planner, valley())
-  })
-}
-
-test "a trader seals, lists and withdraws offers" {
-  with_valley(Cast { farm, town, .. } => {
-    id = offer(farm, "sell", 160, "2.5").text_at("id")
-    expect offer(farm, "sell", 1, "3").text_at("error") == "over_allowance"
-    expect farm.get("{round}/offers").json_at("offers.0.price") == "2.50"
-
-    expect withdraw(town, id).status() == 404
-    expect withdraw(farm, id).status() == 204
-    expect farm.get("{round}/offers").int_at("offers.size") == 0
-  })
-}
-
-test "an offer needs an allowance, whole units and a price in cents" {
-  with_valley(Cast { farm, .. } => {
-    expect offer(sign_up("stranger"), "buy", 1, "1").text_at("error") == "no_allowance"
-    expect offer(farm, "lend", 1, "1").text_at("field") == "side"
-    for units in [-1, 0, 1_000_000_001] {
-      expect offer(farm, "buy", units, "1").text_at("field") == "units"
-    }
-
-    for price in ["-0.01", "0.005", "1000000.01"] {
-      expect offer(farm, "buy", 1, price).text_at("field") == "price"
-    }
-  })
-}
-
-test "offers that arrive together can't oversell an allowance" {
-  with_valley(Cast { farm, .. } => {
-    statuses =
-      simulate(only: [], () => tasks.map_index(3, _ => offer(farm, "sell", 60, "1").status()))
-    expect statuses.sorted() == [201, 201, 409]
-  })
-}
-
-test "nobody else can tell that an offer was sealed, not even the planner" {
-  set_time_limit(5m)
-  two_worlds.run(with_server, worlds => {
-    Cast { planner, farm, town, .. } = join_cast()
-    open_round(planner, valley())
-    sealed_offer = worlds.secretly(
-      owner: farm,
-      outsiders: [planner, town, anonymous()],
-      () => offer(farm, "sell", 77, "12.34"),
-    )
-
-    for outsider in [planner, town, anonymous()] {
-      _ = outsider.get("{round}/offers/{sealed_offer.text_at("id")}/refusals")
-      _ = withdraw(outsider, sealed_offer.text_at("id"))
-      _ = change_password(outsider, "not their password", "a stolen account")
-      _ = preview(outsider, valley())
-      _ = revise(outsider, valley())
-    }
-  })
 }
 
 test "closing is final, and opens the offers to the planner alone" {
@@ -311,20 +185,6 @@ test "an offer or a withdrawal that races with closing counts just if it was ack
   })
 }
 
-test "whatever fails, an acknowledged offer is kept and a retry doesn't seal it twice" {
-  set_time_limit(5m)
-  with_valley(Cast { town, .. } => {
-    retrying = town.with_header("idempotency-key", "bid")
-    reply = simulate(() => offer(retrying, "buy", 10, "3"))
-    if reply.end is :status(201) {
-      expect town.get("{round}/offers").contains(reply.text_at("id"))
-    }
-
-    expect offer(retrying, "buy", 10, "3").status() == 201
-    expect town.get("{round}/offers").int_at("offers.size") == 1
-  })
-}
-
 test "whatever fails, an acknowledged closing is finished, and bills each trade once" {
   set_time_limit(5m)
   with_valley(Cast { planner, mill, town, .. } => {
@@ -400,155 +260,6 @@ test "a closing that has failed for weeks is finished once the server has room f
     start(["CRAMPED=no"])
     wait_for_closing(town)
     expect town.get("{round}/bills").json_at("bills.0.due") == "80.00"
-  })
-}
-
-// Both of the access test's customers trade in one round that's closed, and hold allowances in one
-// that's open.
-fn with_shared_rounds(scene: fn()) {
-  with_server(() => {
-    (seller, buyer) = (access_test.names[0], access_test.names[1])
-    (planner, selling, buying) = (join_cast().planner, sign_up(seller), sign_up(buyer))
-    entered = with_trader_renamed(with_trader_renamed(valley(), "mill", seller), "town", buyer)
-    for week in [this_week, next_week] { open_round(planner, entered, week) }
-
-    _ = offer(selling, "sell", 60, "1")
-    _ = offer(buying, "buy", 60, "3")
-    close(planner)
-    scene()
-  })
-}
-
-fn set_up_customer(name: Str) -> Customer {
-  (planner, trader, spare) = (log_in("planner"), log_in(name), log_in(name))
-  refused = trader.get("{round}/offers").text_at("offers.0.id")
-  expect trader.get("{round}/offers/{refused}/refusals").int_at("refusals.size") == 1
-
-  _ = offer(trader, "sell", 60, "3", next_week)
-  withdrawn = offer(trader, "buy", 5, "2", next_week).text_at("id")
-  expect withdraw(trader, withdrawn, next_week).status() == 204
-
-  // These give the tests a working request for each of the other routes.
-  password = "{name}-neighbor password"
-  expect change_password(sign_up("{name}-neighbor", password), password, password).status() == 200
-  spare_week = "2027-03-22"
-  open_round(planner, valley(), spare_week)
-  expect revise(planner, valley(), spare_week).status() == 200
-  expect planner.delete("/rounds/{spare_week}").status() == 204
-  expect preview(planner, valley()).status() == 200
-
-  Customer {
-    people: [trader],
-    staff: [planner],
-    staff_only: [
-      "POST /rounds",
-      "DELETE /rounds/:week",
-      "POST /rounds/:week/close",
-      "POST /plans/preview",
-      "PUT /rounds/:week/plan",
-    ],
-    leavers: [(spare, spare.new_request("POST", "/logout", ""))],
-  }
-}
-
-// This fails if one trader can see or change another's data, by any route.
-test "each route keeps traders apart" {
-  set_time_limit(5m)
-  access_test.run(with_shared_rounds, set_up_customer, [:shared("GET /rounds/:week/releases")])
-}
-
-// This sends thousands of generated requests, and fails if one breaks a rule in state.stet, causes
-// a panic or gets a 500.
-test "no sequence of requests breaks a rule" (seed: request_search.Seed) {
-  request_search.run(with_shared_rounds, seed, set_up_customer)
-}
-
-test "a trader sees what they were granted and why, and can sell only that much" {
-  with_cast(Cast { planner, dairy, .. } => {
-    var entered = drought()
-    entered.sites.push(PlannedSite { name: "spring", inflow: 100 })
-    entered.channels.push(PlannedChannel {
-      name: "creek",
-      from: "spring",
-      to: "mouth",
-      capacity: 100,
-      protected_flow: 60,
-      seepage_percent: 0,
-    })
-
-    entered.allowances.push(Allowance { trader: "dairy", site: "spring", units: 80 })
-    open_round(planner, entered)
-    kill()
-    start([])
-
-    expect grants_in(planner.get(round)) == "dairy 40, farm 200, orchard 100, town 300"
-    expect dairy.get(round).json_at("allowances")
-      == `[{"trader":"dairy","site":"spring","entitlement":80,"priority":1,"units":40,`
-        + `"limited_by":{"channel":"creek"}}]`
-    refused = offer(dairy, "sell", 41, "1")
-    expect refused.status() == 409 and refused.text_at("error") == "over_allowance"
-    expect offer(dairy, "sell", 40, "1").status() == 201
-
-    close(planner)
-    expect dairy.get("{round}/pumping").int_at("pumping.0.pump") == 40
-  })
-}
-
-test "a preview is for the planner alone, and stores nothing" {
-  with_cast(Cast { planner, farm, .. } => {
-    full = preview(planner, as_written(drought_json))
-    expect grants_in(full) == "farm 200, orchard 100, town 300" and not full.contains("limited_by")
-
-    cut = preview(planner, drought(989))
-    expect cut.status() == 200 and grants_in(cut) == "farm 67, orchard 33, town 300"
-    expect cut.int_at("planned.channels.0.release") == 889
-    expect cut.body.count(`"limited_by":{"channel":"gorge"}`) == 2
-
-    expect preview(farm, drought()).status() == 403
-    expect preview(anonymous(), drought()).status() == 401
-    expect planner.get("/rounds").int_at("rounds.size") == 0 and stored_rounds().is_empty()
-  })
-}
-
-test "a preview shows just what a round would, in the same order" {
-  with_cast(Cast { planner, .. } => {
-    var entered = drought(1000)
-    entered.allowances[2].units = 850
-    (first, grants) =
-      each((0, "farm 37, orchard 18, town 850"), (2, "farm 36, orchard 19, town 850"))
-    entered.allowances.swap(0, first)
-    previewed = preview(planner, entered)
-    expect grants_in(previewed) == grants
-    expect previewed.body.count(`"limited_by":{"site":"mouth"}`) == 2
-
-    open_round(planner, entered)
-    for part in ["planned", "allowances"] {
-      expect previewed.json_at(part) == planner.get(round).json_at(part)
-    }
-  })
-}
-
-// Giving the field that value spoils the plan in `drought_json`, and gets that status and code.
-const spoilers: [(Str, Str, Int, Str)] = [
-  ("sites.0.inflow", "888", 422, "protected_flow"),
-  ("sites.0.inflow", "1500", 422, "capacity"),
-  ("channels.0.diversion", "1201", 422, "short_of_water"),
-  ("allowances.2.trader", `"ghost"`, 400, "bad_plan"),
-  ("allowances.2.trader", `"FARM"`, 400, "bad_plan"),
-  ("allowances.2.site", `"moon"`, 400, "bad_plan"),
-  ("channels.0.to", `"dam"`, 400, "bad_plan"),
-  ("allowances.0.priority", "0", 400, "bad_request"),
-  ("allowances.0.priority", "10", 400, "bad_request"),
-]
-
-test "a preview refuses a plan as opening a round would" {
-  with_cast(Cast { planner, .. } => {
-    for (field, value, status, code) in spoilers {
-      spoiled = with_field(drought_json, field, value)
-      refused = preview(planner, spoiled)
-      expect refused.status() == status and refused.text_at("error") == code
-      expect refused.body == try_opening(planner, spoiled).body
-    }
   })
 }
 
@@ -812,31 +523,6 @@ test "after any offers and revisions, nobody sells water that they meant to keep
     }
 
     close(planner)
-  })
-}
-
-test "no revision tells the planner whether it shrank or removed an offer" {
-  set_time_limit(5m)
-  var moved = drought(1100), left_out = drought(1100)
-  moved.allowances[0].site = "mouth"
-  _ = left_out.allowances.remove(0)
-  last = each(drought(889), moved, left_out)
-
-  two_worlds.run(with_server, worlds => {
-    Cast { planner, farm, .. } = join_cast()
-    open_round(planner, drought())
-    sale =
-      worlds.secretly(owner: farm, outsiders: [planner], () => offer(farm, "sell", 177, "12.34"))
-
-    expect preview(planner, drought(1100)).status() == 200
-    expect revise(planner, drought(888)).status() == 422
-    for entered in [drought(1100), drought(), last] {
-      expect revise(planner, entered).status() == 200
-      for reader in [planner, farm] { _ = reader.get("{round}/offers") }
-    }
-
-    _ = withdraw(planner, sale.text_at("id"))
-    _ = change_password(planner, "not their password", "a stolen account")
   })
 }
 

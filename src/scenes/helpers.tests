@@ -177,3 +177,16 @@ pub fn billed(trader: TestClient) -> List<Text> {
 
   lines
 }
+
+// Giving the field that value spoils the plan in `drought_json`, and gets that status and code.
+pub const spoilers: [(Str, Str, Int, Str)] = [
+  ("sites.0.inflow", "888", 422, "protected_flow"),
+  ("sites.0.inflow", "1500", 422, "capacity"),
+  ("channels.0.diversion", "1201", 422, "short_of_water"),
+  ("allowances.2.trader", `"ghost"`, 400, "bad_plan"),
+  ("allowances.2.trader", `"FARM"`, 400, "bad_plan"),
+  ("allowances.2.site", `"moon"`, 400, "bad_plan"),
+  ("channels.0.to", `"dam"`, 400, "bad_plan"),
+  ("allowances.0.priority", "0", 400, "bad_request"),
+  ("allowances.0.priority", "10", 400, "bad_request"),
+]
