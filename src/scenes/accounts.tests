@@ -1,7 +1,8 @@
 // Passwords and tokens.
+import json
 import sim
 import tasks
-import server/scenarios { TestClient, anonymous, as_user, power_loss }
+import server/scenarios { Reply, TestClient, anonymous, as_user, power_loss }
 import ../main { first_password, with_server }
 import ../samples { example }
 import ./helpers {
@@ -21,6 +22,14 @@ fn can_log_in(name: Str, password: Str) -> Bool {
   status = send_login("/login", name, password).status()
   expect status is 200 | 401
   status == 200
+}
+
+test "logging out ends only the token that it's sent with" {
+  with_server(() => {
+    (first, second) = (sign_up("farm"), log_in("farm"))
+    expect second.post("/logout", "").status() == 204
+    expect is_signed_in(first) and not is_signed_in(second)
+  })
 }
 
 test "a new password shuts out the old one and every earlier token, and keeps the account" {
@@ -78,6 +87,11 @@ test "the planner can't set a trader's password" {
   })
 }
 
+// The password is sent as JSON, as `change_password` sends it.
+fn join_by_json(name: Str, password: Str) -> Reply {
+  anonymous().post("/join", json.object().put("name", name).put("password", password).finish())
+}
+
 test "a new password that joining would refuse is refused in the same way" {
   (name, password) = each(
     ("farm", Text("")),
@@ -92,7 +106,7 @@ test "a new password that joining would refuse is refused in the same way" {
   )
 
   with_server(() => {
-    refused = send_login("/join", name, password)
+    refused = join_by_json(name, password)
     expect refused.status() == 400 and refused.text_at("error") == "bad_password"
 
     member = sign_up(name)
@@ -115,7 +129,7 @@ test "a new password that joining would accept is accepted" {
   with_server(() => {
     _ = sign_up("orchard", second_password)
     member = sign_up("riverside farm")
-    expect send_login("/join", "town", password).status() == 200
+    expect join_by_json("town", password).status() == 200
     expect change_password(member, first_password, password).status() == 200
     expect can_log_in("riverside farm", password) and not is_signed_in(member)
   })

@@ -1,7 +1,8 @@
 // Sealing and withdrawing offers.
 import tasks
 import server/scenarios
-import ./helpers { Cast, offer, round, sign_up, with_valley, withdraw }
+import ../samples { example }
+import ./helpers { Cast, offer, open_round, round, sign_up, with_cast, with_valley, withdraw }
 
 with scenarios
 
@@ -28,6 +29,19 @@ test "an offer needs an allowance, whole units and a price in cents" {
     for price in ["-0.01", "0.005", "1000000.01"] {
       expect offer(farm, "buy", 1, price).text_at("field") == "price"
     }
+  })
+}
+
+test "a trader can't bid their own asking price, and a fifth offer is refused as one too many" {
+  with_cast(Cast { planner, farm, .. } => {
+    open_round(planner, example())
+    expect offer(farm, "sell", 10, "2.00").status() == 201
+    crossing = offer(farm, "buy", 10, "2.00")
+    expect crossing.status() == 409 and crossing.text_at("error") == "trades_with_self"
+
+    for _ in 0..3 { expect offer(farm, "buy", 10, "1.99").status() == 201 }
+    fifth = offer(farm, "sell", 500, "2.00")  // It's over the allowance too.
+    expect fifth.status() == 409 and fifth.text_at("error") == "too_many_offers"
   })
 }
 

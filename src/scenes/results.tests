@@ -3,8 +3,10 @@ import server/scenarios { kill, start }
 import ../holding { Price }
 import ../plan { Allowance, Plan, PlannedChannel, PlannedSite }
 import ../river { max_units, Name }
+import ../samples { example }
 import ./helpers {
-  as_written, Cast, close, next_week, offer, open_round, round, sign_up, with_cast, with_valley,
+  as_written, Cast, close, next_week, offer, open_round, round, sign_up, this_week, with_cast,
+  with_valley,
 }
 
 with scenarios
@@ -94,6 +96,26 @@ test "the earlier of two equal bids gets the water above a protected flow" {
     expect mill.get("{round}/offers/{earlier}/refusals").int_at("refusals.size") == 0
     expect mill.get("{round}/offers/{later}/refusals").text_at("refusals.0.explanation")
       == "lower, from weir to mouth, would fall below its protected flow of 620."
+  })
+}
+
+test "a refusal says whether seepage or rounding stopped the trade" {
+  with_cast(Cast { planner, farm, town, .. } => {
+    for week in [this_week, next_week] { open_round(planner, example(), week) }
+    for (week, ask, units, bid, reason, why) in [
+      (this_week, "2.00", 90, "2.10", "seepage", "the bid doesn't cover the route's losses"),
+      (next_week, "0.90", 8, "1.00", "rounding", "the trade doesn't work out in whole units"),
+    ] {
+      expect offer(farm, "sell", 200, ask, week).status() == 201
+      id = offer(town, "buy", units, bid, week).text_at("id")
+      close(planner, week)
+
+      expect town.get("/rounds/{week}/bills").json_at("bills.0.trades") == "[]"
+      refused = town.get("/rounds/{week}/offers/{id}/refusals")
+      expect refused.int_at("refusals.size") == 1 and refused.text_at("refusals.0.reason") == reason
+      expect refused.text_at("refusals.0.explanation")
+        == "gorge, from dam to mouth, loses 10.00%, and {why}."
+    }
   })
 }
 

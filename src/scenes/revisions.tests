@@ -4,10 +4,10 @@ import tasks
 import server/scenarios { TestClient, power_loss, start }
 import ../plan { Allowance, Plan }
 import ../river { Units }
-import ../samples { drought }
+import ../samples { drought, example }
 import ./helpers {
-  Cast, close, grants_in, next_week, offer, open_round, revise, round, spoilers, start_closing,
-  stored_rounds, this_week, wait_for_closing, with_cast, with_field, withdraw,
+  Cast, close, grants_in, next_week, offer, open_example, open_round, revise, round, spoilers,
+  start_closing, stored_rounds, this_week, wait_for_closing, with_cast, with_field, withdraw,
 }
 
 with scenarios
@@ -108,6 +108,22 @@ test "a trader who is left out or moved loses their offers, and one who is added
     entered.allowances[2] = Allowance { trader: "town", site: "dam", units: 0 }
     expect revise(planner, entered).status() == 200
     expect units_left(cast, ids) == [40, 80, 0, 0, 0, 0]
+  })
+}
+
+test "respelling a site's name removes its traders' offers for good" {
+  with_cast(cast => {
+    open_example(cast, example())
+    ids = [cast.farm, cast.town].map(it => it.get("{round}/offers").text_at("offers.0.id"))
+
+    var respelled = example()
+    respelled.sites[0].name = "Dam"
+    respelled.channels[0].from = "Dam"
+    respelled.allowances[0].site = "Dam"
+    for entered in [respelled, example()] {
+      expect revise(cast.planner, entered).status() == 200
+      expect units_left(cast, ids) == [0, 150]
+    }
   })
 }
 
@@ -212,6 +228,19 @@ test "a refused request doesn't change what a trader means to keep" {
     expect offer(cast.farm, "sell", 141, "2.00").status() == 409
     expect withdraw(cast.farm, "missing").status() == 404
     expect offers_at(cast, 1100) == [sale]
+  })
+}
+
+test "a repeated request doesn't change what a trader means to keep" {
+  with_cast(cast => {
+    open_round(cast.planner, drought(1100))
+    retrying = cast.farm.with_header("idempotency-key", "sale")
+    id = offer(retrying, "sell", 60, "2.00").text_at("id")
+    _ = offers_at(cast, 1200)
+
+    repeated = offer(retrying, "sell", 60, "2.00")
+    expect repeated.status() == 201 and repeated.text_at("id") == id
+    expect offers_at(cast, 1100) == [SeenOffer { id, side: "sell", units: 60 }]
   })
 }
 

@@ -1,10 +1,10 @@
 // Opening, rationing, previewing, showing and canceling a round.
 import server/scenarios { anonymous, kill, start }
 import ../plan { Allowance, PlannedChannel, PlannedSite }
-import ../samples { drought, drought_json, valley, valley_json }
+import ../samples { drought, drought_json, example, valley, valley_json }
 import ./helpers {
-  as_written, Cast, close, grants_in, next_week, offer, open_round, preview, round, spoilers,
-  stored_rounds, this_week, try_opening, with_cast, with_field, with_valley,
+  as_written, Cast, close, grants_in, next_week, offer, open_round, preview, revise, round,
+  spoilers, stored_rounds, this_week, try_opening, with_cast, with_field, with_valley,
 }
 
 with scenarios
@@ -65,6 +65,24 @@ test "the planner can cancel a round and enter it again" {
   })
 }
 
+test "a week that's opened again has no offers, though a repeated request gets its old answer" {
+  with_cast(Cast { planner, farm, .. } => {
+    open_round(planner, example())
+    retrying = farm.with_header("idempotency-key", "sale")
+    id = offer(retrying, "sell", 200, "2.00").text_at("id")
+    expect revise(planner, example()).int_at("revision") == 1
+    expect planner.delete(round).status() == 204
+
+    open_round(planner, example())
+    expect farm.get(round).int_at("revision") == 0
+    expect farm.get("{round}/offers").json_at("offers") == "[]"
+
+    repeated = offer(retrying, "sell", 200, "2.00")
+    expect repeated.status() == 201 and repeated.text_at("id") == id
+    expect farm.get("{round}/offers").json_at("offers") == "[]"
+  })
+}
+
 test "a plan that isn't rationed grants everything, whatever its priorities" {
   with_cast(Cast { planner, farm, .. } => {
     open_round(planner, with_field(valley_json, "allowances.2.priority", "9"))
@@ -101,6 +119,17 @@ test "a trader sees what they were granted and why, and can sell only that much"
 
     close(planner)
     expect dairy.get("{round}/pumping").int_at("pumping.0.pump") == 40
+  })
+}
+
+test "the last site may be granted all that arrives, even a protected flow" {
+  with_cast(Cast { planner, .. } => {
+    var entered = drought()
+    entered.allowances[2].units = 5000
+    previewed = preview(planner, entered)
+    expect grants_in(previewed) == "farm 67, orchard 33, town 990"
+    expect previewed.body.count(`"limited_by":{"site":"mouth"}`) == 3
+    expect previewed.int_at("planned.balance.flowing_out") == 0
   })
 }
 
