@@ -1,6 +1,6 @@
 // Gives each pair of offers its turn to trade, the most valuable first.
 import ./atlas { Atlas, Passage }
-import ./market { Gain, gain_per_unit, Listing, Market, max_free_trades, Obstacle, Pair }
+import ./market { default_trade_limit, Gain, gain_per_unit, Listing, Market, Obstacle, Pair }
 import ./river { River }
 
 // A trade in the opposite direction can make room for one that was refused, so the refused pairs
@@ -19,9 +19,12 @@ pub spec fn Refusal.is_within(self, listings: [Listing], planned: River) -> Bool
 
 pub data Clearing { traded: Market, refusals: List<Refusal> }
 
-// The listings are in the order that they were sealed, which settles ties. Only tests pass
-// a `trade_limit`.
-pub fn clear(planned: River, listings: [Listing], trade_limit: Size = max_free_trades) -> Clearing {
+// The listings are in the order that they were sealed, which settles ties.
+pub fn clear(
+  planned: River,
+  listings: [Listing],
+  trade_limit: Size = default_trade_limit,
+) -> Clearing {
   proved require planned.is_whole() and market.fit(listings, planned)
   claim never panics
   claim terminates
@@ -104,9 +107,7 @@ fn retry(edit traded: Market, refusals: [Refusal], routes: Atlas) -> List<Refusa
 
     passage = passage_between(pair, traded.listings, routes)
     if take_turn(edit traded, pair, passage) is some(obstacle) {
-      // The river isn't to blame if later trades have taken room that the limit kept a pair from.
-      reason = if refusal.obstacle.reason is :trade_limit { :trade_limit } else { obstacle.reason }
-      standing.push(Refusal { pair, obstacle: Obstacle { ..obstacle, reason } })
+      standing.push(Refusal { pair, obstacle: refusal.obstacle.after_retry(obstacle) })
     }
   }
 

@@ -8,7 +8,7 @@ import ./samples { buying, dam, fields, gorge, lower, mouth, selling, spring, va
 
 // Clears the valley, and lists the trades and then the refusals. Each starts with the positions of
 // its buyer and its seller.
-fn story(listings: [Listing], trade_limit: Size = max_free_trades) -> List<Text> {
+fn story(listings: [Listing], trade_limit: Size = default_trade_limit) -> List<Text> {
   planned = valley().river()
   Clearing { traded, refusals } = clear(planned, listings, trade_limit)
   traded.trades.map(

@@ -10,8 +10,8 @@ const sizes_tried = 50
 
 // Two pairs can pass the same few units back and forth through a narrow channel. So after this many
 // trades, each further one has to fill an offer or be an offer's first, which keeps the bills few
-// enough to save.
-pub const max_free_trades = 20_000
+// enough to save. Only tests use another limit.
+pub const default_trade_limit = 20_000
 
 pub data Listing { offer: Offer, site: Size }
 
@@ -25,6 +25,15 @@ pub data Trade { pair: Pair, delivered: PositiveUnits, released: PositiveUnits, 
 // but not in whole units. With `trade_limit`, the river and the prices allowed a trade.
 pub type Reason = capacity | protected_flow | seepage | rounding | trade_limit
 pub data Obstacle { channel: Size, reason: Reason }
+
+// What's in a refused pair's way once a retry has run into `latest`. A pair that the limit stopped
+// keeps that reason, since the river isn't to blame if later trades have taken its room.
+pub fn Obstacle.after_retry(self, latest: Obstacle) -> Obstacle {
+  if @reason is :trade_limit { latest.blamed_on_limit() } else { latest }
+}
+
+// The limit on trades belongs to no channel, so its refusal names the one that any other would.
+fn Obstacle.blamed_on_limit(self) -> Obstacle { Obstacle { ..self, reason: :trade_limit } }
 
 pub type Market {
   pub readonly listings: List<Listing>,
@@ -152,7 +161,7 @@ pub proof fn picked_stay_within(traded: Market, is_picked: [Bool], count: Int) {
 pub fn Market.new(
   planned: River,
   listings: [Listing],
-  trade_limit: Size = max_free_trades,
+  trade_limit: Size = default_trade_limit,
 ) -> Market {
   proved require planned.channels.size < max_sites and fit(listings, planned)
   claim never panics
@@ -227,44 +236,62 @@ pub fn Market.try_trade(edit self, pair: Pair, passage: Passage) -> Obstacle? {
       and @units_left(pair.sell) < @listings[pair.sell].offer.units
   }
 
-  (buy, sell, route) = (@listings[pair.buy], @listings[pair.sell], passage.route)
-  (wanted, supply) = (@unfilled[pair.buy], @unfilled[pair.sell])
-  most = @flowing.most_deliverable(route, supply, wanted)
+  most = @flowing.most_deliverable(passage.route, @unfilled[pair.sell], @unfilled[pair.buy])
+  TradeSize { delivered, released } =
+    @largest_affordable(pair, passage, most) else return @obstacle(pair, passage, most)
+
+  // If this size fills neither offer, no smaller one would.
+  if not (@limit_allows(pair.buy, delivered) or @limit_allows(pair.sell, released)) {
+    return @obstacle(pair, passage, most).blamed_on_limit()
+  }
+
+  @accept(pair, passage.route, delivered)
+  none
+}
+
+data TradeSize { delivered: PositiveUnits, released: PositiveUnits }
+
+// Searches down from `most` delivered units for a trade that costs no more than the bid.
+fn Market.largest_affordable(self, pair: Pair, passage: Passage, most: Units) -> TradeSize? {
+  proved require pair.may_trade_by(passage, @listings, @flowing)
+
+  if most == 0 { return none }
+  (bid, ask) = (@listings[pair.buy].offer.price, @listings[pair.sell].offer.price)
 
   // No size can work if the smallest would cost more than the largest is worth.
   smallest = max(most - sizes_tried + 1, 1)
-  is_hopeless = most > 0
-    and @flowing.quote(route, smallest) is :needs(least_released)
-    and sell.offer.price * least_released > buy.offer.price * most
-  size_count = if is_hopeless { 0 } else { min(most, sizes_tried) }
-  var is_limited = false
-  for less in 0..size_count {
-    invariant less == 0 or passage.leakiest is not none or most < min(wanted, supply)
+  if @flowing.quote(passage.route, smallest) is :needs(least) and ask * least > bid * most {
+    return none
+  }
 
+  for less in 0..min(most, sizes_tried) {
     delivered = most - less
 
     // Going upstream, a very small trade can round to no release at all, and that isn't a sale.
-    if @flowing.quote(route, delivered) is :needs(released)
-        and 0 < released <= supply
-        and fair_amount(buy.offer.price, delivered, sell.offer.price, released) is not none {
-      // If this size fills neither offer, no smaller one would.
-      is_limited = not (@limit_allows(pair.buy, delivered) or @limit_allows(pair.sell, released))
-      if is_limited { break }
-      @accept(pair, route, delivered)
-      return none
+    if @flowing.quote(passage.route, delivered) is :needs(released)
+        and 0 < released <= @unfilled[pair.sell]
+        and fair_amount(bid, delivered, ask, released) is not none {
+      return TradeSize { delivered, released }
     }
   }
 
+  none
+}
+
+// What on the river keeps a pair from filling an offer, when no more than `most` can be delivered.
+fn Market.obstacle(self, pair: Pair, passage: Passage, most: Units) -> Obstacle {
+  proved require pair.may_trade_by(passage, @listings, @flowing)
+
+  (bid, ask) = (@listings[pair.buy].offer.price, @listings[pair.sell].offer.price)
+  is_losing = passage.leakiest is not none and gain_per_unit(bid, ask, passage.release_ratio) < 0
+
   // More room wouldn't help a pair that can't pay for the room that it has.
-  is_losing = passage.leakiest is not none
-    and gain_per_unit(buy.offer.price, sell.offer.price, passage.release_ratio) < 0
-  if most < wanted
+  if most < @unfilled[pair.buy]
       and (most == 0 or not is_losing)
-      and @flowing.quote(route, most + 1) is :blocked(channel, limit) {
+      and @flowing.quote(passage.route, most + 1) is :blocked(channel, limit) {
     return Obstacle {
       channel,
       reason: match limit {
-        _ if is_limited => :trade_limit
         :capacity => :capacity
         :protected_flow => :protected_flow
       },
@@ -273,7 +300,7 @@ pub fn Market.try_trade(edit self, pair: Pair, passage: Passage) -> Obstacle? {
 
   Obstacle {
     channel: passage.leakiest else panic("only seepage is rounded"),
-    reason: if is_limited { :trade_limit } else if is_losing { :seepage } else { :rounding },
+    reason: if is_losing { :seepage } else { :rounding },
   }
 }
 
