@@ -1,4 +1,5 @@
 // Turns a round's holdings into what's issued at closing.
+import server/store
 import ./clearing { Clearing, Refusal }
 import ./holding { Holding, max_offers, Money, Offer }
 import ./market { brought_by, filled_among, Listing, Market, Reason, Trade }
@@ -11,12 +12,8 @@ part settlement_proofs
 pub data Counterpart { offer_id: Text, site: Size }
 
 // The part of a settlement that isn't any one trader's.
-pub data Outcome {
-  flowing: River,
-  counterparts: List<Counterpart>,
-  trade_count: Size,
-  refusal_count: Size,
-}
+pub data Outcome { flowing: River, counterparts: List<Counterpart> }
+pub Outcome is store.Row { removed = ["trade_count", "refusal_count"] }
 
 // One side of a trade. `counterpart` is a position in the outcome's counterparts.
 pub data BillLine {
@@ -176,8 +173,6 @@ pub fn settle(planned: River, holdings: [Holding]) -> Settlement {
     outcome: Outcome {
       flowing: traded.flowing,
       counterparts: traded.listings.map(it => Counterpart { offer_id: it.offer.id, site: it.site }),
-      trade_count: traded.trades.size,
-      refusal_count: refusals.size,
     },
     statements,
     refusals: refusals_by_offer(book, refusals),
