@@ -2,8 +2,9 @@
 import server/http
 import server/private_rows { Private }
 import server/saved_state { Tx }
-import ./holding { Cut, Holding, Priority }
-import ./river { Name, River, Units }
+import ./grant { Grant }
+import ./holding { Holding }
+import ./river { River }
 import ./settlement
 import ./state { planner_role, State, Week }
 
@@ -23,35 +24,17 @@ pub fn viewer_in(tx: Tx) -> Viewer {
   Viewer { id: tx.user_id, is_planner: tx.role >= planner_role }
 }
 
-// The part of a holding that comes from the plan.
-pub data Granted { trader: Name, site: Size, units: Units, priority: Priority, cut: Cut? }
-
-pub fn Granted.new(held: Holding) -> Granted {
-  Granted {
-    trader: held.trader,
-    site: held.site,
-    units: held.allowance,
-    priority: held.priority,
-    cut: held.cut,
-  }
-}
-
-fn Granted.holding(self) -> Holding { Holding(@trader, @site, @units, @priority, @cut) }
-
-pub fn read_allowance(viewer: Viewer, stored: Private<Holding>) -> Granted? {
+pub fn read_allowance(viewer: Viewer, stored: Private<Holding>) -> Grant? {
   claim (result is not none) == (viewer.id == stored.owner or viewer.is_planner)
 
   // The planner may ask while the round is open, so the answer can't depend on any offer.
   claim if result is some(shown) {
-    stored.read(private_rows.read_as(stored.owner)) is some(row)
-      and (shown.trader, shown.site, shown.units) == (row.trader, row.site, row.allowance)
-      and shown.priority == row.priority
-      and shown.cut == row.cut
+    stored.read(private_rows.read_as(stored.owner)) is some(row) and shown == row.grant
   }
 
   held =
     try stored.read(private_rows.read_as(if viewer.is_planner { stored.owner } else { viewer.id }))
-  Granted(held)
+  held.grant
 }
 
 // The store's rules ask these two questions, whose answers don't depend on any offer.
@@ -62,42 +45,41 @@ pub fn is_same_grant(was: Private<Holding>, now: Private<Holding>) -> Bool {
 pub fn can_be_settled(state: State, week: Week) -> Bool {
   planned = state.planned_rivers.get(week) else return false
   grants = state.holdings.all().under(week).values().map(stored => grant_in(stored))
-  settlement.can_settle(planned, grants.map(it => it.holding()))
+  settlement.can_settle(planned, grants)
 }
 
-fn grant_in(stored: Private<Holding>) -> Granted {
+fn grant_in(stored: Private<Holding>) -> Grant {
   read_allowance(Viewer { id: stored.owner, is_planner: false }, stored)
     else panic("its owner can read a row")
 }
 
-// The rows that a round has once it's revised to the river `planned`. `granted` has the new plan's
-// holdings, by their traders' ids.
+// The rows that a round has once it's revised to the river `planned`. `grants` has the new plan's,
+// by their traders' ids.
 pub fn revised_holdings(
   before: State,
   week: Week,
   planned: River,
-  granted: Map<Text, Holding>,
+  grants: Map<Text, Grant>,
 ) -> List<Private<Holding>> {
   earlier_river = before.planned_rivers.get(week) else panic("every round has a river")
-  granted.map((id, held) => {
-    stored = before.holdings.get((week, id)) else return Private(id, held)
+  grants.map((id, granted) => {
+    stored = before.holdings.get((week, id)) else return Private(id, Holding(granted))
 
     // A site is known by its name, since a revision may list the sites in another order.
-    has_moved = earlier_river.sites[grant_in(stored).site].name != planned.sites[held.site].name
-    if has_moved { Private(id, held) } else { carry_over(stored, held) }
+    has_moved = earlier_river.sites[grant_in(stored).site].name != planned.sites[granted.site].name
+    if has_moved { Private(id, Holding(granted)) } else { carry_over(stored, granted) }
   })
 }
 
 // The offers go from one private row to another, so whoever revises the round never has them.
-pub fn carry_over(stored: Private<Holding>, granted: Holding) -> Private<Holding> {
+pub fn carry_over(stored: Private<Holding>, granted: Grant) -> Private<Holding> {
   // No offer can make this go wrong, or change what the planner can read of the new row.
   claim never panics
   claim succeeds and result.owner == stored.owner
-  claim result.read(private_rows.read_as(stored.owner)) is some(row)
-    and Granted(row) == Granted(granted)
+  claim result.read(private_rows.read_as(stored.owner)) is some(row) and row.grant == granted
 
   earlier = stored.read(private_rows.read_as(stored.owner)) else panic("its owner can read a row")
-  var held = copy granted
+  var held = Holding(granted)
   held.inherit_offers(earlier)
   Private(stored.owner, held)
 }
@@ -106,8 +88,8 @@ pub fn carry_over(stored: Private<Holding>, granted: Holding) -> Private<Holding
 pub fn has_carried_offers_over(before: State, after: State, week: Week) -> Bool {
   planned = after.planned_rivers.get(week) else return false
   rows = after.holdings.all().under(week).values()
-  granted = Map.of(rows, stored => (stored.owner, grant_in(stored).holding()))
-  rows == revised_holdings(before, week, planned, granted)
+  grants = Map.of(rows, stored => (stored.owner, grant_in(stored)))
+  rows == revised_holdings(before, week, planned, grants)
 }
 
 // Reads a trader's row of the round of `week`. The planner may too, once no offer can be changed.

@@ -33,9 +33,9 @@ fn chain_of_lakes() -> Plan {
 }
 
 test "a week's levies are added up to the cent, even past what a Money holds" {
-  var holdings = chain_of_lakes().holdings()
+  var holdings = chain_of_lakes().grants().map(granted => Holding(granted))
   for at, edit held in holdings {
-    (side, price) = if held.allowance > 0 { (Side.sell, Price(0)) } else { (:buy, 1_000_000) }
+    (side, price) = if held.grant.allowance > 0 { (Side.sell, Price(0)) } else { (:buy, 1_000_000) }
     held.seal(Offer { id: at.zero_pad(3), side, units: max_units, price })
   }
 

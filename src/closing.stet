@@ -51,7 +51,8 @@ fn settle(job: jobs.Job<Closing>) -> Settled {
   planned = database.state().planned_rivers.get(week) else panic("every round has a river")
   unsealed = access.unseal_holdings(database.state(), week)
   holdings = unsealed.values()
-  if not settlement.can_settle(planned, holdings) { panic("a round is stored as it was planned") }
+  grants = holdings.map(held => held.grant)
+  if not settlement.can_settle(planned, grants) { panic("a round is stored as it was planned") }
   results = cores.compute(() => Frozen.of(settlement.settle(planned, holdings)))
     else fail error.unavailable("The clearing was interrupted.")
   Settled { owners: unsealed.keys(), results }

@@ -1,5 +1,6 @@
-// A trader's part in one week's round: their allowance and their sealed offers.
+// A trader's part in one week's round: their grant and their sealed offers.
 import server/store
+import ./grant { Cut, Grant, Priority }
 import ./river { Name, PositiveUnits, Units }
 
 // Closing weighs every pair of offers, so its work grows with the square of this.
@@ -24,72 +25,48 @@ fn Offer.would_buy(self, other: Offer) -> Bool {
   @side is :buy and other.side is :sell and @price >= other.price
 }
 
-// In a drought, priority 1 is served first.
-pub type Priority = Int where 1 <= it <= 9
-
-// Where the river would run short.
-pub type Place = site(Name) | channel(Name)
-
-// Rationing granted less than `entitlement`, since one more unit would leave `limited_by` short.
-pub data Cut { entitlement: Units, limited_by: Place }
-
-// `site` is a position in the river's sites, and `allowance` is what was granted. `kept` is what
-// the trader left unoffered when they last sealed or withdrew an offer, and is none in older data.
+// `kept` is what the trader left unoffered when they last sealed or withdrew an offer, and is none
+// in older data.
 pub type Holding {
-  pub readonly trader: Name,
-  pub readonly site: Size,
-  pub readonly allowance: Units,
+  pub readonly grant: Grant,
   pub readonly offers: List<Offer> = [],
-  pub readonly priority: Priority = 1,
-  pub readonly cut: Cut? = none,
   kept: Units? = none,
 }
   claim @offers.size <= max_offers
-  claim @offers.sum(offer => offer.units_for_sale()) <= @allowance
+  claim @offers.sum(offer => offer.units_for_sale()) <= @grant.allowance
   // Nobody sells water that they mean to keep.
-  claim @offers.sum(offer => offer.units_for_sale()) <= max(@allowance - (@kept else 0), 0)
+  claim @offers.sum(offer => offer.units_for_sale()) <= max(@grant.allowance - (@kept else 0), 0)
   // Nobody trades with themselves.
   // allow(slow-guard): there are only a few offers.
   claim every offer in @offers { not @offers.any(other => offer.would_buy(other)) }
   // Sealing and withdrawing leave the planner's part alone.
-  claim every method {
-    @trader == old @trader
-      and @site == old @site
-      and @allowance == old @allowance
-      and @priority == old @priority
-      and @cut == old @cut
-  }
+  claim every method { @grant == old @grant }
 
-pub Holding is store.Row
 pub Holding is Equal
 
-pub fn Holding.new(
-  take trader: Name,
-  site: Size,
-  allowance: Units,
-  priority: Priority = 1,
-  take cut: Cut? = none,
-) -> Holding {
-  Holding { trader, site, allowance, priority, cut, kept: allowance }
-}
+pub fn Holding.new(grant: Grant) -> Holding { Holding { grant, kept: grant.allowance } }
 
 fn Holding.meant_to_keep(self) -> Units {
-  claim result == (@kept else (@allowance - total_for_sale(@offers)))
+  claim result == (@kept else (@grant.allowance - total_for_sale(@offers)))
 
-  @kept else (@allowance - units_for_sale(@offers))
+  @kept else (@grant.allowance - units_for_sale(@offers))
 }
 
 pub type OfferError = too_many_offers | over_allowance | trades_with_self
 
 pub fn Holding.seal(edit self, take offer: Offer) {
   claim @offers == if succeeds { old @offers + [old offer] } else { old @offers }
-  claim if succeeds { @kept == @allowance - total_for_sale(@offers) } else { @kept == old @kept }
+  claim if succeeds {
+    @kept == @grant.allowance - total_for_sale(@offers)
+  } else {
+    @kept == old @kept
+  }
 
   // An offer is accepted unless one of the three rules stands in its way.
   claim succeeds
     == ((old @offers).size < max_offers
       and (old @offers + [old offer]).sum(it => if it.side is :sell { it.units } else { 0 })
-        <= @allowance
+        <= @grant.allowance
       and every other in old @offers {
         other.side == old offer.side
           or if other.side is :buy {
@@ -101,13 +78,13 @@ pub fn Holding.seal(edit self, take offer: Offer) {
 
   if @offers.size == max_offers { fail OfferError.too_many_offers }
   for_sale = units_for_sale(@offers) + offer.units_for_sale()
-  if for_sale > @allowance { fail OfferError.over_allowance }
+  if for_sale > @grant.allowance { fail OfferError.over_allowance }
   if @offers.any(other => offer.would_buy(other) or other.would_buy(offer)) {
     fail OfferError.trades_with_self
   }
 
   @offers.push(offer)
-  @kept = @allowance - for_sale
+  @kept = @grant.allowance - for_sale
 }
 
 // Returns false if there's no such offer.
@@ -117,11 +94,15 @@ pub fn Holding.withdraw(edit self, id: Str) -> Bool {
     none => not result and @offers == old @offers
   }
 
-  claim if result { @kept == @allowance - total_for_sale(@offers) } else { @kept == old @kept }
+  claim if result {
+    @kept == @grant.allowance - total_for_sale(@offers)
+  } else {
+    @kept == old @kept
+  }
 
   at = @offers.find_where(offer => offer.id == id) else return false
   _ = @offers.remove(at)
-  @kept = @allowance - units_for_sale(@offers)
+  @kept = @grant.allowance - units_for_sale(@offers)
   true
 }
 
@@ -132,10 +113,10 @@ pub fn Holding.inherit_offers(edit self, earlier: Holding) {
   claim terminates
   claim @meant_to_keep() == earlier.meant_to_keep()
   claim total_for_sale(@offers)
-    == min(total_for_sale(earlier.offers), max(@allowance - earlier.meant_to_keep(), 0))
+    == min(total_for_sale(earlier.offers), max(@grant.allowance - earlier.meant_to_keep(), 0))
 
   // What they meant to keep stays unoffered, as far as the new allowance goes.
-  claim @allowance - total_for_sale(@offers) >= min(earlier.meant_to_keep(), @allowance)
+  claim @grant.allowance - total_for_sale(@offers) >= min(earlier.meant_to_keep(), @grant.allowance)
 
   // No offer is new or larger, every bid stays, and without a cut nothing changes.
   claim every offer in @offers {
@@ -143,12 +124,12 @@ pub fn Holding.inherit_offers(edit self, earlier: Holding) {
   }
 
   claim @offers.filter(it => it.side is :buy) == earlier.offers.filter(it => it.side is :buy)
-  claim if @allowance >= earlier.allowance { @offers == earlier.offers }
+  claim if @grant.allowance >= earlier.grant.allowance { @offers == earlier.offers }
 
   kept = earlier.meant_to_keep()
-  var offers = copy earlier.offers, to_cut = units_for_sale(offers) - (@allowance - kept)
+  var offers = copy earlier.offers, to_cut = units_for_sale(offers) - (@grant.allowance - kept)
   while to_cut > 0 {
-    invariant total_for_sale(offers) - to_cut == @allowance - kept
+    invariant total_for_sale(offers) - to_cut == @grant.allowance - kept
     decreases offers.size
 
     at = dearest_sale(offers) else break
@@ -195,17 +176,6 @@ fn dearest_sale(offers: [Offer]) -> Size? {
   dearest
 }
 
-// This is the entitled holding with nothing taken off, or else with a cut that says how much was.
-pub spec fn Holding.is_share_of(self, entitled: Holding) -> Bool {
-  @trader == entitled.trader
-    and @site == entitled.site
-    and @priority == entitled.priority
-    and match @cut {
-      some(cut) => @allowance < entitled.allowance and cut.entitlement == entitled.allowance
-      none => @allowance == entitled.allowance
-    }
-}
-
 // A trader who is revised to a higher allowance and then to a lower one has as much for sale as if
 // they'd gone straight to the lower. Only the prover runs this.
 pub fn detour_costs_nothing(
@@ -213,7 +183,7 @@ pub fn detour_costs_nothing(
   take higher: Holding,
   lower: Holding,
 ) -> ProofOnly<Bool> {
-  require higher.allowance >= lower.allowance
+  require higher.grant.allowance >= lower.grant.allowance
   claim result
 
   var direct = copy lower, roundabout = copy lower
@@ -222,3 +192,30 @@ pub fn detour_costs_nothing(
   roundabout.inherit_offers(higher)
   proof_only(total_for_sale(roundabout.offers) == total_for_sale(direct.offers))
 }
+
+pub Holding is store.Row {
+  version = 2
+
+  fn upgrade(take stored: HoldingV1) -> Holding {
+    HoldingV1 { trader, site, allowance, offers, priority, cut, kept } = stored
+    Holding { grant: Grant { trader, site, allowance, priority, cut }, offers, kept }
+  }
+}
+
+// A holding as earlier releases stored it. It's only read, to be upgraded.
+type HoldingV1 {
+  trader: Name,
+  site: Size,
+  allowance: Units,
+  offers: List<Offer> = [],
+  priority: Priority = 1,
+  cut: Cut? = none,
+  kept: Units? = none,
+}
+  claim @offers.size <= max_offers
+  claim @offers.sum(offer => offer.units_for_sale()) <= @allowance
+  claim @offers.sum(offer => offer.units_for_sale()) <= max(@allowance - (@kept else 0), 0)
+  // allow(slow-guard): there are only a few offers.
+  claim every offer in @offers { not @offers.any(other => offer.would_buy(other)) }
+
+pub HoldingV1 is store.Row

@@ -1,5 +1,7 @@
+import ./samples { new_holding }
+
 test "a trader's offers to sell can't add up to more than their allowance" {
-  var held = Holding("farm", 0, 100)
+  var held = new_holding("farm", 0, 100)
   held.seal(Offer { id: "a", side: :sell, units: 60, price: 1 })
   held.seal(Offer { id: "b", side: :buy, units: 500, price: 0.50 })
   expect held.seal(Offer { id: "c", side: :sell, units: 41, price: 2 }) fails :over_allowance
@@ -11,7 +13,7 @@ test "a trader's offers to sell can't add up to more than their allowance" {
 }
 
 test "a trader has a quota of offers" {
-  var held = Holding("town", 0, 0)
+  var held = new_holding("town", 0, 0)
   for number in 0..max_offers {
     held.seal(Offer { id: "{number}", side: :buy, units: 1, price: 1 })
   }
@@ -20,7 +22,7 @@ test "a trader has a quota of offers" {
 }
 
 test "a trader's bids stay below their asking prices" {
-  var held = Holding("mill", 0, 100)
+  var held = new_holding("mill", 0, 100)
   held.seal(Offer { id: "a", side: :sell, units: 10, price: 5 })
   expect held.seal(Offer { id: "b", side: :buy, units: 10, price: 5 }) fails :trades_with_self
   held.seal(Offer { id: "b", side: :buy, units: 10, price: 4.99 })
@@ -29,13 +31,13 @@ test "a trader's bids stay below their asking prices" {
 
 // The ids and the units of the offers that are left once the allowance has changed.
 fn offers_after(earlier: Holding, allowance: Units) -> Text {
-  var held = Holding("farm", 0, allowance)
+  var held = new_holding("farm", 0, allowance)
   held.inherit_offers(earlier)
   held.offers.map(offer => Text("{offer.id} {offer.units}")).join(", ")
 }
 
 test "a cut shrinks the dearest sale first, and of equals the later, and never a bid" {
-  var held = Holding("farm", 0, 200)
+  var held = new_holding("farm", 0, 200)
   held.seal(Offer { id: "a", side: :sell, units: 20, price: 3 })
   held.seal(Offer { id: "b", side: :buy, units: 500, price: 1 })
   held.seal(Offer { id: "c", side: :sell, units: 20, price: 3 })
@@ -51,16 +53,26 @@ test "a cut shrinks the dearest sale first, and of equals the later, and never a
 
 test "in a holding from older data, the trader means to keep what's unoffered" {
   stored = Holding {
-    trader: "farm",
-    site: 0,
-    allowance: 141,
+    grant: Grant { trader: "farm", site: 0, allowance: 141 },
     offers: [Offer { id: "a", side: :sell, units: 60, price: 2 }],
   }
 
-  var raised = Holding("farm", 0, 200)
+  var raised = new_holding("farm", 0, 200)
   raised.inherit_offers(stored)
   for earlier in [stored, raised] {
     expect [141, 107, 81].map(units => offers_after(earlier, units)) == ["a 60", "a 26", ""]
+  }
+}
+
+test "a holding that an earlier release stored is upgraded with nothing lost" {
+  offers: List<Offer> = [Offer { id: "a", side: :sell, units: 60, price: 2 }]
+  cut = Cut { entitlement: 200, limited_by: :channel("gorge") }
+  kept = each(some(Units(70)), none)
+  stored = HoldingV1 { trader: "farm", site: 3, allowance: 141, offers, priority: 2, cut, kept }
+  expect Holding.upgrade(stored) == Holding {
+    grant: Grant { trader: "farm", site: 3, allowance: 141, priority: 2, cut },
+    offers,
+    kept,
   }
 }
 
@@ -89,7 +101,7 @@ test "after any history, a revision takes just the units that its trader needs t
   first: Allowed,
   steps: [Step; 16],
 ) {
-  var held = Holding("farm", 0, first), meant_to_keep = Int(first)
+  var held = new_holding("farm", 0, first), meant_to_keep = Int(first)
   for at, step in steps {
     match step {
       :seal(side, units, price) => {
@@ -97,13 +109,13 @@ test "after any history, a revision takes just the units that its trader needs t
       }
       :withdraw(nth) => if not held.withdraw(held.offers.get(nth - 1)?.id else "") { continue }
       :revise(allowance) => {
-        earlier = replace(edit held, Holding("farm", 0, allowance))
+        earlier = replace(edit held, new_holding("farm", 0, allowance))
         held.inherit_offers(earlier)
         expect held.offers == shrunk_to(earlier.offers, allowance - meant_to_keep)
         continue
       }
     }
 
-    meant_to_keep = held.allowance - sales_in(held.offers)
+    meant_to_keep = held.grant.allowance - sales_in(held.offers)
   }
 }

@@ -2,7 +2,7 @@
 // code. It ranks by exact fractions, and finds each flow and each size of trade by searching for
 // it.
 import big { Integer }
-import ./holding { Place }
+import ./grant { Place }
 import ./market { Listing }
 import ./plan { Allowance, Plan, PlannedChannel }
 import ./river { Name }

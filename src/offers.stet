@@ -22,7 +22,7 @@ data OfferList is Json { offers: List<ShownOffer> }
 
 fn ShownOffer.new(held: Holding, offer: Offer) -> ShownOffer {
   Offer { id, side, units, price } = offer
-  ShownOffer { id, trader: held.trader, side, units, price }
+  ShownOffer { id, trader: held.grant.trader, side, units, price }
 }
 
 fn list(caller: SignedIn<Text>, request: Request, week: Week) -> OfferList {

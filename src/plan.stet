@@ -2,7 +2,8 @@
 import error
 import graph
 import json { Json }
-import ./holding { Holding, Price, Priority }
+import ./grant { Grant, Priority }
+import ./holding { Price }
 import ./rationing { Basin }
 import ./river { Channel, max_sites, Name, River, Seepage, Site, Units, Unworkable }
 import ./settlement
@@ -38,8 +39,8 @@ pub data Plan is Json {
   levy: Price = 0,
 }
 
-// What a round gets from its plan. The holdings are in the order of the plan's allowances.
-pub data Allotment { planned: River, holdings: List<Holding> }
+// What a round gets from its plan. The grants are in the order of the plan's allowances.
+pub data Allotment { planned: River, grants: List<Grant> }
 
 // Fails with a 400 if the plan isn't of a branching river, or a 422 if its water doesn't work out.
 // Either names the field at fault.
@@ -51,25 +52,23 @@ pub fn Plan.allot(self) -> Allotment {
   claim if succeeds { @has_inflows(result.planned.sites) }
 
   // Each site takes just what's granted there, so the round can be settled.
-  claim if succeeds { settlement.is_sound(result.planned, result.holdings) }
+  claim if succeeds { settlement.is_sound(result.planned, result.grants) }
   claim if succeeds {
-    result.holdings.size == @allowances.size
-      and every at, held in result.holdings { @allots(held, @allowances[at]) }
+    result.grants.size == @allowances.size
+      and every at, granted in result.grants { @allots(granted, @allowances[at]) }
   }
 
-  if not @ration {
-    return Allotment { planned: @river(), holdings: @holdings() }
-  }
+  if not @ration { return Allotment { planned: @river(), grants: @grants() } }
 
   Course { sites, channels, main_channels } = @course()
-  entitled = @holdings()
-  holdings = Basin(sites, channels, main_channels).ration(entitled) catch problem {
+  entitled = @grants()
+  grants = Basin(sites, channels, main_channels).ration(entitled) catch problem {
     fail explain(problem)
   }
 
-  var granted = copy self
-  for at, held in holdings { granted.allowances[at].units = held.allowance }
-  Allotment { planned: granted.river(), holdings }
+  var rationed = copy self
+  for at, granted in grants { rationed.allowances[at].units = granted.allowance }
+  Allotment { planned: rationed.river(), grants }
 }
 
 // These are the sites that the planner entered, in order.
@@ -79,14 +78,15 @@ spec fn Plan.has_inflows(self, built: [Site]) -> Bool {
   }
 }
 
-// The holding is as the planner entered it, unless they asked for rationing and it shows a cut.
-spec fn Plan.allots(self, held: Holding, entered: Allowance) -> Bool {
-  held.trader == entered.trader
-    and @sites.get(held.site)?.name == entered.site
-    and held.priority == entered.priority
-    and match held.cut {
-      some(cut) => @ration and held.allowance < entered.units and cut.entitlement == entered.units
-      none => held.allowance == entered.units
+// The grant is as the planner entered it, unless they asked for rationing and it shows a cut.
+spec fn Plan.allots(self, granted: Grant, entered: Allowance) -> Bool {
+  granted.trader == entered.trader
+    and @sites.get(granted.site)?.name == entered.site
+    and granted.priority == entered.priority
+    and match granted.cut {
+      some(cut) =>
+        @ration and granted.allowance < entered.units and cut.entitlement == entered.units
+      none => granted.allowance == entered.units
     }
 }
 
@@ -118,34 +118,38 @@ fn Plan.course(self) -> Course {
   Course { sites, channels, main_channels }
 }
 
-// A holding for each allowance in full, in order.
-pub fn Plan.holdings(self) -> List<Holding> {
+// A grant for each allowance in full, in order.
+pub fn Plan.grants(self) -> List<Grant> {
   claim if succeeds {
-    result.size == @allowances.size and every at, held in result { @grants(held, @allowances[at]) }
+    result.size == @allowances.size
+      and every at, granted in result { @is_in_full(granted, @allowances[at]) }
   }
 
-  var holdings = List<Holding>()
+  var grants = List<Grant>()
   for at, allowance in @allowances {
-    holdings.push(
-      Holding(allowance.trader, @site_of_allowance(at), allowance.units, allowance.priority)
-    )
+    grants.push(Grant {
+      trader: allowance.trader,
+      site: @site_of_allowance(at),
+      allowance: allowance.units,
+      priority: allowance.priority,
+    })
   }
 
-  holdings
+  grants
 }
 
-spec fn Plan.grants(self, held: Holding, entered: Allowance) -> Bool {
-  held.trader == entered.trader
-    and @sites.get(held.site)?.name == entered.site
-    and held.allowance == entered.units
-    and held.priority == entered.priority
+spec fn Plan.is_in_full(self, granted: Grant, entered: Allowance) -> Bool {
+  granted.trader == entered.trader
+    and @sites.get(granted.site)?.name == entered.site
+    and granted.allowance == entered.units
+    and granted.priority == entered.priority
 }
 
 // Any plan that's accepted can be settled, whatever offers its traders then seal.
-pub proof fn accepted_plan_is_sound(plan: Plan, holdings: [Holding]) {
-  require holdings.size == plan.allowances.size
-  require every at, held in holdings { plan.grants(held, plan.allowances[at]) }
-  claim if plan.river() returns planned { settlement.is_sound(planned, holdings) }
+pub proof fn accepted_plan_is_sound(plan: Plan, grants: [Grant]) {
+  require grants.size == plan.allowances.size
+  require every at, granted in grants { plan.is_in_full(granted, plan.allowances[at]) }
+  claim if plan.river() returns planned { settlement.is_sound(planned, grants) }
 }
 
 // These are the sites that the planner entered, in order, and each takes its allowances.

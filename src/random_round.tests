@@ -4,6 +4,7 @@ import ./holding { Holding, Money, Offer }
 import ./market { Listing }
 import ./plan { Allowance, Plan, PlannedChannel, PlannedSite }
 import ./river { max_units, Percent }
+import ./samples { new_holding }
 
 // How large a round's numbers may be.
 pub data Scale { units: Int = 30, least_cents: Int = 0, cents: Int = 11, seepages: List<Percent> }
@@ -96,7 +97,7 @@ fn share_out_water(edit rng: Rng, scale: Scale, edit plan: Plan) -> List<Holding
       if home != at { continue }
       units = up_to(edit rng, min(min(left, 3 * scale.units), max_units))
       plan.allowances.push(Allowance { trader: "trader {trader}", site: name, units })
-      holdings.push(Holding("trader {trader}", at, units))
+      holdings.push(new_holding("trader {trader}", at, units))
       left -= units
     }
 
@@ -131,7 +132,7 @@ fn seal_offers(edit rng: Rng, scale: Scale, edit holdings: [Holding]) -> List<Li
 
     edit held = holdings[rng.below(holdings.size)]
     held.seal(offer) catch _ { continue }
-    listings.push(Listing { offer, site: held.site })
+    listings.push(Listing { offer, site: held.grant.site })
   }
 
   listings

@@ -2,7 +2,7 @@
 //
 // The result is as if water were granted a unit at a time. Taking more never ends a shortage, so an
 // allowance that has stopped stays stopped, and the next one to stop can be found by halving.
-import ./holding { Cut, Holding, Place, Priority }
+import ./grant { Cut, Grant, Place, Priority }
 import ./river { Channel, max_units, Site, surviving, Units, Unworkable }
 
 // A site and the channels that leave it, by their positions. `main` takes what the rest leave.
@@ -75,20 +75,21 @@ fn Basin.limits(self, shares: [Share]) -> List<Unworkable?> {
   })
 }
 
-// Cuts the holdings, whose allowances are entitlements, to what the river can spare. Fails if it's
+// Cuts the grants, whose allowances are entitlements, to what the river can spare. Fails if it's
 // short even with nothing granted.
-pub fn Basin.ration(self, entitled: [Holding]) -> List<Holding> {
+pub fn Basin.ration(self, entitled: [Grant]) -> List<Grant> {
   claim if succeeds {
-    result.size == entitled.size and every at, held in result { held.is_share_of(entitled[at]) }
+    result.size == entitled.size
+      and every at, granted in result { granted.is_share_of(entitled[at]) }
   }
 
   // An allowance is cut only if one more unit would leave the river short, at the place it names.
   claim if succeeds { @explains_cuts(result, @limits(result.map(share_in))) }
 
-  var shares = entitled.map(held => Share {
-    site: held.site,
-    priority: held.priority,
-    entitlement: held.allowance,
+  var shares = entitled.map(granted => Share {
+    site: granted.site,
+    priority: granted.priority,
+    entitlement: granted.allowance,
   })
 
   if @shortage(@taken_by(shares)) is some(shortage) { fail shortage }
@@ -106,20 +107,20 @@ pub fn Basin.ration(self, entitled: [Holding]) -> List<Holding> {
   }
 }
 
-spec fn Basin.explains_cuts(self, holdings: [Holding], limits: [Unworkable?]) -> Bool {
-  every held in holdings {
-    if held.cut is some(cut) {
-      limits.get(held.site) is some(some(shortage)) and @place_of(shortage) == cut.limited_by
+spec fn Basin.explains_cuts(self, grants: [Grant], limits: [Unworkable?]) -> Bool {
+  every granted in grants {
+    if granted.cut is some(cut) {
+      limits.get(granted.site) is some(some(shortage)) and @place_of(shortage) == cut.limited_by
     }
   }
 }
 
-spec fn share_in(held: Holding) -> Share {
-  entitlement = held.cut?.entitlement else held.allowance
-  Share { site: held.site, priority: held.priority, entitlement, units: held.allowance }
+spec fn share_in(granted: Grant) -> Share {
+  entitlement = granted.cut?.entitlement else granted.allowance
+  Share { site: granted.site, priority: granted.priority, entitlement, units: granted.allowance }
 }
 
-spec fn are_shares_of(shares: [Share], entitled: [Holding]) -> Bool {
+spec fn are_shares_of(shares: [Share], entitled: [Grant]) -> Bool {
   shares.size == entitled.size and every at, share in shares {
     share.site == entitled[at].site
       and share.priority == entitled[at].priority
@@ -127,34 +128,30 @@ spec fn are_shares_of(shares: [Share], entitled: [Holding]) -> Bool {
   }
 }
 
-fn Basin.cut_down(
-  self,
-  entitled: [Holding],
-  shares: [Share],
-  limits: [Unworkable?],
-) -> List<Holding> {
+fn Basin.cut_down(self, entitled: [Grant], shares: [Share], limits: [Unworkable?]) -> List<Grant> {
   proved require are_shares_of(shares, entitled)
   proved require every share in shares {
     share.units == share.entitlement or limits.get(share.site) is some(some(_))
   }
 
-  claim result.size == entitled.size and every at, held in result { held.is_share_of(entitled[at]) }
+  claim result.size == entitled.size
+    and every at, granted in result { granted.is_share_of(entitled[at]) }
   claim result.map(share_in) == shares and @explains_cuts(result, limits)
 
-  var holdings = List<Holding>()
-  for at, held in entitled {
+  var grants = List<Grant>()
+  for at, granted in entitled {
     units = shares[at].units
-    cut: Cut? = if units == held.allowance {
+    cut: Cut? = if units == granted.allowance {
       none
     } else {
-      shortage = limits[held.site] else panic("an allowance only stops short at a limit")
-      Cut { entitlement: held.allowance, limited_by: @place_of(shortage) }
+      shortage = limits[granted.site] else panic("an allowance only stops short at a limit")
+      Cut { entitlement: granted.allowance, limited_by: @place_of(shortage) }
     }
 
-    holdings.push(Holding(held.trader, held.site, units, held.priority, cut))
+    grants.push(Grant { ..granted, allowance: units, cut })
   }
 
-  holdings
+  grants
 }
 
 // Grants units to the shares at the positions in `served`, each to the one with the smallest

@@ -8,14 +8,14 @@ import ./samples { canal, dam, drought, gorge, lower, valley, weir }
 // Each allowance's grant and what limits it, or else the code and the field of the plan's refusal.
 fn outcome(entered: Plan) -> Text {
   allotted = entered.allot() catch e { return "{e.code} {error.field_of(e).trim_prefix("plan.")}" }
-  allotted.holdings.map(describe).join(", ")
+  allotted.grants.map(describe).join(", ")
 }
 
-fn describe(held: Holding) -> Text {
-  match held.cut?.limited_by {
-    none => "{held.allowance}"
-    some(:site(name)) => "{held.allowance} at {name}"
-    some(:channel(name)) => "{held.allowance} in {name}"
+fn describe(given: Grant) -> Text {
+  match given.cut?.limited_by {
+    none => "{given.allowance}"
+    some(:site(name)) => "{given.allowance} at {name}"
+    some(:channel(name)) => "{given.allowance} in {name}"
   }
 }
 
@@ -84,7 +84,7 @@ test "the most traders share the most water to the unit" {
   entered.channels[0].capacity = max_units
   for (protected_flow, first) in [(450_000_000, 1_000_000), (449_999_999, 1_000_001)] {
     entered.channels[0].protected_flow = protected_flow
-    expect entered.allot().holdings.map(held => Int(held.allowance))
+    expect entered.allot().grants.map(given => Int(given.allowance))
       == [first] + List.filled(499, 1_000_000)
   }
 }
@@ -110,18 +110,18 @@ test "a plan is rationed as in the model, a unit at a time" (seed: u64) {
     return
   }
 
-  Allotment { planned, holdings } = entered.allot()
+  Allotment { planned, grants } = entered.allot()
   expect planned.channels.map(channel => Int(channel.flow)) == Model(granted, []).flows()
-  expect holdings.map(held => held.allowance) == granted.allowances.map(it => it.units)
+  expect grants.map(given => given.allowance) == granted.allowances.map(it => it.units)
   for at, entitled in entered.allowances {
-    if holdings[at].allowance == entitled.units {
-      expect holdings[at].cut is none
+    if grants[at].allowance == entitled.units {
+      expect grants[at].cut is none
       continue
     }
 
     limited_by = model.first_short_place(with_extra(granted, at, 1), entitled.site)
-    expect holdings[at].cut?.entitlement == entitled.units
-    expect limited_by is not none and holdings[at].cut?.limited_by == limited_by
+    expect grants[at].cut?.entitlement == entitled.units
+    expect limited_by is not none and grants[at].cut?.limited_by == limited_by
   }
 }
 
@@ -134,7 +134,7 @@ fn with_extra(take granted: Plan, at: Size, units: Int) -> Plan {
 fn as_granted(entered: Plan) -> Plan? {
   allotted = entered.allot() catch _ { return none }
   var granted = Plan { ..entered, ration: false }
-  for at, held in allotted.holdings { granted.allowances[at].units = held.allowance }
+  for at, given in allotted.grants { granted.allowances[at].units = given.allowance }
   granted
 }
 

@@ -5,9 +5,10 @@ import server/http { Created, Reply, Request, Response, SignedIn, Staff }
 import server/members { Members }
 import server/private_rows { Private }
 import server/verbs { Verbs }
-import ./access { Granted, Viewer }
+import ./access { Viewer }
 import ./flows { Flows }
-import ./holding { Holding, Place, Price, Priority }
+import ./grant { Grant, Place, Priority }
+import ./holding { Holding, Price }
 import ./plan { Allotment, Plan }
 import ./river { Name, River, Units }
 import ./state { database, Round, State, Status, Week }
@@ -32,7 +33,7 @@ data NewRound is Json { week: Monday, plan: Plan }
 pub data RoundSummary is Json { week: Week, status: Status }
 
 fn open(planner: Staff<Text>, request: Request, new: NewRound) -> Response {
-  Allotment { planned, holdings } = new.plan.allot()
+  Allotment { planned, grants } = new.plan.allot()
   database.write(request, planner, (state, tx) => {
     if state.rounds.has(new.week) {
       fail error.conflict("That week already has a round.", code: "round_exists")
@@ -40,18 +41,18 @@ fn open(planner: Staff<Text>, request: Request, new: NewRound) -> Response {
 
     state.rounds.insert(new.week, Round { levy: new.plan.levy })
     state.planned_rivers.insert(new.week, planned)
-    for id, granted in by_member(tx.members, holdings) {
-      state.holdings.insert((new.week, id), Private(id, granted))
+    for id, granted in by_member(tx.members, grants) {
+      state.holdings.insert((new.week, id), Private(id, Holding(granted)))
     }
 
     Created(RoundSummary { week: new.week, status: :open }).respond()
   })
 }
 
-// A plan's holdings by their traders' ids. Two spellings of a name may be the same member's.
-fn by_member(joined: Members, holdings: [Holding]) -> Map<Text, Holding> {
-  var by_id = Map<Text, Holding>()
-  for at, granted in holdings {
+// A plan's grants by their traders' ids. Two spellings of a name may be the same member's.
+fn by_member(joined: Members, grants: [Grant]) -> Map<Text, Grant> {
+  var by_id = Map<Text, Grant>()
+  for at, granted in grants {
     field = "allowances[{at}].trader"
 
     // `by_name` would miss a name with an @, which it takes for an address to be confirmed. Here
@@ -72,23 +73,23 @@ data NewPlan is Json { plan: Plan }
 data Preview is Json { levy: Price, planned: Flows, allowances: List<ShownAllowance> }
 
 fn preview(_: Staff<Text>, new: NewPlan) -> Preview {
-  Allotment { planned, holdings } = new.plan.allot()
+  Allotment { planned, grants } = new.plan.allot()
 
   // A round lists its allowances in the order of their traders' ids.
-  entries = by_member(database.members(), holdings).entry_list().sorted_by(entry => entry.key[..])
-  allowances = entries.map(entry => ShownAllowance(planned, Granted(entry.value)))
+  entries = by_member(database.members(), grants).entry_list().sorted_by(entry => entry.key[..])
+  allowances = entries.map(entry => ShownAllowance(planned, entry.value))
   Preview { levy: new.plan.levy, planned: Flows(planned), allowances }
 }
 
 fn revise(planner: Staff<Text>, request: Request, week: Week, new: NewPlan) -> Response {
-  Allotment { planned, holdings } = new.plan.allot() catch refusal {
+  Allotment { planned, grants } = new.plan.allot() catch refusal {
     database.state().check_open(week)  // No plan would do for a round that isn't open.
     fail refusal
   }
 
   database.write(request, planner, (state, tx) => {
     state.check_open(week)
-    rows = access.revised_holdings(state, week, planned, by_member(tx.members, holdings))
+    rows = access.revised_holdings(state, week, planned, by_member(tx.members, grants))
     _ = state.holdings.remove_range(:under(week))
     for row in rows { state.holdings.insert((week, row.owner), row) }
     state.planned_rivers.put(week, planned)
@@ -136,13 +137,13 @@ data ShownAllowance {
   limited_by: Place?,
 }
 
-fn ShownAllowance.new(planned: River, granted: Granted) -> ShownAllowance {
+fn ShownAllowance.new(planned: River, granted: Grant) -> ShownAllowance {
   ShownAllowance {
     trader: granted.trader,
     site: planned.sites[granted.site].name,
-    entitlement: granted.cut?.entitlement else granted.units,
+    entitlement: granted.cut?.entitlement else granted.allowance,
     priority: granted.priority,
-    units: granted.units,
+    units: granted.allowance,
     limited_by: granted.cut?.limited_by,
   }
 }

@@ -6,7 +6,8 @@
 //                                               fields: the farm takes the canal's 160
 //                                               mouth:  the town takes 300, and 400 flow out
 import json
-import ./holding { Offer, Price }
+import ./grant { Grant }
+import ./holding { Holding, Offer, Price }
 import ./market { Listing }
 import ./plan { Plan }
 import ./river { Name, PositiveUnits, Units }
@@ -91,6 +92,10 @@ pub fn with_trader_renamed(take plan: Plan, from: Str, to: Name) -> Plan {
   }
 
   plan
+}
+
+pub fn new_holding(trader: Name, site: Size, allowance: Units) -> Holding {
+  Holding(Grant { trader, site, allowance })
 }
 
 pub fn buying(site: Size, units: PositiveUnits, price: Price) -> Listing {

@@ -1,6 +1,7 @@
 // Turns a round's holdings into what's issued at closing.
 import server/store
 import ./clearing { Clearing, Refusal }
+import ./grant { Grant }
 import ./holding { Holding, max_offers, Money, Offer }
 import ./market { brought_by, filled_among, Listing, Market, Reason, Trade }
 import ./plan { max_traders }
@@ -59,9 +60,9 @@ spec fn units_if_picked(offer: Offer, picked: [Offer]) -> Int {
 
 // The statement is this holder's, and each line is for one of their offers, at its price or better.
 spec fn Statement.is_fair_to(self, held: Holding) -> Bool {
-  @trader == held.trader
-    and @site == held.site
-    and @allowance == held.allowance
+  @trader == held.grant.trader
+    and @site == held.grant.site
+    and @allowance == held.grant.allowance
     and every line in @lines { held.offers.has(line.offer) and line.keeps_price() }
 }
 
@@ -108,32 +109,35 @@ pub data Settlement { outcome: Outcome, statements: List<Statement>, refusals: L
 data HeldListing { holder: Size, listing: Listing }
 
 // All that `settle` needs: the river is whole, and each site takes just its traders' allowances.
-pub spec fn is_sound(planned: River, holdings: [Holding]) -> Bool {
+pub spec fn is_sound(planned: River, grants: [Grant]) -> Bool {
   planned.is_whole()
-    and holdings.size <= max_traders
-    and (every held in holdings { held.site < planned.sites.size })
-    and every at, site in planned.sites { site.taken == allowed_at(holdings, at) }
+    and grants.size <= max_traders
+    and (every granted in grants { granted.site < planned.sites.size })
+    and every at, site in planned.sites { site.taken == allowed_at(grants, at) }
 }
 
-pub spec fn allowed_at(holdings: [Holding], site: Int) -> Int {
-  holdings.sum(held => if held.site == site { held.allowance } else { 0 })
+pub spec fn allowed_at(grants: [Grant], site: Int) -> Int {
+  grants.sum(granted => if granted.site == site { granted.allowance } else { 0 })
 }
 
-pub fn can_settle(planned: River, holdings: [Holding]) -> Bool {
+pub fn can_settle(planned: River, grants: [Grant]) -> Bool {
   claim never panics
-  claim result == is_sound(planned, holdings)
+  claim result == is_sound(planned, grants)
 
   planned.sites.size <= max_sites
     and river.is_in_one_piece(planned.channels, planned.sites.size)
-    and holdings.size <= max_traders
-    and holdings.all(held => held.site < planned.sites.size)
+    and grants.size <= max_traders
+    and grants.all(granted => granted.site < planned.sites.size)
     and every at, site in planned.sites {
-      site.taken == holdings.sum(held => if held.site == at { Int(held.allowance) } else { 0 })
+      site.taken
+        == grants.sum(granted => if granted.site == at { Int(granted.allowance) } else { 0 })
     }
 }
 
+pub spec fn grants_of(holdings: [Holding]) -> [Grant] { holdings.map(held => held.grant) }
+
 pub fn settle(planned: River, holdings: [Holding]) -> Settlement {
-  proved require is_sound(planned, holdings)
+  proved require is_sound(planned, grants_of(holdings))
   claim never panics
   claim terminates
   claim result.outcome.flowing.is_same_course(planned)
@@ -184,7 +188,8 @@ fn in_sealing_order(holdings: [Holding]) -> List<HeldListing> {
   claim result.size <= holdings.size * max_offers
   claim every held in result { held.is_from(holdings) }
   claim every site: Int {
-    result.sum(held => held.listing.units_for_sale_at(site)) <= allowed_at(holdings, site)
+    result.sum(held => held.listing.units_for_sale_at(site))
+      <= allowed_at(grants_of(holdings), site)
   }
 
   // Every offer is listed just once.
@@ -206,7 +211,7 @@ fn in_sealing_order(holdings: [Holding]) -> List<HeldListing> {
 
     book.append(held.offers.map(offer => HeldListing {
       holder,
-      listing: Listing { offer, site: held.site },
+      listing: Listing { offer, site: held.grant.site },
     }))
   }
 
@@ -223,7 +228,7 @@ fn draw_up_statements(holdings: [Holding], book: [HeldListing], traded: Market) 
   claim line_count(result) == 2 * traded.trades.size
   claim every site: Int {
     water_at(result, site)
-      == allowed_at(holdings, site)
+      == allowed_at(grants_of(holdings), site)
         + traded.trades.sum(trade => brought_by(trade, traded.listings, site))
   }
 
@@ -234,9 +239,9 @@ fn draw_up_statements(holdings: [Holding], book: [HeldListing], traded: Market) 
   }
 
   var statements = holdings.map(held => Statement {
-    trader: held.trader,
-    site: held.site,
-    allowance: held.allowance,
+    trader: held.grant.trader,
+    site: held.grant.site,
+    allowance: held.grant.allowance,
   })
 
   for done, trade in traded.trades {
@@ -245,7 +250,7 @@ fn draw_up_statements(holdings: [Holding], book: [HeldListing], traded: Market) 
     invariant line_count(statements) == 2 * done
     invariant every site: Int {
       water_at(statements, site)
-        == allowed_at(holdings, site)
+        == allowed_at(grants_of(holdings), site)
           + traded.trades[..done].sum(it => brought_by(it, traded.listings, site))
     }
 

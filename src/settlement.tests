@@ -1,8 +1,8 @@
 import ./random_round { huge, RandomRound, small }
-import ./samples { buying, lower, mouth, selling, valley, weir }
+import ./samples { buying, lower, mouth, new_holding, selling, valley, weir }
 
 fn holding_of(listing: Listing, id: Str) -> Holding {
-  var held = Holding("trader", listing.site, 100)
+  var held = new_holding("trader", listing.site, 100)
   held.seal(Offer { ..listing.offer, id })
   held
 }

@@ -32,7 +32,7 @@ spec fn picks(book: [HeldListing], holder: Int, picked: [Offer]) -> [Bool] {
 
 spec fn HeldListing.is_from(self, holdings: [Holding]) -> Bool {
   holdings.get(@holder) is some(held)
-    and held.site == @listing.site
+    and held.grant.site == @listing.site
     and held.offers.has(@listing.offer)
 }
 
@@ -46,6 +46,6 @@ proof fn sells_within_allowance(statement: Statement, held: Holding) {
   claim statement.water() >= 0
 
   spec sales = held.offers.filter(offer => offer.side is :sell)
-  prove held.offers.sum(offer => units_if_picked(offer, sales)) <= held.allowance
+  prove held.offers.sum(offer => units_if_picked(offer, sales)) <= held.grant.allowance
   prove statement.lines.sum(line => line.extra_water()) + statement.filled(sales) >= 0
 }

@@ -1,10 +1,11 @@
 // These tests break each rule in `State.rules` on purpose. The routes never do, so nothing else
 // would notice if a rule were weakened.
 import json
-import ./holding { Cut, Offer }
+import ./grant { Cut, Grant }
+import ./holding { Offer }
 import ./plan { Plan }
 import ./river { Name, PositiveUnits, Site, Units }
-import ./samples { valley }
+import ./samples { new_holding, valley }
 
 const week = time.Date { year: 2027, month: 3, day: 8 }
 
@@ -28,8 +29,8 @@ test "only the planner opens, cancels or closes a round" {
 fn open_valley(edit state: State) {
   state.rounds.put(week, Round {})
   state.planned_rivers.put(week, valley().river())
-  for held in valley().holdings() {
-    state.holdings.put((week, held.trader), Private(held.trader, held))
+  for granted in valley().grants() {
+    state.holdings.put((week, granted.trader), Private(granted.trader, Holding(granted)))
   }
 }
 
@@ -37,7 +38,7 @@ test "a round opens with a river and allowances that can be settled" {
   expect not is_allowed(State {}, "planner", state => state.rounds.put(week, Round {}))
   expect not is_allowed(State {}, "planner", state => {
     open_valley(edit state)
-    grant(edit state, "orchard", each(99, 101))
+    put_holding(edit state, "orchard", each(99, 101))
   })
 
   ponds = River(List.filled(2, Site { name: "pond", inflow: 0, taken: 0 }), [])
@@ -52,12 +53,12 @@ fn with_round(status: Status) -> State {
   var state = State {}
   state.rounds.put(week, Round { status })
   state.planned_rivers.put(week, valley().river())
-  grant(edit state, "ann", 100)
+  put_holding(edit state, "ann", 100)
   state
 }
 
-fn grant(edit state: State, trader: Name, units: Units) {
-  state.holdings.put((week, trader), Private(trader, Holding(trader, 0, units)))
+fn put_holding(edit state: State, trader: Name, units: Units) {
+  state.holdings.put((week, trader), Private(trader, new_holding(trader, 0, units)))
 }
 
 test "a round's planned river doesn't change" {
@@ -65,18 +66,21 @@ test "a round's planned river doesn't change" {
 }
 
 fn seal_for_ann(edit state: State) {
-  var held = Holding("ann", 0, 100)
+  var held = new_holding("ann", 0, 100)
   held.seal(Offer { id: "a", side: :sell, units: 5, price: 1 })
   state.holdings.put((week, "ann"), Private("ann", held))
 }
 
 test "a holding keeps its trader, site and allowance" {
-  changed = each(
-    Holding("bo", 0, 100),
-    Holding("ann", 1, 100),
-    Holding("ann", 0, 101),
-    Holding("ann", 0, 100, priority: 2),
-    Holding("ann", 0, 100, cut: Cut { entitlement: 101, limited_by: :site("dam") }),
+  granted = Grant { trader: "ann", site: 0, allowance: 100 }
+  changed = Holding(
+    each(
+      Grant { ..granted, trader: "bo" },
+      Grant { ..granted, site: 1 },
+      Grant { ..granted, allowance: 101 },
+      Grant { ..granted, priority: 2 },
+      Grant { ..granted, cut: Cut { entitlement: 101, limited_by: :site("dam") } },
+    )
   )
   expect not is_allowed(
     with_round(:open),
@@ -97,11 +101,11 @@ test "only its trader changes a holding, and only before closing" {
   expect is_allowed(with_round(:open), "ann", seal_for_ann)
   expect not is_allowed(with_round(:closed), "ann", seal_for_ann)
   expect not is_allowed(with_round(:open), each("planner", "bo"), seal_for_ann)
-  expect not is_allowed(with_round(:open), "bo", state => grant(edit state, "bo", 5))
+  expect not is_allowed(with_round(:open), "bo", state => put_holding(edit state, "bo", 5))
 }
 
 test "a holding is private to its own trader" {
-  misfiled = Private("bo", Holding("ann", 0, 100))
+  misfiled = Private("bo", new_holding("ann", 0, 100))
   expect not is_allowed(
     with_round(:open),
     "ann",
@@ -113,7 +117,7 @@ test "a holding is private to its own trader" {
 fn with_sale(status: Status = :open) -> State {
   var state = State {}
   open_valley(edit state)
-  put_sale(edit state, Holding("orchard", 0, 100), 30)
+  put_sale(edit state, new_holding("orchard", 0, 100), 30)
   state.set_status(week, status)
   state
 }
@@ -128,7 +132,7 @@ fn cut_orchard(edit state: State) {
   var entered = valley()
   entered.allowances[0].units = 90
   state.planned_rivers.put(week, entered.river())
-  put_sale(edit state, Holding("orchard", 0, 90), 20)
+  put_sale(edit state, new_holding("orchard", 0, 90), 20)
   state.rounds.put(week, Round { revision: 1 })
 }
 
@@ -185,7 +189,7 @@ test "a revision leaves a round that can be settled" {
 test "a revision changes offers only as the new plan requires" {
   expect not is_allowed(with_sale(), "planner", state => {
     cut_orchard(edit state)
-    put_sale(edit state, Holding("orchard", 0, 90), each(19, 21, 30))
+    put_sale(edit state, new_holding("orchard", 0, 90), each(19, 21, 30))
   })
 
   // The orchard's row is left alone here, though its site now has another name.
@@ -239,8 +243,8 @@ fn State.apply(edit self, made: Edit) {
     :remove_round => @rounds.remove(week)
     :remove_river => @planned_rivers.remove(week)
     :remove_holding => @holdings.remove((week, "orchard"))
-    :regrant => grant(edit self, "orchard", 99)
-    :add_holding => grant(edit self, "ann", 1)
+    :regrant => put_holding(edit self, "orchard", 99)
+    :add_holding => put_holding(edit self, "ann", 1)
     :count_revision => @rounds.put(week, Round { revision: 1 })
     :start_closing => @rounds.put(week, Round { status: :closing })
   }
