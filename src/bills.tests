@@ -33,13 +33,14 @@ fn chain_of_lakes() -> Plan {
 }
 
 test "a week's levies are added up to the cent, even past what a Money holds" {
-  var holdings = chain_of_lakes().grants().map(granted => Holding(granted))
+  var holdings = chain_of_lakes().allot().grants.map(granted => Holding(granted))
   for at, edit held in holdings {
     (side, price) = if held.grant.allowance > 0 { (Side.sell, Price(0)) } else { (:buy, 1_000_000) }
     held.seal(Offer { id: at.zero_pad(3), side, units: max_units, price })
   }
 
-  Settlement { outcome, statements, .. } = settlement.settle(chain_of_lakes().river(), holdings)
+  Settlement { outcome, statements, .. } =
+    settlement.settle(chain_of_lakes().allot().planned, holdings)
   expect json.encode(Bills(outcome, statements, 499_999.99))
     .ends_with(`"total_levy":99999998000000000.00}`)
 }
@@ -50,7 +51,7 @@ data Compared { per_unit: Price, free: Bills, levied: Bills }
 fn Compared.new(seed: u64) -> Compared {
   scale = each(small, thin, huge)
   RandomRound { plan, holdings, .. } = RandomRound(seed, scale)
-  Settlement { outcome, statements, .. } = settlement.settle(plan.river(), holdings)
+  Settlement { outcome, statements, .. } = settlement.settle(plan.allot().planned, holdings)
 
   var rng = random.new(seed)
   per_unit = Money.units(rng.between(1, (scale.cents - scale.least_cents) / 2))

@@ -9,7 +9,7 @@ import ./samples { buying, dam, fields, gorge, lower, mouth, selling, spring, va
 // Clears the valley, and lists the trades and then the refusals. Each starts with the positions of
 // its buyer and its seller.
 fn story(listings: [Listing], trade_limit: Size = default_trade_limit) -> List<Text> {
-  planned = valley().river()
+  planned = valley().allot().planned
   Clearing { traded, refusals } = clear(planned, listings, trade_limit)
   traded.trades.map(
     trade => "{trade.pair.buy}-{trade.pair.sell}: {trade.delivered} from {trade.released}"
@@ -73,14 +73,14 @@ fn two_branches(left: [Seepage], right: [Seepage]) -> Plan {
 test "a tie goes to the earlier offer, on the longest route and at the highest price" {
   branch = List.filled<Seepage>(99, 1)
   listings = [buying(1, 1000, 1_000_000), selling(0, 1000, 999_000), selling(1, 1000, 999_000)]
-  trades = clear(two_branches(branch, branch).river(), listings).traded.trades
+  trades = clear(two_branches(branch, branch).allot().planned, listings).traded.trades
   expect trades[0].pair == Pair { buy: 0, sell: 1 }
 }
 
 test "a trade that breaks even isn't refused, on the longest route and at the highest price" {
   branch = List.filled<Seepage>(99, 1)
   listings = [buying(1, 1000, 1_000_000), selling(0, 1000, 1_000_000)]
-  expect not clear(two_branches(branch, branch).river(), listings).traded.trades.is_empty()
+  expect not clear(two_branches(branch, branch).allot().planned, listings).traded.trades.is_empty()
 }
 
 test "a bid that doesn't cover the seepage is refused at the leakiest channel" {
@@ -96,7 +96,8 @@ test "a trade that loses no more water is made at the asking price" {
     allowances: [Allowance { trader: "seller", site: "dam", units: 5000 }],
   }
 
-  Clearing { traded, refusals } = clear(plan.river(), [buying(1, 5000, 2), selling(0, 5000, 2)])
+  Clearing { traded, refusals } =
+    clear(plan.allot().planned, [buying(1, 5000, 2), selling(0, 5000, 2)])
   expect traded.trades.map(it => "{it.delivered} from {it.released} for {it.amount}")
     == ["5000 from 5000 for 10000.00"]
   expect refusals.is_empty()
@@ -104,7 +105,7 @@ test "a trade that loses no more water is made at the asking price" {
   // If the channel cuts that trade down, the rest is refused for its capacity, and not its seepage.
   var narrow = plan
   narrow.channels[0].capacity = 1101
-  cut_down = clear(narrow.river(), [buying(1, 5000, 2), selling(0, 5000, 2)])
+  cut_down = clear(narrow.allot().planned, [buying(1, 5000, 2), selling(0, 5000, 2)])
   expect cut_down.traded.trades.map(it => Int(it.delivered)) == [100]
   expect cut_down.refusals.map(it => it.obstacle.reason) == [:capacity]
 }
@@ -115,9 +116,9 @@ test "if two channels block a trade, the one nearest the buyer is named" {
   plan.channels[gorge].protected_flow = 900
   plan.channels[lower].capacity = 700
   plan.channels[lower].protected_flow = 700
-  down = clear(plan.river(), [buying(mouth, 10, 9), selling(dam, 10, 1)]).refusals
+  down = clear(plan.allot().planned, [buying(mouth, 10, 9), selling(dam, 10, 1)]).refusals
   expect down.map(it => it.obstacle) == [Obstacle { channel: lower, reason: :capacity }]
-  up = clear(plan.river(), [buying(dam, 10, 9), selling(mouth, 10, 1)]).refusals
+  up = clear(plan.allot().planned, [buying(dam, 10, 9), selling(mouth, 10, 1)]).refusals
   expect up.map(it => it.obstacle) == [Obstacle { channel: gorge, reason: :protected_flow }]
 }
 
@@ -145,10 +146,10 @@ test "the largest size is tried and the next 49, and no more" {
   }
 
   sale = selling(0, 1000, 0.99)
-  trades = clear(plan.river(), [buying(1, 99 + 49, 1), sale]).traded.trades
+  trades = clear(plan.allot().planned, [buying(1, 99 + 49, 1), sale]).traded.trades
   expect trades.map(trade => Int(trade.delivered)) == [99]
 
-  refused = clear(plan.river(), [buying(1, 99 + 50, 1), sale])
+  refused = clear(plan.allot().planned, [buying(1, 99 + 50, 1), sale])
   expect refused.traded.trades.is_empty()
   expect refused.refusals.map(it => it.obstacle) == [Obstacle { channel: 0, reason: :rounding }]
 }
@@ -180,7 +181,7 @@ test "a refused pair is tried again ten times, and no more" {
     selling(0, 5000, 0.99),
     selling(1, 5000, 0.99),
   ]
-  cleared = clear(plan.river(), listings)
+  cleared = clear(plan.allot().planned, listings)
   expect cleared.traded.trades.map(trade => Int(trade.delivered)) == List.filled(2 * (1 + 10), 99)
   expect cleared.refusals.size == 4
 
@@ -206,7 +207,7 @@ test "after 20,000 trades, a trade is made only if it fills an offer or is an of
   listings.append([buying(4, 70, 1), selling(4, 60, 1), selling(4, 40, 1)])
 
   // The first 50 prices make 20,000 trades, and then each of the other 20 sellers has one.
-  trades = clear(plan.river(), listings).traded.trades
+  trades = clear(plan.allot().planned, listings).traded.trades
   expect trades.map(trade => Int(trade.delivered)) == List.filled(20_000 + 20, 99) + [60, 10]
 }
 
@@ -243,7 +244,7 @@ fn channel_of(from: Str, to: Str, seepage_percent: Seepage) -> PlannedChannel {
 }
 
 test "only free water is worth buying over the leakiest route" {
-  leaky = two_branches(List.filled<Seepage>(197, 99.99), [0]).river()
+  leaky = two_branches(List.filled<Seepage>(197, 99.99), [0]).allot().planned
   ratio = Atlas(leaky).passage(0, 2).release_ratio
   expect gain_per_unit(1, 0, ratio) > 0
   expect gain_per_unit(1, 0.01, ratio) < 0
@@ -278,14 +279,14 @@ test "without seepage, each trade is the most valuable one that's workable" (see
   RandomRound { plan, listings, .. } = RandomRound(seed, watertight)
   var modeled = Model(plan, listings)
   modeled.clear_strictly()
-  clear(plan.river(), listings).expect_to_match(modeled)
+  clear(plan.allot().planned, listings).expect_to_match(modeled)
 }
 
 test "with seepage, the pairs take turns until no workable trade is left" (seed: u64) {
   RandomRound { plan, listings, .. } = RandomRound(seed, each(small, thin, huge))
   var modeled = Model(plan, listings)
   modeled.clear_in_sweeps()
-  clear(plan.river(), listings).expect_to_match(modeled)
+  clear(plan.allot().planned, listings).expect_to_match(modeled)
 }
 
 test "each refused pair is given once, with the very channel and reason that stopped it" (
@@ -295,7 +296,7 @@ test "each refused pair is given once, with the very channel and reason that sto
   var modeled = Model(plan, listings)
   modeled.clear_in_sweeps()
 
-  clear(plan.river(), listings).expect_same_refusals(modeled)
+  clear(plan.allot().planned, listings).expect_same_refusals(modeled)
 }
 
 // Four large offers of each side are often cut down by the river, and so trade many times.
@@ -321,7 +322,7 @@ test "past the limit on trades, the trades and the refusals are still the model'
   var modeled = Model(plan, listings, trade_limit)
   modeled.clear_in_sweeps()
 
-  cleared = clear(plan.river(), listings, trade_limit)
+  cleared = clear(plan.allot().planned, listings, trade_limit)
   cleared.expect_to_match(modeled)
   cleared.expect_same_refusals(modeled)
 }
@@ -329,9 +330,9 @@ test "past the limit on trades, the trades and the refusals are still the model'
 // This has no model. It looks at the first trade that a round makes only if it has no limit.
 test "the limit stops nobody's first trade, and the river is never blamed for it" (seed: u64) {
   (plan, listings) = busy_round(seed)
-  free = clear(plan.river(), listings).traded.trades
+  free = clear(plan.allot().planned, listings).traded.trades
   for trade_limit in 0..=free.size {
-    Clearing { traded, refusals } = clear(plan.river(), listings, trade_limit)
+    Clearing { traded, refusals } = clear(plan.allot().planned, listings, trade_limit)
     parting =
       List.filled_by(free.size, at => traded.trades.get(at) == free[at]).find(false) else continue
     (made, stopped) = (free[..parting], free[parting].pair)
@@ -362,7 +363,7 @@ test "on rivers of any length, pairs have the gain and the rank that exact fract
     if at % 2 == 0 { buying(site, 1, price) } else { selling(site, 1, price) }
   })
 
-  planned = plan.river()
+  planned = plan.allot().planned
   modeled = Model(plan, listings)
   candidates = ranked(listings, Atlas(planned), proof_only(planned))
   expect candidates.map(it => ((Int(it.pair.buy), Int(it.pair.sell)), Int(it.gain)))
@@ -374,7 +375,7 @@ test "a lone bid at or above the asking price is filled, if the river and the mo
   seed: u64,
 ) {
   RandomRound { plan, listings, .. } = RandomRound(seed, each(small, thin, huge))
-  planned = plan.river()
+  planned = plan.allot().planned
   routes = Atlas(planned)
   for buyer in listings.filter(it => it.offer.side is :buy) {
     for seller in listings.filter(it => it.offer.side is :sell) {

@@ -3,7 +3,7 @@ import ./samples { buying, dam, fields, mouth, selling, spring, valley, weir }
 
 // Tries one trade in the valley, and says how it went.
 fn outcome(buy: Listing, sell: Listing) -> Text {
-  planned = valley().river()
+  planned = valley().allot().planned
   var traded = Market(planned, [buy, sell])
   passage = Atlas(planned).passage(sell.site, buy.site)
   if traded.try_trade(Pair { buy: 0, sell: 1 }, passage) is some(obstacle) {
@@ -37,7 +37,7 @@ test "both sides of a trade get or give at least a unit" {
   // The canal's 201st unit is lost, so the weir could take it at no cost to the fields.
   var spare = valley()
   spare.channels[3].diversion = 201
-  var traded = Market(spare.river(), [buying(weir, 1, 9), selling(fields, 10, 1)])
-  passage = Atlas(spare.river()).passage(fields, weir)
+  var traded = Market(spare.allot().planned, [buying(weir, 1, 9), selling(fields, 10, 1)])
+  passage = Atlas(spare.allot().planned).passage(fields, weir)
   expect traded.try_trade(Pair { buy: 0, sell: 1 }, passage)?.reason == :rounding
 }

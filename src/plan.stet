@@ -2,7 +2,7 @@
 import error
 import graph
 import json { Json }
-import ./grant { Grant, Priority }
+import ./grant { Entitlement, Grant, Priority }
 import ./holding { Price }
 import ./rationing { Basin }
 import ./river { Channel, max_sites, Name, River, Seepage, Site, Units, Unworkable }
@@ -45,11 +45,10 @@ pub data Allotment { planned: River, grants: List<Grant> }
 // Fails with a 400 if the plan isn't of a branching river, or a 422 if its water doesn't work out.
 // Either names the field at fault.
 pub fn Plan.allot(self) -> Allotment {
+  claim if succeeds { result.planned.is_whole() and @has_unique_sites() }
   claim if succeeds {
-    result.planned.is_whole() and @has_channels(result.planned.channels)
+    @has_sites(result.planned.sites) and @has_channels(result.planned.channels)
   }
-
-  claim if succeeds { @has_inflows(result.planned.sites) }
 
   // Each site takes just what's granted there, so the round can be settled.
   claim if succeeds { settlement.is_sound(result.planned, result.grants) }
@@ -58,21 +57,17 @@ pub fn Plan.allot(self) -> Allotment {
       and every at, granted in result.grants { @allots(granted, @allowances[at]) }
   }
 
-  if not @ration { return Allotment { planned: @river(), grants: @grants() } }
-
-  Course { sites, channels, main_channels } = @course()
-  entitled = @grants()
-  grants = Basin(sites, channels, main_channels).ration(entitled) catch problem {
+  course = @course()
+  {
+    grants = if @ration { course.ration() } else { course.entitlements.map(it => it.in_full()) }
+    Allotment { planned: course.river_under(grants), grants }
+  } catch problem {
     fail explain(problem)
   }
-
-  var rationed = copy self
-  for at, granted in grants { rationed.allowances[at].units = granted.allowance }
-  Allotment { planned: rationed.river(), grants }
 }
 
 // These are the sites that the planner entered, in order.
-spec fn Plan.has_inflows(self, built: [Site]) -> Bool {
+spec fn Plan.has_sites(self, built: [Site]) -> Bool {
   built.size == @sites.size and every at, site in built {
     site.name == @sites[at].name and site.inflow == @sites[at].inflow
   }
@@ -88,81 +83,6 @@ spec fn Plan.allots(self, granted: Grant, entered: Allowance) -> Bool {
         @ration and granted.allowance < entered.units and cut.entitlement == entered.units
       none => granted.allowance == entered.units
     }
-}
-
-// The river with every allowance taken in full.
-pub fn Plan.river(self) -> River {
-  claim if succeeds { @has_sites(result.sites) and @has_channels(result.channels) }
-  claim if succeeds { result.is_whole() and @has_unique_sites() }
-
-  var course = @course()
-  {
-    fill_main_channels(course.sites, edit course.channels, course.main_channels)
-    River(course.sites, course.channels)
-  } catch problem {
-    fail explain(problem)
-  }
-}
-
-// A branching river, whose main channels have no flow yet.
-data Course { sites: List<Site>, channels: List<Channel>, main_channels: Map<Size, Size> }
-
-fn Plan.course(self) -> Course {
-  check_unique("sites", @sites.map(site => site.name))
-  check_unique("channels", @channels.map(channel => channel.name))
-
-  sites = @entered_sites()
-  channels = @entered_channels()
-  check_branching(sites.size, channels)
-  main_channels = @main_channels(channels)
-  Course { sites, channels, main_channels }
-}
-
-// A grant for each allowance in full, in order.
-pub fn Plan.grants(self) -> List<Grant> {
-  claim if succeeds {
-    result.size == @allowances.size
-      and every at, granted in result { @is_in_full(granted, @allowances[at]) }
-  }
-
-  var grants = List<Grant>()
-  for at, allowance in @allowances {
-    grants.push(Grant {
-      trader: allowance.trader,
-      site: @site_of_allowance(at),
-      allowance: allowance.units,
-      priority: allowance.priority,
-    })
-  }
-
-  grants
-}
-
-spec fn Plan.is_in_full(self, granted: Grant, entered: Allowance) -> Bool {
-  granted.trader == entered.trader
-    and @sites.get(granted.site)?.name == entered.site
-    and granted.allowance == entered.units
-    and granted.priority == entered.priority
-}
-
-// Any plan that's accepted can be settled, whatever offers its traders then seal.
-pub proof fn accepted_plan_is_sound(plan: Plan, grants: [Grant]) {
-  require grants.size == plan.allowances.size
-  require every at, granted in grants { plan.is_in_full(granted, plan.allowances[at]) }
-  claim if plan.river() returns planned { settlement.is_sound(planned, grants) }
-}
-
-// These are the sites that the planner entered, in order, and each takes its allowances.
-spec fn Plan.has_sites(self, built: [Site]) -> Bool {
-  built.size == @sites.size and every at, site in built {
-    site.name == @sites[at].name
-      and site.inflow == @sites[at].inflow
-      and site.taken == allowed_at(@allowances, site.name)
-  }
-}
-
-spec fn allowed_at(allowances: [Allowance], site: Str) -> Int {
-  allowances.sum(allowance => if allowance.site == site { allowance.units } else { 0 })
 }
 
 // These are the channels that the planner entered, in order, with their limits and diversions.
@@ -187,22 +107,66 @@ spec fn Plan.has_unique_sites(self) -> Bool {
   }
 }
 
-fn Plan.entered_sites(self) -> List<Site> {
-  proved require @has_unique_sites()
-  claim if succeeds { @has_sites(result) }
+// A plan that's known to be of a branching river, with positions in place of names. No site takes
+// any water yet, and no main channel has any flow, since those depend on what's granted.
+data Course {
+  sites: List<Site>,
+  channels: List<Channel>,
+  main_channels: Map<Size, Size>,
+  entitlements: List<Entitlement>,
+}
 
-  var sites = @sites.map(site => Site { name: site.name, inflow: site.inflow, taken: 0 })
-  for at, allowance in @allowances {
-    invariant every other, site in sites {
-      site.name == @sites[other].name
-        and site.inflow == @sites[other].inflow
-        and site.taken == allowed_at(@allowances[..at], site.name)
-    }
+// The order of these steps decides which fault is reported, if a plan has several.
+fn Plan.course(self) -> Course {
+  check_unique("sites", @sites.map(site => site.name))
+  check_unique("channels", @channels.map(channel => channel.name))
 
-    sites[@site_of_allowance(at)].taken += allowance.units
+  sites = @sites.map(site => Site { name: site.name, inflow: site.inflow, taken: 0 })
+  entitlements = @entitlements()
+  channels = @entered_channels()
+  check_branching(sites.size, channels)
+  main_channels = @main_channels(channels)
+  Course { sites, channels, main_channels, entitlements }
+}
+
+fn Course.ration(self) -> List<Grant> {
+  Basin(@sites, @channels, @main_channels).ration(@entitlements)
+}
+
+// How the river flows if each trader takes all that they're granted.
+fn Course.river_under(take self, grants: [Grant]) -> River {
+  for granted in grants { @sites[granted.site].taken += granted.allowance }
+  fill_main_channels(@sites, edit @channels, @main_channels)
+  River(@sites, take @channels)
+}
+
+fn fill_main_channels(sites: [Site], edit channels: [Channel], main_channels: Map<Size, Size>) {
+  claim every at, channel in channels {
+    channel == Channel { ..(old channels)[at], flow: channel.flow }
+      and (channel.flow == (old channels)[at].flow or any _, main in main_channels { main == at })
   }
 
-  sites
+  for at in river.upstream_first(sites.size, channels) {
+    main = main_channels.get(at) else continue
+    left = river.water_left(sites, channels, at)
+    if left < 0 { fail Unworkable.short_of_water(at) }
+    channels[main].flow = Units.of(left) else fail Unworkable.past_limit(main, :capacity)
+  }
+}
+
+fn Plan.entitlements(self) -> List<Entitlement> {
+  claim if succeeds {
+    result.size == @allowances.size
+      and every at, entitled in result { @allots(entitled.in_full(), @allowances[at]) }
+  }
+
+  var entitlements = List<Entitlement>()
+  for at, Allowance { trader, site, units, priority } in @allowances {
+    position = @find_site(site, "allowances[{at}].site")
+    entitlements.push(Entitlement { trader, site: position, units, priority })
+  }
+
+  entitlements
 }
 
 // Only those with a diversion have any flow yet.
@@ -252,10 +216,6 @@ fn Plan.find_site(self, name: Str, field: Str) -> Size {
   @sites.find_where(site => site.name == name) else fail bad_field(field, "There's no such site.")
 }
 
-fn Plan.site_of_allowance(self, at: Size) -> Size {
-  @find_site(@allowances[at].site, "allowances[{at}].site")
-}
-
 // A trade needs exactly one route between any two sites.
 fn check_branching(site_count: Size, channels: [Channel]) {
   claim if succeeds {
@@ -297,20 +257,6 @@ fn Plan.main_channels(self, channels: [Channel]) -> Map<Size, Size> {
   }
 
   by_site
-}
-
-fn fill_main_channels(sites: [Site], edit channels: [Channel], main_channels: Map<Size, Size>) {
-  claim every at, channel in channels {
-    channel == Channel { ..(old channels)[at], flow: channel.flow }
-      and (channel.flow == (old channels)[at].flow or any _, main in main_channels { main == at })
-  }
-
-  for at in river.upstream_first(sites.size, channels) {
-    main = main_channels.get(at) else continue
-    left = river.water_left(sites, channels, at)
-    if left < 0 { fail Unworkable.short_of_water(at) }
-    channels[main].flow = Units.of(left) else fail Unworkable.past_limit(main, :capacity)
-  }
 }
 
 fn explain(problem: Unworkable) -> error.Error {

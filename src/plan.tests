@@ -5,27 +5,27 @@ import ./river { Balance, max_units }
 import ./samples { valley }
 
 test "water runs down from the sources, whatever order the channels are listed in" {
-  flowing = valley().river()
+  flowing = valley().allot().planned
   expect flowing.channels.map(channel => Int(channel.flow)) == [700, 1000, 100, 200]
   expect flowing.balance() == Balance { entering: 1200, taken: 660, lost: 140, flowing_out: 400 }
 }
 
 test "a river may be a single site" {
   lake = Plan { sites: [PlannedSite { name: "lake", inflow: 5 }], channels: [], allowances: [] }
-  expect lake.river().balance().flowing_out == 5
+  expect lake.allot().planned.balance().flowing_out == 5
 }
 
 test "the rest flows out of a site that only has diversions" {
   var plan = valley()
   plan.channels[0].diversion = 650
-  expect plan.river().sites.map(site => Int(site.outflow)) == [0, 0, 50, 0, 350]
+  expect plan.allot().planned.sites.map(site => Int(site.outflow)) == [0, 0, 50, 0, 350]
 }
 
 // Returns the code and the field that the valley is refused with, after a change.
 fn refusal(change: fn(edit Plan)) -> Text {
   var plan = valley()
   change(edit plan)
-  _ = plan.river() catch e { return "{e.code} {error.field_of(e).trim_prefix("plan.")}" }
+  _ = plan.allot().planned catch e { return "{e.code} {error.field_of(e).trim_prefix("plan.")}" }
   "accepted"
 }
 
@@ -61,12 +61,12 @@ test "the river has to be workable before any trade" {
 test "a plan is accepted just if its water works out, and flows as in the model" (seed: u64) {
   scale = each(small, huge)
   var plan = RandomRound(seed, scale).plan, rng = random.new(seed)
-  expect plan.river() succeeds
+  expect plan.allot() succeeds
 
   // A little more or less water at one site often breaks a limit further down.
   edit site = plan.sites[rng.below(plan.sites.size)]
   site.inflow = (site.inflow + rng.between(-scale.units, scale.units)).clamp(0, max_units)
-  flowing = plan.river() catch e {
+  flowing = plan.allot().planned catch e {
     expect e.status == 422 and not model.is_workable(plan)
     return
   }

@@ -2,7 +2,7 @@
 //
 // The result is as if water were granted a unit at a time. Taking more never ends a shortage, so an
 // allowance that has stopped stays stopped, and the next one to stop can be found by halving.
-import ./grant { Cut, Grant, Place, Priority }
+import ./grant { Cut, Entitlement, Grant, Place, Priority }
 import ./river { Channel, max_units, Site, surviving, Units, Unworkable }
 
 // A site and the channels that leave it, by their positions. `main` takes what the rest leave.
@@ -75,21 +75,21 @@ fn Basin.limits(self, shares: [Share]) -> List<Unworkable?> {
   })
 }
 
-// Cuts the grants, whose allowances are entitlements, to what the river can spare. Fails if it's
-// short even with nothing granted.
-pub fn Basin.ration(self, entitled: [Grant]) -> List<Grant> {
+// Grants as much of each entitlement as the river can spare. Fails if it's short even with nothing
+// granted.
+pub fn Basin.ration(self, entitlements: [Entitlement]) -> List<Grant> {
   claim if succeeds {
-    result.size == entitled.size
-      and every at, granted in result { granted.is_share_of(entitled[at]) }
+    result.size == entitlements.size
+      and every at, granted in result { granted.is_share_of(entitlements[at]) }
   }
 
   // An allowance is cut only if one more unit would leave the river short, at the place it names.
   claim if succeeds { @explains_cuts(result, @limits(result.map(share_in))) }
 
-  var shares = entitled.map(granted => Share {
-    site: granted.site,
-    priority: granted.priority,
-    entitlement: granted.allowance,
+  var shares = entitlements.map(entitled => Share {
+    site: entitled.site,
+    priority: entitled.priority,
+    entitlement: entitled.units,
   })
 
   if @shortage(@taken_by(shares)) is some(shortage) { fail shortage }
@@ -101,8 +101,8 @@ pub fn Basin.ration(self, entitled: [Grant]) -> List<Grant> {
       shares[at].units < shares[at].entitlement and limits[shares[at].site] is none
     })
 
-    first =
-      waiting.map(at => shares[at].priority).min() else return @cut_down(entitled, shares, limits)
+    first = waiting.map(at => shares[at].priority).min()
+      else return @cut_down(entitlements, shares, limits)
     @grant_until_one_stops(edit shares, waiting.filter(at => shares[at].priority == first))
   }
 }
@@ -120,35 +120,40 @@ spec fn share_in(granted: Grant) -> Share {
   Share { site: granted.site, priority: granted.priority, entitlement, units: granted.allowance }
 }
 
-spec fn are_shares_of(shares: [Share], entitled: [Grant]) -> Bool {
-  shares.size == entitled.size and every at, share in shares {
-    share.site == entitled[at].site
-      and share.priority == entitled[at].priority
-      and share.units <= share.entitlement == entitled[at].allowance
+spec fn are_shares_of(shares: [Share], entitlements: [Entitlement]) -> Bool {
+  shares.size == entitlements.size and every at, share in shares {
+    share.site == entitlements[at].site
+      and share.priority == entitlements[at].priority
+      and share.units <= share.entitlement == entitlements[at].units
   }
 }
 
-fn Basin.cut_down(self, entitled: [Grant], shares: [Share], limits: [Unworkable?]) -> List<Grant> {
-  proved require are_shares_of(shares, entitled)
+fn Basin.cut_down(
+  self,
+  entitlements: [Entitlement],
+  shares: [Share],
+  limits: [Unworkable?],
+) -> List<Grant> {
+  proved require are_shares_of(shares, entitlements)
   proved require every share in shares {
     share.units == share.entitlement or limits.get(share.site) is some(some(_))
   }
 
-  claim result.size == entitled.size
-    and every at, granted in result { granted.is_share_of(entitled[at]) }
+  claim result.size == entitlements.size
+    and every at, granted in result { granted.is_share_of(entitlements[at]) }
   claim result.map(share_in) == shares and @explains_cuts(result, limits)
 
   var grants = List<Grant>()
-  for at, granted in entitled {
+  for at, entitled in entitlements {
     units = shares[at].units
-    cut: Cut? = if units == granted.allowance {
+    cut: Cut? = if units == entitled.units {
       none
     } else {
-      shortage = limits[granted.site] else panic("an allowance only stops short at a limit")
-      Cut { entitlement: granted.allowance, limited_by: @place_of(shortage) }
+      shortage = limits[entitled.site] else panic("an allowance only stops short at a limit")
+      Cut { entitlement: entitled.units, limited_by: @place_of(shortage) }
     }
 
-    grants.push(Grant { ..granted, allowance: units, cut })
+    grants.push(Grant { ..entitled.in_full(), allowance: units, cut })
   }
 
   grants

@@ -31,7 +31,7 @@ test "capacity counts before seepage, and the protected flow after it" {
 fn River.flows(self) -> List<Int> { @channels.map(channel => Int(channel.flow)) }
 
 test "a seller upstream gives up the buyer's water and its seepage" {
-  var flowing = valley().river()
+  var flowing = valley().allot().planned
   route = Route { from: dam, to: fields, channels: [gorge, canal] }
   expect flowing.quote(route, 36) == :needs(50)
   expect flowing.transfer(route, 36) == 50
@@ -40,14 +40,14 @@ test "a seller upstream gives up the buyer's water and its seepage" {
 }
 
 test "a buyer upstream also gets the water that no longer seeps away" {
-  var flowing = valley().river()
+  var flowing = valley().allot().planned
   expect flowing.transfer(Route { from: mouth, to: dam, channels: [lower, gorge] }, 50) == 45
   expect flowing.flows() == [655, 950, 100, 200]
   expect flowing.balance() == Balance { entering: 1200, taken: 665, lost: 135, flowing_out: 400 }
 }
 
 test "a transfer may reach a limit, but not pass it" {
-  flowing = valley().river()
+  flowing = valley().allot().planned
   down = Route { from: weir, to: mouth, channels: [lower] }
   up = Route { from: mouth, to: weir, channels: [lower] }
   expect flowing.most_deliverable(down, 1000, 1000) == 50
@@ -60,7 +60,7 @@ test "a transfer may reach a limit, but not pass it" {
 
 test "a delivery is limited by what's wanted, and by what survives of the supply" {
   route = Route { from: dam, to: weir, channels: [gorge] }
-  expect valley().river().most_deliverable(route, 100, 7) == 7
-  expect valley().river().most_deliverable(route, 100, 1000) == 90
-  expect valley().river().most_deliverable(route, 1, 1000) == 0
+  expect valley().allot().planned.most_deliverable(route, 100, 7) == 7
+  expect valley().allot().planned.most_deliverable(route, 100, 1000) == 90
+  expect valley().allot().planned.most_deliverable(route, 1, 1000) == 0
 }

@@ -8,7 +8,7 @@ fn holding_of(listing: Listing, id: Str) -> Holding {
 }
 
 test "offers are cleared in the order that they were sealed, and both sides hear of a refusal" {
-  settled = settle(valley().river(), [
+  settled = settle(valley().allot().planned, [
     holding_of(buying(mouth, 50, 3), "c"),
     holding_of(buying(mouth, 50, 3), "b"),
     holding_of(selling(weir, 100, 1), "a"),
@@ -32,7 +32,7 @@ test "offers are cleared in the order that they were sealed, and both sides hear
 
 test "bills honor each offer and cancel out, and the pumps take what the river gives" (seed: u64) {
   RandomRound { plan, holdings, .. } = RandomRound(seed, each(small, huge))
-  Settlement { outcome, statements, .. } = settle(plan.river(), holdings)
+  Settlement { outcome, statements, .. } = settle(plan.allot().planned, holdings)
 
   expect statements.sum(it => it.cents_charged()) == statements.sum(it => it.cents_credited())
   for at, statement in statements {

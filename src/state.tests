@@ -28,8 +28,8 @@ test "only the planner opens, cancels or closes a round" {
 
 fn open_valley(edit state: State) {
   state.rounds.put(week, Round {})
-  state.planned_rivers.put(week, valley().river())
-  for granted in valley().grants() {
+  state.planned_rivers.put(week, valley().allot().planned)
+  for granted in valley().allot().grants {
     state.holdings.put((week, granted.trader), Private(granted.trader, Holding(granted)))
   }
 }
@@ -52,7 +52,7 @@ test "a round opens with a river and allowances that can be settled" {
 fn with_round(status: Status) -> State {
   var state = State {}
   state.rounds.put(week, Round { status })
-  state.planned_rivers.put(week, valley().river())
+  state.planned_rivers.put(week, valley().allot().planned)
   put_holding(edit state, "ann", 100)
   state
 }
@@ -131,7 +131,7 @@ fn put_sale(edit state: State, take held: Holding, units: PositiveUnits) {
 fn cut_orchard(edit state: State) {
   var entered = valley()
   entered.allowances[0].units = 90
-  state.planned_rivers.put(week, entered.river())
+  state.planned_rivers.put(week, entered.allot().planned)
   put_sale(edit state, new_holding("orchard", 0, 90), 20)
   state.rounds.put(week, Round { revision: 1 })
 }
@@ -182,7 +182,7 @@ test "a round's levy changes only in a revision" {
 test "a revision leaves a round that can be settled" {
   expect not is_allowed(with_sale(), "planner", state => {
     cut_orchard(edit state)
-    state.planned_rivers.put(week, valley().river())
+    state.planned_rivers.put(week, valley().allot().planned)
   })
 }
 
@@ -193,7 +193,7 @@ test "a revision changes offers only as the new plan requires" {
   })
 
   // The orchard's row is left alone here, though its site now has another name.
-  renamed = json.decode<Plan>(samples.valley_json.replace("dam", "lake")).river()
+  renamed = json.decode<Plan>(samples.valley_json.replace("dam", "lake")).allot().planned
   expect not is_allowed(with_sale(), "planner", state => {
     state.planned_rivers.put(week, renamed)
     state.rounds.put(week, Round { revision: 1 })
