@@ -177,19 +177,18 @@ fn dearest_sale(offers: [Offer]) -> Size? {
 }
 
 // A trader who is revised to a higher allowance and then to a lower one has as much for sale as if
-// they'd gone straight to the lower. Only the prover runs this.
-pub fn detour_costs_nothing(
-  earlier: Holding,
-  take higher: Holding,
-  lower: Holding,
-) -> ProofOnly<Bool> {
-  require higher.grant.allowance >= lower.grant.allowance
+// they'd gone straight to the lower.
+//
+// This is a lemma, and nothing calls it. It can't be a `proof fn`, since a claim can't call a
+// method that edits, as `inherit_offers` does. It's public so that it's proved without a caller.
+pub fn detour_costs_nothing(earlier: Holding, higher: Grant, lower: Grant) -> ProofOnly<Bool> {
+  require higher.allowance >= lower.allowance
   claim result
 
-  var direct = copy lower, roundabout = copy lower
+  var direct = Holding(lower), raised = Holding(higher), roundabout = Holding(lower)
   direct.inherit_offers(earlier)
-  higher.inherit_offers(earlier)
-  roundabout.inherit_offers(higher)
+  raised.inherit_offers(earlier)
+  roundabout.inherit_offers(raised)
   proof_only(total_for_sale(roundabout.offers) == total_for_sale(direct.offers))
 }
 
