@@ -10,6 +10,8 @@ import server/private_rows { Private }
 import server/saved_state { Tx }
 import server/verbs { Verbs }
 import ./access
+import ./holding { Holding }
+import ./river { River }
 import ./rounds { RoundSummary }
 import ./settlement { Settlement }
 import ./state { database, State, Week }
@@ -51,11 +53,15 @@ fn settle(job: jobs.Job<Closing>) -> Settled {
   planned = database.state().planned_rivers.get(week) else panic("every round has a river")
   unsealed = access.unseal_holdings(database.state(), week)
   holdings = unsealed.values()
-  grants = holdings.map(held => held.grant)
-  if not settlement.can_settle(planned, grants) { panic("a round is stored as it was planned") }
-  results = cores.compute(() => Frozen.of(settlement.settle(planned, holdings)))
+  results = cores.compute(() => Frozen.of(check_and_settle(planned, holdings)))
     else fail error.unavailable("The clearing was interrupted.")
   Settled { owners: unsealed.keys(), results }
+}
+
+fn check_and_settle(planned: River, holdings: [Holding]) -> Settlement {
+  grants = holdings.map(held => held.grant)
+  if not settlement.can_settle(planned, grants) { panic("a round is stored as it was planned") }
+  settlement.settle(planned, holdings)
 }
 
 fn issue(edit state: State, edit _tx: Tx, closing: Closing, settled: Settled) {

@@ -254,6 +254,22 @@ data TradeSize { delivered: PositiveUnits, released: PositiveUnits }
 // Searches down from `most` delivered units for a trade that costs no more than the bid.
 fn Market.largest_affordable(self, pair: Pair, passage: Passage, most: Units) -> TradeSize? {
   proved require pair.may_trade_by(passage, @listings, @flowing)
+  proved require most == 0
+    or (@flowing.quote(passage.route, most) is :needs(needed) and needed <= @units_left(pair.sell))
+  claim never panics
+  claim terminates
+  claim if result is some(size) {
+    size.delivered <= most
+      and passage.route.needs_at(0, @flowing.channels, size.delivered) == size.released
+      and size.released <= @units_left(pair.sell)
+      and @listings[pair.sell].offer.price.units * size.released
+        <= @listings[pair.buy].offer.price.units * size.delivered
+  }
+
+  // Without seepage nothing is rounded, so the first size works.
+  claim if passage.leakiest is none and most > 0 {
+    result is some(size) and size.delivered == most and size.released == most
+  }
 
   if most == 0 { return none }
   (bid, ask) = (@listings[pair.buy].offer.price, @listings[pair.sell].offer.price)
@@ -265,6 +281,8 @@ fn Market.largest_affordable(self, pair: Pair, passage: Passage, most: Units) ->
   }
 
   for less in 0..min(most, sizes_tried) {
+    invariant less == 0 or passage.leakiest is not none
+
     delivered = most - less
 
     // Going upstream, a very small trade can round to no release at all, and that isn't a sale.
@@ -281,6 +299,11 @@ fn Market.largest_affordable(self, pair: Pair, passage: Passage, most: Units) ->
 // What on the river keeps a pair from filling an offer, when no more than `most` can be delivered.
 fn Market.obstacle(self, pair: Pair, passage: Passage, most: Units) -> Obstacle {
   proved require pair.may_trade_by(passage, @listings, @flowing)
+  proved require passage.leakiest is not none
+    or (most < @units_left(pair.buy) and @flowing.quote(passage.route, most + 1) is :blocked(_, _))
+  claim never panics
+  claim terminates
+  claim result.channel < @planned.channels.size and result.reason is not :trade_limit
 
   (bid, ask) = (@listings[pair.buy].offer.price, @listings[pair.sell].offer.price)
   is_losing = passage.leakiest is not none and gain_per_unit(bid, ask, passage.release_ratio) < 0
