@@ -1,18 +1,24 @@
 # Drought Water Exchange
 
-An HTTP service that clears sealed offers to buy and sell water along a branching river. Each week,
-the planner enters the river and the allowances, which the service can ration, and traders seal
-their offers. At closing, the service accepts the most valuable workable trades in turn. It then
-issues release and pumping schedules, bills, and the stretch of river that blocked each refused
-trade.
+During a drought, the towns and farms along a river each get a weekly allowance of water. This HTTP
+service lets them trade it, without overfilling a channel or taking the flow that has to stay there.
 
-## Running it
+Each week has one *round*. A *planner* opens it with a *plan*, which gives the river and the
+allowances. Traders then *seal* offers to buy or sell, which nobody else can see. When the planner
+closes the round, the service accepts the most valuable workable trades in turn, allowing for what
+seeps away between the seller and the buyer. It issues release and pumping schedules and bills, and
+names the stretch of river that blocked each refused trade.
+
+## Running a week
+
+Build the service and start it. The first start creates the planner's account.
 
     stet build
     PLANNER_NAME=planner PLANNER_PASSWORD='a long password' tmp/main
 
 It listens on `HOST` (127.0.0.1) and `PORT` (8080), and keeps its data in the folder `DATA` (data).
-Here is a whole week, from another shell:
+In this week, a farm at a dam sells water to a town below a gorge. Run it from another shell, with
+curl 7.82 or later:
 
 ```sh
 call() { curl -s "127.0.0.1:8080$2" -H "Authorization: Bearer $1" ${3:+--json} ${3:+"$3"}; echo; }
@@ -74,10 +80,10 @@ call "$planner" $round/close '{}'; sleep 1
 call "$town" $round/bills   # 171.00 for 55 units, from the farm's 61
 ```
 
-A revision replaces the whole plan. It shrinks a trader's offers to sell, the dearest first, only as
-far as is needed to leave them what they mean to keep. That's what they left unoffered when they
-last sealed or withdrew an offer. A trader who is left out or moved to another site loses all of
-their offers. Revising the plan back restores none of them, so preview it first.
+A revision replaces the whole plan. It shrinks a trader's offers to sell only as far as is needed to
+leave them what they mean to keep, which is what they left unoffered when they last sealed or
+withdrew an offer. A trader who is left out or moved to another site loses all of their offers.
+Revising the plan back restores none of them, so preview it first.
 
 ## Charging a levy
 
@@ -115,7 +121,29 @@ listed, so the planner's is what the exchange takes that week.
 bid leaves. With a levy of 1.00, the town would pay 80.00 and not 90.00, which makes 4.00 a unit in
 all.
 
+## Limits to know about
+
+- Two traders who agree on one price may pay no levy, and the levy can be raised after bids are
+  sealed.
+- Diversions are never cut, even if their water goes unused.
+- A protected flow doesn't stop the last site from pumping all that arrives. To keep water there,
+  add a channel below it.
+- Every member sees each site's total pumping, which gives away a lone trader's business.
+- Closing can't be undone, and a slow closing holds up other weeks'.
+- A week that's canceled and opened again has no offers, though a repeated `idempotency-key` still
+  gets its old answer.
+
+A round can have 200 sites and 500 traders, with 4 offers each. A quantity can be up to
+1,000,000,000 units, and a price or a levy up to 1,000,000.00. A member's name can have 64 bytes,
+and a site's or a channel's can have 100.
+
+A full round usually closes in a second or two. With a million blocked pairs it took 12 seconds, and
+with a million that each just fail to break even, it took 5 minutes, or 17 with all ten retries. A
+try at closing may take an hour. Rationing 500 traders at 200 sites took under 0.1 seconds.
+
 ## Accounts
+
+Anyone may join and become a member, but only those whom a round's plan names may trade in it.
 
 **To replace the planner,** restart with a `PLANNER_NAME` that nobody has, and a `PLANNER_PASSWORD`:
 
@@ -146,7 +174,7 @@ offers, pumping or bills, a trader gets their own, and the planner gets everyone
 
 | Route | What it does |
 |-|-|
-| `POST /join`, `/login`, `/logout` | Accounts, by `name` and `password` |
+| `POST /join`, `/login`, `/logout` | Joins or logs in by `name` and `password`, for a token. Logging out ends just that token |
 | `POST /password` | Changes the caller's password, by `old_password` and `new_password` |
 | `POST /rounds` | The planner opens the round of the `week` that starts on that Monday |
 | `POST /plans/preview` | Shows the planner the levy, flows and allowances that a `plan` would give |
@@ -175,112 +203,66 @@ offers, pumping or bills, a trader gets their own, and the planner gets everyone
 - **A refusal's reason** is `capacity`, `protected_flow`, `seepage` (the bid doesn't cover the
   losses), `rounding` (the trade doesn't work out in whole units) or `trade_limit`. Once a round has
   20,000 trades, a further one has to fill one of its offers, or be the first trade of either.
-- **Limits:** 200 sites and 500 traders in a round, 4 offers each, 1,000,000,000 units, a price or a
-  levy of 1,000,000.00, 64 bytes in a member's name, and 100 in a site's or a channel's. A full
-  round usually closes in a second or two. With a million blocked pairs it took 12 seconds, and with
-  a million that each just fail to break even, 5 minutes. If those had all ten retries, that would
-  be about half of the hour that a try may take. Rationing 500 traders who stop at 200 different
-  sites took under 0.1 seconds.
 
-[NOTES.md](NOTES.md) has the rules, and the choices made where the spec is silent.
+[NOTES.md](NOTES.md) has the rules that must always hold, and the finer ones that aren't given here.
 
-## What's proved, and what's tested
+## What's proved, and what's only tested
 
-The proofs cover the code that works out a round. They don't cover signing in, finding the member
-whom a plan names, saving and fetching the right data, or writing replies, and they don't rule out a
-panic there. Nor do they say that a workable plan is accepted, or that a workable trade is made.
+`stet prove --thorough` checks the proofs, which hold for every input, and
+`stet test --thorough --scripts` runs the tests.
 
-**Proved, about the plan**
-- An accepted plan's river has the sites, inflows, capacities, protected flows, seepage and
-  diversions that the planner entered. Each allowance has the site, entitlement and priority that
-  were entered, and each site takes just what's granted there.
-- Nobody is granted more than their entitlement, or less unless the plan asks for rationing.
-- An allowance is cut only where the service finds a shortage, and it names the place that was
-  found. That the river really couldn't spare it one more unit is only tested.
+### Proved
 
-**Proved, about offers**
-- A trader's offers to sell never add up to more than their allowance.
-- An offer is accepted if it fits the allowance and the limit of four, and couldn't trade with the
-  trader's own. A withdrawal removes just that offer.
-- Sealing or withdrawing an offer records what's then unoffered as what the trader means to keep,
-  and a refused one doesn't. None of that water is ever for sale.
-- When a trader's offers are fitted to a new allowance, what they mean to keep stays the same, and
-  the units for sale fall just far enough to leave it, or to nothing. So passing through a higher
-  allowance costs them nothing. No offer is new, larger or repriced, every bid stays, and without a
-  cut no offer changes. That a revision does this for each trader who stays at their site is only
-  tested.
-- A stored offer is read only for its trader, to close or revise its round, or for the planner once
-  the round is no longer open. That no reply then gives it away is only tested.
-- Reading an allowance shows nothing about its trader's offers. In a revision, the offers that are
-  kept stay private to their trader, and keeping them can't fail or change the allowance that the
-  planner sees.
+**The river stays within its limits.** No channel goes below its protected flow or above its
+capacity. The water that enters equals the water taken, lost and flowing out, at each site and over
+the whole river. The schedules show those flows, and nobody is told to pump less than nothing.
 
-**Proved, about clearing**
-- For any accepted plan and any offers, clearing ends, and doesn't panic. It could still run out of
-  memory, or of the hour that a try may take.
-- No channel goes below its protected flow or above its capacity, and trading changes no limit,
-  inflow or outflow.
-- The water that enters equals the water taken, lost and flowing out, at each site and over the
-  whole river, before and after any trades. A channel loses its percentage, rounded up.
-- A trader trades only under their own offers, and no offer is filled past its units. A buyer pays
-  no more per delivered unit than they bid, and a seller gets no less than they asked.
-- Before the levy, the buyers pay just what the sellers get.
-- Each site's traders pump just what the river gives that site, and nobody pumps less than nothing.
-- An attempt at a trade blames the limit on trades only once the round has reached it, and both
-  offers have traded. That the river is never blamed in its place, and which reason a refusal keeps
-  through its retries, are only tested.
-- A round's bills have at most 50,000 lines. Saving and reading them is only tested, with 43,000.
+**An accepted plan is used as it was entered.** Nobody is granted more than their entitlement. They
+get less only if the plan asks for rationing and the service finds a shortage, whose place it names.
 
-**Proved, about schedules and bills**
-- A release schedule shows the river's flows, limits and balance after trading.
-- A pumping schedule shows the trader's allowance, plus what they bought, less what they sold.
-- A bill shows each of the trader's trades, with the same units and amount whatever the levy is.
-- What's due is the bill's charges plus its levy, less its credits. It's never more than the trades
-  would come to at the trader's own prices.
-- A seller pays no levy. A buyer pays all of it on each delivered unit, unless that would take the
-  trade past their bid, and then they pay just their bid. No levy is negative. That the levy is the
-  one in the round's latest plan is only tested.
-- Over all of a week's bills, what's due adds up to `total_levy`, to the cent.
-- Working out the bills of any round that was cleared doesn't panic, and no sum is too large for it.
-  Writing the sums in the reply is only tested.
+**Nobody sells more than they mean to.** A trader's offers to sell never come to more than their
+allowance, or include water that they mean to keep. Fitting their offers to a new allowance takes
+off just as much as that needs, and leaves their bids alone. No offer is filled past its units.
 
-**Proved, about accounts**
-- Only the code that appoints the planner uses the library's call to change a member's role. Whom it
-  appoints is only tested.
-- Nothing uses the library's call to set a password without the old one.
+**Prices are honored.** A buyer pays no more per delivered unit than they bid, even with the levy,
+and a seller gets no less than they asked. Only buyers pay the levy, and they pay all of it that
+their bid allows. Over a week's bills, what's due adds up to `total_levy`, to the cent.
 
-**Checked at run time,** on every change to the store
-- Only the planner opens, revises, cancels or closes a round. Only its trader or a revision changes
-  an offer, and only until the round closes. Results never change.
-- A round has only a river and allowances that the proof of clearing covers, and they change only in
-  a revision, which is counted. The job checks that they're covered again before it clears, and that
-  the offers are frozen.
-- A round's levy changes only in a revision.
-- A revision leaves each trader with just the offers that carrying them over gives, or with none if
-  they've moved. This check uses the same code as the route does.
+**Any round can be worked out.** For any accepted plan and any offers, clearing ends, and neither it
+nor adding up the bills can panic. The bills have at most 50,000 lines. Clearing could still run out
+of memory, or of the hour that a try may take.
 
-**Only tested**
-- Which trades are made, their order and sizes, and the very channel and reason of each refusal.
-  These are compared with a plain model, on random plans of up to five sites, with units, prices and
-  seepage up to their limits. Their gains and ranks are also compared on rivers of up to 199 sites.
-- That a lone bid at or above the asking price is filled, if the river and the money allow it.
-- The cut-offs of 50 sizes, ten retries and 20,000 trades. Random rounds with a small limit on
-  trades are compared with the model, and with the same round without a limit.
-- That a workable plan is accepted, and that a channel with no diversion takes all that's left.
-- That a plan can name anyone who has joined.
-- Who is granted each unit, which place limits them, and which rationed plans are refused. These are
-  compared with a model that grants a unit at a time, on small random plans of up to five sites.
-- That no allowance is cut while the river could spare it a unit, and that a later priority changes
-  no earlier grant. These are also tried with units and seepage up to their limits.
-- Which offer a cut shrinks first, who loses their offers in a revision, and that a preview shows
-  what a round would.
-- That a round is billed at its latest plan's levy, and that a levy changes no trade, schedule or
-  refusal. Clearing isn't given the levy.
-- Saving the plan and the results, the routes' replies, and the other offer that a bill or a refusal
-  names.
-- That offers, revisions and closings survive races, crashes and disk faults, and that no reply,
-  even to a revision, gives away another trader's offer. How long a reply takes isn't compared.
-- Who the planner is after a restart, and that a replaced one has only a member's rights.
-- That a change of password shuts out the old one and every earlier token, through races and crashes
-  too, and touches nobody else's account.
-- That neither of those changes a round, an offer or a result.
+**Sealed offers are opened only where they have to be.** A stored offer is read only for its trader,
+to revise or close its round, or for the planner once the round is no longer open. The allowance
+that the planner sees doesn't depend on any offer.
+
+**Accounts have two safeguards.** Only the code that appoints the planner uses the library's call to
+change a role, and nothing uses its call to set a password without the old one.
+
+### Checked on every change
+
+The store refuses a change that breaks one of these rules. Only the planner opens, revises, cancels
+or closes a round. Its river and allowances are always ones that the proof of clearing covers, and
+they and its levy change only in a revision, which is counted. Only its trader or a revision changes
+an offer, and only until closing. Results never change. The store also checks the offers that a
+revision leaves, though with the same code that the route uses.
+
+### Only tested
+
+- **Which trades are made** is compared with a plain model, as are their order, their sizes and the
+  channel and reason of each refusal. The random rivers have up to five sites, or 199 for the order
+  alone. So it's only tested that a workable trade is made, and that the river is never blamed for
+  the limit on trades.
+- **Which plans are accepted, and who is granted each unit,** are compared with a model too. Tests
+  also check that no allowance is cut while the river could spare it a unit, and that a later
+  priority changes no earlier grant.
+- **What a revision does to a whole round** is tested: that it fits each trader's offers, and who
+  loses theirs. So is that a preview shows what a round would.
+- **A round is billed at its latest plan's levy,** and the levy changes no trade, schedule or
+  refusal.
+- **The routes save, fetch and show the right data,** including the largest sums and bills of 43,000
+  lines. No proof rules out a panic in them.
+- **No reply gives away another trader's offer.** How long a reply takes isn't compared.
+- **Offers, revisions and closings survive** races, crashes and disk faults.
+- **Accounts work as described above.** That covers signing in and out, naming any member in a plan,
+  replacing the planner and changing a password, and that the last two change no round.
