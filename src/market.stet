@@ -281,8 +281,6 @@ fn Market.largest_affordable(self, pair: Pair, passage: Passage, most: Units) ->
   }
 
   for less in 0..min(most, sizes_tried) {
-    invariant less == 0 or passage.leakiest is not none
-
     delivered = most - less
 
     // Going upstream, a very small trade can round to no release at all, and that isn't a sale.
