@@ -3,7 +3,7 @@ import server/scenarios {
   TestClient, as_user, checkpoint, fill_in_path, kill, power_loss, run_command, served_routes,
   set_disk_fault,
 }
-import ../main { first_password }
+import ../main { first_password, with_server }
 import ../samples { drought, example, with_trader_renamed }
 import ./helpers {
   bills_seen, Cast, close, last_week, log_in, next_week, offer, open_round, preview, restart_naming,
@@ -196,13 +196,22 @@ fn expect_one_planner(earlier: TestClient) {
   }
 }
 
+// This does without the rest of the cast, since a shorter scene is tried with more faults.
 test "whatever fails while a planner is replaced, there's one planner, and no round changes" {
   set_time_limit(5m)
-  with_two_rounds(cast => {
+  with_server(() => {
+    (planner, farm, town) = (log_in("planner"), sign_up("farm"), sign_up("town"))
+    for week in [last_week, this_week] {
+      open_round(planner, example(), week)
+      expect offer(farm, "sell", 200, "2.00", week).status() == 201
+      expect offer(town, "buy", 150, "4.00", week).status() == 201
+    }
+
+    close(planner, last_week)
     rows = stored_rounds()
     kill()
     simulate(() => restart_naming("warden"))
-    expect_one_planner(cast.planner)
+    expect_one_planner(planner)
     expect not rows.is_empty() and stored_rounds() == rows
   })
 }
